@@ -1,0 +1,23 @@
+# Notes
+
+## Open questions
+- **What counts as "already played"?** For now it's who held each place that a session names, on each of that session's days. A change to a total, or to who leads the board, needs no ruling by itself.
+- **May game masters see each other's secrets?** For now they all do, and so does the organizer, since they share one world. So nobody can run one party and play in another with the same account.
+- **Whose are a party's sessions once it changes hands?** For now they go with the party, to its new game master.
+
+## Rules that must always hold
+Who may see and do what:
+- A **visitor**, or a **player with no seat** in a party, sees nothing of the campaign.
+- A **player** sees their own party's sessions, and every party's accepted, public entries up to their own party's date. They change nothing.
+- A **game master** sees everything. They record and amend the sessions and entries of the parties that they run, and seat players in those.
+- The **organizer** sees everything, sets up the parties, gives out roles, seats anyone and makes the rulings. They may run a party too, but can't amend one that they don't run.
+
+The rules:
+1. The standings on any day are the sum of the accepted entries up to that day, whatever order they arrived in.
+2. A player never receives a secret entry, or anything beyond their party's date, even inside a total.
+3. Nobody but a party's game master records or amends its sessions and entries.
+4. An entry, an amendment or a strike that would overturn something already played waits for the organizer, and the affected sessions are named.
+5. Only the organizer rules, and only on the change and the consequences that they were shown.
+6. A change that is waiting, rejected or withdrawn changes nothing.
+7. An entry's history is never rewritten.
+8. Every entry falls on one of its session's days.
