@@ -10,6 +10,7 @@
 .brand { font-family: var(--font-heading); font-size: 1.2rem }
 .account { color: var(--muted-foreground); text-decoration: none }
 .cards { display: grid; gap: 1rem; grid-template-columns: repeat(auto-fill, minmax(min(100%, 22rem), 1fr)) }
+.seat-form { display: grid; grid-template-columns: minmax(0, 1fr) auto; gap: .5rem; margin-top: auto }
 
 /* Signing in */
 .sign-in { width: 100%; max-width: 24rem; margin-inline: auto }

@@ -3,23 +3,23 @@ import calls { Edit }
 import unicode
 import server/backend { Staff, Tx }
 import ../share/roles
-import ./access
 import ./account
 import ./state { database, PartyName, State }
 
 pub data Details { name: PartyName, game_master_id: Text }
-pub data ListedParty { key id: Int, details: Details, game_master: Text }
+pub data ListedParty { key id: Int, details: Details, game_master: Text, may_seat: Bool }
 pub data Person { key id: Text, name: Text }
 
 fn details_of(party: state.Party) -> Details {
   Details { name: party.name, game_master_id: party.game_master_id }
 }
 
-export query list(_staff: Staff, db: State) -> List<ListedParty> {
+export query list(staff: Staff, db: State) -> List<ListedParty> {
   db.parties.all().to_list().map(((id, party)) => ListedParty {
     id,
     details: details_of(party),
     game_master: account.name_of(db, party.game_master_id),
+    may_seat: db.may_seat(staff.id, staff.role, id),
   })
 }
 
@@ -29,20 +29,20 @@ export query game_masters(_staff: Staff) -> List<Person> {
   able.map(member => Person { id: member.id, name: account.name_of(database.state(), member.id) })
 }
 
-export mutation add(staff: Staff, edit db: State, edit tx: Tx, details: Details) {
-  access.check_organizer(staff)
+export mutation add(_staff: Staff, edit db: State, edit tx: Tx, details: Details) {
+  state.check_organizer(tx)
   save(edit db, tx, db.parties.size() + 1, details)
 }
 
 export mutation update(
-  staff: Staff,
+  _staff: Staff,
   edit db: State,
   edit tx: Tx,
   id: Int,
   change: Edit<Details>,
 ) -> Details {
-  access.check_organizer(staff)
-  details = change.over(details_of(access.party(db, id)))
+  state.check_organizer(tx)
+  details = change.over(details_of(db.party(id)))
   save(edit db, tx, id, details)
   details
 }

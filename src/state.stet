@@ -1,5 +1,9 @@
 // What the server saves, and the rules that it follows. Rows are held in memory, and each change is
 // synced to a log on disk before the reply is sent.
+part access
+
+import calls
+import server/backend { Staff, Tx, User }
 import server/members
 import server/saved_state
 import server/store
@@ -22,6 +26,9 @@ pub type State {
   // Parties are numbered from 1. An id from `tx.new_id()` would tell a player how many rows had
   // been saved before it, secret ones included.
   pub parties: store.Table<Int, Party> = store.Table(),
+
+  // The rest are private. access.stet gives out what each person may see of them.
+  seats: store.Table<Text, Int> = store.Table(),  // each player's party, by user id
 }
 
 pub State is store.Tables
@@ -47,7 +54,7 @@ pub State is saved_state.Stored {
   // nothing is saved. state.tests breaks each of them on purpose.
   fn rules(before: State, after: State, edit tx: saved_state.Tx) {
     // A new table won't compile until it's listed here. Give it a rule, or write `name: _`.
-    State { names, parties } = after
+    State { names, parties, seats } = after
     is_organizer = roles.is_at_least(tx.role, :organizer)
 
     only_own_name = names.all_changes(before.names, (member_id, _, _) => member_id == tx.user_id)
@@ -59,5 +66,23 @@ pub State is saved_state.Stored {
     parties_are_kept =
       parties.all_changes(before.parties, (_, _, party) => { is_organizer and party is not none })
     tx.guard_rule("only the organizer sets up parties, and none is removed", parties_are_kept)
+
+    own_seats = seats.all_old_rows(
+      before.seats,
+      party => after.may_seat(tx.user_id, tx.role, party),
+    )
+      and seats.all_new_values(
+        before.seats,
+        party => party,
+        party => after.may_seat(tx.user_id, tx.role, party),
+      )
+    tx.guard_rule("only the organizer or a party's game master changes its seats", own_seats)
   }
+}
+
+pub fn State.is_run_by(self, party: Int, user_id: Str) -> Bool {
+  // The rules and the code both call this, so only this claim would notice a mistake in it.
+  claim result == (@parties.row(party) is some(row) and row.game_master_id == user_id)
+
+  @parties.get(party)?.game_master_id == user_id
 }

@@ -1,11 +1,12 @@
 // These tests break each rule in `State.rules` on purpose. The mutations never do, so nothing else
 // would notice if a rule were weakened or removed.
 
-// Ann runs party 1, and Bo runs party 2.
+// Ann runs party 1, with which Pia plays, and Bo runs party 2.
 fn sample_state() -> State {
   var sample = State {}
   sample.parties.insert(1, Party { name: "Oars", game_master_id: "ann" })
   sample.parties.insert(2, Party { name: "Moths", game_master_id: "bo" })
+  sample.seats.insert("pia", 1)
   sample
 }
 
@@ -34,4 +35,11 @@ test "only the organizer sets up parties, and none is removed" {
   expect is_allowed("olga", db => db.parties.put(each(2, 3), taken))
   expect not is_allowed("ann", db => db.parties.put(each(2, 3), taken))
   expect not is_allowed("olga", db => db.parties.remove(2))
+}
+
+test "only the organizer or a party's game master changes its seats" {
+  expect is_allowed(each("olga", "ann"), db => db.seats.put("quin", 1))
+  expect not is_allowed(each("bo", "quin"), db => db.seats.put("quin", 1))
+  expect not is_allowed(each("ann", "bo", "pia"), db => db.seats.put("pia", 2))
+  expect not is_allowed("bo", db => db.seats.remove("pia"))
 }

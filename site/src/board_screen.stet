@@ -1,6 +1,9 @@
 // The board.
+import ../../src/story
 import ./layout { Shell }
 
 view BoardScreen() at "/" in Shell {
-  <main class="flow narrow"><p class="empty">"Nothing has been played yet."</p></main>
+  live known = await Server.story.so_far()
+
+  <main class="flow narrow"><h1>{@known.party else "The Saltmarch"}</h1></main>
 }

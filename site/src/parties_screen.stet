@@ -1,14 +1,17 @@
 // The parties, and who runs each.
+import avatar { Avatar }
 import editing { Draft }
 import icons { Icon }
 import widgets/dialog
 import ../../src/account
 import ../../src/parties { Details, ListedParty }
+import ../../src/seats { Player }
 import ./layout { Field, FormButtons, Shell }
 
 view PartiesScreen() at "/parties" in Shell {
   live me = await Server.account.me()
   live listed = await Server.parties.list()
+  live players = await Server.seats.players()
   var is_adding = false
 
   <title>"Parties"</title>
@@ -28,13 +31,15 @@ view PartiesScreen() at "/parties" in Shell {
       </p>
     }
     <div class="cards">
-      for party in @listed { <PartyCard party={party} may_edit={@me.is_organizer}/> }
+      for party in @listed {
+        <PartyCard party={party} players={@players} may_edit={@me.is_organizer}/>
+      }
     </div>
     if @is_adding { <NewPartyDialog on.close={@is_adding = false}/> }
   </main>
 }
 
-view PartyCard(party: ListedParty, may_edit: Bool) {
+view PartyCard(party: ListedParty, players: [Player], may_edit: Bool) {
   var is_editing = false
 
   <article class="card stack party">
@@ -50,10 +55,52 @@ view PartyCard(party: ListedParty, may_edit: Bool) {
         </button>
       }
     </header>
+    <Seats party={party} players={players}/>
     if @is_editing {
       <EditPartyDialog party={party} on.close={@is_editing = false}/>
     }
   </article>
+}
+
+view Seats(party: ListedParty, players: [Player]) {
+  live seated = players.filter(player => player.party == party.id)
+  live waiting = players.filter(player => player.party is none)
+
+  if @seated.is_empty() { <p class="muted">"Nobody has a seat yet."</p> }
+  <ul class="list" tabindex="-1">
+    for player in @seated {
+      <li>
+        <Avatar name={player.name}/>
+        <div><strong>{player.name}</strong><small>{player.email}</small></div>
+        if party.may_seat {
+          <button
+            class="ghost small"
+            aria-label="Unseat {player.name}"
+            on.click={await Server.seats.remove(party.id, player.id)}
+          >
+            "Unseat"
+          </button>
+        }
+      </li>
+    }
+  </ul>
+  if party.may_seat and not @waiting.is_empty() {
+    <form
+      class="seat-form"
+      on.submit={
+        await Server.seats.add(party.id, form)
+        form.reset()
+      }
+    >
+      <select name="player_id" aria-label="Player to seat with {party.details.name}" required>
+        <option value="">"{@waiting.size.with_noun("player is", "players are")} waiting…"</option>
+        for player in @waiting {
+          <option value={player.id}>"{player.name} ({player.email})"</option>
+        }
+      </select>
+      <button aria-label="Seat with {party.details.name}">"Seat"</button>
+    </form>
+  }
 }
 
 view NewPartyDialog(on.close) {

@@ -1,0 +1,40 @@
+// The people and parties that most scenes start from.
+import server/scenarios { TestClient }
+import ./account { signed_in }
+import ./parties { Details }
+import ./people { invited }
+import ./seats
+import ./state
+
+pub const oars = 1
+pub const moths = 2
+
+// Ann runs the Oars, with whom Pia plays. Bo runs the Moths, with whom Quin plays.
+pub data Cast {
+  organizer: TestClient,
+  ann: TestClient,
+  bo: TestClient,
+  pia: TestClient,
+  quin: TestClient,
+}
+
+pub fn cast() -> Cast {
+  organizer = signed_in("admin")
+  (ann, pia) = set_up_party(organizer, oars, "Oars", "ann", "pia")
+  (bo, quin) = set_up_party(organizer, moths, "Moths", "bo", "quin")
+  Cast { organizer, ann, bo, pia, quin }
+}
+
+fn set_up_party(
+  organizer: TestClient,
+  id: Int,
+  name: state.PartyName,
+  game_master: Str,
+  player: Str,
+) -> (TestClient, TestClient) {
+  (runner, game_master_id) = invited(game_master, :game_master)
+  (seated, player_id) = invited(player)
+  organizer.send(Server.parties.add(Details { name, game_master_id }))
+  runner.send(Server.seats.add(id, player_id))
+  (runner, seated)
+}
