@@ -38,24 +38,51 @@ pub fn State.may_seat(self, user_id: Str, role: Int, party: Int) -> Bool {
   roles.is_at_least(role, :organizer) or @is_run_by(party, user_id)
 }
 
-// A game master can't take a player from another's table, where they might be in an earlier season.
-pub fn State.seat(edit self, tx: Tx, player_id: Str, party: Int) {
-  @check_may_seat(tx, party)
-  if @seats.get(player_id) is some(current) and current != party {
-    fail calls.invalid("They already have a seat with {@party(current).name}.")
-  }
-
-  @seats.put(player_id, party)
-}
-
-pub fn State.unseat(edit self, tx: Tx, player_id: Str, party: Int) {
-  @check_may_seat(tx, party)
-  if @seats.get(player_id) == party { @seats.remove(player_id) }
-}
-
 fn State.check_may_seat(self, tx: Tx, party: Int) {
   name = @party(party).name
   if not @may_seat(tx.user_id, tx.role, party) {
     fail calls.forbidden("Only the organizer and the game master of {name} can change its seats.")
   }
+}
+
+// ## Sessions
+// A player knows nothing of another party's sessions, or of how far it has got.
+
+fn Viewer.sees_party(self, party: Int) -> Bool { @party is none or @party == party }
+
+pub fn State.parties_seen(self, viewer: Viewer) -> List<Int> {
+  @parties.all().keys().filter(party => viewer.sees_party(party))
+}
+
+pub fn State.sessions_seen(self, viewer: Viewer, party: Int) -> List<(SessionId, Session)> {
+  if viewer.sees_party(party) { @sessions_of(party) } else { [] }
+}
+
+pub fn State.session_seen(self, viewer: Viewer, id: SessionId) -> Session {
+  if viewer.sees_party(id.party) and @sessions.get(id.key()) is some(session) { return session }
+  fail calls.not_found("There's no such session.")
+}
+
+// The furthest day that a party has played, or else the story's first.
+pub fn State.date_of(self, viewer: Viewer, party: Int) -> Day {
+  @sessions_seen(viewer, party).map(((_, session)) => session.last_day).max() else 0
+}
+
+// Someone who has been made a player again can't amend the party that still has their name on it.
+pub fn State.may_amend(self, user_id: Str, role: Int, party: Int) -> Bool {
+  claim result == (role >= 1 and @parties.row(party) is some(row) and row.game_master_id == user_id)
+
+  roles.is_at_least(role, :game_master) and @is_run_by(party, user_id)
+}
+
+fn State.check_may_amend(self, tx: Tx, party: Int) {
+  name = @party(party).name
+  if not @may_amend(tx.user_id, tx.role, party) {
+    fail calls.forbidden("Only the game master of {name} can change its sessions.")
+  }
+}
+
+pub fn State.own_session(self, tx: Tx, id: SessionId) -> Session {
+  @check_may_amend(tx, id.party)
+  @sessions.get(id.key()) else fail calls.not_found("That session has been deleted.")
 }

@@ -2,14 +2,19 @@ import server/access_test { Customer }
 import server/scenarios { anonymous }
 import server/two_worlds
 import ./account { joined, signed_in }
+import ./campaign { played }
 import ./main { play }
+import ./parties { Details }
 import ./people { invited }
+import ./session { Title }
+import ./state { PartyName }
+import ./seats
 
-// This fails if a user can see or change what's another's, or use what's only for staff. It finds
-// each export by itself.
-test "each route keeps users apart" with scenarios {
+// This fails if a player can see another party's sessions, or use what's only for game masters. It
+// finds each export by itself.
+test "each route keeps the parties apart" with scenarios {
   set_time_limit(5m)
-  access_test.run(play, set_up_users, [
+  access_test.run(play, set_up_party, [
     :shared("/_calls/account/join"),
     :shared("/_calls/reset/*"),
   ])
@@ -30,24 +35,52 @@ test "only staff can tell what a member's email address is" with scenarios {
   })
 }
 
-// List what a lower role may use after `except`, so that a route that's added later is refused too.
-const only_for_organizers = """
-  /_calls/people/* /_calls/parties/* except /_calls/people/list /_calls/people/invite /_calls/people/withdraw
-  /_calls/people/set_disabled /_calls/parties/list /_calls/parties/game_masters
+// Each of these lists what a role may use after `except`, so that a route that's added later is
+// refused too.
+const not_for_players = """
+  /_calls/* except /_calls/account/* /_calls/reset/* /_calls/session /_calls/sign_out /_calls/live
+  /_calls/story/so_far /_calls/sessions/journals /_calls/sessions/one
   """
 
-// This is called for each of two users, on one server. If the test can't make an export work, it
+const not_for_game_masters = """
+  /_calls/people/* /_calls/parties/* except /_calls/people/list /_calls/people/invite
+  /_calls/people/withdraw /_calls/people/set_disabled /_calls/parties/list
+  /_calls/parties/game_masters
+  """
+
+// This is called for each of two parties, on one server. If the test can't make an export work, it
 // prints a line to add here, and a release waits for that.
-fn set_up_users(name: Str) -> Customer {
-  (user, signed_out, admin) = (joined(name), joined("old-{name}"), signed_in("admin"))
+fn set_up_party(name: Str) -> Customer {
+  (organizer, signed_out) = (signed_in("admin"), joined("old-{name}"))
   expect signed_out.post("/_calls/sign_out", "").status() == 204
-  ((clerk, _), (leaver, leaver_id)) =
-    (invited("clerk-{name}", :game_master), invited("left-{name}", :game_master))
+  (player, player_id) = invited(name)
+  (game_master, game_master_id) = invited("runs-{name}", :game_master)
+  (leaver, leaver_id) = invited("left-{name}", :game_master)
+
+  // Every player may know the parties' names, so those mustn't have `name` in them.
+  party = organizer.send(Server.parties.list()).size + 1
+  party_name = PartyName.of("Party {party}") else never
+  organizer.send(Server.parties.add(Details { name: party_name, game_master_id }))
+  game_master.send(Server.seats.add(party, player_id))
+  title = Title.of("The tale of {name}") else never
+  _ = played(game_master, party, title, 10, 20)
+
   Customer {
-    people: [user],
-    staff: [copy admin, copy clerk],  // They may see every user's data.
-    staff_only: ["/_calls/people/*", "/_calls/parties/*", "/_calls/seats/*"],
-    refused: [(signed_out, "/_calls/account/me"), (clerk, only_for_organizers)],
-    leavers: [(leaver, admin.new_call(Server.people.set_disabled(leaver_id, true)))],
+    people: [copy player],
+    staff: [copy game_master, copy organizer],  // They may see every party's data.
+    staff_only: [
+      "/_calls/people/*",
+      "/_calls/parties/*",
+      "/_calls/seats/*",
+      "/_calls/sessions/add",
+      "/_calls/sessions/amend",
+      "/_calls/sessions/remove",
+    ],
+    refused: [
+      (signed_out, "/_calls/account/me"),
+      (player, not_for_players),
+      (game_master, not_for_game_masters),
+    ],
+    leavers: [(leaver, organizer.new_call(Server.people.set_disabled(leaver_id, true)))],
   }
 }

@@ -1,9 +1,12 @@
 // The people and parties that most scenes start from.
 import server/scenarios { TestClient }
+import ../share/calendar { Day }
 import ./account { signed_in }
 import ./parties { Details }
 import ./people { invited }
 import ./seats
+import ./session { Session, SessionId, Title }
+import ./sessions
 import ./state
 
 pub const oars = 1
@@ -37,4 +40,19 @@ fn set_up_party(
   organizer.send(Server.parties.add(Details { name, game_master_id }))
   runner.send(Server.seats.add(id, player_id))
   (runner, seated)
+}
+
+// A session that was played at the harbor.
+pub fn session_on(title: Title, first_day: Day, last_day: Day) -> Session {
+  Session { title, first_day, last_day, places: [:harbor], recap: "" }
+}
+
+pub fn played(
+  game_master: TestClient,
+  party: Int,
+  title: Title,
+  first_day: Day,
+  last_day: Day,
+) -> SessionId {
+  game_master.send(Server.sessions.add(party, session_on(title, first_day, last_day)))
 }

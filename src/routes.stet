@@ -7,6 +7,7 @@ import ./parties
 import ./people
 import ./reset
 import ./seats
+import ./sessions
 import ./state { database }
 import ./story
 
@@ -24,6 +25,7 @@ pub fn add(edit router: backend.Router) {
   people.add_routes(edit router)
   reset.add_routes(edit router)
   seats.add_routes(edit router)
+  sessions.add_routes(edit router)
   story.add_routes(edit router)
   backend.add_sign_out(edit router, database)
   router.background(() => account_mail.send_codes(database))

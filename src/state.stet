@@ -1,14 +1,17 @@
 // What the server saves, and the rules that it follows. Rows are held in memory, and each change is
 // synced to a log on disk before the reply is sent.
 part access
+part changes
 
 import calls
 import server/backend { Staff, Tx, User }
 import server/members
 import server/saved_state
 import server/store
+import ../share/calendar { Day }
 import ../share/roles
 import ../share/roles { Role }
+import ./session { Session, SessionId }
 
 // A form shows the message that follows each `where`.
 pub type UserName = Text
@@ -28,7 +31,8 @@ pub type State {
   pub parties: store.Table<Int, Party> = store.Table(),
 
   // The rest are private. access.stet gives out what each person may see of them.
-  seats: store.Table<Text, Int> = store.Table(),  // each player's party, by user id
+  seats: store.Table<Text, Int> = store.Table(),               // each player's party, by user id
+  sessions: store.Table<(Int, Int), Session> = store.Table(),  // by party and number
 }
 
 pub State is store.Tables
@@ -54,7 +58,7 @@ pub State is saved_state.Stored {
   // nothing is saved. state.tests breaks each of them on purpose.
   fn rules(before: State, after: State, edit tx: saved_state.Tx) {
     // A new table won't compile until it's listed here. Give it a rule, or write `name: _`.
-    State { names, parties, seats } = after
+    State { names, parties, seats, sessions } = after
     is_organizer = roles.is_at_least(tx.role, :organizer)
 
     only_own_name = names.all_changes(before.names, (member_id, _, _) => member_id == tx.user_id)
@@ -77,6 +81,12 @@ pub State is saved_state.Stored {
         party => after.may_seat(tx.user_id, tx.role, party),
       )
     tx.guard_rule("only the organizer or a party's game master changes its seats", own_seats)
+
+    own_sessions = sessions.all_changes(
+      before.sessions,
+      ((party, _), _, _) => after.may_amend(tx.user_id, tx.role, party),
+    )
+    tx.guard_rule("only a party's game master changes its sessions", own_sessions)
   }
 }
 
@@ -85,4 +95,9 @@ pub fn State.is_run_by(self, party: Int, user_id: Str) -> Bool {
   claim result == (@parties.row(party) is some(row) and row.game_master_id == user_id)
 
   @parties.get(party)?.game_master_id == user_id
+}
+
+// In the order of their numbers.
+fn State.sessions_of(self, party: Int) -> List<(SessionId, Session)> {
+  @sessions.all().under(party).map(row => (SessionId { party, number: row.key().1 }, row.value()))
 }

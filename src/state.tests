@@ -1,12 +1,19 @@
 // These tests break each rule in `State.rules` on purpose. The mutations never do, so nothing else
 // would notice if a rule were weakened or removed.
 
+import ./campaign { session_on }
+
+const autumn = (1, 1)
+const midwinter = (2, 1)
+
 // Ann runs party 1, with which Pia plays, and Bo runs party 2.
 fn sample_state() -> State {
   var sample = State {}
   sample.parties.insert(1, Party { name: "Oars", game_master_id: "ann" })
   sample.parties.insert(2, Party { name: "Moths", game_master_id: "bo" })
   sample.seats.insert("pia", 1)
+  sample.sessions.insert(autumn, session_on("Autumn", 150, 155))
+  sample.sessions.insert(midwinter, session_on("Midwinter", 210, 212))
   sample
 }
 
@@ -42,4 +49,11 @@ test "only the organizer or a party's game master changes its seats" {
   expect not is_allowed(each("bo", "quin"), db => db.seats.put("quin", 1))
   expect not is_allowed(each("ann", "bo", "pia"), db => db.seats.put("pia", 2))
   expect not is_allowed("bo", db => db.seats.remove("pia"))
+}
+
+test "only a party's game master changes its sessions" {
+  (id, longer) = (each(midwinter, (2, 2)), session_on("Longer", 200, 220))
+  expect is_allowed("bo", db => db.sessions.put(id, longer))
+  expect not is_allowed(each("ann", "olga", "pia"), db => db.sessions.put(id, longer))
+  expect not is_allowed("ann", db => db.sessions.remove(midwinter))
 }

@@ -7,6 +7,8 @@ import ./board_screen
 import ./parties_screen
 import ./people_screen
 import ./reset_screens
+import ./session_screen
+import ./sessions_screen
 import ./sign_in { SignInForm }
 
 const config = site.Config {}

@@ -33,6 +33,9 @@ pub view Shell(children: view()) in Layout {
     <header>
       <a class="brand" href="/"><Icon name={icons.anchor}/>"Saltmarch"</a>
       <nav>
+        <a href="/sessions" aria-current={current("sessions")}>
+          <Icon name={icons.book_open}/>"Sessions"
+        </a>
         if @me.is_game_master {
           <a href="/parties" aria-current={current("parties")}>
             <Icon name={icons.users}/>"Parties"

@@ -1,0 +1,80 @@
+// The dialogs that record a session and amend one.
+import editing { Draft }
+import router
+import widgets/dialog
+import ../../share/calendar
+import ../../share/world { Place }
+import ../../src/session { Session }
+import ../../src/sessions { Journal, ListedSession }
+import ./day_field { DayField }
+import ./layout { Field, FormButtons }
+
+pub view NewSessionDialog(journal: Journal, on.close) {
+  var draft = Draft<Session>.blank().preset((edit new) => {
+    new.first_day.set(journal.today)
+    new.last_day.set(journal.today)
+  })
+
+  <dialog.Dialog class="roomy" aria-label="New session" on.close={on.close()}>
+    <form
+      edits={edit @draft}
+      key={journal.party}
+      on.submit={
+        id = await Server.sessions.add(journal.party, form)
+        router.push("/sessions/{id.party}/{id.number}")
+      }
+    >
+      <h2>"A new session for {journal.name}"</h2>
+      <SessionFields draft={edit @draft}/>
+      <FormButtons on.cancel={on.close()}/>
+    </form>
+  </dialog.Dialog>
+}
+
+pub view AmendSessionDialog(listed: ListedSession, on.close) {
+  var draft = Draft.of(listed.session)
+
+  <dialog.Dialog class="roomy" aria-label="Amend session" on.close={on.close()}>
+    <form
+      edits={edit @draft}
+      key={listed.id}
+      on.submit={
+        await Server.sessions.amend(listed.id, form)
+        on.close()
+      }
+    >
+      <h2>"Amend session {listed.id.number}"</h2>
+      <SessionFields draft={edit @draft}/>
+      <FormButtons on.cancel={on.close()}/>
+    </form>
+  </dialog.Dialog>
+}
+
+view SessionFields(edit draft: Draft<Session>) {
+  <Field label="Title" value={edit @draft.title} required autofocus/>
+  <div class="pair">
+    <DayField
+      name="First day"
+      draft={edit @draft.first_day}
+      on.pick={if (@draft.last_day.value() else 0) < value { @draft.last_day.set(value) }}
+    />
+    <DayField name="Last day" draft={edit @draft.last_day} on.pick={}/>
+  </div>
+  if @draft.last_day.value() is some(last_day) {
+    <small class="muted">
+      "Once it's saved, your players can read every public entry up to {calendar.date(last_day)}."
+    </small>
+  }
+  <fieldset class="choices" form-part={edit @draft.places}>
+    <legend>"Where did it matter who was in charge?"</legend>
+    for place in Place.all {
+      <label>
+        <input type="checkbox" value={place} checked={edit @draft.places}/>{place.title}
+      </label>
+    }
+  </fieldset>
+  <small class="muted">
+    "Nobody can change who held those places on these days without a ruling."
+  </small>
+  <label>"Recap, for your players" <textarea rows="3" value={edit @draft.recap}></textarea></label>
+}

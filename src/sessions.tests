@@ -1,0 +1,86 @@
+import test_tabs { css }
+import server/scenarios
+import ./campaign { cast, moths, oars, played, session_on }
+import ./main { play }
+
+with scenarios
+
+test "a game master records a session, amends it and deletes it" with test_tabs {
+  play(() => {
+    tab = cast().ann.open_tab("/sessions")
+    expect not tab.is_visible("New session for Moths")
+    tab.click("New session for Oars")
+    tab.type("Title", "The Customs House")
+    tab.type("First day: month", "Embers")
+    tab.type("First day: date", "12")
+    tab.type("Last day: date", "11")
+    tab.click("Save")
+    expect tab.is_visible("Tick at least one place.")
+    tab.click("Greywater Harbor")
+    tab.click("Save")
+    expect tab.is_visible("A session has to end on or after its first day, and within a year.")
+    tab.type("Last day: date", "15")
+    tab.click("Save")
+    expect tab.is_visible("Oars, session 1 · 12–15 Embers 412")
+
+    tab.click("Amend session")
+    tab.type("Last day: month", "Frost")
+    tab.click("Save")
+    expect tab.is_visible("Oars, session 1 · 12 Embers – 15 Frost 412")
+
+    tab.click("Delete session")
+    tab.click("Delete")
+    expect tab.address() == "/sessions" and tab.count(css(".journal li")) == 0
+  })
+}
+
+test "a party's date is the furthest day that it has played, even after a flashback"
+    with test_tabs {
+  play(() => {
+    people = cast()
+    _ = played(people.ann, oars, "The siege", 160, 164)
+    _ = played(people.ann, oars, "Long ago", 3, 3)
+    _ = played(people.bo, moths, "The feast", 210, 210)
+    tab = people.pia.open_tab("/sessions")
+    expect tab.texts(css(".journal hgroup")) == ["Oars Run by ann · now at 15 Embers 412"]
+    expect tab.texts(css(".journal li")) == [
+      "1 The siege 11–15 Embers 412 · Greywater Harbor",
+      "2 Long ago 4 Thaw 412 · Greywater Harbor",
+    ]
+    expect not tab.is_visible("New session for Oars")
+  })
+}
+
+test "nobody but a party's game master records, amends or deletes its sessions" {
+  play(() => {
+    people = cast()
+    id = played(people.ann, oars, "The siege", 160, 164)
+    (saved, other) = (session_on("The siege", 160, 164), session_on("Mine now", 1, 2))
+    for who in [copy people.bo, copy people.organizer, copy people.pia] {
+      expect who.send(Server.sessions.add(oars, other)) fails e and e.kind is :forbidden
+      expect who.send(Server.sessions.amend(id, Edit.of(saved, other))) fails e
+        and e.kind is :forbidden
+      expect who.send(Server.sessions.remove(Seen.of(ListedSession { id, session: saved }))) fails e
+        and e.kind is :forbidden
+    }
+
+    expect people.bo.send(Server.sessions.add(oars, other)) fails e
+      and e.message == "Only the game master of Oars can change its sessions."
+    expect people.bo.send(Server.sessions.one(id)).listed.session == saved
+    expect people.quin.send(Server.sessions.one(id)) fails e and e.kind is :not_found
+  })
+}
+
+test "a screen that's out of date can't amend or delete a session" {
+  play(() => {
+    ann = cast().ann
+    id = played(ann, oars, "The siege", 160, 164)
+    stale = session_on("The siege", 160, 164)
+    _ = ann.send(Server.sessions.amend(id, Edit.of(stale, session_on("The long siege", 160, 170))))
+    expect ann.send(
+      Server.sessions.amend(id, Edit.of(stale, session_on("A raid", 160, 160)))
+    ) fails e and e.code == "changed_elsewhere"
+    expect ann.send(Server.sessions.remove(Seen.of(ListedSession { id, session: stale }))) fails e
+      and e.code == "changed_elsewhere"
+  })
+}
