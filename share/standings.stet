@@ -1,5 +1,6 @@
 // What a list of scores adds up to on a given day. The page draws the board with these functions,
 // and the server uses them to find what an entry would overturn.
+import json { Json }
 import ./calendar { Day }
 import ./world { Faction, Place }
 
@@ -21,6 +22,8 @@ pub data Score {
   note: Note,
   is_secret: Bool,
 }
+
+pub Score is Json
 
 // A faction's total at the end of `day`.
 pub fn standing(scores: [Score], faction: Faction, day: Day) -> Int {

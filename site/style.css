@@ -15,10 +15,33 @@
 .recap { font-family: var(--font-heading); font-size: 1.1rem; line-height: 1.6; white-space: pre-line }
 .numeral { min-width: 1.5rem; font: 1.25rem var(--font-heading); color: var(--muted-foreground); text-align: center }
 
+/* Factions. Each has a color, which is always shown beside its name. */
+.of-ashen_court { --faction: light-dark(#7b5ea7, #b49ae0) }
+.of-gull_runners { --faction: light-dark(#1d8a8a, #55c7c3) }
+.of-iron_company { --faction: light-dark(#b5432f, #ee8570) }
+.of-lantern_order { --faction: light-dark(#c48a12, #ecc05c) }
+.of-reed_clans { --faction: light-dark(#5c8a2e, #9fca6b) }
+.of-tide_guild { --faction: light-dark(#2f5fae, #84a9ee) }
+.of-nobody { --faction: var(--border) }
+.faction { white-space: nowrap }
+.faction::before { content: ""; display: inline-block; width: .5em; height: .5em; margin: 0 .5em .1em .1em; rotate: 45deg; background: var(--faction) }
+
+/* Scores */
+.score { display: flex; flex: 1 1 16rem; gap: 1rem; align-items: baseline; min-width: 0 }
+.score > div { min-width: 0 }
+.score p { overflow-wrap: anywhere }
+.score small { display: flex; flex-wrap: wrap; gap: .125rem .875rem; align-items: center; margin-top: .125rem; color: var(--muted-foreground) }
+.score > .points { flex: none; width: 2.75rem; font-size: 1.5rem; text-align: end }
+.points { font-family: var(--font-heading); font-variant-numeric: lining-nums tabular-nums }
+.points.loss { color: var(--destructive) }
+.uncounted > .score :is(.points, p) { color: var(--muted-foreground); text-decoration: line-through 1px }
+.badge.secret { background: var(--foreground); color: var(--background) }
+
 /* Forms */
 dialog.roomy { width: 40rem }
 .pair { display: grid; gap: 1rem; grid-template-columns: repeat(auto-fit, minmax(min(100%, 15rem), 1fr)) }
 .day-field { display: grid; grid-template-columns: 4rem minmax(0, 1fr) 4.75rem; gap: .25rem }
+.score-fields { display: grid; gap: .75rem; grid-template-columns: repeat(auto-fit, minmax(8.25rem, 1fr)) }
 .choices { display: grid; gap: .5rem; grid-template-columns: repeat(auto-fill, minmax(10rem, 1fr)) }
 
 /* Signing in */

@@ -86,3 +86,15 @@ pub fn State.own_session(self, tx: Tx, id: SessionId) -> Session {
   @check_may_amend(tx, id.party)
   @sessions.get(id.key()) else fail calls.not_found("That session has been deleted.")
 }
+
+// ## Entries
+// Only a game master's or the organizer's call comes with a `Staff`.
+
+pub fn State.entries_in(self, _staff: Staff, session: SessionId) -> List<(EntryId, Entry)> {
+  @entries_of(session)
+}
+
+pub fn State.own_entry(self, tx: Tx, id: EntryId) -> Entry {
+  @check_may_amend(tx, id.session.party)
+  @entries.get(id.key()) else fail calls.not_found("There's no such entry.")
+}

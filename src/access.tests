@@ -1,6 +1,7 @@
 import server/access_test { Customer }
 import server/scenarios { anonymous }
 import server/two_worlds
+import ../share/standings { Note, Score, score }
 import ./account { joined, signed_in }
 import ./campaign { played }
 import ./main { play }
@@ -9,6 +10,7 @@ import ./people { invited }
 import ./session { Title }
 import ./state { PartyName }
 import ./seats
+import ./entries
 
 // This fails if a player can see another party's sessions, or use what's only for game masters. It
 // finds each export by itself.
@@ -63,12 +65,19 @@ fn set_up_party(name: Str) -> Customer {
   organizer.send(Server.parties.add(Details { name: party_name, game_master_id }))
   game_master.send(Server.seats.add(party, player_id))
   title = Title.of("The tale of {name}") else never
-  _ = played(game_master, party, title, 10, 20)
+  session = played(game_master, party, title, 10, 20)
+  note = Note.of("A secret of {name}") else never
+  game_master.send(Server.entries.add(session, Score {
+    ..score(10, :tide_guild, 9),
+    note,
+    is_secret: true,
+  }))
 
   Customer {
     people: [copy player],
     staff: [copy game_master, copy organizer],  // They may see every party's data.
     staff_only: [
+      "/_calls/entries/*",
       "/_calls/people/*",
       "/_calls/parties/*",
       "/_calls/seats/*",

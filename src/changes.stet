@@ -31,10 +31,41 @@ pub fn State.add_session(edit self, tx: Tx, party: Int, session: Session) -> Ses
 
 pub fn State.amend_session(edit self, tx: Tx, id: SessionId, session: Session) {
   _ = @own_session(tx, id)
+  if @day_left_out(id, session) is some(day) {
+    fail calls.invalid(
+      "This session has an entry on {calendar.date(day)}. Move or strike that first."
+    )
+  }
+
   @sessions.put(id.key(), session)
 }
 
 pub fn State.remove_session(edit self, tx: Tx, id: SessionId) {
   _ = @own_session(tx, id)
+  if not @entries_of(id).is_empty() {
+    fail calls.invalid("This session has entries, so it stays in the record.")
+  }
+
   @sessions.remove(id.key())
+}
+
+// ## Entries
+
+pub fn State.add_entry(edit self, tx: Tx, session: SessionId, score: Score) {
+  id = EntryId { session, number: @entries.count_under(session.key()) + 1 }
+  @change_entry(tx, id, score)
+}
+
+// With no score, this strikes the entry.
+pub fn State.change_entry(edit self, tx: Tx, id: EntryId, score: Score?) {
+  session = @own_session(tx, id.session)
+  if score is some(scored) and not session.covers(scored.day) {
+    days = calendar.span(session.first_day, session.last_day)
+    fail calls.invalid("Choose one of this session's days, {days}.", field: "day")
+  }
+
+  var saved = @entries.get(id.key()) else Entry {}
+  if score == saved.accepted { return }
+  saved.record(Change { score, author_id: tx.user_id, at: tx.now })
+  @entries.put(id.key(), saved)
 }

@@ -8,9 +8,12 @@ import server/backend { Staff, Tx, User }
 import server/members
 import server/saved_state
 import server/store
+import ../share/calendar
 import ../share/calendar { Day }
 import ../share/roles
 import ../share/roles { Role }
+import ../share/standings { Score }
+import ./entry { Change, Entry, EntryId }
 import ./session { Session, SessionId }
 
 // A form shows the message that follows each `where`.
@@ -31,8 +34,9 @@ pub type State {
   pub parties: store.Table<Int, Party> = store.Table(),
 
   // The rest are private. access.stet gives out what each person may see of them.
-  seats: store.Table<Text, Int> = store.Table(),               // each player's party, by user id
-  sessions: store.Table<(Int, Int), Session> = store.Table(),  // by party and number
+  seats: store.Table<Text, Int> = store.Table(),                 // each player's party, by user id
+  sessions: store.Table<(Int, Int), Session> = store.Table(),    // by party and number
+  entries: store.Table<(Int, Int, Int), Entry> = store.Table(),  // by party, session and number
 }
 
 pub State is store.Tables
@@ -58,7 +62,7 @@ pub State is saved_state.Stored {
   // nothing is saved. state.tests breaks each of them on purpose.
   fn rules(before: State, after: State, edit tx: saved_state.Tx) {
     // A new table won't compile until it's listed here. Give it a rule, or write `name: _`.
-    State { names, parties, seats, sessions } = after
+    State { names, parties, seats, sessions, entries } = after
     is_organizer = roles.is_at_least(tx.role, :organizer)
 
     only_own_name = names.all_changes(before.names, (member_id, _, _) => member_id == tx.user_id)
@@ -87,6 +91,37 @@ pub State is saved_state.Stored {
       ((party, _), _, _) => after.may_amend(tx.user_id, tx.role, party),
     )
     tx.guard_rule("only a party's game master changes its sessions", own_sessions)
+
+    own_entries = entries.all_changes(
+      before.entries,
+      ((party, _, _), _, _) => after.may_amend(tx.user_id, tx.role, party),
+    )
+    tx.guard_rule("only a party's game master changes its entries", own_entries)
+
+    history_is_kept = entries.all_changes(before.entries, (_, old_entry, new_entry) => {
+      new_entry is some(changed) and changed.follows(old_entry else Entry {})
+    })
+
+    tx.guard_rule("an entry's history records each change, and is never rewritten", history_is_kept)
+  }
+
+  // These are also tested on the rows that a release starts with.
+  fn invariants(before: State, after: State, edit checks: saved_state.Checks) {
+    entries_fit = after.entries.all_changes(before.entries, ((party, number, _), _, changed) => {
+      saved = changed else return true
+      after.sessions.get((party, number)) is some(session) and saved.day_outside(session) is none
+    })
+
+    sessions_fit = after.sessions.all_changes(before.sessions, ((party, number), _, changed) => {
+      id = SessionId { party, number }
+      session = changed else return after.entries_of(id).is_empty()
+      after.day_left_out(id, session) is none
+    })
+
+    checks.guard_rule(
+      "every entry falls on one of its session's days",
+      entries_fit and sessions_fit,
+    )
   }
 }
 
@@ -100,4 +135,13 @@ pub fn State.is_run_by(self, party: Int, user_id: Str) -> Bool {
 // In the order of their numbers.
 fn State.sessions_of(self, party: Int) -> List<(SessionId, Session)> {
   @sessions.all().under(party).map(row => (SessionId { party, number: row.key().1 }, row.value()))
+}
+
+fn State.entries_of(self, session: SessionId) -> List<(EntryId, Entry)> {
+  @entries.all().under(session.key()).map(row => (EntryId(row.key()), row.value()))
+}
+
+// The day of one of a session's entries that wouldn't fit if the session became `session`.
+fn State.day_left_out(self, id: SessionId, session: Session) -> Day? {
+  @entries_of(id).filter_map(((_, saved)) => saved.day_outside(session)).first()
 }

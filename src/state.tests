@@ -1,10 +1,13 @@
 // These tests break each rule in `State.rules` on purpose. The mutations never do, so nothing else
 // would notice if a rule were weakened or removed.
 
+import ../share/standings { score }
 import ./campaign { session_on }
 
 const autumn = (1, 1)
 const midwinter = (2, 1)
+const first_entry = (1, 1, 1)
+const second_entry = (1, 1, 2)
 
 // Ann runs party 1, with which Pia plays, and Bo runs party 2.
 fn sample_state() -> State {
@@ -14,7 +17,15 @@ fn sample_state() -> State {
   sample.seats.insert("pia", 1)
   sample.sessions.insert(autumn, session_on("Autumn", 150, 155))
   sample.sessions.insert(midwinter, session_on("Midwinter", 210, 212))
+  record(edit sample, first_entry, score(150, :tide_guild, 6))
   sample
+}
+
+// Changes an entry without any of the mutations' checks.
+fn record(edit db: State, key: (Int, Int, Int), changed: Score?) {
+  var saved = db.entries.get(key) else Entry {}
+  saved.record(Change { score: changed, author_id: "ann", at: Moment.epoch() })
+  db.entries.put(key, saved)
 }
 
 table role_of(user_id: Str) -> Role {
@@ -56,4 +67,30 @@ test "only a party's game master changes its sessions" {
   expect is_allowed("bo", db => db.sessions.put(id, longer))
   expect not is_allowed(each("ann", "olga", "pia"), db => db.sessions.put(id, longer))
   expect not is_allowed("ann", db => db.sessions.remove(midwinter))
+}
+
+test "only a party's game master changes its entries" {
+  (key, gain) = (each(first_entry, second_entry), score(150, :tide_guild, 7))
+  expect is_allowed("ann", db => record(edit db, key, gain))
+  expect not is_allowed(each("bo", "olga", "pia"), db => record(edit db, key, gain))
+}
+
+test "an entry's history records each change, and is never rewritten" {
+  gain = score(150, :tide_guild, 7)
+  expect not is_allowed("ann", db => db.entries.remove(first_entry))
+  expect not is_allowed("ann", db => {
+    _ = db.entries.update(first_entry, saved => { saved.accepted = gain })
+  })
+
+  expect not is_allowed("ann", db => {
+    record(edit db, first_entry, gain)
+    _ = db.entries.update(first_entry, saved => { saved.history[0].change.author_id = "bo" })
+  })
+}
+
+test "every entry falls on one of its session's days" {
+  expect not is_allowed("ann", db => record(edit db, second_entry, score(156, :tide_guild, 1)))
+  expect not is_allowed("ann", db => record(edit db, (1, 2, 1), score(150, :tide_guild, 1)))
+  expect not is_allowed("ann", db => db.sessions.put(autumn, session_on("Autumn", 151, 155)))
+  expect not is_allowed("ann", db => db.sessions.remove(autumn))
 }

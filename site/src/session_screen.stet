@@ -3,12 +3,15 @@ import calls
 import router
 import widgets/dialog
 import ../../share/calendar
+import ../../src/account
 import ../../src/session { SessionId }
 import ../../src/sessions { ListedSession }
 import ./layout { Shell }
+import ./ledger { Ledger }
 import ./session_forms { AmendSessionDialog }
 
 view SessionScreen(party: Int, number: Int) at "/sessions/{party}/{number}" in Shell {
+  live me = await Server.account.me()
   live found = await Server.sessions.one(SessionId { party, number })
   live session = @found.listed.session
 
@@ -24,6 +27,12 @@ view SessionScreen(party: Int, number: Int) at "/sessions/{party}/{number}" in S
       if @found.may_amend { <SessionButtons listed={@found.listed}/> }
     </header>
     if not @session.recap.is_blank() { <p class="recap">{@session.recap}</p> }
+    <section>
+      <h2>"Gains and losses"</h2>
+      if @me.is_game_master {
+        <Ledger listed={@found.listed} may_amend={@found.may_amend}/>
+      }
+    </section>
   </main>
 }
 
