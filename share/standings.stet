@@ -84,20 +84,18 @@ pub proof fn order_of_arrival_makes_no_difference(
   claim holder(scores, place, day) == holder(shuffled, place, day)
 }
 
-pub data Standing { key faction: Faction, rank: Int, total: Int, places: List<Place> }
+pub data Standing { key faction: Faction, total: Int, places: List<Place> }
 
-// Every faction, highest first. Those that are level share a rank, and are in alphabetical order.
+// Every faction, highest first. Those that are level are in alphabetical order.
 pub fn ranking(scores: [Score], day: Day) -> List<Standing> {
   claim every row in result { row.total == standing(scores, row.faction, day) }
   claim every faction: Faction { result.any(row => row.faction == faction) }
   claim every i in 1..result.size { result[i - 1].total >= result[i].total }
 
-  totals = Faction.all.map(faction => standing(scores, faction, day))
   holders = Place.all.map(place => holder(scores, place, day))
   rows = Faction.all.map(faction => Standing {
     faction,
-    rank: 1 + totals.count(total => total > totals[Int(faction)]),
-    total: totals[Int(faction)],
+    total: standing(scores, faction, day),
     places: Place.all.filter(place => holders[Int(place)] == faction),
   })
 

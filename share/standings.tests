@@ -2,6 +2,10 @@ pub fn score(day: Day, faction: Faction, points: Points, place: Place? = :harbor
   Score { day, faction, points, place, note: "Something happened", is_secret: false }
 }
 
+pub fn secret(day: Day, faction: Faction, points: Points, place: Place? = :harbor) -> Score {
+  Score { day, faction, points, place, note: "Something hidden happened", is_secret: true }
+}
+
 test "a standing counts its own day, and nothing later" {
   scores = [
     score(12, :tide_guild, -3),
@@ -28,20 +32,20 @@ test "holding a place takes five points there, and more than anyone else" {
   expect holder(scores, :harbor, 5) == :tide_guild
 }
 
-test "level factions share a rank, and a loss goes below those with nothing" {
+test "level factions are in alphabetical order, and a loss goes below those with nothing" {
   scores = [
     score(1, :tide_guild, 6),
     score(1, :reed_clans, 6, place: none),
     score(1, :ashen_court, -2),
   ]
   rows = ranking(scores, 1)
-  expect rows.map(row => (row.faction.name, row.rank, row.total)) == [
-    ("reed_clans", 1, 6),
-    ("tide_guild", 1, 6),
-    ("gull_runners", 3, 0),
-    ("iron_company", 3, 0),
-    ("lantern_order", 3, 0),
-    ("ashen_court", 6, -2),
+  expect rows.map(row => (row.faction.name, row.total)) == [
+    ("reed_clans", 6),
+    ("tide_guild", 6),
+    ("gull_runners", 0),
+    ("iron_company", 0),
+    ("lantern_order", 0),
+    ("ashen_court", -2),
   ]
   expect rows[0].places.is_empty() and rows[1].places == [:harbor]
 }

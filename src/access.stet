@@ -24,6 +24,17 @@ pub fn State.viewer(self, user: User) -> Viewer {
   Viewer { party }
 }
 
+// The same viewer, looking through a party's eyes if one is given. That never shows a player more.
+pub fn Viewer.narrowed_to(self, party: Int?) -> Viewer {
+  claim if succeeds and @party is not none { result.party == @party }
+
+  if party is some(id) and not @sees_party(id) {
+    fail calls.forbidden("You can only see the story as your own party knows it.")
+  }
+
+  Viewer { party: if party is none { @party } else { party } }
+}
+
 pub fn check_organizer(tx: Tx) { roles.check_at_least(tx.role, :organizer) }
 
 // ## Parties and seats
@@ -48,7 +59,7 @@ fn State.check_may_seat(self, tx: Tx, party: Int) {
 // ## Sessions
 // A player knows nothing of another party's sessions, or of how far it has got.
 
-fn Viewer.sees_party(self, party: Int) -> Bool { @party is none or @party == party }
+pub fn Viewer.sees_party(self, party: Int) -> Bool { @party is none or @party == party }
 
 pub fn State.parties_seen(self, viewer: Viewer) -> List<Int> {
   @parties.all().keys().filter(party => viewer.sees_party(party))
@@ -88,8 +99,20 @@ pub fn State.own_session(self, tx: Tx, id: SessionId) -> Session {
 }
 
 // ## Entries
-// Only a game master's or the organizer's call comes with a `Staff`.
 
+// This is the only way for a player's query to read an entry.
+pub fn State.lines_seen(self, viewer: Viewer) -> List<Line> {
+  claim if viewer.party is some(own) {
+    every line in result {
+      not line.score.is_secret and line.score.day <= @date_of(viewer, own)
+    }
+  }
+
+  party = viewer.party else return @accepted_lines()
+  knowledge.known_to_players(@accepted_lines(), @date_of(viewer, party))
+}
+
+// Only a game master's or the organizer's call comes with a `Staff`.
 pub fn State.entries_in(self, _staff: Staff, session: SessionId) -> List<(EntryId, Entry)> {
   @entries_of(session)
 }

@@ -34,11 +34,11 @@ test "a game master changes only their own party's seats" with scenarios {
       and e.message == "They already have a seat with Moths."
     expect people.quin.send(Server.seats.add(oars, quin_id)) fails e and e.kind is :forbidden
     ann.send(Server.seats.remove(oars, quin_id))
-    expect people.quin.send(Server.story.so_far()).party == "Moths"
+    expect people.quin.send(Server.story.so_far(none)).party == "Moths"
 
     people.organizer.send(Server.seats.remove(moths, quin_id))
     expect ann.send(Server.seats.add(moths, quin_id)) fails e and e.kind is :forbidden
     people.organizer.send(Server.seats.add(oars, quin_id))
-    expect people.quin.send(Server.story.so_far()).party == "Oars"
+    expect people.quin.send(Server.story.so_far(none)).party == "Oars"
   })
 }

@@ -14,6 +14,8 @@ import ../share/roles
 import ../share/roles { Role }
 import ../share/standings { Score }
 import ./entry { Change, Entry, EntryId }
+import ./knowledge
+import ./knowledge { Line }
 import ./session { Session, SessionId }
 
 // A form shows the message that follows each `where`.
@@ -144,4 +146,12 @@ fn State.entries_of(self, session: SessionId) -> List<(EntryId, Entry)> {
 // The day of one of a session's entries that wouldn't fit if the session became `session`.
 fn State.day_left_out(self, id: SessionId, session: Session) -> Day? {
   @entries_of(id).filter_map(((_, saved)) => saved.day_outside(session)).first()
+}
+
+// All that counts toward the standings.
+fn State.accepted_lines(self) -> List<Line> {
+  @entries.all().to_list().filter_map(((key, saved)) => saved.accepted.map(score => Line {
+    session: EntryId(key).session,
+    score,
+  }))
 }

@@ -1,11 +1,58 @@
-// The campaign as one person may know it.
+// The campaign as one person may know it. The page adds these scores up for whichever day is
+// chosen.
 import server/backend { User }
-import ./state { State }
+import ../share/calendar
+import ../share/calendar { Day }
+import ../share/standings { Score }
+import ./session { SessionId }
+import ./state { State, Viewer }
 
-// `party` is the name of the party whose players see it this way, or none for a game master.
-pub data Story { party: Text? }
+// `session` is none if the reader may not open it.
+pub data Event { score: Score, party: Text, session: SessionId? }
 
-export query so_far(user: User, db: State) -> Story {
-  viewer = db.viewer(user)
-  Story { party: if viewer.party is some(id) { db.party(id).name } else { none } }
+// Where a party has got to.
+pub data Bookmark { key party: Int, name: Text, day: Day }
+
+pub data Story {
+  // The party whose players know it this way, or none if it has everything.
+  party: Text?,
+  first_day: Day,
+  // The day that the board opens on.
+  today: Day,
+  last_day: Day,
+  bookmarks: List<Bookmark>,
+  // In the order of the story.
+  events: List<Event>,
+}
+
+// A game master can pass a party, to get exactly what its players do.
+export query so_far(user: User, db: State, as_party: Int?) -> Story {
+  viewer = db.viewer(user).narrowed_to(as_party)
+  bookmarks = bookmarks_for(db, viewer)
+  events = events_for(db, viewer)
+  last_day = bookmarks.map(it => it.day).max() else 0
+  first_day = (bookmarks.map(it => it.day) + events.map(it => it.score.day)).min() else 0
+  Story {
+    party: if viewer.party is some(id) { db.party(id).name } else { none },
+    first_day: calendar.start_of_month(first_day),
+    today: bookmarks.first_where(it => db.is_run_by(it.party, user.id))?.day else last_day,
+    last_day,
+    bookmarks,
+    events,
+  }
+}
+
+fn bookmarks_for(db: State, viewer: Viewer) -> List<Bookmark> {
+  playing = db.parties_seen(viewer).filter(id => not db.sessions_seen(viewer, id).is_empty())
+  playing.map(id => Bookmark { party: id, name: db.party(id).name, day: db.date_of(viewer, id) })
+}
+
+fn events_for(db: State, viewer: Viewer) -> List<Event> {
+  events = db.lines_seen(viewer).map(line => Event {
+    score: line.score,
+    party: db.party(line.session.party).name,
+    session: if viewer.sees_party(line.session.party) { line.session } else { none },
+  })
+
+  events.sorted_by(event => event.score.day)
 }

@@ -1,9 +1,57 @@
-// The board.
+// The board: a column of names and numerals, with the date beneath.
+import ../../share/standings
+import ../../share/standings { Standing }
+import ../../src/account
 import ../../src/story
+import ./date_control { DateControl, ViewpointSelect, day_shown }
 import ./layout { Shell }
+import ./score_views { FactionName, numeral, signed }
 
-view BoardScreen() at "/" in Shell {
-  live known = await Server.story.so_far()
+view BoardScreen(edit day: Int? = none, edit party: Int? = none) at "/" in Shell {
+  live me = await Server.account.me()
+  live known = await Server.story.so_far(@party)
+  live shown = day_shown(@known, @day)
+  live scores = @known.events.map(event => event.score)
+  live secrets = @scores.filter(score => score.is_secret)
 
-  <main class="flow narrow"><h1>{@known.party else "The Saltmarch"}</h1></main>
+  <title>"Standings"</title>
+  <main class="board">
+    <h1>
+      if @known.party is some(name) {
+        "Standings, as {name} know them"
+      } else {
+        "Standings, secrets and all"
+      }
+    </h1>
+    <ol class="standings" aria-label="Standings">
+      for row in standings.ranking(@scores, @shown) {
+        <StandingRow row={row} in_secret={standings.standing(@secrets, row.faction, @shown)}/>
+      }
+    </ol>
+    if @known.bookmarks.is_empty() {
+      <p class="empty">
+        "The story hasn't begun. The calendar starts to move once a session has been recorded."
+        if @me.is_organizer { <a href="/parties">"Set up the parties"</a> }
+      </p>
+    } else {
+      <DateControl known={@known} chosen={edit @day}/>
+    }
+    if @me.is_game_master { <ViewpointSelect party={edit @party}/> }
+  </main>
+}
+
+view StandingRow(row: Standing, in_secret: Int) {
+  <li>
+    <div>
+      <FactionName faction={row.faction}/>
+      <small>
+        if not row.places.is_empty() {
+          <span>"Holds {row.places.map(place => place.title).join(", ")}"</span>
+        }
+        if not row.places.is_empty() and in_secret != 0 { " · " }
+        if in_secret != 0 { <em>"{signed(in_secret)} in secret"</em> }
+      </small>
+    </div>
+    <strong>{numeral(row.total)}</strong>
+  </li>
 }

@@ -33,6 +33,7 @@ pub view Shell(children: view()) in Layout {
     <header>
       <a class="brand" href="/"><Icon name={icons.anchor}/>"Saltmarch"</a>
       <nav>
+        <a href="/" aria-current={current("")}><Icon name={icons.crown}/>"Board"</a>
         <a href="/sessions" aria-current={current("sessions")}>
           <Icon name={icons.book_open}/>"Sessions"
         </a>

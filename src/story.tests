@@ -1,0 +1,101 @@
+import test_tabs { BrowserTab, becomes_true, css }
+import server/scenarios
+import ../share/standings { score, secret }
+import ./campaign { Cast, cast, moths, oars, played }
+import ./entries
+import ./main { play }
+
+with scenarios
+
+// The Oars have reached 15 Embers, which is day 164, and the Moths have reached Midwinter.
+pub fn two_seasons() -> Cast {
+  people = cast()
+  autumn = played(people.ann, oars, "The siege", 160, 164)
+  for scored in [
+    score(160, :tide_guild, 6), secret(161, :gull_runners, 8), score(164, :ashen_court, -2),
+  ] {
+    people.ann.send(Server.entries.add(autumn, scored))
+  }
+
+  winter = played(people.bo, moths, "The long road", 163, 210)
+  for scored in [score(165, :reed_clans, 20, place: :mirefen), score(210, :tide_guild, 1)] {
+    people.bo.send(Server.entries.add(winter, scored))
+  }
+
+  people.bo.send(Server.entries.add(winter, score(164, :iron_company, 3, place: none)))
+  people
+}
+
+pub fn board(tab: BrowserTab) -> List<Text> { tab.texts(css(".standings li")) }
+
+fn date(tab: BrowserTab) -> Text { tab.texts(css("output")).join("") }
+
+const autumn_for_players: List<Text> = [
+  "Tide Guild Holds Greywater Harbor 6",
+  "Iron Company 3",
+  "Gull Runners 0",
+  "Lantern Order 0",
+  "Reed Clans 0",
+  "Ashen Court −2",
+]
+
+test "a player's board stops at their party's date, and has no secrets in it" with test_tabs {
+  play(() => {
+    tab = two_seasons().pia.open_tab(each("/", "/?day=210", "/?party=1&day=9999999"))
+    expect board(tab) == autumn_for_players
+    expect date(tab) == "15 Embers 412 Late autumn" and tab.is_disabled("Day after")
+    expect tab.texts(css(".bookmarks button")) == ["Oars 15 Embers"]
+    expect not tab.is_visible("Show as")
+
+    tab.click("Day before")
+    expect date(tab) == "14 Embers 412 Late autumn"
+    expect board(tab).has("Iron Company 0") and board(tab).has("Ashen Court 0")
+    tab.type("Day of the story", "159")
+    expect board(tab).has("Tide Guild 0")
+  })
+}
+
+test "a game master's board has the secrets and every day, or just what a party knows"
+    with test_tabs {
+  play(() => {
+    tab = two_seasons().ann.open_tab("/")
+    expect date(tab) == "15 Embers 412 Late autumn"
+    expect board(tab)[..2]
+      == ["Gull Runners Holds Greywater Harbor · +8 in secret 8", "Tide Guild 6"]
+
+    tab.click("Go to where Moths are")
+    expect date(tab) == "1 Longnight 412 Midwinter"
+    expect board(tab)[0] == "Reed Clans Holds Mirefen 20" and board(tab)[2] == "Tide Guild 7"
+
+    tab.type("Show as", "Oars see it")
+    expect board(tab) == autumn_for_players and date(tab) == "15 Embers 412 Late autumn"
+  })
+}
+
+test "a player can't look through another party's eyes" {
+  play(() => {
+    people = two_seasons()
+    expect people.pia.send(Server.story.so_far(moths)) fails e and e.kind is :forbidden
+    expect people.bo.send(Server.story.so_far(oars)) == people.pia.send(Server.story.so_far(none))
+  })
+}
+
+test "an open board follows new entries, and moves on with its party" with test_tabs {
+  play(() => {
+    people = two_seasons()
+    tab = people.pia.open_tab("/")
+    session = played(people.ann, oars, "The morning after", 165, 165)
+    expect becomes_true(2s, () => board(tab)[0] == "Reed Clans Holds Mirefen 20")
+    people.ann.send(Server.entries.add(session, score(165, :reed_clans, -4, place: none)))
+    expect becomes_true(2s, () => board(tab)[0] == "Reed Clans Holds Mirefen 16")
+    expect date(tab) == "16 Embers 412 Late autumn"
+  })
+}
+
+test "before anything has been played, every faction is at zero" with test_tabs {
+  play(() => {
+    tab = cast().pia.open_tab("/")
+    expect tab.texts(css(".standings strong")) == List.filled(6, "0")
+    expect tab.has_text(css("main"), "The story hasn't begun.")
+  })
+}
