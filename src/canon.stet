@@ -1,0 +1,107 @@
+// Finds what a change to the accepted scores would overturn. A session has played who held each of
+// its places on each of its days, both in truth and as far as its players knew.
+import ../share/calendar { Day }
+import ../share/standings { Score, holder }
+import ../share/world { Faction, Place }
+import ./session { Session, SessionId }
+
+// From `day`, a session would have been played under a different holder. If it `is_secret`, only
+// game masters could tell.
+pub data Overturn {
+  party: Int,
+  session: Int,
+  place: Place,
+  day: Day,
+  was: Faction?,
+  becomes: Faction?,
+  is_secret: Bool,
+}
+
+pub fn public(scores: [Score]) -> List<Score> {
+  claim result == scores.filter(score => score.is_secret == false)
+
+  scores.filter(score => not score.is_secret)
+}
+
+spec fn keeps_holder(before: [Score], after: [Score], session: Session, place: Place) -> Bool {
+  every day: Day {
+    if session.first_day <= day <= session.last_day {
+      holder(before, place, day) == holder(after, place, day)
+    }
+  }
+}
+
+// Whether a session still stands as it was played.
+pub spec fn stands(before: [Score], after: [Score], session: Session) -> Bool {
+  every place in session.places {
+    keeps_holder(before, after, session, place)
+      and keeps_holder(public(before), public(after), session, place)
+  }
+}
+
+// An entry's own session is still being written up. So is any earlier one of the same party that
+// ended on the day that it began, since a day's second sitting may change what its first left.
+pub fn is_protected(id: SessionId, session: Session, own_id: SessionId, own: Session) -> Bool {
+  claim if id.party != own_id.party or id.number > own_id.number { result }
+
+  id != own_id
+    and not (id.party == own_id.party
+      and id.number < own_id.number
+      and session.last_day == own.first_day)
+}
+
+// What going from the scores `before` to those `after` would overturn in these sessions.
+pub fn overturned(
+  before: [Score],
+  after: [Score],
+  sessions: [(SessionId, Session)],
+) -> List<Overturn> {
+  claim result.is_empty() == every item in sessions { stands(before, after, item.1) }
+  claim every item in sessions {
+    stands(before, after, item.1)
+      or result.any(it => it.party == item.0.party and it.session == item.0.number)
+  }
+
+  (known_before, known_after) = (public(before), public(after))
+  var found = List<Overturn>()
+  for (id, session) in sessions {
+    for place in session.places {
+      known = first_overturn(known_before, known_after, id, session, place)
+      if known is some(overturn) { found.push(overturn) }
+      truth = first_overturn(before, after, id, session, place)
+      if truth is some(overturn) and truth != known {
+        found.push(Overturn { ..overturn, is_secret: true })
+      }
+    }
+  }
+
+  found
+}
+
+fn first_overturn(
+  before: [Score],
+  after: [Score],
+  id: SessionId,
+  session: Session,
+  place: Place,
+) -> Overturn? {
+  claim (result is none) == keeps_holder(before, after, session, place)
+  claim if result is some(found) { found.party == id.party and found.session == id.number }
+
+  for day in session.first_day..=session.last_day {
+    (was, becomes) = (holder(before, place, day), holder(after, place, day))
+    if was != becomes {
+      return Overturn {
+        party: id.party,
+        session: id.number,
+        place,
+        day,
+        was,
+        becomes,
+        is_secret: false,
+      }
+    }
+  }
+
+  none
+}

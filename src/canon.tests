@@ -1,0 +1,55 @@
+import ../share/standings { score, secret }
+import ./campaign { session_on }
+
+const feast = SessionId { party: 2, number: 1 }
+
+// What would be overturned in a session that was played at the harbor on days 210 to 212.
+fn at_midwinter(before: [Score], after: [Score]) -> List<(Day, Faction?, Faction?, Bool)> {
+  found = overturned(before, after, [(feast, session_on("The feast", 210, 212))])
+  found.map(it => (it.day, it.was, it.becomes, it.is_secret))
+}
+
+test "an earlier gain overturns a session only if it changes who held one of its places" {
+  held = score(100, :tide_guild, 6)
+  expect at_midwinter([held], [held, score(160, :gull_runners, 7)])
+    == [(210, :tide_guild, :gull_runners, false)]
+  expect at_midwinter([held], [held, score(160, :gull_runners, 6)])
+    == [(210, :tide_guild, none, false)]
+  expect at_midwinter([held], [held, score(160, :gull_runners, 5)]).is_empty()
+  expect at_midwinter([held], [held, score(160, :gull_runners, 7, place: :mirefen)]).is_empty()
+}
+
+test "every day of a session counts, and no day outside it" {
+  (held, gain) = (score(100, :tide_guild, 6), score(160, :gull_runners, 7))
+  expect at_midwinter([held], [held, score(212, :gull_runners, 7)])
+    == [(212, :tide_guild, :gull_runners, false)]
+  expect at_midwinter([held], [held, score(213, :gull_runners, 7)]).is_empty()
+
+  retaken = score(210, :tide_guild, 5)
+  expect at_midwinter([held, retaken], [held, retaken, gain]).is_empty()
+  for_one_day = [held, retaken, score(211, :tide_guild, -5), score(212, :tide_guild, 5)]
+  expect at_midwinter(for_one_day, for_one_day + [gain])
+    == [(211, :tide_guild, :gull_runners, false)]
+}
+
+test "a secret can overturn the truth, and telling it can overturn what the players knew" {
+  (held, hidden, told) =
+    (score(100, :tide_guild, 6), secret(160, :gull_runners, 7), score(160, :gull_runners, 7))
+  expect at_midwinter([held], [held, hidden]) == [(210, :tide_guild, :gull_runners, true)]
+  expect at_midwinter([held, hidden], [held, told]) == [(210, :tide_guild, :gull_runners, false)]
+}
+
+test "a party's last sitting is only open to change on the day that the next one begins" {
+  (first, second) = (SessionId { party: 1, number: 1 }, SessionId { party: 1, number: 2 })
+  morning = session_on("Morning", 10, 15)
+  expect not is_protected(first, morning, first, morning)
+  expect not is_protected(first, morning, second, session_on("Evening", 15, 16))
+  expect is_protected(first, morning, second, session_on("Flashback", each(3, 14), 14))
+  expect is_protected(second, session_on("Evening", 15, 15), first, session_on("Noon", 15, 15))
+  expect is_protected(
+    first,
+    morning,
+    SessionId { party: 2, number: 2 },
+    session_on("Rivals", 15, 16),
+  )
+}
