@@ -117,6 +117,23 @@ pub fn State.entries_in(self, _staff: Staff, session: SessionId) -> List<(EntryI
   @entries_of(session)
 }
 
+pub fn State.entry(self, _staff: Staff, id: EntryId) -> Entry {
+  @entries.get(id.key()) else fail calls.not_found("There's no such entry.")
+}
+
+// Oldest first.
+pub fn State.waiting_entries(self, _staff: Staff) -> List<(EntryId, Entry)> {
+  @entries.all_by(it => it.waiting).map(row => (EntryId(row.key()), row.value()))
+}
+
+pub fn State.preview(self, _staff: Staff, id: EntryId, score: Score?) -> List<Overturn> {
+  @overturned_by(id, score)
+}
+
+pub fn State.title_of(self, _staff: Staff, id: SessionId) -> Text {
+  @sessions.get(id.key())?.title else panic("a session stays while an entry or a ruling names it")
+}
+
 pub fn State.own_entry(self, tx: Tx, id: EntryId) -> Entry {
   @check_may_amend(tx, id.session.party)
   @entries.get(id.key()) else fail calls.not_found("There's no such entry.")

@@ -46,6 +46,10 @@ pub fn State.remove_session(edit self, tx: Tx, id: SessionId) {
     fail calls.invalid("This session has entries, so it stays in the record.")
   }
 
+  if @entries.count_by(it => it.at_stake, id.key()) > 0 {
+    fail calls.invalid("A ruling names this session, so it stays in the record.")
+  }
+
   @sessions.remove(id.key())
 }
 
@@ -56,8 +60,12 @@ pub fn State.add_entry(edit self, tx: Tx, session: SessionId, score: Score) {
   @change_entry(tx, id, score)
 }
 
-// With no score, this strikes the entry.
+// With no score, this strikes the entry. A change that would overturn something waits instead.
 pub fn State.change_entry(edit self, tx: Tx, id: EntryId, score: Score?) {
+  spec is_harmless = old @overturned_by(id, score).is_empty()
+  claim if succeeds and is_harmless { @counted(id.key()) == score }
+  claim if not is_harmless { @counted(id.key()) == old @counted(id.key()) }
+
   session = @own_session(tx, id.session)
   if score is some(scored) and not session.covers(scored.day) {
     days = calendar.span(session.first_day, session.last_day)
@@ -65,7 +73,57 @@ pub fn State.change_entry(edit self, tx: Tx, id: EntryId, score: Score?) {
   }
 
   var saved = @entries.get(id.key()) else Entry {}
+  if saved.waiting is not none {
+    fail calls.invalid("This entry is waiting for a ruling. Withdraw that change first.")
+  }
+
   if score == saved.accepted { return }
-  saved.record(Change { score, author_id: tx.user_id, at: tx.now })
+  change = Change { score, author_id: tx.user_id, at: tx.now }
+  if @overturned_by(id, score).is_empty() {
+    saved.settle(change, :recorded)
+  } else {
+    saved.waiting = change
+  }
+
   @entries.put(id.key(), saved)
 }
+
+pub fn State.withdraw(edit self, tx: Tx, id: EntryId) {
+  claim every key: (Int, Int, Int) { @counted(key) == old @counted(key) }
+
+  var saved = @own_entry(tx, id)
+  change = saved.waiting else fail no_longer_waiting()
+  saved.settle(change, :withdrawn)
+  @entries.put(id.key(), saved)
+}
+
+pub fn State.rule_on(edit self, tx: Tx, id: EntryId, is_approved: Bool, reason: Reason) {
+  claim if succeeds and is_approved {
+    @counted(id.key()) == old @entries.row(id.key())?.waiting?.score
+  }
+
+  claim every key: (Int, Int, Int) {
+    (is_approved and key == id.key()) or @counted(key) == old @counted(key)
+  }
+
+  check_organizer(tx)
+  var saved = @entries.get(id.key()) else fail no_longer_waiting()
+  change = saved.waiting else fail no_longer_waiting()
+  at_stake = @overturned_by(id, change.score)
+  saved.settle(change, :ruled(Ruling {
+    is_approved,
+    reason,
+    organizer_id: tx.user_id,
+    at: tx.now,
+    at_stake,
+  }))
+
+  @entries.put(id.key(), saved)
+}
+
+pub fn no_longer_waiting() -> calls.CallError {
+  calls.invalid("That change has already been ruled on, or withdrawn.")
+}
+
+// What an entry adds to the standings.
+spec fn State.counted(self, key: (Int, Int, Int)) -> Score? { @entries.row(key)?.accepted }

@@ -3,26 +3,35 @@ import calls { Edit, Seen }
 import server/backend { Staff, Tx }
 import ../share/standings { Score }
 import ./entry { Entry, EntryId }
+import ./petitions
+import ./petitions { Petition }
 import ./session { SessionId }
 import ./state { State }
 
-pub type Status = accepted | struck
+// `waiting` is for an entry that doesn't count yet. One whose amendment waits is still `accepted`.
+pub type Status = accepted | waiting | rejected | withdrawn | struck
 
-pub data ListedEntry { key id: EntryId, score: Score, status: Status }
+pub data ListedEntry { key id: EntryId, score: Score, status: Status, petition: Petition? }
 
-fn listed(id: EntryId, saved: Entry) -> ListedEntry {
-  ListedEntry {
-    id,
-    score: saved.wording(),
-    status: if saved.accepted is none { :struck } else { :accepted },
+fn listed(db: State, staff: Staff, id: EntryId, saved: Entry) -> ListedEntry {
+  petition = petitions.petition(db, staff, id, saved)
+  ListedEntry { id, score: saved.wording(), status: status_of(saved), petition }
+}
+
+fn status_of(saved: Entry) -> Status {
+  if saved.accepted is not none { return :accepted }
+  if saved.waiting is not none { return :waiting }
+  match saved.history.last()?.outcome {
+    some(:withdrawn) => :withdrawn
+    some(:ruled(ruling)) if not ruling.is_approved => :rejected
+    else => :struck
   }
 }
 
 // In the order of the story.
 export query of_session(staff: Staff, db: State, session: SessionId) -> List<ListedEntry> {
-  db.entries_in(staff, session)
-    .map(((id, saved)) => listed(id, saved))
-    .sorted_by(it => it.score.day)
+  rows = db.entries_in(staff, session).map(((id, saved)) => listed(db, staff, id, saved))
+  rows.sorted_by(it => it.score.day)
 }
 
 // allow(mass-assignment): a game master is meant to set all of a score.
@@ -44,8 +53,8 @@ export mutation amend(
 }
 
 // allow(mass-assignment): what was seen is only compared.
-export mutation strike(_staff: Staff, edit db: State, edit tx: Tx, seen: Seen<ListedEntry>) {
+export mutation strike(staff: Staff, edit db: State, edit tx: Tx, seen: Seen<ListedEntry>) {
   id = seen.value.id
-  seen.check_unchanged(listed(id, db.own_entry(tx, id)))
+  seen.check_unchanged(listed(db, staff, id, db.own_entry(tx, id)))
   db.change_entry(tx, id, none)
 }

@@ -1,6 +1,7 @@
 // An entry, and how it changes over its life.
 import ../share/calendar { Day }
 import ../share/standings { Score }
+import ./canon { Overturn }
 import ./session { Session, SessionId }
 
 // Each session numbers its entries from 1.
@@ -15,33 +16,67 @@ pub fn EntryId.new(key: (Int, Int, Int)) -> EntryId {
 // What a game master asks for. With no score, it strikes the entry from the board.
 pub data Change { score: Score?, author_id: Text, at: Moment }
 
+pub type Reason = Text where it.char_count() <= 500, "Keep the reason to 500 characters."
+
+// `at_stake` is what the organizer was shown that the change would overturn.
+pub data Ruling {
+  is_approved: Bool,
+  reason: Reason,
+  organizer_id: Text,
+  at: Moment,
+  at_stake: List<Overturn>,
+}
+
+// A change is `recorded` if it overturned nothing, and so needed no ruling.
+pub type Outcome = recorded | withdrawn | ruled(Ruling)
+
+pub table Outcome.takes_effect(self) -> Bool {
+  :recorded      => true
+  :withdrawn     => false
+  :ruled(ruling) => ruling.is_approved
+}
+
 // A change that's over and done with. `was` is what counted before it.
-pub data Settled { was: Score?, change: Change }
+pub data Settled { was: Score?, change: Change, outcome: Outcome }
 
 // Only `accepted` counts toward the standings. The history is oldest first.
-pub data Entry { accepted: Score? = none, history: List<Settled> = [] }
+pub data Entry { accepted: Score? = none, waiting: Change? = none, history: List<Settled> = [] }
 
-pub fn Entry.record(edit self, change: Change) {
-  @history.push(Settled { was: @accepted, change })
-  @accepted = change.score
+pub fn Entry.settle(edit self, change: Change, outcome: Outcome) {
+  @history.push(Settled { was: @accepted, change, outcome })
+  @waiting = none
+  if outcome.takes_effect() { @accepted = change.score }
 }
 
 // What the entry says, even if it doesn't count.
 pub fn Entry.wording(self) -> Score {
-  @accepted
-    else @history.filter_map(it => it.change.score).last()
-    else panic("an entry begins with a score")
+  if @accepted is some(score) { return score }
+  if @waiting?.score is some(score) { return score }
+  @history.filter_map(it => it.change.score).last() else panic("an entry begins with a score")
 }
 
-// The entry's day, if it counts on one that `session` doesn't cover.
+// A day that `session` doesn't cover, on which the entry counts or is waiting to.
 pub fn Entry.day_outside(self, session: Session) -> Day? {
-  if @accepted is some(score) and not session.covers(score.day) { score.day } else { none }
+  if @accepted is some(score) and not session.covers(score.day) { return score.day }
+  if @waiting?.score is some(score) and not session.covers(score.day) { return score.day }
+  none
 }
 
-// Whether this is `earlier` after one honest step, which its history tells of.
+// ## For `State.rules`, which compares an entry with how it was `earlier`
+
+pub fn Entry.new_outcome(self, earlier: Entry) -> Outcome? {
+  if @history.size > earlier.history.size { @history.last()?.outcome } else { none }
+}
+
+// Whether a change has begun to wait, or else been settled just as the history says.
 pub fn Entry.follows(self, earlier: Entry) -> Bool {
+  if @waiting is not none {
+    return earlier.waiting is none and @accepted == earlier.accepted and @history == earlier.history
+  }
+
   step = @history.last() else return false
   @history[..@history.size - 1] == earlier.history
     and step.was == earlier.accepted
-    and @accepted == step.change.score
+    and earlier.waiting == (if step.outcome is :recorded { none } else { some(step.change) })
+    and @accepted == (if step.outcome.takes_effect() { step.change.score } else { step.was })
 }

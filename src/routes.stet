@@ -7,6 +7,7 @@ import ./entries
 import ./parties
 import ./people
 import ./reset
+import ./rulings
 import ./seats
 import ./sessions
 import ./state { database }
@@ -26,6 +27,7 @@ pub fn add(edit router: backend.Router) {
   parties.add_routes(edit router)
   people.add_routes(edit router)
   reset.add_routes(edit router)
+  rulings.add_routes(edit router)
   seats.add_routes(edit router)
   sessions.add_routes(edit router)
   story.add_routes(edit router)

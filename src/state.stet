@@ -13,7 +13,9 @@ import ../share/calendar { Day }
 import ../share/roles
 import ../share/roles { Role }
 import ../share/standings { Score }
-import ./entry { Change, Entry, EntryId }
+import ./canon
+import ./canon { Overturn }
+import ./entry { Change, Entry, EntryId, Reason, Ruling }
 import ./knowledge
 import ./knowledge { Line }
 import ./session { Session, SessionId }
@@ -27,6 +29,19 @@ pub type PartyName = Text
 
 pub data Party { name: PartyName, game_master_id: Text }
 
+// These find the entries that are waiting, and those whose rulings name a session.
+pub data EntryIndexes { waiting: store.Index<Moment>, at_stake: store.Index<(Int, Int)> }
+
+pub EntryIndexes is store.Indexes<(Int, Int, Int), Entry> {
+  fn add_keys(edit self, _key: (Int, Int, Int), saved: Entry) {
+    if saved.waiting is some(change) { @waiting.add(change.at) }
+    for step in saved.history {
+      :ruled(ruling) = step.outcome else continue
+      for overturn in ruling.at_stake { @at_stake.add((overturn.party, overturn.session)) }
+    }
+  }
+}
+
 pub type State {
   // By user id. Show these to others, and not email addresses.
   pub names: store.Table<Text, UserName> = store.Table(),
@@ -36,9 +51,11 @@ pub type State {
   pub parties: store.Table<Int, Party> = store.Table(),
 
   // The rest are private. access.stet gives out what each person may see of them.
-  seats: store.Table<Text, Int> = store.Table(),                 // each player's party, by user id
-  sessions: store.Table<(Int, Int), Session> = store.Table(),    // by party and number
-  entries: store.Table<(Int, Int, Int), Entry> = store.Table(),  // by party, session and number
+  seats: store.Table<Text, Int> = store.Table(),               // each player's party, by user id
+  sessions: store.Table<(Int, Int), Session> = store.Table(),  // by party and number
+
+  // By party, session and number.
+  entries: store.Table<(Int, Int, Int), Entry, store.InMemory, EntryIndexes> = store.Table(),
 }
 
 pub State is store.Tables
@@ -94,11 +111,24 @@ pub State is saved_state.Stored {
     )
     tx.guard_rule("only a party's game master changes its sessions", own_sessions)
 
-    own_entries = entries.all_changes(
-      before.entries,
-      ((party, _, _), _, _) => after.may_amend(tx.user_id, tx.role, party),
+    own_entries = entries.all_changes(before.entries, ((party, _, _), old_entry, new_entry) => {
+      is_ruling = new_entry?.new_outcome(old_entry else Entry {}) is some(:ruled(_))
+      if is_ruling { is_organizer } else { after.may_amend(tx.user_id, tx.role, party) }
+    })
+
+    tx.guard_rule(
+      "only a party's game master changes its entries, and only the organizer rules",
+      own_entries,
     )
-    tx.guard_rule("only a party's game master changes its entries", own_entries)
+
+    // This compares the two boards as they really are, so it also catches several entries that only
+    // overturn a session together.
+    canon_is_kept = entries.all_changes(before.entries, (key, old_entry, new_entry) => {
+      new_entry?.new_outcome(old_entry else Entry {}) is not some(:recorded)
+        or after.keeps_canon(before, EntryId(key).session)
+    })
+
+    tx.guard_rule("nothing that's been played is overturned without a ruling", canon_is_kept)
 
     history_is_kept = entries.all_changes(before.entries, (_, old_entry, new_entry) => {
       new_entry is some(changed) and changed.follows(old_entry else Entry {})
@@ -154,4 +184,29 @@ fn State.accepted_lines(self) -> List<Line> {
     session: EntryId(key).session,
     score,
   }))
+}
+
+// What would be overturned if an entry counted as `score`, or with none, didn't count.
+fn State.overturned_by(self, id: EntryId, score: Score?) -> List<Overturn> {
+  own = @sessions.get(id.session.key()) else return []
+  rows = @entries.all().to_list()
+  var changed =
+    rows.filter(((key, _)) => key != id.key()).filter_map(((_, saved)) => saved.accepted)
+  if score is some(scored) { changed.push(scored) }
+  canon.overturned(@accepted_scores(), changed, @protected_from(id.session, own))
+}
+
+fn State.keeps_canon(self, before: State, id: SessionId) -> Bool {
+  own = @sessions.get(id.key()) else return false
+  canon.overturned(before.accepted_scores(), @accepted_scores(), before.protected_from(id, own))
+    .is_empty()
+}
+
+fn State.accepted_scores(self) -> List<Score> { @accepted_lines().map(line => line.score) }
+
+fn State.protected_from(self, own_id: SessionId, own: Session) -> List<(SessionId, Session)> {
+  all = @sessions.all()
+    .to_list()
+    .map((((party, number), session)) => (SessionId { party, number }, session))
+  all.filter(((id, session)) => canon.is_protected(id, session, own_id, own))
 }

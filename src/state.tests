@@ -3,11 +3,14 @@
 
 import ../share/standings { score }
 import ./campaign { session_on }
+import ./entry { Outcome }
 
 const autumn = (1, 1)
 const midwinter = (2, 1)
 const first_entry = (1, 1, 1)
 const second_entry = (1, 1, 2)
+const waiting_entry = (1, 1, 3)
+const coup = score(152, :gull_runners, 9)
 
 // Ann runs party 1, with which Pia plays, and Bo runs party 2.
 fn sample_state() -> State {
@@ -18,14 +21,27 @@ fn sample_state() -> State {
   sample.sessions.insert(autumn, session_on("Autumn", 150, 155))
   sample.sessions.insert(midwinter, session_on("Midwinter", 210, 212))
   record(edit sample, first_entry, score(150, :tide_guild, 6))
+  sample.entries.insert(waiting_entry, Entry { waiting: asked_for(coup) })
   sample
 }
 
 // Changes an entry without any of the mutations' checks.
 fn record(edit db: State, key: (Int, Int, Int), changed: Score?) {
   var saved = db.entries.get(key) else Entry {}
-  saved.record(Change { score: changed, author_id: "ann", at: Moment.epoch() })
+  saved.settle(asked_for(changed), :recorded)
   db.entries.put(key, saved)
+}
+
+fn asked_for(changed: Score?) -> Change {
+  Change { score: changed, author_id: "ann", at: Moment.epoch() }
+}
+
+fn ruled(is_approved: Bool) -> Outcome {
+  :ruled(Ruling { is_approved, reason: "", organizer_id: "olga", at: Moment.epoch(), at_stake: [] })
+}
+
+fn settle(edit db: State, change: Change, outcome: Outcome) {
+  _ = db.entries.update(waiting_entry, saved => saved.settle(change, outcome))
 }
 
 table role_of(user_id: Str) -> Role {
@@ -93,4 +109,36 @@ test "every entry falls on one of its session's days" {
   expect not is_allowed("ann", db => record(edit db, (1, 2, 1), score(150, :tide_guild, 1)))
   expect not is_allowed("ann", db => db.sessions.put(autumn, session_on("Autumn", 151, 155)))
   expect not is_allowed("ann", db => db.sessions.remove(autumn))
+}
+
+test "only the organizer rules, and only on the change that's waiting" {
+  outcome = ruled(each(true, false))
+  expect is_allowed("olga", db => settle(edit db, asked_for(coup), outcome))
+  expect not is_allowed(each("ann", "bo"), db => settle(edit db, asked_for(coup), outcome))
+  expect not is_allowed(
+    "olga",
+    db => settle(edit db, asked_for(score(152, :reed_clans, 9)), outcome),
+  )
+}
+
+test "a change that's rejected or withdrawn changes nothing" {
+  (user_id, outcome) = each(("olga", ruled(false)), ("ann", Outcome.withdrawn))
+  expect is_allowed(user_id, db => settle(edit db, asked_for(coup), outcome))
+  expect not is_allowed(user_id, db => {
+    settle(edit db, asked_for(coup), outcome)
+    _ = db.entries.update(waiting_entry, saved => { saved.accepted = coup })
+  })
+}
+
+test "nothing that's been played is overturned without a ruling" {
+  expect not is_allowed("ann", db => record(edit db, second_entry, coup))
+  expect not is_allowed("ann", db => record(edit db, first_entry, none))
+  expect not is_allowed("ann", db => settle(edit db, asked_for(coup), :recorded))
+
+  half = score(152, :gull_runners, 4)
+  expect is_allowed("ann", db => record(edit db, second_entry, half))
+  expect not is_allowed("ann", db => {
+    record(edit db, second_entry, half)
+    record(edit db, (1, 1, 4), half)
+  })
 }

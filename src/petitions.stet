@@ -1,0 +1,44 @@
+// How a change that needs a ruling is put to game masters and the organizer.
+import server/backend { Staff }
+import ../share/calendar { Day }
+import ../share/standings { Score }
+import ../share/world { Faction, Place }
+import ./canon { Overturn }
+import ./entry { Entry, EntryId }
+import ./session { SessionId }
+import ./state { State }
+
+pub data Handover { place: Place, day: Day, was: Faction?, becomes: Faction?, is_secret: Bool }
+
+pub data AffectedSession { key id: SessionId, party: Text, title: Text, handovers: List<Handover> }
+
+// All that a ruling depends on. `revision` tells a change from the same one that was sent before.
+pub data Petition {
+  key id: EntryId,
+  revision: Int,
+  was: Score?,
+  score: Score?,
+  affected: List<AffectedSession>,
+}
+
+// The entry's waiting change, with what it would overturn as things stand now.
+pub fn petition(db: State, staff: Staff, id: EntryId, saved: Entry) -> Petition? {
+  score = (try saved.waiting).score
+  affected = affected_sessions(db, staff, db.preview(staff, id, score))
+  Petition { id, revision: saved.history.size, was: saved.accepted, score, affected }
+}
+
+// In the order of the story.
+pub fn affected_sessions(db: State, staff: Staff, overturns: [Overturn]) -> List<AffectedSession> {
+  var by_session = Map<(Int, Int), List<Handover>>()
+  for overturn in overturns.sorted_by(it => it.day) {
+    Overturn { party, session, place, day, was, becomes, is_secret } = overturn
+    by_session.get_or_insert((party, session), [])
+      .push(Handover { place, day, was, becomes, is_secret })
+  }
+
+  by_session.map(((party, number), handovers) => {
+    id = SessionId { party, number }
+    AffectedSession { id, party: db.party(party).name, title: db.title_of(staff, id), handovers }
+  })
+}

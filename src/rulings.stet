@@ -1,0 +1,57 @@
+// The changes that wait for the organizer, who approves or rejects each.
+import calls { Seen }
+import server/backend { Staff, Tx }
+import ./account
+import ./entry { Reason }
+import ./petitions
+import ./petitions { Petition }
+import ./state { State }
+
+pub data ListedPetition { petition: Petition, author: Text, at: Moment, party: Text, session: Text }
+
+// Oldest first.
+export query waiting(staff: Staff, db: State) -> List<ListedPetition> {
+  db.waiting_entries(staff).filter_map(((id, saved)) => {
+    change = try saved.waiting
+    ListedPetition {
+      petition: try petitions.petition(db, staff, id, saved),
+      author: account.name_of(db, change.author_id),
+      at: change.at,
+      party: db.party(id.session.party).name,
+      session: db.title_of(staff, id.session),
+    }
+  })
+}
+
+export query count(staff: Staff, db: State) -> Int { db.waiting_entries(staff).size }
+
+// allow(mass-assignment): what was seen is only compared.
+export mutation rule(
+  staff: Staff,
+  edit db: State,
+  edit tx: Tx,
+  seen: Seen<Petition>,
+  is_approved: Bool,
+  reason: Reason,
+) {
+  state.check_organizer(tx)
+  check_as_seen(db, staff, seen)
+  db.rule_on(tx, seen.value.id, is_approved, reason)
+}
+
+// allow(mass-assignment): what was seen is only compared.
+export mutation withdraw(staff: Staff, edit db: State, edit tx: Tx, seen: Seen<Petition>) {
+  _ = db.own_entry(tx, seen.value.id)
+  check_as_seen(db, staff, seen)
+  db.withdraw(tx, seen.value.id)
+}
+
+fn check_as_seen(db: State, staff: Staff, seen: Seen<Petition>) {
+  id = seen.value.id
+  current =
+    petitions.petition(db, staff, id, db.entry(staff, id)) else fail state.no_longer_waiting()
+  seen.check_unchanged(
+    current,
+    message: "This change, or what it would overturn, isn't as it was. Please look again.",
+  )
+}
