@@ -36,6 +36,15 @@
 .points.loss { color: var(--destructive) }
 .uncounted > .score :is(.points, p) { color: var(--muted-foreground); text-decoration: line-through 1px }
 .badge.secret { background: var(--foreground); color: var(--background) }
+.entries > li { flex-wrap: wrap }
+
+/* Rulings */
+.change { display: grid; gap: .5rem }
+.change del { text-decoration: none }
+.stakes { display: grid; gap: .5rem; padding: .75rem 1rem; border-inline-start: 3px solid var(--warning); background: color-mix(in oklab, var(--warning) 9%, var(--background)) }
+.entries > li > .stakes { flex: 1 1 100% }
+.affected { display: grid; gap: .5rem; margin: 0; padding: 0; list-style: none }
+.affected p { display: flex; flex-wrap: wrap; gap: 0 .5rem; align-items: center; font-size: .9rem }
 
 /* Forms */
 dialog.roomy { width: 40rem }

@@ -4,7 +4,7 @@ import server/backend { Staff, Tx }
 import ../share/standings { Score }
 import ./entry { Entry, EntryId }
 import ./petitions
-import ./petitions { Petition }
+import ./petitions { AffectedSession, Petition }
 import ./session { SessionId }
 import ./state { State }
 
@@ -32,6 +32,21 @@ fn status_of(saved: Entry) -> Status {
 export query of_session(staff: Staff, db: State, session: SessionId) -> List<ListedEntry> {
   rows = db.entries_in(staff, session).map(((id, saved)) => listed(db, staff, id, saved))
   rows.sorted_by(it => it.score.day)
+}
+
+// What an entry would overturn if it were saved as `score`. A new entry has no number yet, and
+// an unfinished form has no score.
+// allow(mass-assignment): nothing is saved.
+export query preview(
+  staff: Staff,
+  db: State,
+  session: SessionId,
+  number: Int?,
+  score: Score?,
+) -> List<AffectedSession> {
+  if score is none { return [] }
+  id = EntryId { session, number: number else 0 }
+  petitions.affected_sessions(db, staff, db.preview(staff, id, score))
 }
 
 // allow(mass-assignment): a game master is meant to set all of a score.

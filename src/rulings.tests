@@ -1,14 +1,15 @@
 import calls { Edit, ExportCall }
 import tasks
+import test_tabs { becomes_true, css, wait }
 import server/scenarios { TestClient, kill, start }
 import ../share/calendar { Day }
 import ../share/standings { Score, score, secret, standing }
 import ./campaign { Cast, cast, moths, oars, played }
-import ./entries
+import ./entries { fill_in }
 import ./main { play }
 import ./session { SessionId }
 import ./sessions
-import ./story
+import ./story { board }
 
 with scenarios
 
@@ -170,5 +171,73 @@ test "a session that a ruling names can't be deleted" {
     listed = people.bo.send(Server.sessions.one(feast)).listed
     expect people.bo.send(Server.sessions.remove(Seen.of(listed))) fails e
       and e.message == "A ruling names this session, so it stays in the record."
+  })
+}
+
+// ## Through the page
+
+const feast_is_overturned: List<Text> = [
+  "Moths, session 1: The feast Greywater Harbor on 1 Longnight 412: Tide Guild becomes Gull Runners",
+]
+
+test "a game master is warned, the organizer rules, and the players' board follows" with test_tabs {
+  play(() => {
+    people = harbor_is_held()
+    (ann, quin) = (people.ann.open_tab("/sessions/1/1"), people.quin.open_tab("/"))
+    organizer = people.organizer.open_tab("/rulings")
+    expect organizer.is_visible("Nothing is waiting. The story holds together.")
+
+    fill_in(ann, "A coup", "Gull Runners", "5")
+    expect ann.is_visible("Add entry") and ann.count(css(".affected")) == 0
+    ann.type("Gain or loss", "9")
+    expect ann.texts(css("form .affected li")) == feast_is_overturned
+    ann.click("Send for a ruling")
+    expect ann.texts(css(".entries .affected li")) == feast_is_overturned
+    expect not ann.is_visible("Amend: A coup")
+
+    wait(2s)
+    expect board(quin)[0] == "Tide Guild Holds Greywater Harbor 6"
+    expect organizer.texts(css("nav .badge")) == ["1"]
+    expect organizer.texts(css(".petition h2")) == ["New entry from ann"]
+    expect organizer.texts(css(".affected li")) == feast_is_overturned
+    expect not people.bo.open_tab("/rulings").is_visible("Approve: A coup")
+    organizer.press_in("Reason, for the game masters (optional)", "enter")
+    organizer.click("Approve: A coup")
+    expect becomes_true(2s, () => board(quin)[0] == "Gull Runners Holds Greywater Harbor 9")
+    expect organizer.count(css("nav .badge")) == 0
+  })
+}
+
+test "a rejected or withdrawn entry stays in its session, marked as not counting" with test_tabs {
+  play(() => {
+    people = harbor_is_held()
+    people.ann.send(Server.entries.add(siege, coup()))
+    ann = people.ann.open_tab("/sessions/1/1")
+    people.organizer.open_tab("/rulings").click("Reject: A coup on the docks")
+    row = "+9 A coup on the docks Gull Runners Greywater Harbor 13 Embers 412"
+    expect becomes_true(
+      2s,
+      () => ann.texts(css(".entries > .uncounted > .score")) == ["{row} Rejected"],
+    )
+
+    wait(1s)
+    ann.click("Enter again: A coup on the docks")
+    ann.click("Send for a ruling")
+    ann.click("Withdraw: A coup on the docks")
+    expect ann.texts(css(".entries > .uncounted > .score")) == ["{row} Withdrawn"]
+  })
+}
+
+test "an organizer whose screen has just changed is stopped once" with test_tabs {
+  play(() => {
+    people = harbor_is_held()
+    people.ann.send(Server.entries.add(siege, coup()))
+    tab = people.organizer.open_tab("/rulings")
+    _ = played(people.bo, moths, "The hangover", 213, 213)
+    wait(2s)
+    tab.click("Approve: A coup on the docks")
+    expect tab.has_text(css("body"), "has changed since") and totals(people.bo) == (0, 6)
+    tab.click("Approve: A coup on the docks")
+    expect totals(people.bo) == (9, 6)
   })
 }

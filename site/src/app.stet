@@ -7,6 +7,7 @@ import ./board_screen
 import ./parties_screen
 import ./people_screen
 import ./reset_screens
+import ./rulings_screen
 import ./session_screen
 import ./sessions_screen
 import ./sign_in { SignInForm }

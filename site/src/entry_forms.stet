@@ -1,13 +1,15 @@
 // The forms that score an entry and amend one.
+import calls
 import editing { Draft }
 import widgets/dialog
 import ../../share/calendar
 import ../../share/standings { Score }
 import ../../share/world { Faction, Place }
 import ../../src/entries { ListedEntry }
-import ../../src/session { Session }
+import ../../src/session { Session, SessionId }
 import ../../src/sessions { ListedSession }
-import ./layout { Field, FormButtons }
+import ./layout { Field }
+import ./petition_views { Stakes }
 
 pub view NewEntryForm(listed: ListedSession) {
   var draft = Draft<Score>.blank().preset((edit new) => {
@@ -26,7 +28,12 @@ pub view NewEntryForm(listed: ListedSession) {
     }
   >
     <ScoreFields draft={edit @draft} session={listed.session}/>
-    <footer><button class="primary">"Add entry"</button></footer>
+    <Forecast
+      session={listed.id}
+      number={none}
+      score={effect_of(@draft)}
+      action="Add entry"
+    ></Forecast>
   </form>
 }
 
@@ -44,9 +51,46 @@ pub view AmendEntryDialog(entry: ListedEntry, session: Session, on.close) {
     >
       <h2>"Amend entry"</h2>
       <ScoreFields draft={edit @draft} session={session}/>
-      <FormButtons on.cancel={on.close()}/>
+      <Forecast
+        session={entry.id.session}
+        number={entry.id.number}
+        score={effect_of(@draft)}
+        action="Save"
+      >
+        <button type="button" on.click={on.close()}>"Cancel"</button>
+      </Forecast>
     </form>
   </dialog.Dialog>
+}
+
+// The note is left out, so that typing it doesn't ask the server anything.
+fn effect_of(draft: Draft<Score>) -> Score? {
+  Score {
+    day: try draft.day.value(),
+    faction: try draft.faction.value(),
+    points: try draft.points.value(),
+    place: draft.place.value(),
+    note: "…",
+    is_secret: try draft.is_secret.value(),
+  }
+}
+
+// A form's buttons, below a warning if what's typed would need a ruling. That's only a forecast,
+// since the server decides again as it saves.
+view Forecast(session: SessionId, number: Int?, score: Score?, action: Str, children: view()) {
+  live latest = Server.entries.preview(session, number, score)
+  live shown = calls.keep_previous(@latest)
+  live affected = @shown.value else []
+
+  if not @affected.is_empty() {
+    <div class="stakes" role="status"><Stakes affected={@affected}/></div>
+  }
+  <footer>
+    children()
+    <button class="primary">
+      if @affected.is_empty() { {action} } else { "Send for a ruling" }
+    </button>
+  </footer>
 }
 
 view ScoreFields(edit draft: Draft<Score>, session: Session) {

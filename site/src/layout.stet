@@ -4,6 +4,7 @@ import router
 import widgets/dialog
 import widgets/toasts
 import ../../src/account
+import ../../src/rulings
 import ./sign_in { SignInAgain }
 
 // Goes around every screen.
@@ -38,6 +39,7 @@ pub view Shell(children: view()) in Layout {
           <Icon name={icons.book_open}/>"Sessions"
         </a>
         if @me.is_game_master {
+          <RulingsLink/>
           <a href="/parties" aria-current={current("parties")}>
             <Icon name={icons.users}/>"Parties"
           </a>
@@ -50,6 +52,15 @@ pub view Shell(children: view()) in Layout {
     </header>
     children()
   </div>
+}
+
+view RulingsLink() {
+  live waiting = Server.rulings.count()
+
+  <a href="/rulings" aria-current={current("rulings")}>
+    <Icon name={icons.scale}/>"Rulings"
+    if @waiting is some(count) and count > 0 { <span class="badge warning">"{count}"</span> }
+  </a>
 }
 
 // The `aria-current` of the link to the screens whose path begins with `segment`.

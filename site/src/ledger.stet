@@ -1,10 +1,13 @@
 // A session's entries, as game masters see them.
 import calls
 import widgets/dialog
-import ../../src/entries { ListedEntry }
+import ../../src/entries { ListedEntry, Status }
+import ../../src/petitions { Petition }
+import ../../src/rulings
 import ../../src/session { Session }
 import ../../src/sessions { ListedSession }
 import ./entry_forms { AmendEntryDialog, NewEntryForm }
+import ./petition_views { Stakes }
 import ./score_views { ScoreText }
 
 pub view Ledger(listed: ListedSession, may_amend: Bool) {
@@ -29,17 +32,19 @@ view EntryRow(entry: ListedEntry, session: Session, may_amend: Bool) {
   var is_amending = false
 
   fn strike() {
-    detail = "It will stop counting, and stay in the session's history."
+    detail = "It will stay in the session's history, and stop counting. If that would overturn something already played, it waits for a ruling."
     if await dialog.confirm("Strike “{@note}”?", detail, accept: "Strike", is_destructive: true) {
       await Server.entries.strike(@decision.seen)
     }
   }
 
-  <li class.uncounted={entry.status is not :accepted} tabindex="-1">
+  <li class.uncounted={badge_for(entry.status) is not none} tabindex="-1">
     <ScoreText score={entry.score}>
-      if entry.status is :struck { <span class="badge">"Struck"</span> }
+      if badge_for(entry.status) is some(badge) { <span class="badge">{badge}</span> }
     </ScoreText>
-    if may_amend {
+    if entry.petition is some(petition) {
+      <WaitingChange petition={petition} note={@note} may_withdraw={may_amend}/>
+    } else if may_amend {
       verb = if entry.status is :accepted { "Amend" } else { "Enter again" }
       <button class="ghost small" aria-label="{verb}: {@note}" on.click={@is_amending = true}>
         {verb}
@@ -54,4 +59,40 @@ view EntryRow(entry: ListedEntry, session: Session, may_amend: Bool) {
       <AmendEntryDialog entry={entry} session={session} on.close={@is_amending = false}/>
     }
   </li>
+}
+
+table badge_for(status: Status) -> Str? {
+  :accepted or :waiting => none
+  :rejected             => "Rejected"
+  :withdrawn            => "Withdrawn"
+  :struck               => "Struck"
+}
+
+view WaitingChange(petition: Petition, note: Str, may_withdraw: Bool) {
+  live decision = calls.deciding_on(petition)
+
+  <div class="stakes">
+    <header class="row">
+      <strong>
+        match (petition.was, petition.score) {
+          (none, _) => "This doesn't count yet. It's waiting for a ruling."
+          (_, some(_)) => "This amendment is waiting for a ruling."
+          (_, none) => "Striking this is waiting for a ruling."
+        }
+      </strong>
+      if may_withdraw {
+        <button
+          class="small end"
+          aria-label="Withdraw: {note}"
+          on.click={await Server.rulings.withdraw(@decision.seen)}
+        >
+          "Withdraw"
+        </button>
+      }
+    </header>
+    if petition.was is not none and petition.score is some(score) {
+      <ScoreText score={score}></ScoreText>
+    }
+    <Stakes affected={petition.affected}/>
+  </div>
 }

@@ -1,0 +1,53 @@
+// Shows a change to an entry, and the sessions that it would overturn.
+import icons { Icon }
+import ../../share/calendar
+import ../../share/standings { Score }
+import ../../src/petitions { AffectedSession }
+import ./score_views { FactionName, ScoreText, SecretBadge }
+
+pub table change_name(has_old: Bool, has_new: Bool) -> Str {
+  false | _     => "New entry"
+  true  | true  => "Amendment"
+  true  | false => "Strike"
+}
+
+// What counted before is crossed out.
+pub view ChangeText(was: Score?, score: Score?) {
+  <div class="change">
+    if was is some(old_score) {
+      <del class="uncounted"><ScoreText score={old_score}></ScoreText></del>
+    }
+    if score is some(new_score) { <ScoreText score={new_score}></ScoreText> }
+  </div>
+}
+
+pub view AffectedList(affected: [AffectedSession]) {
+  <ul class="affected">
+    for session in affected {
+      <li>
+        <a href="/sessions/{session.id.party}/{session.id.number}">
+          "{session.party}, session {session.id.number}: {session.title}"
+        </a>
+        for i, handover in session.handovers key i {
+          <p>
+            <span>"{handover.place.title} on {calendar.date(handover.day)}: "</span>
+            <FactionName faction={handover.was}/>
+            <Icon name={icons.arrow_right}/><span class="sr-only">" becomes "</span>
+            <FactionName faction={handover.becomes}/>
+            if handover.is_secret { <SecretBadge/> }
+          </p>
+        }
+      </li>
+    }
+  </ul>
+}
+
+// What a waiting change would do as things stand, which may be nothing by now.
+pub view Stakes(affected: [AffectedSession]) {
+  if affected.is_empty() {
+    <p>"It no longer overturns anything."</p>
+  } else {
+    <p>"It would overturn {affected.size.with_noun("session", "sessions")}:"</p>
+    <AffectedList affected={affected}/>
+  }
+}

@@ -1,0 +1,74 @@
+// The changes that wait for the organizer.
+import calls
+import widgets/relative_time { RelativeTime }
+import widgets/toasts
+import ../../src/account
+import ../../src/rulings { ListedPetition }
+import ./layout { Field, Shell }
+import ./petition_views { ChangeText, Stakes, change_name }
+
+view RulingsScreen() at "/rulings" in Shell {
+  live me = await Server.account.me()
+  live waiting = await Server.rulings.waiting()
+
+  <title>"Rulings"</title>
+  <main class="flow reading">
+    <header>
+      <hgroup>
+        <h1>"Rulings"</h1>
+        <p>"A change that would overturn something already played waits here for the organizer."</p>
+      </hgroup>
+    </header>
+    if @waiting.is_empty() {
+      <p class="empty">"Nothing is waiting. The story holds together."</p>
+    }
+    for listed in @waiting key listed.petition.id {
+      <PetitionCard listed={listed} may_rule={@me.is_organizer}/>
+    }
+  </main>
+}
+
+view PetitionCard(listed: ListedPetition, may_rule: Bool) {
+  live petition = listed.petition
+  live decision = calls.deciding_on(@petition)
+  live note = (@petition.score else @petition.was)?.note else ""
+
+  <article class="card stack petition">
+    <header>
+      <h2>
+        "{change_name(@petition.was is not none, @petition.score is not none)} from {listed.author}"
+      </h2>
+      <small class="muted">
+        <a href="/sessions/{@petition.id.session.party}/{@petition.id.session.number}">
+          "{listed.party}, session {@petition.id.session.number}: {listed.session}"
+        </a>
+        " · "
+        <RelativeTime at={listed.at} is_past={true}/>
+      </small>
+    </header>
+    <ChangeText was={@petition.was} score={@petition.score}/>
+    <div class="stakes"><Stakes affected={@petition.affected}/></div>
+    if may_rule {
+      // A ruling can't be taken back, so Enter in the reason mustn't make one.
+      <form
+        on.submit={
+          await Server.rulings.rule(@decision.seen, form)
+          toasts.show("Your ruling has been recorded.", kind: :success)
+        }
+      >
+        <Field
+          label="Reason, for the game masters (optional)"
+          name="reason"
+          autocomplete="off"
+          on.keydown.enter.prevent={}
+        />
+        <footer>
+          <button name="is_approved" value="false" aria-label="Reject: {@note}">"Reject"</button>
+          <button name="is_approved" value="true" class="primary" aria-label="Approve: {@note}">
+            "Approve"
+          </button>
+        </footer>
+      </form>
+    }
+  </article>
+}
