@@ -45,7 +45,8 @@ const not_for_players = """
   """
 
 const not_for_game_masters = """
-  /_calls/people/* /_calls/parties/* /_calls/rulings/rule except /_calls/people/list /_calls/people/invite
+  /_calls/people/* /_calls/parties/* /_calls/rulings/rule /_calls/sample/*
+  except /_calls/people/list /_calls/people/invite
   /_calls/people/withdraw /_calls/people/set_disabled /_calls/parties/list
   /_calls/parties/game_masters
   """
@@ -81,6 +82,7 @@ fn set_up_party(name: Str) -> Customer {
       "/_calls/people/*",
       "/_calls/parties/*",
       "/_calls/rulings/*",
+      "/_calls/sample/*",
       "/_calls/seats/*",
       "/_calls/sessions/add",
       "/_calls/sessions/amend",

@@ -8,6 +8,7 @@ import ./parties
 import ./people
 import ./reset
 import ./rulings
+import ./sample
 import ./seats
 import ./sessions
 import ./state { database }
@@ -28,6 +29,7 @@ pub fn add(edit router: backend.Router) {
   people.add_routes(edit router)
   reset.add_routes(edit router)
   rulings.add_routes(edit router)
+  sample.add_routes(edit router)
   seats.add_routes(edit router)
   sessions.add_routes(edit router)
   story.add_routes(edit router)

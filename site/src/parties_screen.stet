@@ -2,9 +2,11 @@
 import avatar { Avatar }
 import editing { Draft }
 import icons { Icon }
+import router
 import widgets/dialog
 import ../../src/account
 import ../../src/parties { Details, ListedParty }
+import ../../src/sample
 import ../../src/seats { Player }
 import ./layout { Field, FormButtons, Shell }
 
@@ -28,6 +30,9 @@ view PartiesScreen() at "/parties" in Shell {
     if @listed.is_empty() {
       <p class="empty">
         "There are no parties yet. The organizer adds them, and gives each a game master."
+        if @me.is_organizer {
+          <button on.click={await load_sample()}>"Load a sample campaign"</button>
+        }
       </p>
     }
     <div class="cards">
@@ -37,6 +42,14 @@ view PartiesScreen() at "/parties" in Shell {
     </div>
     if @is_adding { <NewPartyDialog on.close={@is_adding = false}/> }
   </main>
+}
+
+fn load_sample() {
+  detail = "It has four parties, which you'll run until you hand them over. It can't be unloaded, so it's for trying the app out, or for playing on from."
+  if await dialog.confirm("Load the sample campaign?", detail, accept: "Load it") {
+    await Server.sample.load()
+    router.push("/")
+  }
 }
 
 view PartyCard(party: ListedParty, players: [Player], may_edit: Bool) {

@@ -1,0 +1,25 @@
+// Lets the organizer try the app on a campaign that's already under way.
+import calls
+import server/backend { Staff, Tx }
+import ./sample_story
+import ./state { Party, State }
+
+// The organizer runs the sample's parties until they hand them over, so it's all entered under the
+// usual rules.
+export mutation load(_staff: Staff, edit db: State, edit tx: Tx) {
+  state.check_organizer(tx)
+  if db.parties.size() > 0 {
+    fail calls.invalid("The sample can only be loaded while there are no parties.")
+  }
+
+  for i, name in sample_story.parties {
+    db.parties.put(i + 1, Party { name, game_master_id: tx.user_id })
+  }
+
+  for chapter in sample_story.chapters {
+    session = db.add_session(tx, chapter.party, chapter.session)
+    for score in chapter.scores { db.add_entry(tx, session, score) }
+  }
+
+  for (session, score) in sample_story.late_entries { db.add_entry(tx, session, score) }
+}
