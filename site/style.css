@@ -8,8 +8,9 @@
 }
 
 .brand { font-family: var(--font-heading); font-size: 1.2rem }
+h2 { font-family: var(--font-heading); font-size: 1.3rem }
 .account { color: var(--muted-foreground); text-decoration: none }
-.cards { display: grid; gap: 1rem; grid-template-columns: repeat(auto-fill, minmax(min(100%, 22rem), 1fr)) }
+.cards { display: grid; gap: 1rem; grid-template-columns: repeat(auto-fill, minmax(min(100%, 26rem), 1fr)) }
 .seat-form { display: grid; grid-template-columns: minmax(0, 1fr) auto; gap: .5rem; margin-top: auto }
 .reading { max-width: 52rem }
 .recap { font-family: var(--font-heading); font-size: 1.1rem; line-height: 1.6; white-space: pre-line }
@@ -45,12 +46,21 @@
 .entries > li > .stakes { flex: 1 1 100% }
 .affected { display: grid; gap: .5rem; margin: 0; padding: 0; list-style: none }
 .affected p { display: flex; flex-wrap: wrap; gap: 0 .5rem; align-items: center; font-size: .9rem }
+.records { margin: 0; padding: 0; list-style: none }
+.records > li { display: grid; gap: .625rem; padding-block: 1rem }
+.records > li + li { border-top: 1px solid var(--border) }
+.records header { display: flex; flex-wrap: wrap; gap: .25rem .625rem; align-items: baseline }
+.records header small { margin-inline-start: auto }
+.verdict { display: grid; gap: .25rem; margin-inline-start: 3.75rem; overflow-wrap: anywhere }
+nav .badge { padding-inline: .4rem; border-radius: 1rem; background: var(--primary-text); color: var(--background) }
 
 /* Forms */
-dialog.roomy { width: 40rem }
+.reading form { max-width: none }
+dialog.roomy { width: 46rem }
+dialog form { max-width: none }
 .pair { display: grid; gap: 1rem; grid-template-columns: repeat(auto-fit, minmax(min(100%, 15rem), 1fr)) }
 .day-field { display: grid; grid-template-columns: 4rem minmax(0, 1fr) 4.75rem; gap: .25rem }
-.score-fields { display: grid; gap: .75rem; grid-template-columns: repeat(auto-fit, minmax(8.25rem, 1fr)) }
+.score-fields { display: grid; gap: .75rem; grid-template-columns: repeat(auto-fit, minmax(9.5rem, 1fr)) }
 .choices { display: grid; gap: .5rem; grid-template-columns: repeat(auto-fill, minmax(10rem, 1fr)) }
 
 /* Signing in */

@@ -126,6 +126,24 @@ pub fn State.waiting_entries(self, _staff: Staff) -> List<(EntryId, Entry)> {
   @entries.all_by(it => it.waiting).map(row => (EntryId(row.key()), row.value()))
 }
 
+pub fn State.ruled_entries(self, _staff: Staff) -> List<(EntryId, Entry)> {
+  ruled = @entries.all()
+    .to_list()
+    .filter(((_, saved)) => saved.history.any(it => it.outcome is :ruled(_)))
+  ruled.map(((key, saved)) => (EntryId(key), saved))
+}
+
+// The entries that have had a ruling in which this session was at stake.
+pub fn State.entries_at_odds_with(
+  self,
+  _staff: Staff,
+  session: SessionId,
+) -> List<(EntryId, Entry)> {
+  @entries
+    .all_with_key(it => it.at_stake, session.key())
+    .map(row => (EntryId(row.key()), row.value()))
+}
+
 pub fn State.preview(self, _staff: Staff, id: EntryId, score: Score?) -> List<Overturn> {
   @overturned_by(id, score)
 }

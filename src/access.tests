@@ -79,6 +79,7 @@ fn set_up_party(name: Str) -> Customer {
     staff: [copy game_master, copy organizer],  // They may see every party's data.
     staff_only: [
       "/_calls/entries/*",
+      "/_calls/history/*",
       "/_calls/people/*",
       "/_calls/parties/*",
       "/_calls/rulings/*",

@@ -55,7 +55,7 @@ fn load_sample() {
 view PartyCard(party: ListedParty, players: [Player], may_edit: Bool) {
   var is_editing = false
 
-  <article class="card stack party">
+  <div class="card stack party">
     <header class="row">
       <hgroup><h2>{party.details.name}</h2><p>"Run by {party.game_master}"</p></hgroup>
       if may_edit {
@@ -72,7 +72,7 @@ view PartyCard(party: ListedParty, players: [Player], may_edit: Bool) {
     if @is_editing {
       <EditPartyDialog party={party} on.close={@is_editing = false}/>
     }
-  </article>
+  </div>
 }
 
 view Seats(party: ListedParty, players: [Player]) {

@@ -3,6 +3,7 @@ import icons { Icon }
 import ../../share/calendar
 import ../../share/standings { Score }
 import ../../src/petitions { AffectedSession }
+import ../../src/session { SessionId }
 import ./score_views { FactionName, ScoreText, SecretBadge }
 
 pub table change_name(has_old: Bool, has_new: Bool) -> Str {
@@ -21,13 +22,15 @@ pub view ChangeText(was: Score?, score: Score?) {
   </div>
 }
 
+pub view SessionLink(id: SessionId, party: Str, title: Str) {
+  <a href="/sessions/{id.party}/{id.number}">"{party}, session {id.number}: {title}"</a>
+}
+
 pub view AffectedList(affected: [AffectedSession]) {
   <ul class="affected">
     for session in affected {
       <li>
-        <a href="/sessions/{session.id.party}/{session.id.number}">
-          "{session.party}, session {session.id.number}: {session.title}"
-        </a>
+        <SessionLink id={session.id} party={session.party} title={session.title}/>
         for i, handover in session.handovers key i {
           <p>
             <span>"{handover.place.title} on {calendar.date(handover.day)}: "</span>

@@ -1,15 +1,18 @@
-// The changes that wait for the organizer.
+// The changes that wait for the organizer, and the rulings that have been made.
 import calls
 import widgets/relative_time { RelativeTime }
 import widgets/toasts
 import ../../src/account
+import ../../src/history
 import ../../src/rulings { ListedPetition }
+import ./history_views { RecordList }
 import ./layout { Field, Shell }
-import ./petition_views { ChangeText, Stakes, change_name }
+import ./petition_views { ChangeText, SessionLink, Stakes, change_name }
 
 view RulingsScreen() at "/rulings" in Shell {
   live me = await Server.account.me()
   live waiting = await Server.rulings.waiting()
+  live past = await Server.history.rulings()
 
   <title>"Rulings"</title>
   <main class="flow reading">
@@ -25,6 +28,9 @@ view RulingsScreen() at "/rulings" in Shell {
     for listed in @waiting key listed.petition.id {
       <PetitionCard listed={listed} may_rule={@me.is_organizer}/>
     }
+    if not @past.is_empty() {
+      <section><h2>"Past rulings"</h2><RecordList records={@past} names_session={true}/></section>
+    }
   </main>
 }
 
@@ -33,15 +39,13 @@ view PetitionCard(listed: ListedPetition, may_rule: Bool) {
   live decision = calls.deciding_on(@petition)
   live note = (@petition.score else @petition.was)?.note else ""
 
-  <article class="card stack petition">
+  <div class="card stack petition">
     <header>
       <h2>
         "{change_name(@petition.was is not none, @petition.score is not none)} from {listed.author}"
       </h2>
       <small class="muted">
-        <a href="/sessions/{@petition.id.session.party}/{@petition.id.session.number}">
-          "{listed.party}, session {@petition.id.session.number}: {listed.session}"
-        </a>
+        <SessionLink id={@petition.id.session} party={listed.party} title={listed.session}/>
         " · "
         <RelativeTime at={listed.at} is_past={true}/>
       </small>
@@ -70,5 +74,5 @@ view PetitionCard(listed: ListedPetition, may_rule: Bool) {
         </footer>
       </form>
     }
-  </article>
+  </div>
 }

@@ -6,6 +6,7 @@ import ../../share/calendar
 import ../../src/account
 import ../../src/session { SessionId }
 import ../../src/sessions { ListedSession }
+import ./history_views { OverturnNotice, SessionHistory }
 import ./layout { Shell }
 import ./ledger { Ledger }
 import ./session_forms { AmendSessionDialog }
@@ -27,12 +28,14 @@ view SessionScreen(party: Int, number: Int) at "/sessions/{party}/{number}" in S
       if @found.may_amend { <SessionButtons listed={@found.listed}/> }
     </header>
     if not @session.recap.is_blank() { <p class="recap">{@session.recap}</p> }
+    if @me.is_game_master { <OverturnNotice session={@found.listed.id}/> }
     <section>
       <h2>"Gains and losses"</h2>
       if @me.is_game_master {
         <Ledger listed={@found.listed} may_amend={@found.may_amend}/>
       }
     </section>
+    if @me.is_game_master { <SessionHistory session={@found.listed.id}/> }
   </main>
 }
 

@@ -26,7 +26,7 @@ view SessionsScreen() at "/sessions" in Shell {
 view JournalCard(journal: Journal) {
   var is_adding = false
 
-  <article class="card stack journal">
+  <div class="card stack journal">
     <header class="row">
       <hgroup>
         <h2>{journal.name}</h2>
@@ -60,5 +60,5 @@ view JournalCard(journal: Journal) {
     if @is_adding {
       <NewSessionDialog journal={journal} on.close={@is_adding = false}/>
     }
-  </article>
+  </div>
 }
