@@ -14,6 +14,9 @@ h2 { font-family: var(--font-heading); font-size: 1.3rem }
 .seat-form { display: grid; grid-template-columns: minmax(0, 1fr) auto; gap: .5rem; margin-top: auto }
 .reading { max-width: 52rem }
 .recap { font-family: var(--font-heading); font-size: 1.1rem; line-height: 1.6; white-space: pre-line }
+.holdings { display: flex; flex-wrap: wrap; gap: .75rem 2.5rem }
+.holdings dt { font-size: .85rem; font-weight: 400; color: var(--muted-foreground) }
+.holdings dd { display: flex; gap: .5rem; align-items: center; margin: 0; font: 1.15rem var(--font-heading) }
 .numeral { min-width: 1.5rem; font: 1.25rem var(--font-heading); color: var(--muted-foreground); text-align: center }
 
 /* Factions. Each has a color, which is always shown beside its name. */

@@ -42,15 +42,17 @@ pub fn State.amend_session(edit self, tx: Tx, id: SessionId, session: Session) {
 
 pub fn State.remove_session(edit self, tx: Tx, id: SessionId) {
   _ = @own_session(tx, id)
-  if not @entries_of(id).is_empty() {
-    fail calls.invalid("This session has entries, so it stays in the record.")
-  }
-
-  if @entries.count_by(it => it.at_stake, id.key()) > 0 {
-    fail calls.invalid("A ruling names this session, so it stays in the record.")
+  if @reason_to_keep(id) is some(reason) {
+    fail calls.invalid("{reason}, so it stays in the record.")
   }
 
   @sessions.remove(id.key())
+}
+
+fn State.reason_to_keep(self, id: SessionId) -> Str? {
+  if @entries.count_under(id.key()) > 0 { return "This session has entries" }
+  if @entries.count_by(it => it.at_stake, id.key()) > 0 { return "A ruling names this session" }
+  none
 }
 
 // ## Entries

@@ -2,6 +2,8 @@
 import calls { Edit, Seen }
 import server/backend { Staff, Tx, User }
 import ../share/calendar { Day }
+import ../share/standings { Score, holder }
+import ../share/world { Faction, Place }
 import ./account
 import ./session { Session, SessionId }
 import ./state { State }
@@ -18,7 +20,18 @@ pub data Journal {
   may_amend: Bool,
 }
 
-pub data SessionPage { listed: ListedSession, party: Text, may_amend: Bool }
+// Who held one of a session's places on the day before it, and at its end.
+pub data Holding { key place: Place, before: Faction?, after: Faction? }
+
+// The holdings and the scores are those that the reader may know.
+pub data SessionPage {
+  listed: ListedSession,
+  party: Text,
+  holdings: List<Holding>,
+  scores: List<Score>,
+  may_amend: Bool,
+  may_delete: Bool,
+}
 
 // A player gets only their own party's.
 export query journals(user: User, db: State) -> List<Journal> {
@@ -36,12 +49,31 @@ export query journals(user: User, db: State) -> List<Journal> {
 }
 
 export query one(user: User, db: State, id: SessionId) -> SessionPage {
-  session = db.session_seen(db.viewer(user), id)
+  viewer = db.viewer(user)
+  (session, lines) = (db.session_seen(viewer, id), db.lines_seen(viewer))
   SessionPage {
     listed: ListedSession { id, session },
     party: db.party(id.party).name,
+    holdings: holdings(lines.map(line => line.score), session),
+    scores: lines
+      .filter(line => line.session == id)
+      .map(line => line.score)
+      .sorted_by(it => it.day),
     may_amend: db.may_amend(user.id, user.role, id.party),
+    may_delete: db.may_delete(user, id),
   }
+}
+
+fn holdings(scores: [Score], session: Session) -> List<Holding> {
+  session.places.map(place => Holding {
+    place,
+    before: if Day.of(session.first_day - 1) is some(eve) {
+      holder(scores, place, eve)
+    } else {
+      none
+    },
+    after: holder(scores, place, session.last_day),
+  })
 }
 
 // allow(mass-assignment): a game master is meant to set all of a session.

@@ -2,6 +2,7 @@ import test_tabs { css }
 import server/scenarios
 import ./campaign { cast, moths, oars, played, session_on }
 import ./main { play }
+import ./story { two_seasons }
 
 with scenarios
 
@@ -82,5 +83,18 @@ test "a screen that's out of date can't amend or delete a session" {
     ) fails e and e.code == "changed_elsewhere"
     expect ann.send(Server.sessions.remove(Seen.of(ListedSession { id, session: stale }))) fails e
       and e.code == "changed_elsewhere"
+  })
+}
+
+test "a session shows its own scores and who held its places, as its reader knows them"
+    with test_tabs {
+  play(() => {
+    people = two_seasons()
+    (pia, ann) = (people.pia.open_tab("/sessions/1/1"), people.ann.open_tab("/sessions/1/1"))
+    expect pia.texts(css(".holdings div")) == ["Greywater Harbor Nobody becomes Tide Guild"]
+    expect pia.texts(css(".entries .points")) == ["+6", "−2"]
+    expect ann.texts(css(".holdings div")) == ["Greywater Harbor Nobody becomes Gull Runners"]
+    expect ann.texts(css(".entries .points")) == ["+6", "+8", "−2"]
+    expect not ann.is_visible("Delete session")
   })
 }

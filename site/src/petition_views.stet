@@ -1,10 +1,9 @@
 // Shows a change to an entry, and the sessions that it would overturn.
-import icons { Icon }
 import ../../share/calendar
 import ../../share/standings { Score }
 import ../../src/petitions { AffectedSession }
 import ../../src/session { SessionId }
-import ./score_views { FactionName, ScoreText, SecretBadge }
+import ./score_views { ChangeOfHands, ScoreText, SecretBadge }
 
 pub table change_name(has_old: Bool, has_new: Bool) -> Str {
   false | _     => "New entry"
@@ -34,9 +33,7 @@ pub view AffectedList(affected: [AffectedSession]) {
         for i, handover in session.handovers key i {
           <p>
             <span>"{handover.place.title} on {calendar.date(handover.day)}: "</span>
-            <FactionName faction={handover.was}/>
-            <Icon name={icons.arrow_right}/><span class="sr-only">" becomes "</span>
-            <FactionName faction={handover.becomes}/>
+            <ChangeOfHands was={handover.was} becomes={handover.becomes}/>
             if handover.is_secret { <SecretBadge/> }
           </p>
         }

@@ -21,6 +21,13 @@ pub view FactionName(faction: Faction?) {
   }
 }
 
+pub view ChangeOfHands(was: Faction?, becomes: Faction?) {
+  <FactionName faction={was}/>
+  <Icon name={icons.arrow_right}/>
+  <span class="sr-only">" becomes "</span>
+  <FactionName faction={becomes}/>
+}
+
 pub view PointsFigure(points: Int) {
   <span class="points" class.loss={points < 0}>{signed(points)}</span>
 }

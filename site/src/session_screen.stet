@@ -3,12 +3,14 @@ import calls
 import router
 import widgets/dialog
 import ../../share/calendar
+import ../../share/standings { Score }
 import ../../src/account
 import ../../src/session { SessionId }
-import ../../src/sessions { ListedSession }
+import ../../src/sessions { Holding, ListedSession }
 import ./history_views { OverturnNotice, SessionHistory }
 import ./layout { Shell }
 import ./ledger { Ledger }
+import ./score_views { ChangeOfHands, FactionName, ScoreText }
 import ./session_forms { AmendSessionDialog }
 
 view SessionScreen(party: Int, number: Int) at "/sessions/{party}/{number}" in Shell {
@@ -25,41 +27,74 @@ view SessionScreen(party: Int, number: Int) at "/sessions/{party}/{number}" in S
           "{@found.party}, session {number} · {calendar.span(@session.first_day, @session.last_day)}"
         </p>
       </hgroup>
-      if @found.may_amend { <SessionButtons listed={@found.listed}/> }
+      if @found.may_amend {
+        <SessionButtons listed={@found.listed} may_delete={@found.may_delete}/>
+      }
     </header>
     if not @session.recap.is_blank() { <p class="recap">{@session.recap}</p> }
+    <Holdings holdings={@found.holdings}/>
     if @me.is_game_master { <OverturnNotice session={@found.listed.id}/> }
     <section>
       <h2>"Gains and losses"</h2>
       if @me.is_game_master {
         <Ledger listed={@found.listed} may_amend={@found.may_amend}/>
+      } else {
+        <KnownScores scores={@found.scores}/>
       }
     </section>
     if @me.is_game_master { <SessionHistory session={@found.listed.id}/> }
   </main>
 }
 
-view SessionButtons(listed: ListedSession) {
+view Holdings(holdings: [Holding]) {
+  <dl class="holdings">
+    for holding in holdings {
+      <div>
+        <dt>{holding.place.title}</dt>
+        <dd>
+          if holding.before == holding.after {
+            <FactionName faction={holding.after}/>
+          } else {
+            <ChangeOfHands was={holding.before} becomes={holding.after}/>
+          }
+        </dd>
+      </div>
+    }
+  </dl>
+}
+
+view KnownScores(scores: [Score]) {
+  if scores.is_empty() {
+    <p class="empty">"No faction gained or lost, as far as you know."</p>
+  }
+  <ul class="list entries">
+    for i, score in scores key i { <li><ScoreText score={score}></ScoreText></li> }
+  </ul>
+}
+
+view SessionButtons(listed: ListedSession, may_delete: Bool) {
   live decision = calls.deciding_on(listed)
   var is_amending = false
 
   <div class="row">
     <button class="ghost" on.click={@is_amending = true}>"Amend session"</button>
-    <button
-      class="ghost"
-      on.click={
-        if await dialog.confirm(
-          "Delete “{listed.session.title}”?",
-          accept: "Delete",
-          is_destructive: true,
-        ) {
-          await Server.sessions.remove(@decision.seen)
-          router.push("/sessions")
+    if may_delete {
+      <button
+        class="ghost"
+        on.click={
+          if await dialog.confirm(
+            "Delete “{listed.session.title}”?",
+            accept: "Delete",
+            is_destructive: true,
+          ) {
+            await Server.sessions.remove(@decision.seen)
+            router.push("/sessions")
+          }
         }
-      }
-    >
-      "Delete session"
-    </button>
+      >
+        "Delete session"
+      </button>
+    }
   </div>
   if @is_amending {
     <AmendSessionDialog listed={listed} on.close={@is_amending = false}/>
