@@ -101,3 +101,27 @@ pub fn ranking(scores: [Score], day: Day) -> List<Standing> {
 
   rows.sorted_by(row => -row.total)
 }
+
+// The factions that have won or lost anything in a place, with their influence, highest first.
+pub fn contenders(scores: [Score], place: Place, day: Day) -> List<(Faction, Int)> {
+  amounts = Faction.all.map(faction => (faction, influence(scores, place, faction, day)))
+  amounts.filter(((_, amount)) => amount != 0).sorted_by(((_, amount)) => -amount)
+}
+
+// A stretch of days on which a place didn't change hands.
+pub data Reign { holder: Faction?, first_day: Day, last_day: Day }
+
+pub fn reigns(scores: [Score], place: Place, first_day: Day, last_day: Day) -> List<Reign> {
+  here = scores.filter(score => score.place == place)
+  turning_days = here.map(score => score.day).filter(day => first_day < day <= last_day)
+  var found = List<Reign>()
+  var current = Reign { holder: holder(here, place, first_day), first_day, last_day }
+  for day in Set.of(turning_days.sorted()) {
+    next = holder(here, place, day)
+    if next == current.holder { continue }
+    found.push(Reign { ..current, last_day: Day(day - 1) })
+    current = Reign { holder: next, first_day: day, last_day }
+  }
+
+  found + [current]
+}

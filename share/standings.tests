@@ -49,3 +49,24 @@ test "level factions are in alphabetical order, and a loss goes below those with
   ]
   expect rows[0].places.is_empty() and rows[1].places == [:harbor]
 }
+
+// Small numbers, so that drawn scores often meet on a day, in a place and at a tie.
+pub type EarlyDay = Int where 0 <= it <= 9
+pub type FewPoints = Int where -6 <= it <= 6 and it != 0
+
+test "a place's reigns cover each day once, with that day's holder" (
+  drawn: List<(EarlyDay, Faction, FewPoints, Bool)>,
+) {
+  scores = drawn.map(
+    ((day, faction, points, is_here)) => score(
+      day,
+      faction,
+      points,
+      place: if is_here { :harbor } else { :mirefen },
+    )
+  )
+  found = reigns(scores, :harbor, 2, 8)
+  by_day = found.flat_map(reign => List.filled(reign.last_day - reign.first_day + 1, reign.holder))
+  expect by_day == List.filled_by(7, i => holder(scores, :harbor, Day(i + 2)))
+  for i in 1..found.size { expect found[i].holder != found[i - 1].holder }
+}

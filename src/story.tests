@@ -99,3 +99,24 @@ test "before anything has been played, every faction is at zero" with test_tabs 
     expect tab.has_text(css("main"), "The story hasn't begun.")
   })
 }
+
+test "the map and each place's figures follow the date, and what the reader may know"
+    with test_tabs {
+  play(() => {
+    people = two_seasons()
+    (pia, ann) = (people.pia.open_tab("/places"), people.ann.open_tab("/places"))
+    (harbor, contenders) =
+      (css(".places li:first-child .reigns span"), css(".places li:first-child .contenders > span"))
+    expect pia.texts(css(".region.of-tide_guild .place")) == ["Greywater Harbor"]
+    expect pia.count(css(".region.of-nobody")) == 5 and pia.count(harbor) == 2
+    expect pia.texts(contenders) == ["Tide Guild 6", "Ashen Court −2"]
+    expect pia.attribute(css(".reigns .of-tide_guild"), "data-tip")
+      == "Tide Guild, 11–15 Embers 412"
+
+    expect ann.texts(css(".region.of-gull_runners .place")) == ["Greywater Harbor"]
+    expect ann.count(css(".region.of-nobody")) == 5 and ann.count(harbor) == 3
+    ann.click("Go to where Moths are")
+    expect ann.texts(css(".region.of-reed_clans .place")) == ["Mirefen"]
+    expect ann.texts(contenders) == ["Gull Runners 8", "Tide Guild 7", "Ashen Court −2"]
+  })
+}

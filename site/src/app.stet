@@ -6,6 +6,7 @@ import ./account_screen
 import ./board_screen
 import ./parties_screen
 import ./people_screen
+import ./places_screen
 import ./reset_screens
 import ./rulings_screen
 import ./session_screen

@@ -3,6 +3,7 @@ import icons { Icon }
 import router
 import widgets/dialog
 import widgets/toasts
+import widgets/tooltips
 import ../../src/account
 import ../../src/rulings
 import ./sign_in { SignInAgain }
@@ -16,6 +17,7 @@ pub view Layout(children: view()) {
   <div class.signed-out={Server.session_ended}>children()</div>
   <dialog.ConfirmDialog/>
   <toasts.ToastList/>
+  <tooltips.Tooltips/>
 
   // The last title wins, and the screen's may be private.
   if Server.session_ended { <title>"Sign in again"</title> }
@@ -35,6 +37,7 @@ pub view Shell(children: view()) in Layout {
       <a class="brand" href="/"><Icon name={icons.anchor}/>"Saltmarch"</a>
       <nav>
         <a href="/" aria-current={current("")}><Icon name={icons.crown}/>"Board"</a>
+        <a href="/places" aria-current={current("places")}><Icon name={icons.map}/>"Places"</a>
         <a href="/sessions" aria-current={current("sessions")}>
           <Icon name={icons.book_open}/>"Sessions"
         </a>
