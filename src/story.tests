@@ -1,4 +1,4 @@
-import test_tabs { BrowserTab, becomes_true, css }
+import test_tabs { BrowserTab, becomes_true, css, wait }
 import server/scenarios
 import ../share/standings { score, secret }
 import ./campaign { Cast, cast, moths, oars, played }
@@ -118,5 +118,24 @@ test "the map and each place's figures follow the date, and what the reader may 
     ann.click("Go to where Moths are")
     expect ann.texts(css(".region.of-reed_clans .place")) == ["Mirefen"]
     expect ann.texts(contenders) == ["Gull Runners 8", "Tide Guild 7", "Ashen Court −2"]
+  })
+}
+
+test "the chronicle lists what the reader may know, latest first" with test_tabs {
+  play(() => {
+    people = two_seasons()
+    expect people.pia.open_tab("/chronicle").texts(css("tbody tr")) == [
+      "Something happened 15 Embers 412 Ashen Court −2 Greywater Harbor Oars, session 1",
+      "Something happened 15 Embers 412 Iron Company +3 — Moths",
+      "Something happened 11 Embers 412 Tide Guild +6 Greywater Harbor Oars, session 1",
+    ]
+
+    ann = people.ann.open_tab("/chronicle")
+    expect ann.texts(css("tbody .points")) == ["+1", "+20", "−2", "+3", "+8", "+6"]
+    ann.type(css("input[type=search]"), "hidden")
+    wait(1s)
+    expect ann.texts(css("tbody tr")) == [
+      "Something hidden happened Secret 12 Embers 412 Gull Runners +8 Greywater Harbor Oars, session 1",
+    ]
   })
 }

@@ -4,6 +4,7 @@ import site
 import ./layout { Layout }
 import ./account_screen
 import ./board_screen
+import ./chronicle_screen
 import ./parties_screen
 import ./people_screen
 import ./places_screen

@@ -38,6 +38,9 @@ pub view Shell(children: view()) in Layout {
       <nav>
         <a href="/" aria-current={current("")}><Icon name={icons.crown}/>"Board"</a>
         <a href="/places" aria-current={current("places")}><Icon name={icons.map}/>"Places"</a>
+        <a href="/chronicle" aria-current={current("chronicle")}>
+          <Icon name={icons.scroll_text}/>"Chronicle"
+        </a>
         <a href="/sessions" aria-current={current("sessions")}>
           <Icon name={icons.book_open}/>"Sessions"
         </a>

@@ -1,0 +1,96 @@
+// Every accepted entry that the reader may know, to search, filter and sort.
+import fields
+import extra/data_table { DataTable, FilterOption }
+import ../../share/calendar
+import ../../share/calendar { Day }
+import ../../share/world { Faction, Place }
+import ../../src/story { Event }
+import ./layout { Shell }
+import ./score_views { FactionName, PointsFigure, SecretBadge }
+
+data Row {
+  position: Int,
+  day: Day,
+  note: Text,
+  faction: Faction,
+  points: Int,
+  place: Text,
+  party: Text,
+}
+
+Row is fields.Fields
+
+fn row_for(position: Int, event: Event) -> Row {
+  score = event.score
+  Row {
+    position,
+    day: score.day,
+    note: score.note,
+    faction: score.faction,
+    points: score.points,
+    place: score.place?.title else "",
+    party: event.party,
+  }
+}
+
+fn columns() -> List<data_table.Column> {
+  factions = Faction.all.map(it => FilterOption { value: it.name, label: it.title })
+  places = Place.all.map(it => FilterOption { value: it.title, label: it.title })
+  [
+    data_table.column("note", "What happened", cell_class: "wrap"),
+    data_table.column("day", "Day"),
+    data_table.column("faction", "Faction", options: factions),
+    data_table.column("points", "Points"),
+    data_table.column("place", "Place", options: places),
+    data_table.column("party", "Party", filter: true),
+  ]
+}
+
+view ChronicleScreen() at "/chronicle" in Shell {
+  live known = await Server.story.so_far(none)
+  live rows = List.filled_by(@known.events.size, i => row_for(i, @known.events[i]))
+  live table = data_table.table(@rows, row => "{row.position}", columns(), default_sort: "-day")
+
+  <title>"Chronicle"</title>
+  <main class="flow">
+    <header>
+      <hgroup>
+        <h1>"Chronicle"</h1>
+        <p>
+          if @known.party is none {
+            "Every entry that counts, from every party."
+          } else {
+            "All the news that has reached your party by {calendar.date(@known.today)}."
+          }
+        </p>
+      </hgroup>
+    </header>
+    <DataTable table={@table} label="Entries" empty="Nothing has happened yet.">
+      view cell(row, field) {
+        if @known.events.get(row.position) is some(happened) {
+          <Cell happened={happened} field={field}/>
+        }
+      }
+    </DataTable>
+  </main>
+}
+
+view Cell(happened: Event, field: Str) {
+  score = happened.score
+
+  match field {
+    "note" => {
+      "{score.note} "
+      if score.is_secret { <SecretBadge/> }
+    }
+    "day" => "{calendar.date(score.day)}"
+    "faction" => <FactionName faction={score.faction}/>
+    "points" => <PointsFigure points={score.points}/>
+    "place" => <span>{score.place?.title else "—"}</span>
+    else => if happened.session is some(id) {
+      <a href="/sessions/{id.party}/{id.number}">"{happened.party}, session {id.number}"</a>
+    } else {
+      {happened.party}
+    }
+  }
+}
