@@ -98,3 +98,18 @@ test "a session shows its own scores and who held its places, as its reader know
     expect not ann.is_visible("Delete session")
   })
 }
+
+test "the timeline puts each session on its days, and a player's has only their own"
+    with test_tabs {
+  play(() => {
+    people = cast()
+    _ = played(people.ann, oars, "The siege", 162, 167)
+    _ = played(people.bo, moths, "The thaw", 240, 251)
+    tab = people.ann.open_tab("/sessions")
+    expect tab.texts(css(".months span"))
+      == ["Embers 412", "Frost 412", "Longnight 412", "Thaw 413"]
+    expect tab.attribute("The siege, 13–18 Embers 412", "style") == "left: 10%; width: 5%;"
+    expect tab.attribute("The thaw, 1–12 Thaw 413", "style") == "left: 75%; width: 10%;"
+    expect people.pia.open_tab("/sessions").texts(css(".timeline")) == ["Embers 412 Oars 1"]
+  })
+}

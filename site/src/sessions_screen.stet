@@ -4,6 +4,7 @@ import ../../share/calendar
 import ../../src/sessions { Journal }
 import ./layout { Shell }
 import ./session_forms { NewSessionDialog }
+import ./timeline { Timeline }
 
 view SessionsScreen() at "/sessions" in Shell {
   live journals = await Server.sessions.journals()
@@ -14,6 +15,7 @@ view SessionsScreen() at "/sessions" in Shell {
       <hgroup><h1>"Sessions"</h1><p>"What has been played, and when in the story."</p></hgroup>
     </header>
     if @journals.is_empty() { <p class="empty">"There are no parties yet."</p> }
+    <Timeline journals={@journals}/>
     <div class="cards">
       // A game master's own parties come first.
       for journal in @journals.sorted_by(it => not it.may_amend) {
