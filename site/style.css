@@ -39,6 +39,8 @@ h2 { font-family: var(--font-heading); font-size: 1.3rem }
 .points { font-family: var(--font-heading); font-variant-numeric: lining-nums tabular-nums }
 .points.loss { color: var(--destructive) }
 .uncounted > .score :is(.points, p) { color: var(--muted-foreground); text-decoration: line-through 1px }
+td .note { margin-inline-end: .5rem }
+td .points { font-size: 1.1rem }
 .badge.secret { background: var(--foreground); color: var(--background) }
 .entries > li { flex-wrap: wrap }
 

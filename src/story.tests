@@ -139,3 +139,19 @@ test "the chronicle lists what the reader may know, latest first" with test_tabs
     ]
   })
 }
+
+test "a screen that's turned toward the players stays so from the board to the chronicle"
+    with test_tabs {
+  play(() => {
+    tab = two_seasons().ann.open_tab("/")
+    tab.type("Show as", "Oars see it")
+    tab.click("Day before")
+    tab.click("Places")
+    expect tab.texts(css(".region.of-tide_guild .place")) == ["Greywater Harbor"]
+    expect date(tab) == "14 Embers 412 Late autumn"
+    tab.click("Chronicle")
+    expect tab.texts(css("tbody .points")) == ["−2", "+3", "+6"]
+    tab.click("Saltmarch")
+    expect tab.is_visible("Standings, as Oars know them")
+  })
+}

@@ -4,7 +4,9 @@ import extra/data_table { DataTable, FilterOption }
 import ../../share/calendar
 import ../../share/calendar { Day }
 import ../../share/world { Faction, Place }
+import ../../src/account
 import ../../src/story { Event }
+import ./date_control { ViewpointSelect }
 import ./layout { Shell }
 import ./score_views { FactionName, PointsFigure, SecretBadge }
 
@@ -46,8 +48,9 @@ fn columns() -> List<data_table.Column> {
   ]
 }
 
-view ChronicleScreen() at "/chronicle" in Shell {
-  live known = await Server.story.so_far(none)
+view ChronicleScreen(edit party: Int? = none) at "/chronicle" in Shell {
+  live me = await Server.account.me()
+  live known = await Server.story.so_far(@party)
   live rows = List.filled_by(@known.events.size, i => row_for(i, @known.events[i]))
   live table = data_table.table(@rows, row => "{row.position}", columns(), default_sort: "-day")
 
@@ -64,6 +67,7 @@ view ChronicleScreen() at "/chronicle" in Shell {
           }
         </p>
       </hgroup>
+      if @me.is_game_master { <ViewpointSelect party={edit @party}/> }
     </header>
     <DataTable table={@table} label="Entries" empty="Nothing has happened yet.">
       view cell(row, field) {
@@ -80,7 +84,7 @@ view Cell(happened: Event, field: Str) {
 
   match field {
     "note" => {
-      "{score.note} "
+      <span class="note">"{score.note} "</span>
       if score.is_secret { <SecretBadge/> }
     }
     "day" => "{calendar.date(score.day)}"

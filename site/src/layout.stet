@@ -1,11 +1,10 @@
 // What the screens share.
 import icons { Icon }
-import router
 import widgets/dialog
 import widgets/toasts
 import widgets/tooltips
 import ../../src/account
-import ../../src/rulings
+import ./navigation { Navigation, keeping_viewpoint }
 import ./sign_in { SignInAgain }
 
 // Goes around every screen.
@@ -34,23 +33,8 @@ pub view Shell(children: view()) in Layout {
 
   <div class="shell">
     <header>
-      <a class="brand" href="/"><Icon name={icons.anchor}/>"Saltmarch"</a>
-      <nav>
-        <a href="/" aria-current={current("")}><Icon name={icons.crown}/>"Board"</a>
-        <a href="/places" aria-current={current("places")}><Icon name={icons.map}/>"Places"</a>
-        <a href="/chronicle" aria-current={current("chronicle")}>
-          <Icon name={icons.scroll_text}/>"Chronicle"
-        </a>
-        <a href="/sessions" aria-current={current("sessions")}>
-          <Icon name={icons.book_open}/>"Sessions"
-        </a>
-        if @me.is_game_master {
-          <RulingsLink/>
-          <a href="/parties" aria-current={current("parties")}>
-            <Icon name={icons.users}/>"Parties"
-          </a>
-        }
-      </nav>
+      <a class="brand" href={keeping_viewpoint("/")}><Icon name={icons.anchor}/>"Saltmarch"</a>
+      <Navigation is_game_master={@me.is_game_master}/>
       <div class="row">
         <a class="account" href="/account">{@me.name}</a>
         <button class="ghost small" on.click={Server.sign_out("/")}>"Sign out"</button>
@@ -58,20 +42,6 @@ pub view Shell(children: view()) in Layout {
     </header>
     children()
   </div>
-}
-
-view RulingsLink() {
-  live waiting = Server.rulings.count()
-
-  <a href="/rulings" aria-current={current("rulings")}>
-    <Icon name={icons.scale}/>"Rulings"
-    if @waiting is some(count) and count > 0 { <span class="badge warning">"{count}"</span> }
-  </a>
-}
-
-// The `aria-current` of the link to the screens whose path begins with `segment`.
-fn current(segment: Str) -> Str? {
-  if (router.segments().first() else "") == segment { "page" } else { none }
 }
 
 // An input and its label. If what's typed is refused, Stet puts the reason after the label, inside
