@@ -1,5 +1,6 @@
 // Joining, signing in, and a user's own account.
 import calls
+import calls { Edit }
 import server/backend { Password, Session, User }
 import ../share/joining { anyone_may_join }
 import ./account_mail
@@ -10,14 +11,20 @@ pub type UserName = state.UserName
 
 pub fn name_of(db: State, user_id: Str) -> Text { db.names.get(user_id) else "" }
 
-pub data Me { name: Text, is_game_master: Bool, is_organizer: Bool }
+pub data Me { name: UserName, is_game_master: Bool, is_organizer: Bool }
 
 export query me(user: User, db: State) -> Me {
   Me {
-    name: name_of(db, user.id),
+    name: db.names.get(user.id) else panic("every account has a name"),
     is_game_master: roles.is_at_least(user.role, :game_master),
     is_organizer: roles.is_at_least(user.role, :organizer),
   }
+}
+
+export mutation rename(user: User, edit db: State, change: Edit<UserName>) -> UserName {
+  name = change.over(db.names.get(user.id) else fail calls.not_found())
+  db.names.put(user.id, name)
+  name
 }
 
 // The page calls this twice: the first call mails a code, and the second brings it. Without that, a

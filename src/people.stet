@@ -4,6 +4,7 @@
 //
 // Nothing here sets a password or an address, since whoever can do that can sign in as anyone, and
 // read what's private to them. People choose their own passwords, by a link that's mailed to them.
+import calls
 import server/backend { After, Staff, Tx }
 import server/members
 import server/password_reset
@@ -73,6 +74,11 @@ Invitation is backend.Change {
 // Removes someone who hasn't accepted, which ends their link and frees their address.
 export mutation withdraw(staff: Staff, edit db: State, edit tx: Tx, id: Text) {
   members.withdraw_invitation(edit tx, id, members.as_staff(staff), database)
+  if db.parties.all().values().first_where(it => it.game_master_id == id) is some(party) {
+    fail calls.invalid("They run {party.name}. Give that party to someone else first.")
+  }
+
+  if db.seat_of(staff, id) is some(party) { db.unseat(tx, id, party) }
   db.names.remove(id)
 }
 

@@ -2,7 +2,9 @@ import test_tabs { open_tab }
 import server/scenarios { TestClient, anonymous, checkpoint }
 import ./account { mailed_code, signed_in }
 import ./main { play }
+import ./parties
 import ./people
+import ./seats
 import ./reset
 import ../share/roles { Role }
 
@@ -33,9 +35,12 @@ test "the organizer invites a game master, demotes them, and disables them"
 
     ann = signed_in("ann")
     expect ann.send(Server.people.list()).size == 2
-    office.click("Make ann@example.com a player")
+    office.click("Change ann@example.com")
+    office.click("Make a player")
+    office.click("Change role")
     expect ann.send(Server.people.list()) fails e and e.kind is :forbidden
-    office.click("Disable ann@example.com")
+    office.click("Change ann@example.com")
+    office.click("Disable")
     expect ann.send(Server.people.list()) fails e and e.kind is :signed_out
   })
 }
@@ -57,5 +62,21 @@ test "an organizer can disable another, even the first, but not themselves" with
     ann.send(Server.people.set_disabled(id_of(ann, "admin"), true))
     expect first.send(Server.people.list()) fails e and e.kind is :signed_out
     expect ann.send(Server.people.set_disabled(ann_id, true)) fails e and e.kind is :forbidden
+  })
+}
+
+test "an invitation isn't withdrawn while its party would be left with nobody to run it"
+    with scenarios {
+  play(() => {
+    organizer = signed_in("admin")
+    organizer.send(Server.people.invite("Ann", "ann@example.com", :game_master))
+    organizer.send(Server.people.invite("Pia", "pia@example.com", :player))
+    (ann_id, pia_id) = (id_of(organizer, "ann"), id_of(organizer, "pia"))
+    organizer.send(Server.parties.add(parties.Details { name: "Oars", game_master_id: ann_id }))
+    organizer.send(Server.seats.add(1, pia_id))
+    expect organizer.send(Server.people.withdraw(ann_id)) fails e
+      and e.message == "They run Oars. Give that party to someone else first."
+    organizer.send(Server.people.withdraw(pia_id))
+    expect organizer.send(Server.seats.players()).is_empty()
   })
 }
