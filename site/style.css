@@ -8,16 +8,27 @@
 }
 
 .brand { font-family: var(--font-heading); font-size: 1.2rem }
+.account { color: var(--muted-foreground); text-decoration: none; max-width: 7rem; overflow: hidden; text-overflow: ellipsis; white-space: nowrap }
 h2 { font-family: var(--font-heading); font-size: 1.3rem }
-.account { color: var(--muted-foreground); text-decoration: none }
 .cards { display: grid; gap: 1rem; grid-template-columns: repeat(auto-fill, minmax(min(100%, 26rem), 1fr)) }
 .seat-form { display: grid; grid-template-columns: minmax(0, 1fr) auto; gap: .5rem; margin-top: auto }
+.card.stack > header { margin-bottom: 0 }
+.list > li:has(> .avatar) { gap: .75rem; align-items: center }
+.refusal { margin-top: 15vh; text-align: center }
+.refusal h1 { margin-bottom: 1rem; font-weight: 400; text-wrap: balance }
 .reading { max-width: 52rem }
 .recap { font-family: var(--font-heading); font-size: 1.1rem; line-height: 1.6; white-space: pre-line }
 .holdings { display: flex; flex-wrap: wrap; gap: .75rem 2.5rem }
 .holdings dt { font-size: .85rem; font-weight: 400; color: var(--muted-foreground) }
 .holdings dd { display: flex; gap: .5rem; align-items: center; margin: 0; font: 1.15rem var(--font-heading) }
 .numeral { min-width: 1.5rem; font: 1.25rem var(--font-heading); color: var(--muted-foreground); text-align: center }
+
+/* On a tablet, a game master's links only fit on one line without their icons. */
+@media (48rem <= width < 62rem) {
+  .shell > header { padding-inline: 1rem }
+  .shell nav svg { display: none }
+  .account { max-width: 4.5rem }
+}
 
 /* Factions. Each has a color, which is always shown beside its name. */
 .of-ashen_court { --faction: light-dark(#7b5ea7, #b49ae0) }
@@ -33,7 +44,7 @@ h2 { font-family: var(--font-heading); font-size: 1.3rem }
 /* Scores */
 .score { display: flex; flex: 1 1 16rem; gap: 1rem; align-items: baseline; min-width: 0 }
 .score > div { min-width: 0 }
-.score p { overflow-wrap: anywhere }
+.score p { margin: 0; overflow-wrap: anywhere }
 .score small { display: flex; flex-wrap: wrap; gap: .125rem .875rem; align-items: center; margin-top: .125rem; color: var(--muted-foreground) }
 .score > .points { flex: none; width: 2.75rem; font-size: 1.5rem; text-align: end }
 .points { font-family: var(--font-heading); font-variant-numeric: lining-nums tabular-nums }
@@ -43,11 +54,13 @@ td .note { margin-inline-end: .5rem }
 td .points { font-size: 1.1rem }
 .badge.secret { background: var(--foreground); color: var(--background) }
 .entries > li { flex-wrap: wrap }
+.entries .actions { flex: none; gap: 0; margin-inline-start: auto }
 
 /* Rulings */
 .change { display: grid; gap: .5rem }
 .change del { text-decoration: none }
 .stakes { display: grid; gap: .5rem; padding: .75rem 1rem; border-inline-start: 3px solid var(--warning); background: color-mix(in oklab, var(--warning) 9%, var(--background)) }
+.stakes > *, .verdict > * { margin: 0 }
 .entries > li > .stakes { flex: 1 1 100% }
 .affected { display: grid; gap: .5rem; margin: 0; padding: 0; list-style: none }
 .affected p { display: flex; flex-wrap: wrap; gap: 0 .5rem; align-items: center; font-size: .9rem }

@@ -1,5 +1,6 @@
 import test_tabs { css }
 import server/scenarios
+import ../share/calendar { Day }
 import ./campaign { cast, moths, oars, played, session_on }
 import ./main { play }
 import ./story { two_seasons }
@@ -25,7 +26,10 @@ test "a game master records a session, amends it and deletes it" with test_tabs 
     expect tab.is_visible("Oars, session 1 · 12–15 Embers 412")
 
     tab.click("Amend session")
+    tab.type("Last day: month", "Longnight")
+    expect tab.has_text(css(".alert"), "That's 60 days on.")
     tab.type("Last day: month", "Frost")
+    expect tab.count(css(".alert")) == 0
     tab.click("Save")
     expect tab.is_visible("Oars, session 1 · 12 Embers – 15 Frost 412")
 
@@ -111,5 +115,19 @@ test "the timeline puts each session on its days, and a player's has only their 
     expect tab.attribute("The siege, 13–18 Embers 412", "style") == "left: 10%; width: 5%;"
     expect tab.attribute("The thaw, 1–12 Thaw 413", "style") == "left: 75%; width: 10%;"
     expect people.pia.open_tab("/sessions").texts(css(".timeline")) == ["Embers 412 Oars 1"]
+  })
+}
+
+test "a long journal shows its latest sessions, until the rest are asked for" with test_tabs {
+  play(() => {
+    people = cast()
+    for day in 1..=7 {
+      _ = played(people.ann, oars, "A day out", Day(day), Day(day))
+    }
+
+    tab = people.pia.open_tab("/sessions")
+    expect tab.texts(css(".numeral")) == ["7", "6", "5", "4", "3"]
+    tab.click("Show 2 earlier sessions")
+    expect tab.count(css(".numeral")) == 7
   })
 }

@@ -1,5 +1,6 @@
 // The page. Each screen is a view with an address, in one of the files that's imported here.
 import calls { CallError }
+import router
 import site
 import ./layout { Layout }
 import ./account_screen
@@ -24,8 +25,10 @@ view ErrorPage(error: CallError) at else in Layout {
     if error.kind is :signed_out and not Server.session_ended {
       <SignInForm/>
     } else {
-      <h1>{error.message}</h1>
-      <a href="/">"Go to the board"</a>
+      <div class="refusal">
+        <h1>{error.message}</h1>
+        if router.url != "/" { <a href="/">"Go to the board"</a> }
+      </div>
     }
   </main>
 }

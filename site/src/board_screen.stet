@@ -45,8 +45,10 @@ view StandingRow(row: Standing, in_secret: Int) {
     <div>
       <FactionName faction={row.faction}/>
       <small>
-        if not row.places.is_empty() {
-          <span>"Holds {row.places.map(place => place.title).join(", ")}"</span>
+        if row.places.size > 3 {
+          "Holds {row.places.size} places"
+        } else if not row.places.is_empty() {
+          "Holds {row.places.map(place => place.title).join(", ")}"
         }
         if not row.places.is_empty() and in_secret != 0 { " · " }
         if in_secret != 0 { <em>"{signed(in_secret)} in secret"</em> }

@@ -8,9 +8,10 @@ input { width: 100% }
 /* The margin is half of the slider's thumb, so that a pin is under the thumb on its day. */
 .pins { position: relative; height: .375rem; margin: -.25rem .5rem 0 }
 .pins span { position: absolute; translate: -50%; border: .25rem solid transparent; border-top: 0; border-bottom: .375rem solid var(--muted-foreground) }
+.pins .current { border-bottom-color: var(--primary-text) }
 
-.bookmarks { display: flex; flex-wrap: wrap; justify-content: center; gap: .25rem }
-.bookmarks button { display: grid; gap: 0; height: auto; padding-block: .25rem }
+.bookmarks { display: flex; flex-wrap: wrap; justify-content: center; gap: .125rem; margin-top: .375rem }
+.bookmarks button { display: grid; gap: 0; height: auto; padding: .25rem .375rem }
 
 .viewpoint { display: flex; gap: .5rem; align-items: center; justify-content: center; white-space: nowrap; font-weight: 400; color: var(--muted-foreground) }
 .viewpoint select { width: auto; min-width: 0 }

@@ -55,7 +55,11 @@ pub view DateControl(known: Story, edit chosen: Int?) {
     />
     <div class="pins" aria-hidden="true">
       for bookmark in known.bookmarks {
-        <span style.left="{position(known, bookmark.day)}%"></span>
+        <span
+          class.current={@day == bookmark.day}
+          data-tip={bookmark.name}
+          style.left="{position(known, bookmark.day)}%"
+        ></span>
       }
     </div>
     <div class="bookmarks">

@@ -45,15 +45,17 @@ view EntryRow(entry: ListedEntry, session: Session, may_amend: Bool) {
     if entry.petition is some(petition) {
       <WaitingChange petition={petition} note={@note} may_withdraw={may_amend}/>
     } else if may_amend {
-      verb = if entry.status is :accepted { "Amend" } else { "Enter again" }
-      <button class="ghost small" aria-label="{verb}: {@note}" on.click={@is_amending = true}>
-        {verb}
-      </button>
-      if entry.status is :accepted {
-        <button class="ghost small" aria-label="Strike: {@note}" on.click={await strike()}>
-          "Strike"
+      <div class="row actions">
+        verb = if entry.status is :accepted { "Amend" } else { "Enter again" }
+        <button class="ghost small" aria-label="{verb}: {@note}" on.click={@is_amending = true}>
+          {verb}
         </button>
-      }
+        if entry.status is :accepted {
+          <button class="ghost small" aria-label="Strike: {@note}" on.click={await strike()}>
+            "Strike"
+          </button>
+        }
+      </div>
     }
     if @is_amending {
       <AmendEntryDialog entry={entry} session={session} on.close={@is_amending = false}/>

@@ -11,4 +11,6 @@ small, dd { color: var(--muted-foreground) }
 
 .contenders { display: flex; flex-wrap: wrap; gap: 0 1.25rem; margin: 0 }
 .factions { display: grid; gap: 1rem 2rem; grid-template-columns: repeat(auto-fill, minmax(min(100%, 18rem), 1fr)) }
-dd { margin: 0 }
+.months { display: grid; gap: 1rem; grid-template-columns: repeat(auto-fill, minmax(7.5rem, 1fr)) }
+dt { font: 1.1rem var(--font-heading); color: var(--foreground) }
+li h2, dd { margin: 0 }

@@ -1,6 +1,6 @@
 // Who holds each place on the chosen day, who is close behind, and how it has changed hands.
 import ../../share/calendar
-import ../../share/calendar { Day }
+import ../../share/calendar { Day, Month }
 import ../../share/standings
 import ../../share/standings { Score }
 import ../../share/world { Faction, Place }
@@ -50,6 +50,17 @@ view PlacesScreen(edit day: Int? = none, edit party: Int? = none) at "/places" i
       <dl class="factions">
         for faction in Faction.all {
           <div><dt><FactionName faction={faction}/></dt><dd>{faction.about}</dd></div>
+        }
+      </dl>
+    </section>
+    <section>
+      <h2>"The calendar"</h2>
+      <p class="muted">
+        "The Lantern Order counts eight months of thirty days. Each feast falls on the first of its month."
+      </p>
+      <dl class="months">
+        for month in Month.all {
+          <div><dt>{month.title}</dt><dd>{month.feast else "Early {month.season.name}"}</dd></div>
         }
       </dl>
     </section>

@@ -3,6 +3,7 @@ import editing { Draft }
 import router
 import widgets/dialog
 import ../../share/calendar
+import ../../share/calendar { Day }
 import ../../share/world { Place }
 import ../../src/session { Session }
 import ../../src/sessions { Journal, ListedSession }
@@ -25,7 +26,10 @@ pub view NewSessionDialog(journal: Journal, on.close) {
       }
     >
       <h2>"A new session for {journal.name}"</h2>
-      <SessionFields draft={edit @draft}/>
+      <SessionFields
+        draft={edit @draft}
+        reached={if journal.sessions.is_empty() { none } else { journal.today }}
+      />
       <FormButtons on.cancel={on.close()}/>
     </form>
   </dialog.Dialog>
@@ -44,13 +48,14 @@ pub view AmendSessionDialog(listed: ListedSession, on.close) {
       }
     >
       <h2>"Amend session {listed.id.number}"</h2>
-      <SessionFields draft={edit @draft}/>
+      <SessionFields draft={edit @draft} reached={listed.session.last_day}/>
       <FormButtons on.cancel={on.close()}/>
     </form>
   </dialog.Dialog>
 }
 
-view SessionFields(edit draft: Draft<Session>) {
+// `reached` is a day that the players are known to have got to.
+view SessionFields(edit draft: Draft<Session>, reached: Day?) {
   <Field label="Title" value={edit @draft.title} required autofocus/>
   <div class="pair">
     <DayField
@@ -64,6 +69,11 @@ view SessionFields(edit draft: Draft<Session>) {
     <small class="muted">
       "Once it's saved, your players can read every public entry up to {calendar.date(last_day)}."
     </small>
+    if reached is some(day) and last_day - day > calendar.days_in_month {
+      <p class="alert warning">
+        "That's {last_day - day} days on. Check the month and the year, since what players have read can't be taken back."
+      </p>
+    }
   }
   <fieldset class="choices" form-part={edit @draft.places}>
     <legend>"Where did it matter who was in charge?"</legend>

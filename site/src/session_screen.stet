@@ -77,7 +77,7 @@ view SessionButtons(listed: ListedSession, may_delete: Bool) {
   var is_amending = false
 
   <div class="row">
-    <button class="ghost" on.click={@is_amending = true}>"Amend session"</button>
+    <button on.click={@is_amending = true}>"Amend session"</button>
     if may_delete {
       <button
         class="ghost"

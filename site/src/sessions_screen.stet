@@ -25,7 +25,11 @@ view SessionsScreen() at "/sessions" in Shell {
   </main>
 }
 
+const sessions_at_first = 5
+
 view JournalCard(journal: Journal) {
+  var shows_all = false
+  live folded = if @shows_all { 0 } else { max(0, journal.sessions.size - sessions_at_first) }
   var is_adding = false
 
   <div class="card stack journal">
@@ -46,7 +50,7 @@ view JournalCard(journal: Journal) {
     </header>
     if journal.sessions.is_empty() { <p class="muted">"They haven't played yet."</p> }
     <ol class="list">
-      for listed in journal.sessions.reversed() {
+      for listed in journal.sessions[@folded..].reversed() {
         session = listed.session
         <li>
           <span class="numeral">"{listed.id.number}"</span>
@@ -59,6 +63,11 @@ view JournalCard(journal: Journal) {
         </li>
       }
     </ol>
+    if @folded > 0 {
+      <button class="ghost small" on.click={@shows_all = true}>
+        "Show {@folded.with_noun("earlier session", "earlier sessions")}"
+      </button>
+    }
     if @is_adding {
       <NewSessionDialog journal={journal} on.close={@is_adding = false}/>
     }

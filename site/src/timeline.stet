@@ -20,7 +20,7 @@ pub view Timeline(journals: [Journal]) {
   day_count = F64(@months.size * days_in_month)
 
   <div class="timeline" role="region" aria-label="Timeline" tabindex="0">
-    <div class="sheet" style.min-width="{7 + @months.size * 9}rem">
+    <div class="sheet" style.min-width="{7 + @months.size * 7}rem">
       <div class="lane">
         <strong></strong>
         <div class="months">
