@@ -1,7 +1,7 @@
 // Finds what a change to the accepted scores would overturn. A session has played who held each of
 // its places on each of its days, both in truth and as far as its players knew.
 import ../share/calendar { Day }
-import ../share/standings { Score, holder }
+import ../share/standings { Score, holder, influence }
 import ../share/world { Faction, Place }
 import ./session { Session, SessionId }
 
@@ -63,9 +63,11 @@ pub fn overturned(
   }
 
   (known_before, known_after) = (public(before), public(after))
+  changed = changed_scores(before, after) + changed_scores(known_before, known_after)
   var found = List<Overturn>()
   for (id, session) in sessions {
     for place in session.places {
+      if not reaches(changed, place, session.last_day) { continue }
       known = first_overturn(known_before, known_after, id, session, place)
       if known is some(overturn) { found.push(overturn) }
       truth = first_overturn(before, after, id, session, place)
@@ -76,6 +78,95 @@ pub fn overturned(
   }
 
   found
+}
+
+// The scores in both lists, apart from those that they both begin with and both end with. Most
+// changes can't reach most sessions, and this spares working through those day by day.
+fn changed_scores(before: [Score], after: [Score]) -> List<Score> {
+  claim every place: Place {
+    every day: Day {
+      reaches(result, place, day) or holder(before, place, day) == holder(after, place, day)
+    }
+  }
+
+  shortest = min(before.size, after.size)
+  var start = 0, end = 0
+  while start < shortest and before[start] == after[start] {
+    invariant before[..start] == after[..start]
+
+    start += 1
+  }
+
+  while start + end < shortest and before[before.size - 1 - end] == after[after.size - 1 - end] {
+    invariant before[before.size - end..] == after[after.size - end..]
+
+    end += 1
+  }
+
+  (removed, added) = (before[start..before.size - end], after[start..after.size - end])
+  changed = removed + added
+  prove every place: Place {
+    every day: Day {
+      reaches(changed, place, day) or holder(before, place, day) == holder(after, place, day)
+    }
+  } by {
+    if not reaches(changed, place, day) {
+      middles_out_of_reach(
+        before,
+        after,
+        before[..start],
+        removed,
+        added,
+        before[before.size - end..],
+        place,
+        day,
+      )
+    }
+  }
+
+  changed
+}
+
+fn reaches(scores: [Score], place: Place, day: Day) -> Bool {
+  scores.any(it => it.place == place and it.day <= day)
+}
+
+proof fn middles_out_of_reach(
+  before: [Score],
+  after: [Score],
+  head: [Score],
+  removed: [Score],
+  added: [Score],
+  tail: [Score],
+  place: Place,
+  day: Day,
+) {
+  require before == head + removed + tail and after == head + added + tail
+  require not reaches(removed, place, day) and not reaches(added, place, day)
+  claim holder(before, place, day) == holder(after, place, day)
+
+  prove every faction: Faction {
+    influence(before, place, faction, day) == influence(after, place, faction, day)
+  } by {
+    middle_adds_nothing(before, head, removed, tail, place, faction, day)
+    middle_adds_nothing(after, head, added, tail, place, faction, day)
+  }
+}
+
+proof fn middle_adds_nothing(
+  whole: [Score],
+  head: [Score],
+  middle: [Score],
+  tail: [Score],
+  place: Place,
+  faction: Faction,
+  day: Day,
+) {
+  require whole == head + middle + tail and not reaches(middle, place, day)
+  claim influence(whole, place, faction, day)
+    == influence(head, place, faction, day) + influence(tail, place, faction, day)
+
+  prove influence(middle, place, faction, day) == 0
 }
 
 fn first_overturn(

@@ -189,10 +189,9 @@ fn State.accepted_lines(self) -> List<Line> {
 // What would be overturned if an entry counted as `score`, or with none, didn't count.
 fn State.overturned_by(self, id: EntryId, score: Score?) -> List<Overturn> {
   own = @sessions.get(id.session.key()) else return []
-  rows = @entries.all().to_list()
-  var changed =
-    rows.filter(((key, _)) => key != id.key()).filter_map(((_, saved)) => saved.accepted)
+  var changed = @entries.all().before(id.key()).values().filter_map(saved => saved.accepted)
   if score is some(scored) { changed.push(scored) }
+  changed += @entries.all().after(id.key()).values().filter_map(saved => saved.accepted)
   canon.overturned(@accepted_scores(), changed, @protected_from(id.session, own))
 }
 
@@ -202,7 +201,9 @@ fn State.keeps_canon(self, before: State, id: SessionId) -> Bool {
     .is_empty()
 }
 
-fn State.accepted_scores(self) -> List<Score> { @accepted_lines().map(line => line.score) }
+fn State.accepted_scores(self) -> List<Score> {
+  @entries.all().values().filter_map(saved => saved.accepted)
+}
 
 fn State.protected_from(self, own_id: SessionId, own: Session) -> List<(SessionId, Session)> {
   all = @sessions.all()

@@ -1,0 +1,96 @@
+#!/usr/bin/env python3
+"""Plays three years of weekly games through the built server, and checks its totals and its speed."""
+import http.client, json, os, random, socket, subprocess, sys, tempfile, time, uuid
+
+SESSIONS_EACH = 150
+ENTRIES_EACH = 5
+FACTIONS = ["ashen_court", "gull_runners", "iron_company", "lantern_order", "reed_clans", "tide_guild"]
+PLACES = ["harbor", "crown_hill", "salt_road", "mirefen", "old_light", "cinderdeep"]
+
+
+class Client:
+    def __init__(self, port):
+        self.connection = http.client.HTTPConnection("127.0.0.1", port, timeout=30)
+        self.headers = {"content-type": "application/json", "origin": f"http://127.0.0.1:{port}"}
+        self.slowest = 0
+
+    def call(self, name, **arguments):
+        started = time.monotonic()
+        headers = {**self.headers, "idempotency-key": str(uuid.uuid4())}
+        self.connection.request("POST", f"/_calls/{name}", json.dumps(arguments), headers)
+        reply = self.connection.getresponse()
+        body = reply.read()
+        assert reply.status < 300, (name, reply.status, body)
+        if cookie := reply.getheader("set-cookie"):
+            self.headers["cookie"] = cookie.split(";")[0]
+        self.slowest = max(self.slowest, time.monotonic() - started)
+        return json.loads(body) if body else None
+
+
+def play(client):
+    """Returns the scores that should count: all that were sent, less those that were rejected."""
+    dice, sent = random.Random(412), {}
+    [organizer] = client.call("parties/game_masters")
+    for party in range(1, 5):
+        client.call("parties/add", details={"name": f"Party {party}", "game_master_id": organizer["id"]})
+
+    for week in range(SESSIONS_EACH):
+        for party in range(1, 5):
+            first_day, places = week * 6 + party * 2, dice.sample(PLACES, 2)
+            session = {"title": "A session", "first_day": first_day, "last_day": first_day + 3, "places": places, "recap": ""}
+            session_id = client.call("sessions/add", party=party, session=session)
+            for number in range(ENTRIES_EACH):
+                score = {
+                    "day": first_day + dice.randrange(4),
+                    "faction": dice.choice(FACTIONS),
+                    "points": dice.choice([-3, -2, -1, 1, 2, 3, 4]),
+                    "place": dice.choice(places),
+                    "note": f"Entry {week}.{party}.{number}",
+                    "is_secret": dice.random() < 0.2,
+                }
+                client.call("entries/add", session=session_id, score=score)
+                sent[score["note"]] = score
+
+        while waiting := client.call("rulings/waiting"):
+            petition, is_approved = waiting[0]["petition"], dice.random() < 0.5
+            client.call("rulings/rule", seen=petition, is_approved=is_approved, reason="")
+            if not is_approved:
+                del sent[petition["score"]["note"]]
+    return sent
+
+
+def check(client):
+    client.call("account/sign_in", email="organizer@example.com", password="a-long-password")
+    client.slowest = 0
+    counted = play(client)
+    story = client.call("story/so_far", as_party=None)
+    assert {event["score"]["note"]: event["score"] for event in story["events"]} == counted
+
+    # A change on the first day is the most work, since it may overturn every later session.
+    upset = {"day": 2, "faction": "reed_clans", "points": 99, "place": "harbor", "note": "An upset", "is_secret": False}
+    client.call("entries/add", session={"party": 1, "number": 1}, score=upset)
+    [listed] = client.call("rulings/waiting")
+    assert len(listed["petition"]["affected"]) > 100
+    print(f"{len(counted)} entries count, and the slowest call took {client.slowest:.2f} s")
+    assert client.slowest < 5
+
+
+def wait_for(port):
+    for _ in range(200):
+        with socket.socket() as probe:
+            if probe.connect_ex(("127.0.0.1", port)) == 0:
+                return
+        time.sleep(0.1)
+    sys.exit("the server didn't start")
+
+
+port = int(os.environ["PORT"])
+with tempfile.TemporaryDirectory() as folder:
+    settings = {"DATA": f"{folder}/data", "ADMIN_EMAIL": "organizer@example.com", "ADMIN_PASSWORD": "a-long-password"}
+    server = subprocess.Popen([os.environ["PROGRAM"]], env={**os.environ, **settings}, stdout=subprocess.DEVNULL, stderr=subprocess.DEVNULL)
+    try:
+        wait_for(port)
+        check(Client(port))
+    finally:
+        server.terminate()
+        server.wait()
