@@ -43,6 +43,13 @@ pub fn State.party(self, id: Int) -> Party {
   @parties.get(id) else fail calls.not_found("There's no such party.")
 }
 
+pub fn State.is_run_by(self, party: Int, user_id: Str) -> Bool {
+  // The rules and the code both call this, so only this claim would notice a mistake in it.
+  claim result == (@parties.row(party) is some(row) and row.game_master_id == user_id)
+
+  @parties.get(party)?.game_master_id == user_id
+}
+
 pub fn State.seat_of(self, _staff: Staff, player_id: Str) -> Int? { @seats.get(player_id) }
 
 pub fn State.may_seat(self, user_id: Str, role: Int, party: Int) -> Bool {

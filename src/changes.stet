@@ -59,6 +59,7 @@ fn State.reason_to_keep(self, id: SessionId) -> Str? {
 
 pub fn State.add_entry(edit self, tx: Tx, session: SessionId, score: Score) {
   id = EntryId { session, number: @entries.count_under(session.key()) + 1 }
+  if @entries.has(id.key()) { panic("entries are numbered in turn, and never removed") }
   @change_entry(tx, id, score)
 }
 

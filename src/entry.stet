@@ -62,13 +62,8 @@ pub fn Entry.day_outside(self, session: Session) -> Day? {
   none
 }
 
-// ## For `State.rules`, which compares an entry with how it was `earlier`
-
-pub fn Entry.new_outcome(self, earlier: Entry) -> Outcome? {
-  if @history.size > earlier.history.size { @history.last()?.outcome } else { none }
-}
-
-// Whether a change has begun to wait, or else been settled just as the history says.
+// Whether this is `earlier` after one step: a change has begun to wait, or else has been settled
+// just as the history says.
 pub fn Entry.follows(self, earlier: Entry) -> Bool {
   if @waiting is not none {
     return earlier.waiting is none and @accepted == earlier.accepted and @history == earlier.history

@@ -8,9 +8,10 @@ pub type Title = Text
 
 pub type Recap = Text where it.char_count() <= 5_000, "Keep the recap to 5,000 characters."
 
-// Each place once, so that there are at most six.
+// No place is listed twice.
 pub type Places = List<Place>
-  where not it.is_empty() and Set.of(it).size == it.size, "Tick at least one place."
+  where not it.is_empty() and Place.all.all(place => it.count(other => other == place) <= 1),
+    "Tick at least one place."
 
 // `places` are those where it mattered who was in charge. Who held them on the session's days has
 // been played, and only the organizer can overturn it.

@@ -1,7 +1,8 @@
-// What the server saves, and the rules that it follows. Rows are held in memory, and each change is
-// synced to a log on disk before the reply is sent.
+// What the server saves. access.stet says who may see it, changes.stet how it may be changed, and
+// rules.stet what every change has to keep true.
 part access
 part changes
+part rules
 
 import calls
 import server/backend { Staff, Tx, User }
@@ -15,7 +16,7 @@ import ../share/roles { Role }
 import ../share/standings { Score }
 import ./canon
 import ./canon { Overturn }
-import ./entry { Change, Entry, EntryId, Reason, Ruling }
+import ./entry { Change, Entry, EntryId, Outcome, Reason, Ruling }
 import ./knowledge
 import ./knowledge { Line }
 import ./session { Session, SessionId }
@@ -72,97 +73,7 @@ pub const store_options: saved_state.Options = saved_state.Options {
   },
 }
 
-pub State is saved_state.Stored {
-  keeps_members = true
-  keeps_jobs = true
-  staff_role = Role.game_master.rank()  // The lowest rank for an export that takes `Staff`.
-
-  // This runs after every change, whichever mutation, job or sign-up made it. If a rule is broken,
-  // nothing is saved. state.tests breaks each of them on purpose.
-  fn rules(before: State, after: State, edit tx: saved_state.Tx) {
-    // A new table won't compile until it's listed here. Give it a rule, or write `name: _`.
-    State { names, parties, seats, sessions, entries } = after
-    is_organizer = roles.is_at_least(tx.role, :organizer)
-
-    only_own_name = names.all_changes(before.names, (member_id, _, _) => member_id == tx.user_id)
-    tx.guard_rule(
-      "only game masters can set someone else's name",
-      only_own_name or tx.role >= Role.game_master.rank(),
-    )
-
-    parties_are_kept =
-      parties.all_changes(before.parties, (_, _, party) => { is_organizer and party is not none })
-    tx.guard_rule("only the organizer sets up parties, and none is removed", parties_are_kept)
-
-    own_seats = seats.all_old_rows(
-      before.seats,
-      party => after.may_seat(tx.user_id, tx.role, party),
-    )
-      and seats.all_new_values(
-        before.seats,
-        party => party,
-        party => after.may_seat(tx.user_id, tx.role, party),
-      )
-    tx.guard_rule("only the organizer or a party's game master changes its seats", own_seats)
-
-    own_sessions = sessions.all_changes(
-      before.sessions,
-      ((party, _), _, _) => after.may_amend(tx.user_id, tx.role, party),
-    )
-    tx.guard_rule("only a party's game master changes its sessions", own_sessions)
-
-    own_entries = entries.all_changes(before.entries, ((party, _, _), old_entry, new_entry) => {
-      is_ruling = new_entry?.new_outcome(old_entry else Entry {}) is some(:ruled(_))
-      if is_ruling { is_organizer } else { after.may_amend(tx.user_id, tx.role, party) }
-    })
-
-    tx.guard_rule(
-      "only a party's game master changes its entries, and only the organizer rules",
-      own_entries,
-    )
-
-    // This compares the two boards as they really are, so it also catches several entries that only
-    // overturn a session together.
-    canon_is_kept = entries.all_changes(before.entries, (key, old_entry, new_entry) => {
-      new_entry?.new_outcome(old_entry else Entry {}) is not some(:recorded)
-        or after.keeps_canon(before, EntryId(key).session)
-    })
-
-    tx.guard_rule("nothing that's been played is overturned without a ruling", canon_is_kept)
-
-    history_is_kept = entries.all_changes(before.entries, (_, old_entry, new_entry) => {
-      new_entry is some(changed) and changed.follows(old_entry else Entry {})
-    })
-
-    tx.guard_rule("an entry's history records each change, and is never rewritten", history_is_kept)
-  }
-
-  // These are also tested on the rows that a release starts with.
-  fn invariants(before: State, after: State, edit checks: saved_state.Checks) {
-    entries_fit = after.entries.all_changes(before.entries, ((party, number, _), _, changed) => {
-      saved = changed else return true
-      after.sessions.get((party, number)) is some(session) and saved.day_outside(session) is none
-    })
-
-    sessions_fit = after.sessions.all_changes(before.sessions, ((party, number), _, changed) => {
-      id = SessionId { party, number }
-      session = changed else return after.entries_of(id).is_empty()
-      after.day_left_out(id, session) is none
-    })
-
-    checks.guard_rule(
-      "every entry falls on one of its session's days",
-      entries_fit and sessions_fit,
-    )
-  }
-}
-
-pub fn State.is_run_by(self, party: Int, user_id: Str) -> Bool {
-  // The rules and the code both call this, so only this claim would notice a mistake in it.
-  claim result == (@parties.row(party) is some(row) and row.game_master_id == user_id)
-
-  @parties.get(party)?.game_master_id == user_id
-}
+// ## Reading rows, for this module alone
 
 // In the order of their numbers.
 fn State.sessions_of(self, party: Int) -> List<(SessionId, Session)> {
@@ -193,12 +104,6 @@ fn State.overturned_by(self, id: EntryId, score: Score?) -> List<Overturn> {
   if score is some(scored) { changed.push(scored) }
   changed += @entries.all().after(id.key()).values().filter_map(saved => saved.accepted)
   canon.overturned(@accepted_scores(), changed, @protected_from(id.session, own))
-}
-
-fn State.keeps_canon(self, before: State, id: SessionId) -> Bool {
-  own = @sessions.get(id.key()) else return false
-  canon.overturned(before.accepted_scores(), @accepted_scores(), before.protected_from(id, own))
-    .is_empty()
 }
 
 fn State.accepted_scores(self) -> List<Score> {

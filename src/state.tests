@@ -3,7 +3,6 @@
 
 import ../share/standings { score }
 import ./campaign { session_on }
-import ./entry { Outcome }
 
 const autumn = (1, 1)
 const midwinter = (2, 1)
@@ -91,7 +90,7 @@ test "only a party's game master changes its entries" {
   expect not is_allowed(each("bo", "olga", "pia"), db => record(edit db, key, gain))
 }
 
-test "an entry's history records each change, and is never rewritten" {
+test "an entry counts as its history says, and that's never rewritten" {
   gain = score(150, :tide_guild, 7)
   expect not is_allowed("ann", db => db.entries.remove(first_entry))
   expect not is_allowed("ann", db => {

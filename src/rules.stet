@@ -1,0 +1,111 @@
+// The rules that every change has to follow, whichever mutation, job or sign-up made it. If one is
+// broken, nothing is saved. Those with a `proved require` are also proved for every mutation.
+// state.tests breaks each of them on purpose.
+part of state
+
+pub State is saved_state.Stored {
+  keeps_members = true
+  keeps_jobs = true
+  staff_role = Role.game_master.rank()  // The lowest rank for an export that takes `Staff`.
+
+  fn rules(before: State, after: State, edit tx: saved_state.Tx) {
+    // A new table won't compile until it's listed here.
+    State { names, parties, seats, sessions, entries } = after
+    is_organizer = roles.is_at_least(tx.role, :organizer)
+
+    own_name = roles.is_at_least(tx.role, :game_master)
+      or names.all_changes(before.names, (id, _, _) => id == tx.user_id)
+    tx.guard_rule("only game masters can set someone else's name", own_name)
+
+    parties_by_organizer =
+      parties.all_changes(before.parties, (_, _, party) => is_organizer and party is not none)
+    kept_parties_by_organizer =
+      tx.keeps_rule("only the organizer sets up parties, and none is removed", parties_by_organizer)
+    proved require kept_parties_by_organizer
+
+    own_seats = seats.all_changes(before.seats, (_, left, joined) => {
+      after.may_change_seat(tx, left) and after.may_change_seat(tx, joined)
+    })
+
+    kept_own_seats =
+      tx.keeps_rule("only the organizer or a party's game master changes its seats", own_seats)
+    proved require kept_own_seats
+
+    own_sessions = sessions.all_changes(
+      before.sessions,
+      ((party, _), _, _) => after.may_amend(tx.user_id, tx.role, party),
+    )
+    kept_own_sessions =
+      tx.keeps_rule("only a party's game master changes its sessions", own_sessions)
+    proved require kept_own_sessions
+
+    own_entries = entries.all_changes(before.entries, ((party, _, _), was, now) => {
+      if new_outcome(was, now) is some(:ruled(_)) {
+        is_organizer
+      } else {
+        after.may_amend(tx.user_id, tx.role, party)
+      }
+    })
+
+    kept_own_entries = tx.keeps_rule(
+      "only a party's game master changes its entries, and only the organizer rules",
+      own_entries,
+    )
+    proved require kept_own_entries
+
+    honest_history = entries.all_changes(before.entries, (_, was, now) => {
+      now is some(changed) and changed.follows(was else Entry {})
+    })
+
+    kept_honest_history = tx.keeps_rule(
+      "an entry counts as its history says, and that's never rewritten",
+      honest_history,
+    )
+    proved require kept_honest_history
+
+    // This compares the two boards as they really are, so it also catches several entries that only
+    // overturn a session together.
+    canon_is_kept = entries.all_changes(before.entries, (key, was, now) => {
+      new_outcome(was, now) is not some(:recorded)
+        or after.keeps_canon(before, EntryId(key).session)
+    })
+
+    tx.guard_rule("nothing that's been played is overturned without a ruling", canon_is_kept)
+  }
+
+  // This is also tested on the rows that a release starts with.
+  fn invariants(before: State, after: State, edit checks: saved_state.Checks) {
+    entries_fit = after.entries.all_changes(before.entries, ((party, number, _), _, changed) => {
+      saved = changed else return true
+      after.sessions.get((party, number)) is some(session) and saved.day_outside(session) is none
+    })
+
+    sessions_fit = after.sessions.all_changes(before.sessions, ((party, number), _, changed) => {
+      id = SessionId { party, number }
+      session = changed else return after.entries_of(id).is_empty()
+      after.day_left_out(id, session) is none
+    })
+
+    checks.guard_rule(
+      "every entry falls on one of its session's days",
+      entries_fit and sessions_fit,
+    )
+  }
+}
+
+fn State.may_change_seat(self, tx: saved_state.Tx, seat: Int?) -> Bool {
+  party = seat else return true
+  @may_seat(tx.user_id, tx.role, party)
+}
+
+// How the change that this transaction settled came out, if it settled one.
+fn new_outcome(was: Entry?, now: Entry?) -> Outcome? {
+  history = (try now).history
+  if history.size > (was?.history.size else 0) { history.last()?.outcome } else { none }
+}
+
+fn State.keeps_canon(self, before: State, id: SessionId) -> Bool {
+  own = @sessions.get(id.key()) else return false
+  protected = before.protected_from(id, own)
+  canon.overturned(before.accepted_scores(), @accepted_scores(), protected).is_empty()
+}
