@@ -83,7 +83,17 @@ pub fn State.session_seen(self, viewer: Viewer, id: SessionId) -> Session {
 
 // The furthest day that a party has played, or else the story's first.
 pub fn State.date_of(self, viewer: Viewer, party: Int) -> Day {
+  claim result == 0 or any number: Int { @sessions.row((party, number))?.last_day == result }
+
   @sessions_seen(viewer, party).map(((_, session)) => session.last_day).max() else 0
+}
+
+// Whether a player has a seat with a party that has played as far as this day.
+pub spec fn State.has_reached(self, player_id: Str, day: Day) -> Bool {
+  party = @seats.row(player_id) else return false
+  day == 0 or any number: Int {
+    @sessions.row((party, number)) is some(session) and day <= session.last_day
+  }
 }
 
 // Someone who has been made a player again can't amend the party that still has their name on it.

@@ -77,7 +77,10 @@ pub const store_options: saved_state.Options = saved_state.Options {
 
 // In the order of their numbers.
 fn State.sessions_of(self, party: Int) -> List<(SessionId, Session)> {
-  @sessions.all().under(party).map(row => (SessionId { party, number: row.key().1 }, row.value()))
+  claim every item in result { @sessions.row((party, item.0.number)) == item.1 }
+
+  rows = @sessions.all().under(party).to_list()
+  rows.map(((key, session)) => (SessionId { party, number: key.1 }, session))
 }
 
 fn State.entries_of(self, session: SessionId) -> List<(EntryId, Entry)> {
@@ -91,6 +94,8 @@ fn State.day_left_out(self, id: SessionId, session: Session) -> Day? {
 
 // All that counts toward the standings.
 fn State.accepted_lines(self) -> List<Line> {
+  claim result.map(line => line.score) == @entries.entries().filter_map(row => row.1.accepted)
+
   @entries.all().to_list().filter_map(((key, saved)) => saved.accepted.map(score => Line {
     session: EntryId(key).session,
     score,

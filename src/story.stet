@@ -27,6 +27,12 @@ pub data Story {
 
 // A game master can pass a party, to get exactly what its players do.
 export query so_far(user: User, db: State, as_party: Int?) -> Story {
+  claim if succeeds and user.role < 1 {
+    every event in result.events {
+      not event.score.is_secret and db.has_reached(user.id, event.score.day)
+    }
+  }
+
   viewer = db.viewer(user).narrowed_to(as_party)
   bookmarks = bookmarks_for(db, viewer)
   events = events_for(db, viewer)
