@@ -241,3 +241,36 @@ test "an organizer whose screen has just changed is stopped once" with test_tabs
     expect totals(people.bo) == (9, 6)
   })
 }
+
+test "an amendment is shown beside what it would replace, while it waits and afterward"
+    with test_tabs {
+  play(() => {
+    people = harbor_is_held()
+    ann = people.ann.open_tab("/sessions/1/1")
+    ann.click("Amend: Something happened")
+    ann.type("Gain or loss", "4")
+    expect ann.texts(css("dialog .affected p"))
+      == ["Greywater Harbor on 1 Longnight 412: Tide Guild becomes Nobody"]
+    ann.click("Send for a ruling")
+    expect ann.texts(css(".entries > li > .score .points")) == ["+6"]
+    expect ann.texts(css(".entries .stakes .points")) == ["+4"]
+
+    organizer = people.organizer.open_tab("/rulings")
+    (crossed_out, standing_text) = (css(".change del .points"), css(".change > .score .points"))
+    expect organizer.texts(css(".petition h2")) == ["Amendment from ann"]
+    expect organizer.texts(crossed_out) == ["+6"] and organizer.texts(standing_text) == ["+4"]
+    organizer.click("Approve: Something happened")
+    expect organizer.texts(css(".records header strong")) == ["Amendment from ann"]
+    expect organizer.texts(crossed_out) == ["+6"] and organizer.texts(standing_text) == ["+4"]
+  })
+}
+
+test "a change whose conflict has gone says so, and still waits" with test_tabs {
+  play(() => {
+    people = harbor_is_held()
+    people.ann.send(Server.entries.add(siege, coup()))
+    people.bo.send(Server.entries.add(feast, score(210, :tide_guild, 20)))
+    expect people.organizer.open_tab("/rulings").is_visible("It no longer overturns anything.")
+    expect totals(people.bo) == (0, 26)
+  })
+}
