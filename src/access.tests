@@ -1,17 +1,20 @@
+import calls { Edit, Seen }
 import server/access_test { Customer }
 import server/request_search
-import server/scenarios { anonymous }
+import server/scenarios { TestClient, anonymous }
 import server/two_worlds
-import ../share/standings { Note, Score, score }
+import ../share/standings { Note, Score, secret }
+import ../share/world { Place }
 import ./account { joined, signed_in }
-import ./campaign { played }
 import ./main { play }
 import ./parties { Details }
 import ./people { invited }
-import ./session { Title }
+import ./session { Session, Title }
 import ./state { PartyName }
 import ./seats
 import ./entries
+import ./sessions
+import ./rulings
 
 // This fails if a player can see another party's sessions, or use what's only for game masters. It
 // finds each export by itself.
@@ -71,14 +74,7 @@ fn set_up_party(name: Str) -> Customer {
   party_name = PartyName.of("Party {party}") else never
   organizer.send(Server.parties.add(Details { name: party_name, game_master_id }))
   game_master.send(Server.seats.add(party, player_id))
-  title = Title.of("The tale of {name}") else never
-  session = played(game_master, party, title, 10, 20)
-  note = Note.of("A secret of {name}") else never
-  game_master.send(Server.entries.add(session, Score {
-    ..score(10, :tide_guild, 9),
-    note,
-    is_secret: true,
-  }))
+  play_two_sessions(name, party, game_master, organizer)
 
   Customer {
     people: [copy player],
@@ -102,4 +98,35 @@ fn set_up_party(name: Str) -> Customer {
     ],
     leavers: [(leaver, organizer.new_call(Server.people.set_disabled(leaver_id, true)))],
   }
+}
+
+// Takes entries through every state, so that the tests have a working request for each route.
+fn play_two_sessions(name: Str, party: Int, game_master: TestClient, organizer: TestClient) {
+  title = Title.of("The tale of {name}") else never
+  note = Note.of("A secret of {name}") else never
+  place = Place.all[party]
+  sitting = Session { title, first_day: 10, last_day: 20, places: [place, :harbor], recap: "" }
+  first = game_master.send(Server.sessions.add(party, sitting))
+  later =
+    game_master.send(Server.sessions.add(party, Session { ..sitting, first_day: 30, last_day: 30 }))
+
+  small = Score { ..secret(10, :tide_guild, 1, place: place), note }
+  for _ in 0..2 { game_master.send(Server.entries.add(first, small)) }
+  listed = game_master.send(Server.entries.of_session(first))
+  _ = game_master.send(Server.entries.amend(listed[0].id, Edit.of(small, Score {
+    ..small,
+    points: 2,
+  })))
+
+  game_master.send(Server.entries.strike(Seen.of(listed[1])))
+
+  // Each of these would overturn the later session. The last is left waiting.
+  for _ in 0..3 {
+    game_master.send(Server.entries.add(first, Score { ..small, points: 9 }))
+  }
+
+  waiting = game_master.send(Server.entries.of_session(first)).filter_map(it => it.petition)
+  expect waiting[0].affected[0].id == later
+  game_master.send(Server.rulings.withdraw(Seen.of(waiting[0])))
+  organizer.send(Server.rulings.rule(Seen.of(waiting[1]), false, ""))
 }

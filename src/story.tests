@@ -62,9 +62,7 @@ test "a game master's board has the secrets and every day, or just what a party 
     expect date(tab) == "15 Embers 412 Late autumn"
     expect board(tab)[..2]
       == ["Gull Runners Holds Greywater Harbor · +8 in secret 8", "Tide Guild 6"]
-
-    // The slider runs from day 150 to day 210.
-    expect (tab.attribute(css(".pins [data-tip=Oars]"), "style") else "").starts_with("left: 23.3")
+    expect tab.attribute(css(".pins [data-tip=Moths]"), "style") == "left: 100%;"
 
     tab.type("Day of the story", "160")
     expect board(tab).has("Gull Runners 0")
@@ -118,11 +116,10 @@ test "the map and each place's figures follow the date, and what the reader may 
     expect pia.attribute(css(".reigns .of-tide_guild"), "data-tip")
       == "Tide Guild, 11–15 Embers 412"
 
-    // Pia's strips cover days 150 to 164, and the line is in the middle of the last.
-    expect pia.attribute(css(".reigns .of-tide_guild"), "style") == "flex-grow: 5;"
-    expect (pia.attribute(css(".places li:first-child i"), "style") else "").starts_with(
-      "left: 96.6"
-    )
+    // Pia's strips cover days 150 to 164, of which 157 is the middle one.
+    expect pia.attribute(css(".reigns .of-tide_guild"), "style") == "--days: 5;"
+    pia.visit("/places?day=157")
+    expect pia.attribute(css(".places li:first-child i"), "style") == "left: 50%;"
 
     expect ann.texts(css(".region.of-gull_runners .place")) == ["Greywater Harbor"]
     expect ann.count(css(".region.of-nobody")) == 5 and ann.count(harbor) == 3

@@ -6,7 +6,7 @@ small, dd { color: var(--muted-foreground) }
 
 /* The strip runs from the story's first day to its last, with a line at the chosen one. */
 .reigns { position: relative; display: flex; height: .625rem }
-.reigns span { flex-basis: 0; background: var(--faction) }
+.reigns span { flex: var(--days) 0 0; background: var(--faction) }
 .reigns i { position: absolute; inset-block: -.25rem; width: 2px; translate: -50%; background: var(--foreground) }
 
 .contenders { display: flex; flex-wrap: wrap; gap: 0 1.25rem; margin: 0 }

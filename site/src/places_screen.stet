@@ -79,7 +79,7 @@ view PlaceRow(place: Place, scores: [Score], first_day: Day, last_day: Day, day:
         <span
           class="of-{reign.holder?.name else "nobody"}"
           data-tip="{reign.holder?.title else "Nobody"}, {calendar.span(reign.first_day, reign.last_day)}"
-          style.flex-grow="{reign.last_day - reign.first_day + 1}"
+          style.--days="{reign.last_day - reign.first_day + 1}"
         ></span>
       }
       <i style.left="{100.0 * (F64(day - first_day) + 0.5) / @day_count}%"></i>
