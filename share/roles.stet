@@ -27,7 +27,13 @@ pub fn with_rank(rank: Int) -> Role {
   Role.all.filter(role => role.rank() <= rank).max_by(role => role.rank()) else :player
 }
 
-pub fn is_at_least(rank: Int, least: Role) -> Bool { rank >= least.rank() }
+pub fn is_at_least(rank: Int, least: Role) -> Bool {
+  // The rules and the code both call this, so only these claims would notice a mistake in it.
+  claim if least is :game_master { result == (rank >= 1) }
+  claim if least is :organizer { result == (rank >= 5) }
+
+  rank >= least.rank()
+}
 
 pub fn check_at_least(rank: Int, least: Role) {
   if not is_at_least(rank, least) {

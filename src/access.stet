@@ -53,6 +53,8 @@ pub fn State.is_run_by(self, party: Int, user_id: Str) -> Bool {
 pub fn State.seat_of(self, _staff: Staff, player_id: Str) -> Int? { @seats.get(player_id) }
 
 pub fn State.may_seat(self, user_id: Str, role: Int, party: Int) -> Bool {
+  claim result == (role >= 5 or @parties.row(party)?.game_master_id == user_id)
+
   roles.is_at_least(role, :organizer) or @is_run_by(party, user_id)
 }
 
