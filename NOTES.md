@@ -21,3 +21,18 @@ The rules:
 6. A change that is waiting, rejected or withdrawn changes nothing.
 7. An entry's history is never rewritten.
 8. Every entry falls on one of its session's days.
+
+## Other rules
+- An entry never needs a ruling on account of its own session, or of its party's earlier session that ended on the day that its own began. Its party's other sessions count like anyone's.
+- Telling a secret, or hiding a public entry, is an amendment like any other. If it has to wait, the entry stays as visible as it was.
+- A waiting change goes on waiting even if it no longer overturns anything. Its entry can't be changed until it's ruled on or withdrawn.
+- A ruling is final, but a rejected, withdrawn or struck entry can be entered again. The organizer may rule on their own party's changes.
+- Recording or amending a session never needs a ruling, even if it unticks a place. It can't leave out a day on which one of its entries counts or waits.
+- A session lasts at most a year, and names at least one place. It can't be deleted once it has an entry, or a ruling has named it.
+- An entry is worth 1 to 99 points, gained or lost. One with no place counts only toward the standing.
+- A party that hasn't played is at 1 Thaw 412. Parties can be renamed and handed over, but not removed, and no two share a name.
+- Players see which party made a public entry, but nothing of another party's sessions or date, and nothing of rulings.
+- A player has one seat. To move, they're first unseated by their game master or the organizer.
+- Game masters can see everyone's email address, and can invite and disable players. Organizers can demote or disable each other.
+- "Show as" covers the board, the places and the chronicle. A game master's other screens always show secrets.
+- The sample campaign loads only while there are no parties, and can't be unloaded.
