@@ -91,15 +91,9 @@ fn changed_scores(before: [Score], after: [Score]) -> List<Score> {
 
   shortest = min(before.size, after.size)
   var start = 0, end = 0
-  while start < shortest and before[start] == after[start] {
-    invariant before[..start] == after[..start]
-
-    start += 1
-  }
+  while start < shortest and before[start] == after[start] { start += 1 }
 
   while start + end < shortest and before[before.size - 1 - end] == after[after.size - 1 - end] {
-    invariant before[before.size - end..] == after[after.size - end..]
-
     end += 1
   }
 
@@ -165,8 +159,6 @@ proof fn middle_adds_nothing(
   require whole == head + middle + tail and not reaches(middle, place, day)
   claim influence(whole, place, faction, day)
     == influence(head, place, faction, day) + influence(tail, place, faction, day)
-
-  prove influence(middle, place, faction, day) == 0
 }
 
 fn first_overturn(
