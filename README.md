@@ -21,7 +21,7 @@ NOTES.md has who may do what, and the finer rules.
 | Rule | Proved | Only tested |
 |-|-|-|
 | Standings are the accepted entries up to the day, in any order | The sums, the board's order and the rule for holding a place, for any list of scores. The list that the server starts from is exactly the accepted entries | That the list reaches the page whole, and what the screens draw |
-| Players get no secrets, and nothing beyond their date | No entry that the board, the map and the chronicle are made from is secret, or later than the player's party has played | That no other part of any reply gives one away. Those tests compare every route's bytes with a hidden thing and without it |
+| Players get no secrets, and nothing beyond their date | No entry that the board, the map and the chronicle are made from is secret, or later than the date of the player's party | That no other part of any reply gives one away. Those tests compare every route's bytes with a hidden thing and without it |
 | Game masters amend only their own sessions | For every mutation. So are that only the organizer rules or sets up parties, and that only they or a party's game master change its seats | The words of each refusal |
 | What's been played isn't overturned without a ruling | Given the scores before and after, the search finds something exactly when a listed session is overturned, and names each one that is. A change that it objects to doesn't count | Which scores and sessions it's given, and that it names no others, against a plain model. The whole rule is also checked at every save |
 | A rejected entry changes nothing | Rejecting or withdrawing leaves every entry counting as it did, and approving changes only that one. No mutation rewrites an entry's history | That a ruling from an out-of-date screen is refused |
