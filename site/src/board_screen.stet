@@ -29,10 +29,12 @@ view BoardScreen(edit day: Int? = none, edit party: Int? = none) at "/" in Shell
       }
     </ol>
     if @known.bookmarks.is_empty() {
-      <p class="empty">
-        "The story hasn't begun. The calendar starts to move once a session has been recorded."
-        if @me.is_organizer { <a href="/parties">"Set up the parties"</a> }
-      </p>
+      <div class="empty">
+        <p>
+          "The story hasn't begun. The calendar starts to move once a session has been recorded."
+        </p>
+        if @me.is_organizer { <a class="button" href="/parties">"Set up the parties"</a> }
+      </div>
     } else {
       <DateControl known={@known} chosen={edit @day}/>
     }

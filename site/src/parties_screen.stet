@@ -28,12 +28,12 @@ view PartiesScreen() at "/parties" in Shell {
       }
     </header>
     if @listed.is_empty() {
-      <p class="empty">
-        "There are no parties yet. The organizer adds them, and gives each a game master."
+      <div class="empty">
+        <p>"There are no parties yet. The organizer adds them, and gives each a game master."</p>
         if @me.is_organizer {
           <button on.click={await load_sample()}>"Load a sample campaign"</button>
         }
-      </p>
+      </div>
     }
     <div class="cards">
       for party in @listed {
