@@ -63,9 +63,9 @@ test "an autumn entry that would overturn Midwinter counts only once it's approv
 
 test "of two harmless entries that together overturn a session, the second waits" {
   play(() => {
+    people = harbor_is_held()
+    errand = played(people.bo, moths, "An errand", 170, 170)
     simulate(only: [], () => {
-      people = harbor_is_held()
-      errand = played(people.bo, moths, "An errand", 170, 170)
       sending = [(copy people.ann, siege, Day(164)), (copy people.bo, errand, Day(170))]
       _ = tasks.map_index(
         2,
@@ -132,10 +132,10 @@ test "a ruling is refused if another session has come to be at stake" {
 
 test "when an approval races a withdrawal, just one of them happens" {
   play(() => {
+    people = harbor_is_held()
+    people.ann.send(Server.entries.add(siege, coup()))
+    petition = copy petitions_for(people.ann)[0]
     simulate(only: [], () => {
-      people = harbor_is_held()
-      people.ann.send(Server.entries.add(siege, coup()))
-      petition = copy petitions_for(people.ann)[0]
       saved = tasks.map_index(2, i => {
         if i == 0 {
           return people.organizer.post_call(ruling(petition, true)).status() < 300
