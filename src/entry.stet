@@ -55,8 +55,17 @@ pub fn Entry.wording(self) -> Score {
   @history.filter_map(it => it.change.score).last() else panic("an entry begins with a score")
 }
 
+// Whether the entry counts, and waits to count, only on days of this session.
+pub spec fn Entry.falls_within(self, session: Session) -> Bool {
+  (if @accepted is some(counts) { session.first_day <= counts.day <= session.last_day })
+    and (if @waiting?.score is some(waits) { session.first_day <= waits.day <= session.last_day })
+}
+
 // A day that `session` doesn't cover, on which the entry counts or is waiting to.
 pub fn Entry.day_outside(self, session: Session) -> Day? {
+  // The rules and the code both call this, so only this claim would notice a mistake in it.
+  claim (result is none) == @falls_within(session)
+
   if @accepted is some(score) and not session.covers(score.day) { return score.day }
   if @waiting?.score is some(score) and not session.covers(score.day) { return score.day }
   none

@@ -71,6 +71,11 @@ pub State is saved_state.Stored {
     })
 
     tx.guard_rule("nothing that's been played is overturned without a ruling", canon_is_kept)
+
+    // No mutation needs the guard in `invariants` to stop it.
+    if not tx.skips_proof {
+      proved require if before.entries_fit_sessions() { after.entries_fit_sessions() }
+    }
   }
 
   // This is also tested on the rows that a release starts with.
@@ -90,8 +95,24 @@ pub State is saved_state.Stored {
       "every entry falls on one of its session's days",
       entries_fit and sessions_fit,
     )
+
+    // The guard misses nothing, whether in a change or in the rows that a release starts with.
+    proved require if before.entries_fit_sessions() and checks.have_passed() {
+      after.entries_fit_sessions()
+    }
   }
 }
+
+// Every entry has a session, and counts or waits only on that session's days.
+spec fn State.entries_fit_sessions(self) -> Bool {
+  every key: (Int, Int, Int) {
+    if @entries.row(key) is some(saved) {
+      @sessions.row((key.0, key.1)) is some(session) and saved.falls_within(session)
+    }
+  }
+}
+
+pub proof fn entries_fit_from_the_start() { claim State {}.entries_fit_sessions() }
 
 fn State.may_change_seat(self, tx: saved_state.Tx, seat: Int?) -> Bool {
   party = seat else return true
@@ -108,4 +129,14 @@ fn State.keeps_canon(self, before: State, id: SessionId) -> Bool {
   own = @sessions.get(id.key()) else return false
   protected = before.protected_from(id, own)
   canon.overturned(before.accepted_scores(), @accepted_scores(), protected).is_empty()
+}
+
+// What a mutation that adds many entries has to keep true as it goes.
+pub spec fn State.has_only_new_entries(self, before: State) -> Bool {
+  (if before.entries_fit_sessions() { @entries_fit_sessions() }) and every key: (Int, Int, Int) {
+    identical(@entries.row(key), before.entries.row(key))
+      or (before.entries.row(key) is none
+        and @entries.row(key) is some(added)
+        and added.follows(Entry {}))
+  }
 }

@@ -4,7 +4,7 @@ import test_tabs { becomes_true, css, wait }
 import server/scenarios { TestClient, kill, start }
 import ../share/calendar { Day }
 import ../share/standings { Score, score, secret, standing }
-import ./campaign { Cast, cast, moths, oars, played }
+import ./campaign { Cast, cast, moths, oars, played, session_on }
 import ./entries { fill_in }
 import ./main { play }
 import ./session { SessionId }
@@ -171,6 +171,24 @@ test "a session that a ruling names can't be deleted" {
     listed = people.bo.send(Server.sessions.one(feast)).listed
     expect people.bo.send(Server.sessions.remove(Seen.of(listed))) fails e
       and e.message == "A ruling names this session, so it stays in the record."
+  })
+}
+
+test "a session can't be shortened past a change's day until that has stopped waiting" {
+  play(() => {
+    people = harbor_is_held()
+    (ann, held) = (copy people.ann, copy people.ann.send(Server.entries.of_session(siege))[0])
+    if each(true, false) {
+      ann.send(Server.entries.add(siege, coup()))
+    } else {
+      _ = ann.send(Server.entries.amend(held.id, Edit.of(held.score, coup())))
+    }
+
+    shortening = Edit.of(session_on("The siege", 160, 164), session_on("The siege", 160, 161))
+    expect ann.send(Server.sessions.amend(siege, shortening)) fails e
+      and e.message == "This session has an entry on 13 Embers 412. Move or strike that first."
+    ann.send(Server.rulings.withdraw(Seen.of(petitions_for(ann)[0])))
+    expect ann.send(Server.sessions.amend(siege, shortening)).last_day == 161
   })
 }
 

@@ -17,9 +17,19 @@ export mutation load(_staff: Staff, edit db: State, edit tx: Tx) {
   }
 
   for chapter in sample_story.chapters {
+    invariant db.has_only_new_entries(old db)
+
     session = db.add_session(tx, chapter.party, chapter.session)
-    for score in chapter.scores { db.add_entry(tx, session, score) }
+    for score in chapter.scores {
+      invariant db.has_only_new_entries(old db)
+
+      db.add_entry(tx, session, score)
+    }
   }
 
-  for (session, score) in sample_story.late_entries { db.add_entry(tx, session, score) }
+  for (session, score) in sample_story.late_entries {
+    invariant db.has_only_new_entries(old db)
+
+    db.add_entry(tx, session, score)
+  }
 }

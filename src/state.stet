@@ -84,11 +84,26 @@ fn State.sessions_of(self, party: Int) -> List<(SessionId, Session)> {
 }
 
 fn State.entries_of(self, session: SessionId) -> List<(EntryId, Entry)> {
-  @entries.all().under(session.key()).map(row => (EntryId(row.key()), row.value()))
+  claim every item in result {
+    item.0.session == session and @entries.row(item.0.key()) == item.1
+  }
+
+  claim every number: Int {
+    if @entries.row((session.party, session.number, number)) is some(saved) {
+      result.any(item => item.0.number == number and item.1 == saved)
+    }
+  }
+
+  rows = @entries.all().under(session.key()).to_list()
+  rows.map(((key, saved)) => (EntryId(key), saved))
 }
 
 // The day of one of a session's entries that wouldn't fit if the session became `session`.
 fn State.day_left_out(self, id: SessionId, session: Session) -> Day? {
+  claim (result is none) == every number: Int {
+    if @entries.row((id.party, id.number, number)) is some(saved) { saved.falls_within(session) }
+  }
+
   @entries_of(id).filter_map(((_, saved)) => saved.day_outside(session)).first()
 }
 

@@ -110,6 +110,14 @@ test "every entry falls on one of its session's days" {
   expect not is_allowed("ann", db => db.sessions.remove(autumn))
 }
 
+test "so does a change that's waiting" {
+  expect is_allowed("ann", db => db.sessions.put(autumn, session_on("Autumn", 150, 152)))
+  expect not is_allowed("ann", db => db.sessions.put(autumn, session_on("Autumn", 150, 151)))
+  day = each(Day(149), Day(155), Day(156))
+  asked = Entry { waiting: asked_for(score(day, :gull_runners, 9)) }
+  expect is_allowed("ann", db => db.entries.put(second_entry, asked)) == (day == 155)
+}
+
 test "only the organizer rules, and only on the change that's waiting" {
   outcome = ruled(each(true, false))
   expect is_allowed("olga", db => settle(edit db, asked_for(coup), outcome))
