@@ -91,6 +91,12 @@ pub fn ranking(scores: [Score], day: Day) -> List<Standing> {
   claim every row in result { row.total == standing(scores, row.faction, day) }
   claim every faction: Faction { result.any(row => row.faction == faction) }
   claim every i in 1..result.size { result[i - 1].total >= result[i].total }
+  claim result.size == Faction.all.size
+  claim every row in result {
+    every place: Place {
+      row.places.count_of(place) == if holds(scores, place, row.faction, day) { 1 } else { 0 }
+    }
+  }
 
   holders = Place.all.map(place => holder(scores, place, day))
   rows = Faction.all.map(faction => Standing {
@@ -104,6 +110,16 @@ pub fn ranking(scores: [Score], day: Day) -> List<Standing> {
 
 // The factions that have won or lost anything in a place, with their influence, highest first.
 pub fn contenders(scores: [Score], place: Place, day: Day) -> List<(Faction, Int)> {
+  claim every item in result {
+    item.1 == influence(scores, place, item.0, day) and item.1 != 0
+  }
+
+  claim every faction: Faction {
+    influence(scores, place, faction, day) == 0 or result.any(item => item.0 == faction)
+  }
+
+  claim every i in 1..result.size { result[i - 1].1 >= result[i].1 }
+
   amounts = Faction.all.map(faction => (faction, influence(scores, place, faction, day)))
   amounts.filter(((_, amount)) => amount != 0).sorted_by(((_, amount)) => -amount)
 }

@@ -65,6 +65,13 @@ export query one(user: User, db: State, id: SessionId) -> SessionPage {
 }
 
 fn holdings(scores: [Score], session: Session) -> List<Holding> {
+  claim result.map(it => it.place) == session.places
+  claim every it in result { it.after == holder(scores, it.place, session.last_day) }
+  claim every it in result {
+    it.before
+      == if session.first_day == 0 { none } else { holder(scores, it.place, session.first_day - 1) }
+  }
+
   session.places.map(place => Holding {
     place,
     before: if Day.of(session.first_day - 1) is some(eve) {

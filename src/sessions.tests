@@ -1,7 +1,9 @@
 import test_tabs { css }
 import server/scenarios
 import ../share/calendar { Day }
+import ../share/standings { score }
 import ./campaign { cast, moths, oars, played, session_on }
+import ./entries
 import ./main { play }
 import ./story { two_seasons }
 
@@ -100,6 +102,26 @@ test "a session shows its own scores and who held its places, as its reader know
     expect ann.texts(css(".holdings div")) == ["Greywater Harbor Nobody becomes Gull Runners"]
     expect ann.texts(css(".entries .points")) == ["+6", "+8", "−2"]
     expect not ann.is_visible("Delete session")
+  })
+}
+
+test "a session's holders are those of its eve and its last day, whatever came later" {
+  play(() => {
+    people = cast()
+    first = played(people.ann, oars, "The landing", 0, 9)
+    people.ann.send(Server.entries.add(first, score(0, :reed_clans, 5)))
+    people.ann.send(Server.entries.add(first, score(9, :iron_company, 6)))
+    second = played(people.ann, oars, "The siege", 10, 14)
+    people.ann.send(Server.entries.add(second, score(10, :ashen_court, 7)))
+    people.ann.send(Server.entries.add(second, score(14, :tide_guild, 8)))
+    third = played(people.ann, oars, "The morning after", 15, 15)
+    people.ann.send(Server.entries.add(third, score(15, :gull_runners, 9)))
+    for who in [copy people.pia, copy people.ann] {
+      expect who.send(Server.sessions.one(first)).holdings
+        == [Holding { place: :harbor, before: none, after: :iron_company }]
+      expect who.send(Server.sessions.one(second)).holdings
+        == [Holding { place: :harbor, before: :iron_company, after: :tide_guild }]
+    }
   })
 }
 
