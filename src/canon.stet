@@ -39,10 +39,29 @@ pub spec fn stands(before: [Score], after: [Score], session: Session) -> Bool {
   }
 }
 
+// Whether this is what really happens to one of a session's places on one of its days.
+pub spec fn Overturn.is_true_of(self, before: [Score], after: [Score], session: Session) -> Bool {
+  session.places.has(@place)
+    and session.first_day <= @day <= session.last_day
+    and @was != @becomes
+    and if @is_secret {
+      @was == holder(before, @place, @day) and @becomes == holder(after, @place, @day)
+    } else {
+      @was == holder(public(before), @place, @day)
+        and @becomes == holder(public(after), @place, @day)
+    }
+}
+
 // An entry's own session is still being written up. So is any earlier one of the same party that
 // ended on the day that it began, since a day's second sitting may change what its first left.
+pub spec fn is_open_to(id: SessionId, session: Session, own_id: SessionId, own: Session) -> Bool {
+  if id.party != own_id.party or id.number > own_id.number { return false }
+  id.number == own_id.number or session.last_day == own.first_day
+}
+
 pub fn is_protected(id: SessionId, session: Session, own_id: SessionId, own: Session) -> Bool {
   claim if id.party != own_id.party or id.number > own_id.number { result }
+  claim result != is_open_to(id, session, own_id, own)
 
   id != own_id
     and not (id.party == own_id.party
@@ -60,6 +79,14 @@ pub fn overturned(
   claim every item in sessions {
     stands(before, after, item.1)
       or result.any(it => it.party == item.0.party and it.session == item.0.number)
+  }
+
+  claim every it in result {
+    any item in sessions {
+      it.party == item.0.party
+        and it.session == item.0.number
+        and it.is_true_of(before, after, item.1)
+    }
   }
 
   (known_before, known_after) = (public(before), public(after))
@@ -170,6 +197,14 @@ fn first_overturn(
 ) -> Overturn? {
   claim (result is none) == keeps_holder(before, after, session, place)
   claim if result is some(found) { found.party == id.party and found.session == id.number }
+  claim if result is some(found) {
+    found.place == place
+      and session.first_day <= found.day <= session.last_day
+      and found.was == holder(before, place, found.day)
+      and found.becomes == holder(after, place, found.day)
+      and found.was != found.becomes
+      and not found.is_secret
+  }
 
   for day in session.first_day..=session.last_day {
     (was, becomes) = (holder(before, place, day), holder(after, place, day))

@@ -127,10 +127,23 @@ fn State.overturned_by(self, id: EntryId, score: Score?) -> List<Overturn> {
 }
 
 fn State.accepted_scores(self) -> List<Score> {
+  claim result == @entries.entries().filter_map(row => row.1.accepted)
+
   @entries.all().values().filter_map(saved => saved.accepted)
 }
 
 fn State.protected_from(self, own_id: SessionId, own: Session) -> List<(SessionId, Session)> {
+  // The rules and the code both call this, so only these claims would notice a mistake in it.
+  claim every item in result {
+    @sessions.row(item.0.key()) == item.1 and not canon.is_open_to(item.0, item.1, own_id, own)
+  }
+
+  claim every id: SessionId {
+    if @sessions.row(id.key()) is some(session) and not canon.is_open_to(id, session, own_id, own) {
+      result.has((id, session))
+    }
+  }
+
   all = @sessions.all()
     .to_list()
     .map((((party, number), session)) => (SessionId { party, number }, session))
