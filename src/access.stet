@@ -65,6 +65,9 @@ fn State.check_may_seat(self, tx: Tx, party: Int) {
   }
 }
 
+// Every session has a party, but the proof that the sample overturns nothing doesn't know that.
+pub fn State.has_begun(self, _staff: Staff) -> Bool { @parties.size() > 0 or @sessions.size() > 0 }
+
 // ## Sessions
 // A player knows nothing of another party's sessions, or of how far it has got.
 

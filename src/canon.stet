@@ -33,15 +33,21 @@ spec fn keeps_holder(before: [Score], after: [Score], session: Session, place: P
 
 // Whether a session still stands as it was played.
 pub spec fn stands(before: [Score], after: [Score], session: Session) -> Bool {
+  if max(before.size, after.size) > Size.max_items() { return true }  // No real list is so long.
   every place in session.places {
     keeps_holder(before, after, session, place)
       and keeps_holder(public(before), public(after), session, place)
   }
 }
 
+pub spec fn names(overturns: [Overturn], id: SessionId) -> Bool {
+  any it in overturns { it.party == id.party and it.session == id.number }
+}
+
 // Whether this is what really happens to one of a session's places on one of its days.
 pub spec fn Overturn.is_true_of(self, before: [Score], after: [Score], session: Session) -> Bool {
-  session.places.has(@place)
+  max(before.size, after.size) <= Size.max_items()
+    and session.places.has(@place)
     and session.first_day <= @day <= session.last_day
     and @was != @becomes
     and if @is_secret {

@@ -68,6 +68,7 @@ pub fn State.change_entry(edit self, tx: Tx, id: EntryId, score: Score?) {
   spec is_harmless = old @overturned_by(id, score).is_empty()
   claim if succeeds and is_harmless { @counted(id.key()) == score }
   claim if not is_harmless { @counted(id.key()) == old @counted(id.key()) }
+  claim @keeps_what_was_played(old self)
 
   session = @own_session(tx, id.session)
   if score is some(scored) and not session.covers(scored.day) {
@@ -89,15 +90,26 @@ pub fn State.change_entry(edit self, tx: Tx, id: EntryId, score: Score?) {
   }
 
   @entries.put(id.key(), saved)
+  proof if @counted(id.key()) == old @counted(id.key()) {
+    same_counts_give_same_scores(self, old self)
+  }
+
+  prove @counts_as(old self, id, @counted(id.key()))
 }
 
 pub fn State.withdraw(edit self, tx: Tx, id: EntryId) {
   claim every key: (Int, Int, Int) { @counted(key) == old @counted(key) }
+  claim @scores() == old @scores()
 
   var saved = @own_entry(tx, id)
   change = saved.waiting else fail no_longer_waiting()
   saved.settle(change, :withdrawn)
   @entries.put(id.key(), saved)
+  proof if @counted(id.key()) == old @counted(id.key()) {
+    same_counts_give_same_scores(self, old self)
+  }
+
+  prove @counts_as(old self, id, @counted(id.key()))
 }
 
 pub fn State.rule_on(edit self, tx: Tx, id: EntryId, is_approved: Bool, reason: Reason) {
@@ -108,6 +120,9 @@ pub fn State.rule_on(edit self, tx: Tx, id: EntryId, is_approved: Bool, reason: 
   claim every key: (Int, Int, Int) {
     (is_approved and key == id.key()) or @counted(key) == old @counted(key)
   }
+
+  claim if not is_approved { @scores() == old @scores() }
+  claim if old @entries_fit_sessions() { @keeps_what_was_played(old self) }
 
   check_organizer(tx)
   var saved = @entries.get(id.key()) else fail no_longer_waiting()
@@ -122,11 +137,13 @@ pub fn State.rule_on(edit self, tx: Tx, id: EntryId, is_approved: Bool, reason: 
   }))
 
   @entries.put(id.key(), saved)
+  proof if @counted(id.key()) == old @counted(id.key()) {
+    same_counts_give_same_scores(self, old self)
+  }
+
+  prove @counts_as(old self, id, @counted(id.key()))
 }
 
 pub fn no_longer_waiting() -> calls.CallError {
   calls.invalid("That change has already been ruled on, or withdrawn.")
 }
-
-// What an entry adds to the standings.
-spec fn State.counted(self, key: (Int, Int, Int)) -> Score? { @entries.row(key)?.accepted }

@@ -70,11 +70,14 @@ pub State is saved_state.Stored {
         or after.keeps_canon(before, EntryId(key).session)
     })
 
-    tx.guard_rule("nothing that's been played is overturned without a ruling", canon_is_kept)
+    kept_canon =
+      tx.keeps_rule("nothing that's been played is overturned without a ruling", canon_is_kept)
+    proved require kept_canon
 
-    // No mutation needs the guard in `invariants` to stop it.
+    // These two are the rules as meaning.stet has them, without the helpers that the guards use.
     if not tx.skips_proof {
       proved require if before.entries_fit_sessions() { after.entries_fit_sessions() }
+      proved require if before.entries_fit_sessions() { after.keeps_what_was_played(before) }
     }
   }
 
@@ -103,17 +106,6 @@ pub State is saved_state.Stored {
   }
 }
 
-// Every entry has a session, and counts or waits only on that session's days.
-spec fn State.entries_fit_sessions(self) -> Bool {
-  every key: (Int, Int, Int) {
-    if @entries.row(key) is some(saved) {
-      @sessions.row((key.0, key.1)) is some(session) and saved.falls_within(session)
-    }
-  }
-}
-
-pub proof fn entries_fit_from_the_start() { claim State {}.entries_fit_sessions() }
-
 fn State.may_change_seat(self, tx: saved_state.Tx, seat: Int?) -> Bool {
   party = seat else return true
   @may_seat(tx.user_id, tx.role, party)
@@ -129,14 +121,4 @@ fn State.keeps_canon(self, before: State, id: SessionId) -> Bool {
   own = @sessions.get(id.key()) else return false
   protected = before.protected_from(id, own)
   canon.overturned(before.accepted_scores(), @accepted_scores(), protected).is_empty()
-}
-
-// What a mutation that adds many entries has to keep true as it goes.
-pub spec fn State.has_only_new_entries(self, before: State) -> Bool {
-  (if before.entries_fit_sessions() { @entries_fit_sessions() }) and every key: (Int, Int, Int) {
-    identical(@entries.row(key), before.entries.row(key))
-      or (before.entries.row(key) is none
-        and @entries.row(key) is some(added)
-        and added.follows(Entry {}))
-  }
 }

@@ -6,9 +6,9 @@ import ./state { Party, State }
 
 // The organizer runs the sample's parties until they hand them over, so it's all entered under the
 // usual rules.
-export mutation load(_staff: Staff, edit db: State, edit tx: Tx) {
+export mutation load(staff: Staff, edit db: State, edit tx: Tx) {
   state.check_organizer(tx)
-  if db.parties.size() > 0 {
+  if db.has_begun(staff) {
     fail calls.invalid("The sample can only be loaded while there are no parties.")
   }
 

@@ -2,6 +2,7 @@
 // rules.stet what every change has to keep true.
 part access
 part changes
+part meaning
 part rules
 
 import calls
@@ -19,6 +20,7 @@ import ./canon { Overturn }
 import ./entry { Change, Entry, EntryId, Outcome, Reason, Ruling }
 import ./knowledge
 import ./knowledge { Line }
+import ./row_lemmas
 import ./session { Session, SessionId }
 
 // A form shows the message that follows each `where`.
@@ -109,7 +111,7 @@ fn State.day_left_out(self, id: SessionId, session: Session) -> Day? {
 
 // All that counts toward the standings.
 fn State.accepted_lines(self) -> List<Line> {
-  claim result.map(line => line.score) == @entries.entries().filter_map(row => row.1.accepted)
+  claim result.map(line => line.score) == @scores()
 
   @entries.all().to_list().filter_map(((key, saved)) => saved.accepted.map(score => Line {
     session: EntryId(key).session,
@@ -119,15 +121,46 @@ fn State.accepted_lines(self) -> List<Line> {
 
 // What would be overturned if an entry counted as `score`, or with none, didn't count.
 fn State.overturned_by(self, id: EntryId, score: Score?) -> List<Overturn> {
+  // It names just the sessions that the change would upset, and says nothing of them that isn't so.
+  claim every after: State {
+    if after.counts_as(self, id, score) {
+      every other: SessionId { after.upsets(self, id, other) == canon.names(result, other) }
+    }
+  }
+
+  claim every after: State {
+    if after.counts_as(self, id, score) {
+      every it in result {
+        @sessions.row((it.party, it.session)) is some(played)
+          and it.is_true_of(@scores(), after.scores(), played)
+      }
+    }
+  }
+
   own = @sessions.get(id.session.key()) else return []
-  var changed = @entries.all().before(id.key()).values().filter_map(saved => saved.accepted)
-  if score is some(scored) { changed.push(scored) }
-  changed += @entries.all().after(id.key()).values().filter_map(saved => saved.accepted)
-  canon.overturned(@accepted_scores(), changed, @protected_from(id.session, own))
+  canon.overturned(@accepted_scores(), @scores_if(id, score), @protected_from(id.session, own))
+}
+
+fn State.scores_if(self, id: EntryId, score: Score?) -> List<Score> {
+  claim every after: State {
+    if after.counts_as(self, id, score) { result == after.scores() }
+  }
+
+  var supposed = copy self
+
+  // allow(lost-edit): it's a dry run.
+  supposed.entries.put(id.key(), Entry { accepted: score })
+  prove every after: State {
+    if after.counts_as(self, id, score) { supposed.scores() == after.scores() }
+  } by {
+    same_counts_give_same_scores(supposed, after)
+  }
+
+  supposed.accepted_scores()
 }
 
 fn State.accepted_scores(self) -> List<Score> {
-  claim result == @entries.entries().filter_map(row => row.1.accepted)
+  claim result == @scores()
 
   @entries.all().values().filter_map(saved => saved.accepted)
 }

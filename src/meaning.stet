@@ -1,0 +1,90 @@
+// The rules in terms of the saved rows, for the claims to use. None of this runs, and none of it
+// calls the code that it judges.
+part of state
+
+// ## What counts
+
+// What an entry adds to the standings.
+spec fn State.counted(self, key: (Int, Int, Int)) -> Score? { @entries.row(key)?.accepted }
+
+// Each score that counts, once.
+spec fn State.scores(self) -> [Score] { @entries.entries().filter_map(row => row.1.accepted) }
+
+// Whether one entry counts as `score`, and every other as it did `before`.
+spec fn State.counts_as(self, before: State, id: EntryId, score: Score?) -> Bool {
+  every key: (Int, Int, Int) {
+    @counted(key) == if key == id.key() { score } else { before.counted(key) }
+  }
+}
+
+proof fn same_counts_give_same_scores(a: State, b: State) {
+  require every key: (Int, Int, Int) { a.counted(key) == b.counted(key) }
+  claim a.scores() == b.scores()
+
+  row_lemmas.same_picks(a.entries.entries(), b.entries.entries(), row => row.1.accepted)
+}
+
+// ## What has been played
+
+// Each session that had been played still stands, unless whatever has changed may overturn it.
+spec fn State.keeps_what_was_played(self, before: State) -> Bool {
+  every id: SessionId {
+    if before.sessions.row(id.key()) is some(played) {
+      canon.stands(before.scores(), @scores(), played) or every changed: EntryId {
+        @counted(changed.key()) == before.counted(changed.key())
+          or @may_overturn(before, changed, id, played)
+      }
+    }
+  }
+}
+
+// Whether the session was still open to the entry that has changed, or else that change has just
+// been approved by a ruling that names the session.
+spec fn State.may_overturn(
+  self,
+  before: State,
+  changed: EntryId,
+  id: SessionId,
+  played: Session,
+) -> Bool {
+  key = changed.key()
+  own = before.sessions.row(changed.session.key()) else return false
+  if canon.is_open_to(id, played, changed.session, own) { return true }
+  history = @entries.row(key)?.history else return false
+  history.size > (before.entries.row(key)?.history.size else 0)
+    and history.last()?.outcome is some(:ruled(ruling))
+    and ruling.is_approved
+    and canon.names(ruling.at_stake, id)
+}
+
+// Whether a session that wasn't open to the entry that changed no longer stands.
+spec fn State.upsets(self, before: State, changed: EntryId, id: SessionId) -> Bool {
+  before.sessions.row(changed.session.key()) is some(own)
+    and before.sessions.row(id.key()) is some(played)
+    and not canon.is_open_to(id, played, changed.session, own)
+    and not canon.stands(before.scores(), @scores(), played)
+}
+
+// ## Entries and their sessions
+
+// Every entry has a session, and counts or waits only on that session's days.
+spec fn State.entries_fit_sessions(self) -> Bool {
+  every key: (Int, Int, Int) {
+    if @entries.row(key) is some(saved) {
+      @sessions.row((key.0, key.1)) is some(session) and saved.falls_within(session)
+    }
+  }
+}
+
+pub proof fn entries_fit_from_the_start() { claim State {}.entries_fit_sessions() }
+
+// What a mutation that adds many entries has to keep true as it goes.
+pub spec fn State.has_only_new_entries(self, before: State) -> Bool {
+  (if before.entries_fit_sessions() { @entries_fit_sessions() }) and every key: (Int, Int, Int) {
+    identical(@entries.row(key), before.entries.row(key))
+      or (before.entries.row(key) is none
+        and @entries.row(key) is some(added)
+        and added.follows(Entry {})
+        and @sessions.row((key.0, key.1)) is not none)
+  }
+}

@@ -1,0 +1,42 @@
+// Lemmas about lists of rows that are in the order of their keys, as a table's are.
+
+pub spec fn are_in_order<K: Exact + Ordered, V: Exact>(rows: [(K, V)]) -> Bool {
+  every j in 0..rows.size {
+    every i in 0..j { rows[i].0 < rows[j].0 }
+  }
+}
+
+// Whether all that `pick` takes from a row of `some_rows`, it takes under the same key from
+// `others`.
+pub spec fn are_picked_from<K: Exact, V: Exact, U: Exact>(
+  some_rows: [(K, V)],
+  others: [(K, V)],
+  pick: fn((K, V)) -> U?,
+) -> Bool {
+  every row in some_rows {
+    pick(row) is none
+      or any other in others { other.0 == row.0 and identical(pick(other), pick(row)) }
+  }
+}
+
+// Rows that `pick` takes nothing from make no difference, wherever they come.
+pub proof fn same_picks<K: Exact + Ordered, V: Exact, U: Exact>(
+  a: [(K, V)],
+  b: [(K, V)],
+  pick: fn((K, V)) -> U?,
+) {
+  require are_in_order(a), are_in_order(b)
+  require are_picked_from(a, b, pick), are_picked_from(b, a, pick)
+  claim identical(a.filter_map(pick), b.filter_map(pick))
+  decreases a.size + b.size
+
+  if a.last() is some(row) and pick(row) is none {
+    same_picks(a[..a.size - 1], b, pick)
+  } else if b.last() is some(row) and pick(row) is none {
+    same_picks(a, b[..b.size - 1], pick)
+  } else if a.size > 0 and b.size > 0 {
+    prove a[a.size - 1].0 == b[b.size - 1].0
+    prove identical(pick(a[a.size - 1]), pick(b[b.size - 1]))
+    same_picks(a[..a.size - 1], b[..b.size - 1], pick)
+  }
+}
