@@ -27,6 +27,7 @@ pub fn State.viewer(self, user: User) -> Viewer {
 // The same viewer, looking through a party's eyes if one is given. That never shows a player more.
 pub fn Viewer.narrowed_to(self, party: Int?) -> Viewer {
   claim if succeeds and @party is not none { result.party == @party }
+  claim if succeeds and @party is none { result.party == party }
 
   if party is some(id) and not @sees_party(id) {
     fail calls.forbidden("You can only see the story as your own party knows it.")
@@ -74,10 +75,16 @@ pub fn State.has_begun(self, _staff: Staff) -> Bool { @parties.size() > 0 or @se
 pub fn Viewer.sees_party(self, party: Int) -> Bool { @party is none or @party == party }
 
 pub fn State.parties_seen(self, viewer: Viewer) -> List<Int> {
+  claim every party: Int {
+    result.has(party) == (@parties.has(party) and viewer.sees_party(party))
+  }
+
   @parties.all().keys().filter(party => viewer.sees_party(party))
 }
 
 pub fn State.sessions_seen(self, viewer: Viewer, party: Int) -> List<(SessionId, Session)> {
+  claim if viewer.sees_party(party) and result.is_empty() { @is_date_of(party, 0) }
+
   if viewer.sees_party(party) { @sessions_of(party) } else { [] }
 }
 
@@ -89,6 +96,7 @@ pub fn State.session_seen(self, viewer: Viewer, id: SessionId) -> Session {
 // The furthest day that a party has played, or else the story's first.
 pub fn State.date_of(self, viewer: Viewer, party: Int) -> Day {
   claim result == 0 or any number: Int { @sessions.row((party, number))?.last_day == result }
+  claim if viewer.party is none or viewer.party == party { @is_date_of(party, result) }
 
   @sessions_seen(viewer, party).map(((_, session)) => session.last_day).max() else 0
 }
@@ -134,6 +142,8 @@ pub fn State.lines_seen(self, viewer: Viewer) -> List<Line> {
       not line.score.is_secret and line.score.day <= @date_of(viewer, own)
     }
   }
+
+  claim result == @lines_known(viewer.party)
 
   party = viewer.party else return @accepted_lines()
   knowledge.known_to_players(@accepted_lines(), @date_of(viewer, party))

@@ -24,6 +24,43 @@ proof fn same_counts_give_same_scores(a: State, b: State) {
   row_lemmas.same_picks(a.entries.entries(), b.entries.entries(), row => row.1.accepted)
 }
 
+// ## What a reader may know
+// `party` is the one through whose players' eyes they look, or none if they see everything.
+
+pub spec fn State.viewpoint(self, user: User, as_party: Int?) -> Int? {
+  if user.role >= 1 { as_party } else { @seats.row(user.id) }
+}
+
+// Whether a party has played as far as this day.
+spec fn State.has_played_to(self, party: Int, day: Day) -> Bool {
+  day == 0 or any number: Int {
+    @sessions.row((party, number)) is some(session) and day <= session.last_day
+  }
+}
+
+// Whether this is the furthest day that a party has played.
+pub spec fn State.is_date_of(self, party: Int, day: Day) -> Bool {
+  @has_played_to(party, day) and every number: Int {
+    if @sessions.row((party, number)) is some(session) { session.last_day <= day }
+  }
+}
+
+spec fn State.may_know(self, party: Int?, score: Score) -> Bool {
+  if party is some(own) { not score.is_secret and @has_played_to(own, score.day) }
+}
+
+// Each accepted entry that the reader may know, once.
+pub spec fn State.lines_known(self, party: Int?) -> [Line] {
+  @lines().filter(line => @may_know(party, line.score))
+}
+
+spec fn State.lines(self) -> [Line] { @entries.entries().filter_map(row => line_of(row)) }
+
+spec fn line_of(row: ((Int, Int, Int), Entry)) -> Line? {
+  score = try row.1.accepted
+  Line { session: SessionId { party: row.0.0, number: row.0.1 }, score }
+}
+
 // ## What has been played
 
 // Each session that had been played still stands, unless whatever has changed may overturn it.
@@ -65,7 +102,14 @@ spec fn State.upsets(self, before: State, changed: EntryId, id: SessionId) -> Bo
     and not canon.stands(before.scores(), @scores(), played)
 }
 
-// ## Entries and their sessions
+// ## What the rows refer to
+
+// Every seat and every entry is a real party's.
+pub spec fn State.parties_exist(self) -> Bool {
+  (every id: Text {
+    if @seats.row(id) is some(party) { @parties.row(party) is not none }
+  }) and every key: (Int, Int, Int) { @entries.row(key) is none or @parties.row(key.0) is not none }
+}
 
 // Every entry has a session, and counts or waits only on that session's days.
 spec fn State.entries_fit_sessions(self) -> Bool {
@@ -76,7 +120,9 @@ spec fn State.entries_fit_sessions(self) -> Bool {
   }
 }
 
-pub proof fn entries_fit_from_the_start() { claim State {}.entries_fit_sessions() }
+pub proof fn a_new_campaign_is_sound() {
+  claim State {}.parties_exist() and State {}.entries_fit_sessions()
+}
 
 // What a mutation that adds many entries has to keep true as it goes.
 pub spec fn State.has_only_new_entries(self, before: State) -> Bool {
@@ -85,6 +131,7 @@ pub spec fn State.has_only_new_entries(self, before: State) -> Bool {
       or (before.entries.row(key) is none
         and @entries.row(key) is some(added)
         and added.follows(Entry {})
-        and @sessions.row((key.0, key.1)) is not none)
+        and @sessions.row((key.0, key.1)) is not none
+        and @parties.row(key.0) is not none)
   }
 }

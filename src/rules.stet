@@ -74,8 +74,9 @@ pub State is saved_state.Stored {
       tx.keeps_rule("nothing that's been played is overturned without a ruling", canon_is_kept)
     proved require kept_canon
 
-    // These two are the rules as meaning.stet has them, without the helpers that the guards use.
+    // These are the rules as meaning.stet has them, without the helpers that the guards use.
     if not tx.skips_proof {
+      proved require if before.parties_exist() { after.parties_exist() }
       proved require if before.entries_fit_sessions() { after.entries_fit_sessions() }
       proved require if before.entries_fit_sessions() { after.keeps_what_was_played(before) }
     }

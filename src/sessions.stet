@@ -35,6 +35,10 @@ pub data SessionPage {
 
 // A player gets only their own party's.
 export query journals(user: User, db: State) -> List<Journal> {
+  claim if succeeds {
+    every it in result { db.is_date_of(it.party, it.today) }
+  }
+
   viewer = db.viewer(user)
   db.parties_seen(viewer).map(id => Journal {
     party: id,
@@ -49,6 +53,15 @@ export query journals(user: User, db: State) -> List<Journal> {
 }
 
 export query one(user: User, db: State, id: SessionId) -> SessionPage {
+  spec lines_known = db.lines_known(db.viewpoint(user, none))
+  claim if succeeds {
+    result.holdings == holdings(lines_known.map(it => it.score), result.listed.session)
+  }
+
+  claim if succeeds {
+    is_permutation(result.scores, lines_known.filter(it => it.session == id).map(it => it.score))
+  }
+
   viewer = db.viewer(user)
   (session, lines) = (db.session_seen(viewer, id), db.lines_seen(viewer))
   SessionPage {

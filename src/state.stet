@@ -80,6 +80,11 @@ pub const store_options: saved_state.Options = saved_state.Options {
 // In the order of their numbers.
 fn State.sessions_of(self, party: Int) -> List<(SessionId, Session)> {
   claim every item in result { @sessions.row((party, item.0.number)) == item.1 }
+  claim every number: Int {
+    if @sessions.row((party, number)) is some(session) {
+      result.has((SessionId { party, number }, session))
+    }
+  }
 
   rows = @sessions.all().under(party).to_list()
   rows.map(((key, session)) => (SessionId { party, number: key.1 }, session))
@@ -112,6 +117,7 @@ fn State.day_left_out(self, id: SessionId, session: Session) -> Day? {
 // All that counts toward the standings.
 fn State.accepted_lines(self) -> List<Line> {
   claim result.map(line => line.score) == @scores()
+  claim result == @lines()
 
   @entries.all().to_list().filter_map(((key, saved)) => saved.accepted.map(score => Line {
     session: EntryId(key).session,

@@ -33,6 +33,39 @@ export query so_far(user: User, db: State, as_party: Int?) -> Story {
     }
   }
 
+  spec party = db.viewpoint(user, as_party)
+  claim if db.parties_exist() and as_party is none and (user.role >= 1 or party is not none) {
+    succeeds
+  }
+
+  claim if succeeds {
+    every event in result.events {
+      if event.session is some(id) { party is none or party == id.party }
+    }
+  }
+
+  claim if succeeds {
+    is_permutation(result.events.map(it => it.score), db.lines_known(party).map(it => it.score))
+  }
+
+  claim if succeeds and party is some(own) {
+    db.is_date_of(own, result.last_day) and result.today == result.last_day
+  }
+
+  claim if succeeds {
+    every id: Int {
+      if db.parties.has(id) and (party is none or party == id) {
+        db.is_date_of(id, 0) or result.bookmarks.any(it => it.party == id)
+      }
+    }
+  }
+
+  claim if succeeds {
+    every it in result.bookmarks {
+      db.is_date_of(it.party, it.day) and it.day <= result.last_day
+    }
+  }
+
   viewer = db.viewer(user).narrowed_to(as_party)
   bookmarks = bookmarks_for(db, viewer)
   events = events_for(db, viewer)
@@ -49,11 +82,29 @@ export query so_far(user: User, db: State, as_party: Int?) -> Story {
 }
 
 fn bookmarks_for(db: State, viewer: Viewer) -> List<Bookmark> {
+  claim if succeeds {
+    every it in result {
+      db.is_date_of(it.party, it.day) and viewer.sees_party(it.party)
+    }
+  }
+
+  claim if succeeds {
+    every party: Int {
+      if viewer.sees_party(party) and db.parties.has(party) {
+        db.is_date_of(party, 0) or result.any(it => it.party == party)
+      }
+    }
+  }
+
   playing = db.parties_seen(viewer).filter(id => not db.sessions_seen(viewer, id).is_empty())
   playing.map(id => Bookmark { party: id, name: db.party(id).name, day: db.date_of(viewer, id) })
 }
 
 fn events_for(db: State, viewer: Viewer) -> List<Event> {
+  claim if succeeds {
+    is_permutation(result.map(it => it.score), db.lines_known(viewer.party).map(it => it.score))
+  }
+
   events = db.lines_seen(viewer).map(line => Event {
     score: line.score,
     party: db.party(line.session.party).name,
