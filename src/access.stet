@@ -75,6 +75,7 @@ pub fn State.has_begun(self, _staff: Staff) -> Bool { @parties.size() > 0 or @se
 pub fn Viewer.sees_party(self, party: Int) -> Bool { @party is none or @party == party }
 
 pub fn State.parties_seen(self, viewer: Viewer) -> List<Int> {
+  claim result == @parties.entries().map(row => row.0).filter(party => viewer.sees_party(party))
   claim every party: Int {
     result.has(party) == (@parties.has(party) and viewer.sees_party(party))
   }
@@ -84,6 +85,7 @@ pub fn State.parties_seen(self, viewer: Viewer) -> List<Int> {
 
 pub fn State.sessions_seen(self, viewer: Viewer, party: Int) -> List<(SessionId, Session)> {
   claim if viewer.sees_party(party) and result.is_empty() { @is_date_of(party, 0) }
+  claim if viewer.sees_party(party) { result == @sessions_played(party) } else { result.is_empty() }
 
   if viewer.sees_party(party) { @sessions_of(party) } else { [] }
 }

@@ -17,13 +17,6 @@ spec fn State.counts_as(self, before: State, id: EntryId, score: Score?) -> Bool
   }
 }
 
-proof fn same_counts_give_same_scores(a: State, b: State) {
-  require every key: (Int, Int, Int) { a.counted(key) == b.counted(key) }
-  claim a.scores() == b.scores()
-
-  row_lemmas.same_picks(a.entries.entries(), b.entries.entries(), row => row.1.accepted)
-}
-
 // ## What a reader may know
 // `party` is the one through whose players' eyes they look, or none if they see everything.
 
@@ -59,6 +52,36 @@ spec fn State.lines(self) -> [Line] { @entries.entries().filter_map(row => line_
 spec fn line_of(row: ((Int, Int, Int), Entry)) -> Line? {
   score = try row.1.accepted
   Line { session: SessionId { party: row.0.0, number: row.0.1 }, score }
+}
+
+// Each of a party's sessions, once.
+pub spec fn State.sessions_played(self, party: Int) -> [(SessionId, Session)] {
+  @sessions.entries().filter_map(row => session_of(row, party))
+}
+
+spec fn session_of(row: ((Int, Int), Session), party: Int) -> (SessionId, Session)? {
+  if row.0.0 == party { (SessionId { party, number: row.0.1 }, row.1) } else { none }
+}
+
+// Whether two campaigns agree on all that a player may know. They may differ in any secret or later
+// entry, in whatever is waiting, in every history, and in other parties' sessions and seats.
+pub spec fn State.looks_like(self, other: State, player_id: Str) -> Bool {
+  identical(@names, other.names)
+    and identical(@parties, other.parties)
+    and @seats.row(player_id) == other.seats.row(player_id)
+    and if @seats.row(player_id) is some(party) { @agrees_for(other, party) }
+}
+
+pub spec fn State.agrees_for(self, other: State, party: Int) -> Bool {
+  (every number: Int {
+    @sessions.row((party, number)) == other.sessions.row((party, number))
+  }) and every key: (Int, Int, Int) { @known_as(key, party) == other.known_as(key, party) }
+}
+
+// What a party's players may know of an entry.
+spec fn State.known_as(self, key: (Int, Int, Int), party: Int) -> Score? {
+  score = try @counted(key)
+  if @may_know(party, score) { score } else { none }
 }
 
 // ## What has been played
@@ -117,21 +140,5 @@ spec fn State.entries_fit_sessions(self) -> Bool {
     if @entries.row(key) is some(saved) {
       @sessions.row((key.0, key.1)) is some(session) and saved.falls_within(session)
     }
-  }
-}
-
-pub proof fn a_new_campaign_is_sound() {
-  claim State {}.parties_exist() and State {}.entries_fit_sessions()
-}
-
-// What a mutation that adds many entries has to keep true as it goes.
-pub spec fn State.has_only_new_entries(self, before: State) -> Bool {
-  (if before.entries_fit_sessions() { @entries_fit_sessions() }) and every key: (Int, Int, Int) {
-    identical(@entries.row(key), before.entries.row(key))
-      or (before.entries.row(key) is none
-        and @entries.row(key) is some(added)
-        and added.follows(Entry {})
-        and @sessions.row((key.0, key.1)) is not none
-        and @parties.row(key.0) is not none)
   }
 }

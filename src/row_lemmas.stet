@@ -40,3 +40,18 @@ pub proof fn same_picks<K: Exact + Ordered, V: Exact, U: Exact>(
     same_picks(a[..a.size - 1], b[..b.size - 1], pick)
   }
 }
+
+pub proof fn pick_then_filter<T: Exact, U: Exact>(
+  rows: [T],
+  pick: fn(T) -> U?,
+  keep: fn(U) -> Bool,
+  both: fn(T) -> U?,
+) {
+  require every row in rows {
+    identical(both(row), if pick(row) is some(it) and keep(it) { some(it) } else { none })
+  }
+
+  claim identical(rows.filter_map(pick).filter(keep), rows.filter_map(both))
+
+  if rows.size > 0 { pick_then_filter(rows[..rows.size - 1], pick, keep, both) }
+}

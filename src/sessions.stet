@@ -35,6 +35,11 @@ pub data SessionPage {
 
 // A player gets only their own party's.
 export query journals(user: User, db: State) -> List<Journal> {
+  claim succeeds == (user.role >= 1 or db.viewpoint(user, none) is not none)
+  claim if succeeds {
+    every it in result { it.sessions == in_story_order(db.sessions_played(it.party)) }
+  }
+
   claim if succeeds {
     every it in result { db.is_date_of(it.party, it.today) }
   }
@@ -45,11 +50,16 @@ export query journals(user: User, db: State) -> List<Journal> {
     name: db.party(id).name,
     game_master: account.name_of(db, db.party(id).game_master_id),
     today: db.date_of(viewer, id),
-    sessions: db.sessions_seen(viewer, id)
-      .map(((key, session)) => ListedSession { id: key, session })
-      .sorted_by(it => (it.session.first_day, it.id.number)),
+    sessions: in_story_order(db.sessions_seen(viewer, id)),
     may_amend: db.may_amend(user.id, user.role, id),
   })
+}
+
+fn in_story_order(rows: [(SessionId, Session)]) -> List<ListedSession> {
+  claim is_permutation(result, rows.map(((id, session)) => ListedSession { id, session }))
+
+  listed = rows.map(((id, session)) => ListedSession { id, session })
+  listed.sorted_by(it => (it.session.first_day, it.id.number))
 }
 
 export query one(user: User, db: State, id: SessionId) -> SessionPage {

@@ -2,6 +2,7 @@
 // rules.stet what every change has to keep true.
 part access
 part changes
+part lemmas
 part meaning
 part rules
 
@@ -86,7 +87,10 @@ fn State.sessions_of(self, party: Int) -> List<(SessionId, Session)> {
     }
   }
 
+  claim result == @sessions_played(party)
+
   rows = @sessions.all().under(party).to_list()
+  proof row_lemmas.same_picks(rows, @sessions.entries(), row => session_of(row, party))
   rows.map(((key, session)) => (SessionId { party, number: key.1 }, session))
 }
 

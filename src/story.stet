@@ -81,7 +81,8 @@ export query so_far(user: User, db: State, as_party: Int?) -> Story {
   }
 }
 
-fn bookmarks_for(db: State, viewer: Viewer) -> List<Bookmark> {
+pub fn bookmarks_for(db: State, viewer: Viewer) -> List<Bookmark> {
+  claim succeeds
   claim if succeeds {
     every it in result {
       db.is_date_of(it.party, it.day) and viewer.sees_party(it.party)
@@ -100,7 +101,8 @@ fn bookmarks_for(db: State, viewer: Viewer) -> List<Bookmark> {
   playing.map(id => Bookmark { party: id, name: db.party(id).name, day: db.date_of(viewer, id) })
 }
 
-fn events_for(db: State, viewer: Viewer) -> List<Event> {
+pub fn events_for(db: State, viewer: Viewer) -> List<Event> {
+  claim if db.parties_exist() { succeeds }
   claim if succeeds {
     is_permutation(result.map(it => it.score), db.lines_known(viewer.party).map(it => it.score))
   }

@@ -1,0 +1,75 @@
+// What the proofs need to know about the definitions in meaning.stet.
+part of state
+
+pub proof fn a_new_campaign_is_sound() {
+  claim State {}.parties_exist() and State {}.entries_fit_sessions()
+}
+
+proof fn same_counts_give_same_scores(a: State, b: State) {
+  require every key: (Int, Int, Int) { a.counted(key) == b.counted(key) }
+  claim a.scores() == b.scores()
+
+  row_lemmas.same_picks(a.entries.entries(), b.entries.entries(), row => row.1.accepted)
+}
+
+pub proof fn same_things_are_known(a: State, b: State, party: Int) {
+  require a.agrees_for(b, party)
+  claim a.lines_known(party) == b.lines_known(party)
+  claim a.sessions_played(party) == b.sessions_played(party)
+  claim every day: Day { a.is_date_of(party, day) == b.is_date_of(party, day) }
+
+  prove every day: Day { a.has_played_to(party, day) == b.has_played_to(party, day) }
+
+  row_lemmas.same_picks(a.entries.entries(), b.entries.entries(), row => a.line_known(row, party))
+  row_lemmas.pick_then_filter(
+    a.entries.entries(),
+    row => line_of(row),
+    line => a.may_know(party, line.score),
+    row => a.line_known(row, party),
+  )
+  row_lemmas.pick_then_filter(
+    b.entries.entries(),
+    row => line_of(row),
+    line => b.may_know(party, line.score),
+    row => a.line_known(row, party),
+  )
+  row_lemmas.same_picks(a.sessions.entries(), b.sessions.entries(), row => session_of(row, party))
+}
+
+spec fn State.line_known(self, row: ((Int, Int, Int), Entry), party: Int) -> Line? {
+  line = try line_of(row)
+  if @may_know(party, line.score) { line } else { none }
+}
+
+// This keeps `looks_like` from asking for too much: an entry can change in any way at all, as long
+// as players may know neither what it counted as nor what it counts as now.
+pub fn hidden_entry_makes_no_difference(
+  edit db: State,
+  player_id: Str,
+  key: (Int, Int, Int),
+  saved: Entry,
+) -> ProofOnly<Bool> {
+  claim result
+
+  spec was_hidden = db.is_hidden(player_id, db.counted(key))
+  db.entries.put(key, saved)
+  proof_only(
+    if was_hidden and db.is_hidden(player_id, db.counted(key)) { db.looks_like(old db, player_id) }
+  )
+}
+
+spec fn State.is_hidden(self, player_id: Str, counts: Score?) -> Bool {
+  if counts is some(score) { score.is_secret or not @has_reached(player_id, score.day) }
+}
+
+// What a mutation that adds many entries has to keep true as it goes.
+pub spec fn State.has_only_new_entries(self, before: State) -> Bool {
+  (if before.entries_fit_sessions() { @entries_fit_sessions() }) and every key: (Int, Int, Int) {
+    identical(@entries.row(key), before.entries.row(key))
+      or (before.entries.row(key) is none
+        and @entries.row(key) is some(added)
+        and added.follows(Entry {})
+        and @sessions.row((key.0, key.1)) is not none
+        and @parties.row(key.0) is not none)
+  }
+}
