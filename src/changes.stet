@@ -68,7 +68,18 @@ pub fn State.change_entry(edit self, tx: Tx, id: EntryId, score: Score?) {
   spec is_harmless = old @overturned_by(id, score).is_empty()
   claim if succeeds and is_harmless { @counted(id.key()) == score }
   claim if not is_harmless { @counted(id.key()) == old @counted(id.key()) }
+  claim if succeeds and not is_harmless {
+    @entries.row(id.key())?.waiting is some(change) and change.score == score
+  }
+
   claim @keeps_what_was_played(old self)
+
+  // Nothing else is a reason to refuse it.
+  claim succeeds
+    == (old @may_amend(tx.user_id, tx.role, id.session.party)
+      and old @sessions.row(id.session.key()) is some(own)
+      and (if score is some(scored) { own.first_day <= scored.day <= own.last_day })
+      and old @entries.row(id.key())?.waiting is none)
 
   session = @own_session(tx, id.session)
   if score is some(scored) and not session.covers(scored.day) {
@@ -100,6 +111,10 @@ pub fn State.change_entry(edit self, tx: Tx, id: EntryId, score: Score?) {
 pub fn State.withdraw(edit self, tx: Tx, id: EntryId) {
   claim every key: (Int, Int, Int) { @counted(key) == old @counted(key) }
   claim @scores() == old @scores()
+  claim if succeeds { @entries.row(id.key())?.waiting is none }
+  claim succeeds
+    == (old @may_amend(tx.user_id, tx.role, id.session.party)
+      and old @entries.row(id.key())?.waiting is not none)
 
   var saved = @own_entry(tx, id)
   change = saved.waiting else fail no_longer_waiting()
@@ -121,6 +136,8 @@ pub fn State.rule_on(edit self, tx: Tx, id: EntryId, is_approved: Bool, reason: 
     (is_approved and key == id.key()) or @counted(key) == old @counted(key)
   }
 
+  claim succeeds == (tx.role >= 5 and old @entries.row(id.key())?.waiting is not none)
+  claim if succeeds { @entries.row(id.key())?.waiting is none }
   claim if not is_approved { @scores() == old @scores() }
   claim if old @entries_fit_sessions() { @keeps_what_was_played(old self) }
 

@@ -5,13 +5,13 @@ part of state
 // ## What counts
 
 // What an entry adds to the standings.
-spec fn State.counted(self, key: (Int, Int, Int)) -> Score? { @entries.row(key)?.accepted }
+pub spec fn State.counted(self, key: (Int, Int, Int)) -> Score? { @entries.row(key)?.accepted }
 
 // Each score that counts, once.
-spec fn State.scores(self) -> [Score] { @entries.entries().filter_map(row => row.1.accepted) }
+pub spec fn State.scores(self) -> [Score] { @entries.entries().filter_map(row => row.1.accepted) }
 
 // Whether one entry counts as `score`, and every other as it did `before`.
-spec fn State.counts_as(self, before: State, id: EntryId, score: Score?) -> Bool {
+pub spec fn State.counts_as(self, before: State, id: EntryId, score: Score?) -> Bool {
   every key: (Int, Int, Int) {
     @counted(key) == if key == id.key() { score } else { before.counted(key) }
   }
@@ -118,7 +118,7 @@ spec fn State.may_overturn(
 }
 
 // Whether a session that wasn't open to the entry that changed no longer stands.
-spec fn State.upsets(self, before: State, changed: EntryId, id: SessionId) -> Bool {
+pub spec fn State.upsets(self, before: State, changed: EntryId, id: SessionId) -> Bool {
   before.sessions.row(changed.session.key()) is some(own)
     and before.sessions.row(id.key()) is some(played)
     and not canon.is_open_to(id, played, changed.session, own)

@@ -23,6 +23,24 @@ pub data Petition {
 
 // The entry's waiting change, with what it would overturn as things stand now.
 pub fn petition(db: State, staff: Staff, id: EntryId, saved: Entry) -> Petition? {
+  claim if succeeds and result is some(shown) {
+    shown.id == id
+      and saved.waiting is some(change)
+      and shown.score == change.score
+      and shown.was == saved.accepted
+      and shown.revision == saved.history.size
+  }
+
+  claim if succeeds and result is some(shown) {
+    every after: State {
+      if after.counts_as(db, id, shown.score) {
+        every other: SessionId {
+          shown.affected.any(it => it.id == other) == after.upsets(db, id, other)
+        }
+      }
+    }
+  }
+
   score = (try saved.waiting).score
   affected = affected_sessions(db, staff, db.preview(staff, id, score))
   Petition { id, revision: saved.history.size, was: saved.accepted, score, affected }
@@ -30,8 +48,17 @@ pub fn petition(db: State, staff: Staff, id: EntryId, saved: Entry) -> Petition?
 
 // In the order of the story.
 pub fn affected_sessions(db: State, staff: Staff, overturns: [Overturn]) -> List<AffectedSession> {
+  claim if succeeds {
+    every id: SessionId { result.any(it => it.id == id) == canon.names(overturns, id) }
+  }
+
   var by_session = Map<(Int, Int), List<Handover>>()
-  for overturn in overturns.sorted_by(it => it.day) {
+  in_order = overturns.sorted_by(it => it.day)
+  for done, overturn in in_order {
+    invariant every id: SessionId {
+      by_session.has(id.key()) == canon.names(in_order[..done], id)
+    }
+
     Overturn { party, session, place, day, was, becomes, is_secret } = overturn
     by_session.get_or_insert((party, session), [])
       .push(Handover { place, day, was, becomes, is_secret })

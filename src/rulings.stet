@@ -6,6 +6,7 @@ import ./entry { Reason }
 import ./petitions
 import ./petitions { Petition }
 import ./state { State }
+import ./session { SessionId }
 
 pub data ListedPetition { petition: Petition, author: Text, at: Moment, party: Text, session: Text }
 
@@ -34,6 +35,20 @@ export mutation rule(
   is_approved: Bool,
   reason: Reason,
 ) {
+  // An approval makes just the change that was shown, and upsets just the sessions that were named.
+  spec shown = seen.value
+  claim if succeeds and is_approved {
+    old db.counted(shown.id.key()) == shown.was and db.counts_as(old db, shown.id, shown.score)
+  }
+
+  claim if succeeds and is_approved {
+    every id: SessionId {
+      db.upsets(old db, shown.id, id) == shown.affected.any(it => it.id == id)
+    }
+  }
+
+  claim if not is_approved { db.scores() == old db.scores() }
+
   state.check_organizer(tx)
   check_as_seen(db, staff, seen)
   db.rule_on(tx, seen.value.id, is_approved, reason)
