@@ -28,7 +28,7 @@ test "each route keeps the parties apart" with scenarios {
 
 test "no request breaks a rule, or panics" (seed: request_search.Seed) with scenarios {
   set_time_limit(10m)
-  request_search.run(play, seed, set_up_party)
+  request_search.run(play, seed, set_up_for_search)
 }
 
 // This plays a scene twice, changing only a secret, and fails if any route then sends an outsider
@@ -62,7 +62,14 @@ const not_for_game_masters = """
 
 // This is called for each of two parties, on one server. If the test can't make an export work, it
 // prints a line to add here, and a release waits for that.
-fn set_up_party(name: Str) -> Customer {
+fn set_up_party(name: Str) -> Customer { party_of(name, name) }
+
+// The search alters any text that has a customer's name in it, and a request that quotes a saved
+// text is then refused as out of date.
+fn set_up_for_search(name: Str) -> Customer { party_of(name, "old") }
+
+// `subject` goes in the texts that it saves.
+fn party_of(name: Str, subject: Str) -> Customer {
   (organizer, signed_out) = (signed_in("admin"), joined("old-{name}"))
   expect signed_out.post("/_calls/sign_out", "").status() == 204
   (player, player_id) = invited(name)
@@ -74,7 +81,7 @@ fn set_up_party(name: Str) -> Customer {
   party_name = PartyName.of("Party {party}") else never
   organizer.send(Server.parties.add(Details { name: party_name, game_master_id }))
   game_master.send(Server.seats.add(party, player_id))
-  play_two_sessions(name, party, game_master, organizer)
+  play_two_sessions(subject, party, game_master, organizer)
 
   Customer {
     people: [copy player],
@@ -101,9 +108,9 @@ fn set_up_party(name: Str) -> Customer {
 }
 
 // Takes entries through every state, so that the tests have a working request for each route.
-fn play_two_sessions(name: Str, party: Int, game_master: TestClient, organizer: TestClient) {
-  title = Title.of("The tale of {name}") else never
-  note = Note.of("A secret of {name}") else never
+fn play_two_sessions(subject: Str, party: Int, game_master: TestClient, organizer: TestClient) {
+  title = Title.of("The tale of {subject}") else never
+  note = Note.of("A secret of {subject}") else never
   place = Place.all[party]
   sitting = Session { title, first_day: 10, last_day: 20, places: [place, :harbor], recap: "" }
   first = game_master.send(Server.sessions.add(party, sitting))
@@ -119,6 +126,20 @@ fn play_two_sessions(name: Str, party: Int, game_master: TestClient, organizer: 
   })))
 
   game_master.send(Server.entries.strike(Seen.of(listed[1])))
+
+  // The search replays these requests after the set-up, and one that's out of date is refused. So
+  // each change is undone, which makes its request current again.
+  _ = game_master.send(
+    Server.entries.amend(listed[0].id, Edit.of(Score { ..small, points: 2 }, small))
+  )
+  _ = game_master.send(Server.entries.amend(listed[1].id, Edit.of(small, small)))
+  shorter = Session { ..sitting, last_day: 12 }
+  _ = game_master.send(Server.sessions.amend(first, Edit.of(sitting, shorter)))
+  _ = game_master.send(Server.sessions.amend(first, Edit.of(shorter, sitting)))
+  spare = Session { ..sitting, first_day: 5, last_day: 5 }
+  id = game_master.send(Server.sessions.add(party, spare))
+  game_master.send(Server.sessions.remove(Seen.of(sessions.ListedSession { id, session: spare })))
+  _ = game_master.send(Server.sessions.add(party, spare))
 
   // Each of these would overturn the later session. The last is left waiting.
   for _ in 0..3 {
