@@ -1,0 +1,261 @@
+// A slow, plain model of a campaign, written from NOTES.md, that shares no code with the server. It
+// only knows two factions and two places, so that drawn entries often collide. changes.tests plays
+// it against the store, and routes.tests against the server.
+import ../share/standings { Score }
+import ../share/world { Faction, Place }
+import ./entry { EntryId }
+import ./session { Places, Session, SessionId }
+
+pub type Small = Int where 0 <= it <= 3
+pub type Start = Int where 0 <= it <= 9
+pub type Swing = Int where -7 <= it <= 7 and it != 0
+pub type Venue = harbor | mirefen | both
+
+pub data DrawnScore {
+  offset: Small,
+  is_guild: Bool,
+  points: Swing,
+  is_harbor: Bool,
+  is_secret: Bool,
+}
+
+pub data DrawnSession { first_day: Start, length: Small, venue: Venue }
+
+// Each step's number picks one of the sessions or the entries so far.
+pub type Step =
+  | record_session(Bool, DrawnSession)
+  | amend_session(u8, DrawnSession)
+  | delete_session(u8)
+  | add(u8, DrawnScore)
+  | amend(u8, DrawnScore)
+  | strike(u8)
+  | approve(u8)
+  | reject(u8)
+  | withdraw(u8)
+
+// A step, once what it picks has been found.
+pub type Action =
+  | record_session(Int, Session)
+  | amend_session(SessionId, Session)
+  | delete_session(SessionId)
+  | add(EntryId, Score)
+  | change(EntryId, Score?)
+  | rule(EntryId, Bool)
+  | withdraw(EntryId)
+
+pub data Sitting { id: SessionId, session: Session, is_in_ruling: Bool = false }
+
+pub data Modeled {
+  id: EntryId,
+  counts: Score? = none,
+  is_waiting: Bool = false,
+  wants: Score? = none,
+}
+
+pub data Model { sittings: List<Sitting> = [], entries: List<Modeled> = [] }
+
+// Two parties each play twice. Their days overlap, and party 1's sessions share one.
+pub const opening: List<Step> = [
+  :record_session(true, DrawnSession { first_day: 0, length: 3, venue: :harbor }),
+  :record_session(true, DrawnSession { first_day: 3, length: 3, venue: :both }),
+  :record_session(false, DrawnSession { first_day: 2, length: 3, venue: :mirefen }),
+  :record_session(false, DrawnSession { first_day: 8, length: 3, venue: :harbor }),
+]
+
+// ## From a step to an action
+
+// Returns none if there's nothing to pick.
+pub fn Model.action_for(self, step: Step) -> Action? {
+  match step {
+    :record_session(is_first, drawn) =>
+      :record_session(if is_first { 1 } else { 2 }, session_of(drawn))
+    :amend_session(pick, drawn) =>
+      :amend_session((try picked(@sittings, pick)).id, session_of(drawn))
+    :delete_session(pick) => :delete_session((try picked(@sittings, pick)).id)
+    :add(pick, drawn) => {
+      session = (try picked(@sittings, pick)).id
+      number = @entries.count(it => it.id.session == session) + 1
+      :add(EntryId { session, number }, @score_in(session, drawn))
+    }
+    :amend(pick, drawn) => {
+      id = (try picked(@entries, pick)).id
+      :change(id, @score_in(id.session, drawn))
+    }
+    :strike(pick) => :change((try picked(@entries, pick)).id, none)
+    :approve(pick) => :rule(try @usually_waiting(pick), true)
+    :reject(pick) => :rule(try @usually_waiting(pick), false)
+    :withdraw(pick) => :withdraw(try @usually_waiting(pick))
+  }
+}
+
+fn picked<T: Copy>(items: [T], pick: u8) -> T? {
+  if items.is_empty() { none } else { items[Int(pick) % items.size] }
+}
+
+fn Model.usually_waiting(self, pick: u8) -> EntryId? {
+  waiting = @entries.filter(it => it.is_waiting)
+  (if pick % 5 == 4 or waiting.is_empty() {
+    picked(@entries, pick)
+  } else {
+    picked(waiting, pick)
+  })?.id
+}
+
+fn session_of(drawn: DrawnSession) -> Session {
+  places: Places = match drawn.venue {
+    :harbor => [:harbor]
+    :mirefen => [:mirefen]
+    :both => [:harbor, :mirefen]
+  }
+
+  Session {
+    title: "Drawn",
+    first_day: drawn.first_day,
+    last_day: drawn.first_day + drawn.length,
+    places,
+    recap: "",
+  }
+}
+
+// Its day may come after a short session's last.
+fn Model.score_in(self, session: SessionId, drawn: DrawnScore) -> Score {
+  Score {
+    day: @session(session).first_day + drawn.offset,
+    faction: if drawn.is_guild { Faction.tide_guild } else { :gull_runners },
+    points: drawn.points,
+    place: if drawn.is_harbor { Place.harbor } else { :mirefen },
+    note: "Drawn",
+    is_secret: drawn.is_secret,
+  }
+}
+
+// ## What should be so
+
+pub fn Model.session(self, id: SessionId) -> Session {
+  @sittings.first_where(it => it.id == id)?.session else panic("no such session")
+}
+
+pub fn Model.date_of(self, party: Int) -> Int {
+  @sittings.filter(it => it.id.party == party).map(it => Int(it.session.last_day)).max() else 0
+}
+
+// What a party's players may know, or with none, all that counts. It's in the order of the ids.
+pub fn Model.known_to(self, party: Int?) -> List<Score> {
+  scores = @entries
+    .sorted_by(it => (it.id.session.party, it.id.session.number, it.id.number))
+    .filter_map(it => it.counts)
+  own = party else return scores
+  scores.filter(it => not it.is_secret and it.day <= @date_of(own))
+}
+
+pub fn holder_in(scores: [Score], place: Place, day: Int, with_secrets: Bool) -> Faction? {
+  var guild = 0, gulls = 0
+  for score in scores {
+    if score.place != place or score.day > day or (score.is_secret and not with_secrets) {
+      continue
+    }
+
+    if score.faction is :tide_guild { guild += score.points } else { gulls += score.points }
+  }
+
+  if guild >= 5 and guild > gulls { return :tide_guild }
+  if gulls >= 5 and gulls > guild { return :gull_runners }
+  none
+}
+
+// The sessions that would be overturned if an entry counted as `wanted`, by party and number.
+pub fn Model.upset_by(self, id: EntryId, wanted: Score?) -> List<(Int, Int)> {
+  before = @entries.filter_map(it => it.counts)
+  var after = @entries.filter(it => it.id != id).filter_map(it => it.counts)
+  if wanted is some(score) { after.push(score) }
+  var upset = Set<(Int, Int)>()
+  for Sitting { id: other, session, .. } in @sittings {
+    is_earlier = other.party == id.session.party and other.number < id.session.number
+    if other == id.session or (is_earlier and session.last_day == @session(id.session).first_day) {
+      continue
+    }
+
+    for place in session.places {
+      for day in session.first_day..=session.last_day {
+        for with_secrets in [true, false] {
+          if holder_in(before, place, day, with_secrets)
+              != holder_in(after, place, day, with_secrets) {
+            upset.add((other.party, other.number))
+          }
+        }
+      }
+    }
+  }
+
+  upset.keys().sorted()
+}
+
+// Returns false if the action should be refused, even from the right person.
+pub fn Model.apply(edit self, action: Action) -> Bool {
+  match action {
+    :record_session(party, session) => {
+      last = @sittings.filter(it => it.id.party == party).map(it => it.id.number).max() else 0
+      @sittings.push(Sitting { id: SessionId { party, number: last + 1 }, session })
+    }
+    :amend_session(id, session) => {
+      own = @entries.filter(it => it.id.session == id)
+      if not own.all(it => fits(it.counts, session) and fits(it.wants, session)) { return false }
+      for edit sitting in @sittings {
+        if sitting.id == id { sitting.session = session }
+      }
+    }
+    :delete_session(id) => {
+      if @entries.any(it => it.id.session == id)
+          or @sittings.any(it => it.id == id and it.is_in_ruling) {
+        return false
+      }
+
+      @sittings.retain(it => it.id != id)
+    }
+    :add(id, score) => {
+      if not fits(score, @session(id.session)) { return false }
+      @entries.push(Modeled { id })
+      return @propose(id, score)
+    }
+    :change(id, wanted) => return @propose(id, wanted)
+    :rule(id, is_approved) => {
+      at = @position_of(id)
+      Modeled { counts, is_waiting, wants, .. } = copy @entries[at]
+      if not is_waiting { return false }
+      named = @upset_by(id, wants)
+      for edit sitting in @sittings {
+        if named.has((sitting.id.party, sitting.id.number)) { sitting.is_in_ruling = true }
+      }
+
+      @entries[at] = Modeled { id, counts: if is_approved { wants } else { counts } }
+    }
+    :withdraw(id) => {
+      at = @position_of(id)
+      if not @entries[at].is_waiting { return false }
+      @entries[at] = Modeled { id, counts: @entries[at].counts }
+    }
+  }
+
+  true
+}
+
+fn Model.propose(edit self, id: EntryId, wanted: Score?) -> Bool {
+  at = @position_of(id)
+  if @entries[at].is_waiting or not fits(wanted, @session(id.session)) { return false }
+  @entries[at] = if @upset_by(id, wanted).is_empty() {
+    Modeled { id, counts: wanted }
+  } else {
+    Modeled { ..@entries[at], is_waiting: true, wants: wanted }
+  }
+
+  true
+}
+
+fn Model.position_of(self, id: EntryId) -> Int {
+  @entries.find_where(it => it.id == id) else panic("no such entry")
+}
+
+fn fits(score: Score?, session: Session) -> Bool {
+  day = score?.day else return true
+  session.first_day <= day and day <= session.last_day
+}
