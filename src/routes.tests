@@ -1,0 +1,168 @@
+// Plays drawn campaigns against the real server, and against the model. The request search in
+// access.tests can't quote a waiting change, so this reads each one first, as the page does.
+import calls { CallErrorKind, Edit, Seen }
+import random
+import server/scenarios { TestClient, kill, start }
+import ../share/standings { Score }
+import ./campaign { Cast, cast, moths, oars }
+import ./entries { ListedEntry }
+import ./entry { EntryId }
+import ./main { play }
+import ./model { Action, DrawnScore, DrawnSession, Model, Step, Swing, Venue, holder_in, opening }
+import ./petitions { Petition }
+import ./session { SessionId }
+import ./sessions { ListedSession }
+
+with scenarios
+
+test "every reply matches the model, until each kind of change has been saved" (seed: u8) {
+  set_time_limit(5m)
+  play(() => {
+    people = cast()
+    var dice = random.new(Int(seed)), expected = Model {}, saved = Set<Text>()
+    for turn in 0..1_000 {
+      step = if turn < opening.size { opening[turn] } else { draw_step(edit dice) }
+      action = expected.action_for(step) else continue
+      (owner, others) = callers_for(people, action)
+      intruder = others[dice.below(others.size)]
+      expect refusal_of(people, intruder, expected, action) == :forbidden
+
+      refusal = refusal_of(people, owner, expected, action)
+      expect refusal == if expected.apply(action) { none } else { some(:invalid) }
+      if refusal is none { saved.add(kind_of(action)) }
+      if dice.below(50) == 0 {
+        kill()
+        start([])
+      }
+
+      expect_same_replies(people, expected)
+      if saved.size == kinds and turn >= 40 { break }
+    }
+
+    expect saved.size == kinds
+  })
+}
+
+const kinds = 9
+
+table kind_of(action: Action) -> Str {
+  :record_session(_, _) => "record a session"
+  :amend_session(_, _)  => "amend a session"
+  :delete_session(_)    => "delete a session"
+  :add(_, _)            => "add"
+  :change(_, some(_))   => "amend"
+  :change(_, none)      => "strike"
+  :rule(_, true)        => "approve"
+  :rule(_, false)       => "reject"
+  :withdraw(_)          => "withdraw"
+}
+
+fn draw_step(edit dice: random.Rng) -> Step {
+  pick = u8(dice.below(256))
+  session = DrawnSession {
+    first_day: dice.below(10),
+    length: dice.below(4),
+    venue: Venue.all[dice.below(3)],
+  }
+
+  score = DrawnScore {
+    offset: dice.below(4),
+    is_guild: dice.below(2) == 0,
+    points: Swing.of(dice.below(12) - 4) else 5,
+    is_harbor: dice.below(2) == 0,
+    is_secret: dice.below(3) == 0,
+  }
+
+  match dice.below(12) {
+    0 => :record_session(pick % 2 == 0, session)
+    1 => :amend_session(pick, session)
+    2 => :delete_session(pick)
+    3 => :amend(pick, score)
+    4 => :strike(pick)
+    5 => :approve(pick)
+    6 => :reject(pick)
+    7 => :withdraw(pick)
+    else => :add(pick, score)
+  }
+}
+
+// The one person who may take an action, and those who may not.
+fn callers_for(people: Cast, action: Action) -> (TestClient, List<TestClient>) {
+  Cast { organizer, ann, bo, pia, quin } = people
+  party = match action {
+    :rule(_, _) => return (organizer, [ann, bo, pia, quin])
+    :record_session(id, _) => id
+    :amend_session(id, _) | :delete_session(id) => id.party
+    :add(id, _) | :change(id, _) | :withdraw(id) => id.session.party
+  }
+
+  (runner, rival) = if party == oars { (ann, bo) } else { (bo, ann) }
+  (runner, [rival, organizer, pia, quin])
+}
+
+fn refusal_of(people: Cast, who: TestClient, expected: Model, action: Action) -> CallErrorKind? {
+  send(people.organizer, who, expected, action) catch refusal { return refusal.kind }
+  none
+}
+
+// `reader` looks up what `who` would have on their screen.
+fn send(reader: TestClient, who: TestClient, expected: Model, action: Action) {
+  match action {
+    :record_session(party, session) => _ = who.send(Server.sessions.add(party, session))
+    :amend_session(id, session) =>
+      _ = who.send(Server.sessions.amend(id, Edit.of(expected.session(id), session)))
+    :delete_session(id) =>
+      who.send(Server.sessions.remove(Seen.of(ListedSession { id, session: expected.session(id) })))
+    :add(id, score) => who.send(Server.entries.add(id.session, score))
+    :change(id, some(score)) =>
+      _ = who.send(Server.entries.amend(id, Edit.of(listed(reader, id).score, score)))
+    :change(id, none) => who.send(Server.entries.strike(Seen.of(listed(reader, id))))
+    :rule(id, is_approved) => who.send(Server.rulings.rule(petition(reader, id), is_approved, ""))
+    :withdraw(id) => who.send(Server.rulings.withdraw(petition(reader, id)))
+  }
+}
+
+fn listed(reader: TestClient, id: EntryId) -> ListedEntry {
+  reader.send(Server.entries.of_session(id.session)).first_where(it => it.id == id) else never
+}
+
+// If nothing is waiting, this makes a petition up.
+fn petition(reader: TestClient, id: EntryId) -> Seen<Petition> {
+  Seen.of(listed(reader, id).petition
+    else Petition { id, revision: 0, was: none, score: none, affected: [] })
+}
+
+fn expect_same_replies(people: Cast, expected: Model) {
+  readers: List<(TestClient, Int?)> = [(people.pia, oars), (people.quin, moths), (people.ann, none)]
+  for (who, party) in readers {
+    (story, known) = (who.send(Server.story.so_far(none)), expected.known_to(party))
+    expect story.events.map(it => it.score) == known.sorted_by(it => it.day)
+    expect story.last_day
+      == max(expected.date_of(party else oars), expected.date_of(party else moths))
+
+    open = expected.sittings.filter(it => party is none or it.id.party == party)
+    listed_sessions = who.send(Server.sessions.journals()).flat_map(it => it.sessions)
+    expect listed_sessions.map(it => (it.id, it.session))
+      == open
+        .sorted_by(it => (it.id.party, it.session.first_day, it.id.number))
+        .map(it => (it.id, it.session))
+
+    first = open.first() else continue
+    expect who.send(Server.sessions.one(first.id)).holdings.map(it => (it.before, it.after))
+      == first.session.places.map(
+        place => (
+          holder_in(known, place, first.session.first_day - 1, true),
+          holder_in(known, place, first.session.last_day, true),
+        )
+      )
+  }
+
+  petitions = people.organizer.send(Server.rulings.waiting()).map(it => it.petition)
+  expect petitions
+      .sorted_by(it => it.id.key())
+      .map(it => (it.id, it.was, it.score, it.affected.map(other => other.id.key()).sorted()))
+    == expected.entries
+      .filter(it => it.is_waiting)
+      .sorted_by(it => it.id.key())
+      .map(it => (it.id, it.counts, it.wants, expected.upset_by(it.id, it.wants)))
+}
