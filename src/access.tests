@@ -6,14 +6,15 @@ import server/two_worlds
 import ../share/standings { Note, Score, secret }
 import ../share/world { Place }
 import ./account { joined, signed_in }
+import ./campaign { session_on }
 import ./main { play }
 import ./parties { Details }
 import ./people { invited }
-import ./session { Session, Title }
+import ./session { Session, SessionId, Title }
 import ./state { PartyName }
 import ./seats
 import ./entries
-import ./sessions
+import ./sessions { ListedSession }
 import ./rulings
 
 // This fails if a player can see another party's sessions, or use what's only for game masters. It
@@ -39,10 +40,16 @@ test "only game masters can tell what a member's email address is" with scenario
     (admin, (bo, _)) = (signed_in("admin"), invited("bo"))
     _ = worlds.secretly_either(
       owner: admin,
-      outsiders: [bo, anonymous()],
+      outsiders: [copy bo, anonymous()],
       () => admin.post_call(Server.people.invite("Ann", "ann@example.com", :player)),
       () => admin.post_call(Server.people.invite("Ann", "amy@example.com", :player)),
     )
+
+    // The test can't make these requests up.
+    (id, session) = (SessionId { party: 1, number: 1 }, session_on("A raid", 0, 0))
+    _ = bo.post_call(Server.sessions.add(1, session))
+    _ = bo.post_call(Server.sessions.amend(id, Edit.of(session, session)))
+    _ = bo.post_call(Server.sessions.remove(Seen.of(ListedSession { id, session })))
   })
 }
 
@@ -66,7 +73,11 @@ fn set_up_party(name: Str) -> Customer { party_of(name, name) }
 
 // The search alters any text that has a customer's name in it, and a request that quotes a saved
 // text is then refused as out of date.
-fn set_up_for_search(name: Str) -> Customer { party_of(name, "old") }
+fn set_up_for_search(name: Str) -> Customer {
+  customer = party_of(name, "old")
+  change_and_undo(customer.staff[0])
+  customer
+}
 
 // `subject` goes in the texts that it saves.
 fn party_of(name: Str, subject: Str) -> Customer {
@@ -127,20 +138,6 @@ fn play_two_sessions(subject: Str, party: Int, game_master: TestClient, organize
 
   game_master.send(Server.entries.strike(Seen.of(listed[1])))
 
-  // The search replays these requests after the set-up, and one that's out of date is refused. So
-  // each change is undone, which makes its request current again.
-  _ = game_master.send(
-    Server.entries.amend(listed[0].id, Edit.of(Score { ..small, points: 2 }, small))
-  )
-  _ = game_master.send(Server.entries.amend(listed[1].id, Edit.of(small, small)))
-  shorter = Session { ..sitting, last_day: 12 }
-  _ = game_master.send(Server.sessions.amend(first, Edit.of(sitting, shorter)))
-  _ = game_master.send(Server.sessions.amend(first, Edit.of(shorter, sitting)))
-  spare = Session { ..sitting, first_day: 5, last_day: 5 }
-  id = game_master.send(Server.sessions.add(party, spare))
-  game_master.send(Server.sessions.remove(Seen.of(sessions.ListedSession { id, session: spare })))
-  _ = game_master.send(Server.sessions.add(party, spare))
-
   // Each of these would overturn the later session. The last is left waiting.
   for _ in 0..3 {
     game_master.send(Server.entries.add(first, Score { ..small, points: 9 }))
@@ -150,4 +147,23 @@ fn play_two_sessions(subject: Str, party: Int, game_master: TestClient, organize
   expect waiting[0].affected[0].id == later
   game_master.send(Server.rulings.withdraw(Seen.of(waiting[0])))
   organizer.send(Server.rulings.rule(Seen.of(waiting[1]), false, ""))
+}
+
+// The search replays the set-up's requests, and one that's out of date is refused. Undoing a change
+// makes its request current again.
+fn change_and_undo(game_master: TestClient) {
+  journal = game_master.send(Server.sessions.journals()).first_where(it => it.may_amend) else never
+  ListedSession { id, session } = journal.sessions[0]
+  [amended, struck, ..] = game_master.send(Server.entries.of_session(id)) else never
+  _ = game_master.send(Server.entries.amend(amended.id, Edit.of(amended.score, struck.score)))
+  _ = game_master.send(Server.entries.amend(struck.id, Edit.of(struck.score, struck.score)))
+
+  shorter = Session { ..session, last_day: 12 }
+  _ = game_master.send(Server.sessions.amend(id, Edit.of(session, shorter)))
+  _ = game_master.send(Server.sessions.amend(id, Edit.of(shorter, session)))
+
+  spare = Session { ..session, first_day: 5, last_day: 5 }
+  spare_id = game_master.send(Server.sessions.add(id.party, spare))
+  game_master.send(Server.sessions.remove(Seen.of(ListedSession { id: spare_id, session: spare })))
+  _ = game_master.send(Server.sessions.add(id.party, spare))
 }
