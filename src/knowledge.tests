@@ -1,14 +1,17 @@
 // Players mustn't be able to tell that anything is being kept from them.
 import calls { Edit, Seen }
-import server/scenarios { Reply, anonymous }
+import server/scenarios { Reply, TestClient, anonymous }
 import server/two_worlds
-import ../share/standings { score, secret }
+import ../share/standings { Score, score, secret }
 import ./campaign { Cast, cast, moths, oars, played, session_on }
-import ./entries
+import ./entries { ListedEntry }
+import ./entry { EntryId }
 import ./main { play }
 import ./people { id_of }
+import ./petitions { Petition }
 import ./rulings { coup, feast, harbor_is_held, siege }
 import ./seats
+import ./session { SessionId }
 import ./sessions { ListedSession }
 import ./story
 
@@ -17,13 +20,19 @@ with scenarios
 // Plays a scene twice, with the hidden step and without it, and fails if any route then sends Pia a
 // single byte that's different.
 fn is_hidden_from_pia(do_secretly: concurrent fn(Cast) -> Reply) {
+  is_hidden_after(_ => {}, do_secretly)
+}
+
+// `prepare` happens in both worlds.
+fn is_hidden_after(prepare: concurrent fn(Cast), do_secretly: concurrent fn(Cast) -> Reply) {
   two_worlds.run(play, worlds => {
     people = harbor_is_held()
-    _ = worlds.secretly(
-      owner: people.ann,
-      outsiders: [copy people.pia, anonymous()],
-      () => do_secretly(people),
-    )
+    prepare(people)
+    _ = worlds.secretly(owner: people.ann, outsiders: [copy people.pia, anonymous()], () => {
+      reply = do_secretly(people)
+      expect reply.status() == 200
+      reply
+    })
 
     // A count or an id in what's saved afterward could give it away too.
     people.ann.send(Server.entries.add(siege, score(164, :reed_clans, 1)))
@@ -34,6 +43,10 @@ fn is_hidden_from_pia(do_secretly: concurrent fn(Cast) -> Reply) {
       id: siege,
       session: saved,
     })))
+
+    id = EntryId { session: siege, number: 2 }
+    guess = Seen.of(Petition { id, revision: 0, was: none, score: coup(), affected: [] })
+    _ = people.pia.post_call(Server.rulings.withdraw(guess))
   })
 }
 
@@ -63,6 +76,97 @@ test "a player can't tell how far another party has got" {
 test "a player can't tell that an entry is waiting for a ruling" {
   set_time_limit(5m)
   is_hidden_from_pia(people => people.ann.post_call(Server.entries.add(siege, coup())))
+}
+
+const plot = secret(161, :gull_runners, 9, place: :mirefen)
+const winter_gain = score(210, :gull_runners, 9)
+
+// The entry that comes last in a session's story.
+fn latest_in(people: Cast, session: SessionId) -> ListedEntry {
+  people.ann.send(Server.entries.of_session(session)).last() else never
+}
+
+fn petition_in(people: Cast, session: SessionId) -> Seen<Petition> {
+  Seen.of(latest_in(people, session).petition else panic("it should be waiting"))
+}
+
+// With no score, this strikes the entry.
+fn change(who: TestClient, saved: ListedEntry, wanted: Score?) -> Reply {
+  amended = wanted else return who.post_call(Server.entries.strike(Seen.of(saved)))
+  who.post_call(Server.entries.amend(saved.id, Edit.of(saved.score, amended)))
+}
+
+test "a player can't tell that a secret has been amended or struck" {
+  set_time_limit(5m)
+  wanted = each(none, some(secret(163, :iron_company, 7, place: :mirefen)))
+  is_hidden_after(
+    people => people.ann.send(Server.entries.add(siege, plot)),
+    people => change(people.ann, latest_in(people, siege), wanted),
+  )
+}
+
+test "a player can't tell that a later entry has been amended or struck" {
+  set_time_limit(5m)
+  wanted = each(none, some(secret(211, :gull_runners, 9)))
+  is_hidden_after(
+    people => people.bo.send(Server.entries.add(feast, winter_gain)),
+    people => change(people.bo, latest_in(people, feast), wanted),
+  )
+}
+
+test "a player can't tell that an entry that they know is waiting to be hidden or struck" {
+  set_time_limit(5m)
+  wanted = each(none, some(secret(160, :tide_guild, 6)))
+  is_hidden_from_pia(people => change(people.ann, latest_in(people, siege), wanted))
+}
+
+test "a player can't tell that a change has been withdrawn" {
+  set_time_limit(5m)
+  is_hidden_after(
+    people => people.ann.send(Server.entries.add(siege, coup())),
+    people => people.ann.post_call(Server.rulings.withdraw(petition_in(people, siege))),
+  )
+}
+
+test "a player can't tell that a change has been rejected, or a secret approved" {
+  set_time_limit(5m)
+  (asked, is_approved) = each((coup(), false), (secret(162, :gull_runners, 9), true))
+  is_hidden_after(
+    people => people.ann.send(Server.entries.add(siege, asked)),
+    people => people.organizer.post_call(
+      Server.rulings.rule(petition_in(people, siege), is_approved, "Hush")
+    ),
+  )
+}
+
+test "a player can't tell that a ruling has overturned their own session in secret" {
+  set_time_limit(5m)
+  flashback = SessionId { party: moths, number: 2 }
+  is_hidden_after(
+    people => {
+      _ = played(people.bo, moths, "Long ago", 100, 100)
+      people.bo.send(Server.entries.add(flashback, secret(100, :gull_runners, 9)))
+      expect petition_in(people, flashback).value.affected.any(it => it.id == siege)
+    },
+    people => people.organizer.post_call(
+      Server.rulings.rule(petition_in(people, flashback), true, "")
+    ),
+  )
+}
+
+test "a player can't tell that another party's session has been amended or deleted" {
+  set_time_limit(5m)
+  (is_deleted, saved) = (each(true, false), session_on("The feast", 210, 212))
+  is_hidden_from_pia(people => if is_deleted {
+    people.bo.post_call(Server.sessions.remove(Seen.of(ListedSession {
+      id: feast,
+      session: saved,
+    })))
+  } else {
+    people.bo.post_call(
+      Server.sessions.amend(feast, Edit.of(saved, session_on("An early feast", 100, 170)))
+    )
+  })
 }
 
 test "a session that has only secrets looks like one that has nothing" {

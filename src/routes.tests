@@ -3,14 +3,12 @@
 import calls { CallErrorKind, Edit, Seen }
 import random
 import server/scenarios { TestClient, kill, start }
-import ../share/standings { Score }
 import ./campaign { Cast, cast, moths, oars }
 import ./entries { ListedEntry }
 import ./entry { EntryId }
 import ./main { play }
 import ./model { Action, DrawnScore, DrawnSession, Model, Step, Swing, Venue, holder_in, opening }
 import ./petitions { Petition }
-import ./session { SessionId }
 import ./sessions { ListedSession }
 
 with scenarios
