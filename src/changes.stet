@@ -101,9 +101,6 @@ pub fn State.change_entry(edit self, tx: Tx, id: EntryId, score: Score?) {
   }
 
   @entries.put(id.key(), saved)
-  proof if @counted(id.key()) == old @counted(id.key()) {
-    same_counts_give_same_scores(self, old self)
-  }
 
   prove @counts_as(old self, id, @counted(id.key()))
 }
@@ -120,11 +117,7 @@ pub fn State.withdraw(edit self, tx: Tx, id: EntryId) {
   change = saved.waiting else fail no_longer_waiting()
   saved.settle(change, :withdrawn)
   @entries.put(id.key(), saved)
-  proof if @counted(id.key()) == old @counted(id.key()) {
-    same_counts_give_same_scores(self, old self)
-  }
-
-  prove @counts_as(old self, id, @counted(id.key()))
+  proof same_counts_give_same_scores(self, old self)
 }
 
 pub fn State.rule_on(edit self, tx: Tx, id: EntryId, is_approved: Bool, reason: Reason) {
@@ -154,11 +147,6 @@ pub fn State.rule_on(edit self, tx: Tx, id: EntryId, is_approved: Bool, reason: 
   }))
 
   @entries.put(id.key(), saved)
-  proof if @counted(id.key()) == old @counted(id.key()) {
-    same_counts_give_same_scores(self, old self)
-  }
-
-  prove @counts_as(old self, id, @counted(id.key()))
 }
 
 pub fn no_longer_waiting() -> calls.CallError {

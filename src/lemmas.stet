@@ -18,8 +18,6 @@ pub proof fn same_things_are_known(a: State, b: State, party: Int) {
   claim a.sessions_played(party) == b.sessions_played(party)
   claim every day: Day { a.is_date_of(party, day) == b.is_date_of(party, day) }
 
-  prove every day: Day { a.has_played_to(party, day) == b.has_played_to(party, day) }
-
   row_lemmas.same_picks(a.entries.entries(), b.entries.entries(), row => a.line_known(row, party))
   row_lemmas.pick_then_filter(
     a.entries.entries(),

@@ -35,8 +35,6 @@ pub proof fn same_picks<K: Exact + Ordered, V: Exact, U: Exact>(
   } else if b.last() is some(row) and pick(row) is none {
     same_picks(a, b[..b.size - 1], pick)
   } else if a.size > 0 and b.size > 0 {
-    prove a[a.size - 1].0 == b[b.size - 1].0
-    prove identical(pick(a[a.size - 1]), pick(b[b.size - 1]))
     same_picks(a[..a.size - 1], b[..b.size - 1], pick)
   }
 }

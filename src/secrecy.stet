@@ -59,18 +59,6 @@ pub fn journals_hide_the_rest(a: State, b: State, user: User) -> ProofOnly<Bool>
     }
   }
 
-  prove if differ_in_secret(a, b, user) and in_a is :replied(x) and in_b is :replied(y) {
-    every i in 0..x.size { x[i].sessions == y[i].sessions }
-  }
-
-  prove if differ_in_secret(a, b, user) and in_a is :replied(x) and in_b is :replied(y) {
-    every i in 0..x.size { x[i].today == y[i].today }
-  }
-
-  prove if differ_in_secret(a, b, user) and in_a is :replied(x) and in_b is :replied(y) {
-    every i in 0..x.size { identical(x[i], y[i]) }
-  }
-
   proof_only(if differ_in_secret(a, b, user) { identical(in_a, in_b) })
 }
 

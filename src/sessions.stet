@@ -37,6 +37,10 @@ pub data SessionPage {
 export query journals(user: User, db: State) -> List<Journal> {
   claim succeeds == (user.role >= 1 or db.viewpoint(user, none) is not none)
   claim if succeeds {
+    every it in result { it.sessions.size == db.sessions_played(it.party).size }
+  }
+
+  claim if succeeds {
     every it in result { it.sessions == in_story_order(db.sessions_played(it.party)) }
   }
 
@@ -56,6 +60,7 @@ export query journals(user: User, db: State) -> List<Journal> {
 }
 
 fn in_story_order(rows: [(SessionId, Session)]) -> List<ListedSession> {
+  claim result.size == rows.size
   claim is_permutation(result, rows.map(((id, session)) => ListedSession { id, session }))
 
   listed = rows.map(((id, session)) => ListedSession { id, session })

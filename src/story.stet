@@ -81,6 +81,7 @@ export query so_far(user: User, db: State, as_party: Int?) -> Story {
   }
 }
 
+// This and `events_for` are public for the proof in secrecy.stet.
 pub fn bookmarks_for(db: State, viewer: Viewer) -> List<Bookmark> {
   claim succeeds
   claim if succeeds {
