@@ -72,6 +72,7 @@ pub fn State.change_entry(edit self, tx: Tx, id: EntryId, score: Score?) {
     @entries.row(id.key())?.waiting is some(change) and change.score == score
   }
 
+  claim @counts_as(old self, id, @counted(id.key()))  // No other entry changes.
   claim @keeps_what_was_played(old self)
 
   // Nothing else is a reason to refuse it.
@@ -101,8 +102,6 @@ pub fn State.change_entry(edit self, tx: Tx, id: EntryId, score: Score?) {
   }
 
   @entries.put(id.key(), saved)
-
-  prove @counts_as(old self, id, @counted(id.key()))
 }
 
 pub fn State.withdraw(edit self, tx: Tx, id: EntryId) {

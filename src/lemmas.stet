@@ -12,11 +12,18 @@ proof fn same_counts_give_same_scores(a: State, b: State) {
   row_lemmas.same_picks(a.entries.entries(), b.entries.entries(), row => row.1.accepted)
 }
 
-pub proof fn same_things_are_known(a: State, b: State, party: Int) {
+pub proof fn same_sessions_are_known(a: State, b: State, party: Int) {
   require a.agrees_for(b, party)
-  claim a.lines_known(party) == b.lines_known(party)
   claim a.sessions_played(party) == b.sessions_played(party)
   claim every day: Day { a.is_date_of(party, day) == b.is_date_of(party, day) }
+
+  row_lemmas.same_picks(a.sessions.entries(), b.sessions.entries(), row => session_of(row, party))
+}
+
+proof fn same_lines_are_known(a: State, b: State, party: Int) {
+  require identical(a.sessions, b.sessions)
+  require every key: (Int, Int, Int) { a.known_as(key, party) == b.known_as(key, party) }
+  claim a.lines_known(party) == b.lines_known(party)
 
   row_lemmas.same_picks(a.entries.entries(), b.entries.entries(), row => a.line_known(row, party))
   row_lemmas.pick_then_filter(
@@ -31,7 +38,12 @@ pub proof fn same_things_are_known(a: State, b: State, party: Int) {
     line => b.may_know(party, line.score),
     row => a.line_known(row, party),
   )
-  row_lemmas.same_picks(a.sessions.entries(), b.sessions.entries(), row => session_of(row, party))
+}
+
+// What a party's players may know of an entry.
+spec fn State.known_as(self, key: (Int, Int, Int), party: Int) -> Score? {
+  score = try @counted(key)
+  if @may_know(party, score) { score } else { none }
 }
 
 spec fn State.line_known(self, row: ((Int, Int, Int), Entry), party: Int) -> Line? {
@@ -51,6 +63,12 @@ pub fn hidden_entry_makes_no_difference(
 
   spec was_hidden = db.is_hidden(player_id, db.counted(key))
   db.entries.put(key, saved)
+  proof if was_hidden
+      and db.is_hidden(player_id, db.counted(key))
+      and db.seats.row(player_id) is some(party) {
+    same_lines_are_known(db, old db, party)
+  }
+
   proof_only(
     if was_hidden and db.is_hidden(player_id, db.counted(key)) { db.looks_like(old db, player_id) }
   )

@@ -72,16 +72,11 @@ pub spec fn State.looks_like(self, other: State, player_id: Str) -> Bool {
     and if @seats.row(player_id) is some(party) { @agrees_for(other, party) }
 }
 
+// This doesn't compare the entries' numbers, since a gap in those would count the secrets.
 pub spec fn State.agrees_for(self, other: State, party: Int) -> Bool {
-  (every number: Int {
+  @lines_known(party) == other.lines_known(party) and every number: Int {
     @sessions.row((party, number)) == other.sessions.row((party, number))
-  }) and every key: (Int, Int, Int) { @known_as(key, party) == other.known_as(key, party) }
-}
-
-// What a party's players may know of an entry.
-spec fn State.known_as(self, key: (Int, Int, Int), party: Int) -> Score? {
-  score = try @counted(key)
-  if @may_know(party, score) { score } else { none }
+  }
 }
 
 // ## What has been played

@@ -38,7 +38,7 @@ pub fn one_hides_the_rest(a: State, b: State, user: User, id: SessionId) -> Proo
   in_a = outcome(() => sessions.one(user, a, id))
   in_b = outcome(() => sessions.one(user, b, id))
   proof if differ_in_secret(a, b, user) and a.viewpoint(user, none) is some(party) {
-    state.same_things_are_known(a, b, party)
+    state.same_sessions_are_known(a, b, party)
   }
 
   proof_only(if differ_in_secret(a, b, user) { identical(in_a, in_b) })
@@ -50,7 +50,7 @@ pub fn journals_hide_the_rest(a: State, b: State, user: User) -> ProofOnly<Bool>
   in_a = outcome(() => sessions.journals(user, a))
   in_b = outcome(() => sessions.journals(user, b))
   proof if differ_in_secret(a, b, user) and a.viewpoint(user, none) is some(party) {
-    state.same_things_are_known(a, b, party)
+    state.same_sessions_are_known(a, b, party)
   }
 
   prove if differ_in_secret(a, b, user) and in_a is :replied(x) and in_b is :replied(y) {
@@ -74,5 +74,5 @@ proof fn same_parts(a: State, b: State, user: User, viewer: Viewer) {
     identical(x, y)
   }
 
-  if viewer.party is some(party) { state.same_things_are_known(a, b, party) }
+  if viewer.party is some(party) { state.same_sessions_are_known(a, b, party) }
 }
