@@ -20,17 +20,23 @@ NOTES.md has who may do what, and the finer rules.
 ## What's proved, and what's only tested
 | Rule | Proved | Only tested |
 |-|-|-|
-| Standings are the accepted entries up to the day, in any order | The sums, the board's order and the rule for holding a place, for any list of scores. The list that the server starts from is exactly the accepted entries | That the list reaches the page whole, and what the screens draw |
-| Players get no secrets, and nothing beyond their date | No entry that the board, the map and the chronicle are made from is secret, or later than the date of the player's party | That no other part of any reply gives one away. Those tests compare every route's bytes with a hidden thing and without it |
-| Game masters amend only their own sessions | For every mutation. So are that only the organizer rules or sets up parties, and that only they or a party's game master change its seats | The words of each refusal |
-| What's been played isn't overturned without a ruling | Given the scores before and after, the search finds something exactly when a listed session is overturned, and names each one that is. A change that it objects to doesn't count | Which scores and sessions it's given, and that it names no others, against a plain model. The whole rule is also checked at every save |
-| A rejected entry changes nothing | Rejecting or withdrawing leaves every entry counting as it did, and approving changes only that one. No mutation rewrites an entry's history | That a ruling from an out-of-date screen is refused |
-| An entry falls on one of its session's days | | It's checked at every save |
+| Standings are the accepted entries up to the day, in any order | The story that a reader is sent has every accepted entry that they may know, once each, and nothing else. A party's date is the furthest day that it has played. A seated player or a game master is never refused their own view. For any list of scores: the totals, the board's order, the places in each row, and each faction's influence in a place | That the page passes that list and the chosen day to those sums, and what it draws. The order of level factions, the strips of who held a place when, and the day that a game master's board opens on |
+| A session shows who held its places | Its page has the holders on its eve and on its last day, and its own scores, all as the reader may know them | That its title, days and places are the saved ones |
+| Players get no secrets, and nothing beyond their date | The story, a session's page and the journals send a player the same reply, or the same refusal, whatever is hidden from them: secret or later entries, waiting changes, histories, rulings, and other parties' sessions and seats | That players can call no other query of the campaign, and that no refusal of a change gives anything away. Those tests compare every route's bytes with and without a hidden entry, amendment, strike, withdrawal, ruling or session |
+| Game masters amend only their own sessions | For every mutation. So are that only the organizer rules or sets up parties, and that only they or a party's game master change its seats. The store refuses a change to an entry only if it's another's, is off the session's days or already has one waiting | The words of each refusal, that a fair change to a session is accepted, and that each form's values are the ones that are saved |
+| What's been played isn't overturned without a ruling | For every mutation: each session still stands, in truth and as players knew it, unless the organizer has just approved the change in a ruling that names that session. The exceptions are the entry's own session, and its party's earlier ones that ended on the day that it began. A change waits only if it would overturn a session, and just those sessions are named | That the places, days and holders that were found are copied to the screen, and the form's warning |
+| The organizer rules on what they were shown | An approval makes just the change that was shown, and overturns just the sessions that were named, with the same exceptions | That a rejection or a withdrawal from an out-of-date screen is refused |
+| A waiting or rejected change changes nothing | Waiting, rejecting and withdrawing leave every entry counting as it did, and approving changes only that one. No mutation rewrites an entry's history | The history screens |
+| An entry falls on one of its session's days | For every mutation, and for a waiting change too | The words of the refusal |
 
-Scenes also cover races, lost replies and crashes, and test/long_campaign.py plays 600 sessions through the built server. Nothing hides from a player how long a reply takes, or what they can guess when news that they expected is held for a ruling.
+**Where the proofs stop.** They take the store's word for its tables, and the sign-in's for who is calling and their role. They say nothing of a call that panics. Some rest on every entry's fitting its session, and on every entry's and seat's having a party. Both are proved of a new campaign and of every mutation, but a release only checks the first on the rows that it starts with. Nothing hides from a player how long a reply takes, or what they can guess when news that they expected is held for a ruling.
+
+**Checked as it runs.** Every save also passes src/rules.stet, which has the rules about who may change what, the history, what's been played and a session's days. That only game masters set someone else's name is checked there, and isn't proved.
+
+**The tests.** A plain model (src/model.tests) follows drawn campaigns, in which sessions and entries come, change and go, both on the store and through the server. The request search never gets a ruling or a withdrawal to save, since it can't quote a waiting change, so each of those runs through the server goes on until both have. Nor does the search load the sample, withdraw an invitation or set a password, which have scenes. Scenes also cover races, lost replies and crashes, and test/long_campaign.py plays 600 sessions through the built server.
 
 ## The code
-Start at src/state.stet. Its campaign tables are private to that module, so every query has to go through src/access.stet, and every change through src/changes.stet and src/rules.stet. src/canon.stet finds what a change would overturn. The page is in site/, and share/ has what both sides use. Run `stet accept` after changing a saved type.
+Start at src/state.stet. Its campaign tables are private to that module, so every query has to go through src/access.stet, and every change through src/changes.stet and src/rules.stet. src/canon.stet finds what a change would overturn. src/meaning.stet states the rules for the proofs, and src/secrecy.stet has those about what players are sent. The page is in site/, and share/ has what both sides use. Run `stet accept` after changing a saved type.
 
 The chronicle is an extra/data_table. The people, sessions and entries are plain lists, since they have no columns to sort. The tables aren't server/private_rows, which go by a row's owner, where an entry's secrecy goes by its flag and its date.
 

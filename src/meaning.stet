@@ -1,5 +1,5 @@
-// The rules in terms of the saved rows, for the claims to use. None of this runs, and none of it
-// calls the code that it judges.
+// The rules in terms of the saved rows, for the claims to use. None of this runs, and it's kept
+// apart from the code that it judges, so that one slip can't change both.
 part of state
 
 // ## What counts
