@@ -118,13 +118,16 @@ test "only the organizer rules, and only its own game master withdraws a change"
   })
 }
 
-test "a ruling is refused if another session has come to be at stake" {
+test "a ruling or a withdrawal is refused if another session has come to be at stake" {
   play(() => {
     people = harbor_is_held()
     people.ann.send(Server.entries.add(siege, coup()))
     stale = copy petitions_for(people.organizer)[0]
     _ = played(people.bo, moths, "The hangover", 213, 213)
-    expect people.organizer.send(ruling(stale, true)) fails e and e.code == "changed_elsewhere"
+    expect people.organizer.send(ruling(stale, each(true, false))) fails e
+      and e.code == "changed_elsewhere"
+    expect people.ann.send(Server.rulings.withdraw(Seen.of(stale))) fails e
+      and e.code == "changed_elsewhere"
     expect petitions_for(people.organizer)[0].affected.map(it => it.title)
       == ["The feast", "The hangover"]
   })
