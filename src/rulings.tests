@@ -195,6 +195,25 @@ test "a session can't be shortened past a change's day until that has stopped wa
   })
 }
 
+test "a struck entry says what it counted as, and not what a rejected amendment asked for" {
+  play(() => {
+    people = harbor_is_held()
+    (ann, plot) = (copy people.ann, secret(162, :gull_runners, 2))
+    ann.send(Server.entries.add(siege, plot))
+    saved = copy ann.send(Server.entries.of_session(siege))[1]
+    _ = ann.send(Server.entries.amend(saved.id, Edit.of(plot, coup())))
+    if each(true, false) {
+      people.organizer.send(ruling(petitions_for(ann)[0], false))
+    } else {
+      ann.send(Server.rulings.withdraw(Seen.of(petitions_for(ann)[0])))
+    }
+
+    ann.send(Server.entries.strike(Seen.of(saved)))
+    struck = copy ann.send(Server.entries.of_session(siege))[1]
+    expect (struck.status, struck.score) == (:struck, plot)
+  })
+}
+
 // ## Through the page
 
 const feast_is_overturned: List<Text> = [
