@@ -43,6 +43,15 @@ pub data Settled { was: Score?, change: Change, outcome: Outcome }
 pub data Entry { accepted: Score? = none, waiting: Change? = none, history: List<Settled> = [] }
 
 pub fn Entry.settle(edit self, change: Change, outcome: Outcome) {
+  // An entry that counted goes on saying the same, unless an amendment takes effect. That's so
+  // whatever was asked for earlier.
+  claim if old @accepted is some(counted) {
+    @wording() == if outcome.takes_effect() { change.score else counted } else { counted }
+  }
+
+  // One that didn't count says what was asked for, however that came out.
+  claim if old @accepted is none and change.score is some(asked) { @wording() == asked }
+
   @history.push(Settled { was: @accepted, change, outcome })
   @waiting = none
   if outcome.takes_effect() { @accepted = change.score }
