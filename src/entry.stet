@@ -61,7 +61,8 @@ pub fn Entry.settle(edit self, change: Change, outcome: Outcome) {
 pub fn Entry.wording(self) -> Score {
   if @accepted is some(score) { return score }
   if @waiting?.score is some(score) { return score }
-  @history.filter_map(it => it.change.score).last() else panic("an entry begins with a score")
+  step = @history.last() else panic("an entry begins with a change")
+  (step.change.score else step.was) else panic("only an entry that counts can be struck")
 }
 
 // Whether the entry counts, and waits to count, only on days of this session.
