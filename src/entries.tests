@@ -106,3 +106,19 @@ test "a screen that's out of date can't amend or strike an entry" {
     expect ann.send(Server.entries.strike(Seen.of(stale))) fails e and e.code == "changed_elsewhere"
   })
 }
+
+test "an amendment that was begun before a strike doesn't undo it" with test_tabs {
+  play(() => {
+    ann = cast().ann
+    session = played(ann, oars, "The siege", 160, 164)
+    ann.send(Server.entries.add(session, score(160, :tide_guild, 3)))
+    tab = ann.open_tab("/sessions/1/1")
+    tab.click("Amend: Something happened")
+    tab.type("What happened", "Something else happened")
+    ann.send(Server.entries.strike(Seen.of(ann.send(Server.entries.of_session(session))[0])))
+    wait(5s)
+    tab.click("Save")
+    expect ann.send(Server.entries.of_session(session))[0].status == :struck
+    expect tab.is_visible("This entry no longer counts. To bring it back, use “Enter again”.")
+  })
+}
