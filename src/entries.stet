@@ -62,6 +62,9 @@ export mutation amend(
   id: EntryId,
   change: Edit<Score>,
 ) -> Score {
+  // An amendment never brings back an entry that was struck, rejected or withdrawn.
+  claim if old db.counted(id.key()) is none { fails }
+
   score = change.over(db.own_entry(tx, id).wording())
   db.change_entry(tx, id, score)
   score
