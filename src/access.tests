@@ -137,6 +137,7 @@ fn play_two_sessions(subject: Str, party: Int, game_master: TestClient, organize
   })))
 
   game_master.send(Server.entries.strike(Seen.of(listed[1])))
+  _ = game_master.send(Server.entries.enter_again(listed[1].id, Edit.of(small, small)))
 
   // Each of these would overturn the later session. The last is left waiting.
   for _ in 0..3 {
@@ -154,9 +155,8 @@ fn play_two_sessions(subject: Str, party: Int, game_master: TestClient, organize
 fn change_and_undo(game_master: TestClient) {
   journal = game_master.send(Server.sessions.journals()).first_where(it => it.may_amend) else never
   ListedSession { id, session } = journal.sessions[0]
-  [amended, struck, ..] = game_master.send(Server.entries.of_session(id)) else never
-  _ = game_master.send(Server.entries.amend(amended.id, Edit.of(amended.score, struck.score)))
-  _ = game_master.send(Server.entries.amend(struck.id, Edit.of(struck.score, struck.score)))
+  [amended, twin, ..] = game_master.send(Server.entries.of_session(id)) else never
+  _ = game_master.send(Server.entries.amend(amended.id, Edit.of(amended.score, twin.score)))
 
   shorter = Session { ..session, last_day: 12 }
   _ = game_master.send(Server.sessions.amend(id, Edit.of(session, shorter)))

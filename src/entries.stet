@@ -65,7 +65,26 @@ export mutation amend(
   // An amendment never brings back an entry that was struck, rejected or withdrawn.
   claim if old db.counted(id.key()) is none { fails }
 
-  score = change.over(db.own_entry(tx, id).wording())
+  counted = db.own_entry(tx, id).accepted
+    else fail calls.invalid("This entry no longer counts. To bring it back, use “Enter again”.")
+
+  score = change.over(counted)
+  db.change_entry(tx, id, score)
+  score
+}
+
+// For an entry that was struck, rejected or withdrawn.
+// allow(mass-assignment): a game master is meant to set all of a score.
+export mutation enter_again(
+  _staff: Staff,
+  edit db: State,
+  edit tx: Tx,
+  id: EntryId,
+  change: Edit<Score>,
+) -> Score {
+  saved = db.own_entry(tx, id)
+  if saved.accepted is not none { fail calls.invalid("This entry already counts.") }
+  score = change.over(saved.wording())
   db.change_entry(tx, id, score)
   score
 }

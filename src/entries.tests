@@ -67,6 +67,8 @@ test "nobody but a party's game master scores, amends or strikes in its sessions
       expect who.send(Server.entries.add(session, gain)) fails e and e.kind is :forbidden
       amendment = Edit.of(gain, score(160, :tide_guild, 9))
       expect who.send(Server.entries.amend(saved.id, amendment)) fails e and e.kind is :forbidden
+      expect who.send(Server.entries.enter_again(saved.id, amendment)) fails e
+        and e.kind is :forbidden
       expect who.send(Server.entries.strike(Seen.of(saved))) fails e and e.kind is :forbidden
       expect who.open_tab("/sessions/1/1").count(css("main button")) == 0
     }
@@ -104,6 +106,8 @@ test "a screen that's out of date can't amend or strike an entry" {
       Server.entries.amend(stale.id, Edit.of(stale.score, score(160, :tide_guild, 5)))
     ) fails e and e.code == "changed_elsewhere"
     expect ann.send(Server.entries.strike(Seen.of(stale))) fails e and e.code == "changed_elsewhere"
+    expect ann.send(Server.entries.enter_again(stale.id, Edit.of(stale.score, stale.score))) fails e
+      and e.message == "This entry already counts."
   })
 }
 

@@ -19,7 +19,7 @@ test "a rejection and then an approval are both on record, where each game maste
     expect feast.count(css(".overturned")) == 0
 
     _ = people.ann.send(
-      Server.entries.amend(EntryId { session: siege, number: 2 }, Edit.of(coup(), coup()))
+      Server.entries.enter_again(EntryId { session: siege, number: 2 }, Edit.of(coup(), coup()))
     )
     wait(2s)
     organizer.click("Approve: A coup on the docks")

@@ -112,8 +112,17 @@ fn send(reader: TestClient, who: TestClient, expected: Model, action: Action) {
     :delete_session(id) =>
       who.send(Server.sessions.remove(Seen.of(ListedSession { id, session: expected.session(id) })))
     :add(id, score) => who.send(Server.entries.add(id.session, score))
-    :change(id, some(score)) =>
-      _ = who.send(Server.entries.amend(id, Edit.of(listed(reader, id).score, score)))
+    :change(id, some(score)) => {
+      shown = listed(reader, id)
+      change = Edit.of(shown.score, score)
+      _ = who.send(
+        if shown.status is :accepted {
+          Server.entries.amend(id, change)
+        } else {
+          Server.entries.enter_again(id, change)
+        }
+      )
+    }
     :change(id, none) => who.send(Server.entries.strike(Seen.of(listed(reader, id))))
     :rule(id, is_approved) => who.send(Server.rulings.rule(petition(reader, id), is_approved, ""))
     :withdraw(id) => who.send(Server.rulings.withdraw(petition(reader, id)))

@@ -113,7 +113,7 @@ test "only the organizer rules, and only its own game master withdraws a change"
     expect petitions_for(people.ann).is_empty() and totals(people.ann) == (0, 6)
 
     // The same change is sent again, and a ruling on the first one mustn't settle it.
-    _ = people.ann.send(Server.entries.amend(petition.id, Edit.of(coup(), coup())))
+    _ = people.ann.send(Server.entries.enter_again(petition.id, Edit.of(coup(), coup())))
     expect people.organizer.send(ruling(petition, true)) fails e and e.code == "changed_elsewhere"
   })
 }

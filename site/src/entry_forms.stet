@@ -40,12 +40,19 @@ pub view NewEntryForm(listed: ListedSession) {
 pub view AmendEntryDialog(entry: ListedEntry, session: Session, on.close) {
   var draft = Draft.of(entry.score)
 
+  // This is as it was when the dialog opened, so that saving can't undo a strike that came since.
+  var is_amendment = entry.status is :accepted
+
   <dialog.Dialog class="roomy" aria-label="Amend entry" on.close={on.close()}>
     <form
       edits={edit @draft}
       key={entry.id}
       on.submit={
-        await Server.entries.amend(entry.id, form)
+        if @is_amendment {
+          await Server.entries.amend(entry.id, form)
+        } else {
+          await Server.entries.enter_again(entry.id, form)
+        }
         on.close()
       }
     >
