@@ -163,3 +163,13 @@ test "a screen that's turned toward the players stays so from the board to the c
     expect tab.is_visible("Standings, as Oars know them")
   })
 }
+
+test "a chronicle that's turned toward the players has no link to a session's secrets"
+    with test_tabs {
+  play(() => {
+    tab = two_seasons().ann.open_tab("/chronicle")
+    tab.type("Show as", "Oars see it")
+    tab.click(css("tbody tr:first-child td:last-child *", text: "Oars, session 1"))
+    expect not tab.screen().contains("Something hidden happened")
+  })
+}
