@@ -173,3 +173,27 @@ test "a chronicle that's turned toward the players has no link to a session's se
     expect not tab.screen().contains("Something hidden happened")
   })
 }
+
+test "whichever link is followed from a screen that's turned toward the players, it stays so"
+    with test_tabs {
+  set_time_limit(2m)
+  play(() => {
+    people = two_seasons()
+    people.ann.send(
+      Server.entries.add(SessionId { party: oars, number: 1 }, secret(160, :iron_company, 20))
+    )
+    start = each("/", "/places", "/chronicle", "/account")
+    tab = people.ann.open_tab("{start}?party={oars}")
+    for label in Set.of(tab.texts(css("a"))) {
+      tab.visit("{start}?party={oars}")
+      tab.click(css("a:not(tr + tr a)", text: label))
+      for hidden in ["Something hidden happened", "The long road", "Longnight", "in secret"] {
+        expect not tab.screen().contains(hidden)
+      }
+
+      expect tab.count(css(".badge")) == 0  // Nothing is marked secret, or counted as waiting.
+      tab.click("Board")
+      expect board(tab) == autumn_for_players
+    }
+  })
+}
