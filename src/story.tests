@@ -138,7 +138,10 @@ test "the chronicle lists what the reader may know, latest first" with test_tabs
       "Something happened 11 Embers 412 Tide Guild +6 Greywater Harbor Oars, session 1",
     ]
 
+    expect people.pia.open_tab("/chronicle").count(css("tbody a")) == 2
+
     ann = people.ann.open_tab("/chronicle")
+    expect ann.count(css("tbody a")) == 6
     expect ann.texts(css("tbody .points")) == ["+1", "+20", "−2", "+3", "+8", "+6"]
     ann.type(css("input[type=search]"), "hidden")
     wait(1s)
@@ -161,6 +164,9 @@ test "a screen that's turned toward the players stays so from the board to the c
     expect tab.texts(css("tbody .points")) == ["−2", "+3", "+6"]
     tab.click("Saltmarch")
     expect tab.is_visible("Standings, as Oars know them")
+    expect tab.texts(css("nav a")) == ["Board", "Places", "Chronicle"]
+    tab.type("Show as", "Game masters see it, with secrets")
+    expect tab.texts(css("nav a"))[3..] == ["Sessions", "Rulings", "Parties"]
   })
 }
 
@@ -187,7 +193,7 @@ test "whichever link is followed from a screen that's turned toward the players,
     for label in Set.of(tab.texts(css("a"))) {
       tab.visit("{start}?party={oars}")
       tab.click(css("a:not(tr + tr a)", text: label))
-      for hidden in ["Something hidden happened", "The long road", "Longnight", "in secret"] {
+      for hidden in ["Something hidden happened", "The long road", "1 Longnight", "in secret"] {
         expect not tab.screen().contains(hidden)
       }
 

@@ -51,6 +51,7 @@ fn columns() -> List<data_table.Column> {
 view ChronicleScreen(edit party: Int? = none) at "/chronicle" in Shell {
   live me = await Server.account.me()
   live known = await Server.story.so_far(@party)
+  live faces_players = @me.is_game_master and @known.party is not none
   live rows = List.filled_by(@known.events.size, i => row_for(i, @known.events[i]))
   live table = data_table.table(@rows, row => "{row.position}", columns(), default_sort: "-day")
 
@@ -72,14 +73,14 @@ view ChronicleScreen(edit party: Int? = none) at "/chronicle" in Shell {
     <DataTable table={@table} label="Entries" empty="Nothing has happened yet.">
       view cell(row, field) {
         if @known.events.get(row.position) is some(happened) {
-          <Cell happened={happened} field={field}/>
+          <Cell happened={happened} field={field} links_session={not @faces_players}/>
         }
       }
     </DataTable>
   </main>
 }
 
-view Cell(happened: Event, field: Str) {
+view Cell(happened: Event, field: Str, links_session: Bool) {
   score = happened.score
 
   match field {
@@ -92,7 +93,12 @@ view Cell(happened: Event, field: Str) {
     "points" => <PointsFigure points={score.points}/>
     "place" => <span>{score.place?.title else "—"}</span>
     else => if happened.session is some(id) {
-      <a href="/sessions/{id.party}/{id.number}">"{happened.party}, session {id.number}"</a>
+      label = "{happened.party}, session {id.number}"
+      if links_session {
+        <a href="/sessions/{id.party}/{id.number}">{label}</a>
+      } else {
+        <span>{label}</span>
+      }
     } else {
       {happened.party}
     }

@@ -36,7 +36,7 @@ pub view Shell(children: view()) in Layout {
       <a class="brand" href={keeping_viewpoint("/")}><Icon name={icons.anchor}/>"Saltmarch"</a>
       <Navigation is_game_master={@me.is_game_master}/>
       <div class="row">
-        <a class="account" href="/account">{@me.name}</a>
+        <a class="account" href={keeping_viewpoint("/account")}>{@me.name}</a>
         <button class="ghost small" on.click={Server.sign_out("/")}>"Sign out"</button>
       </div>
     </header>

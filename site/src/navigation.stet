@@ -4,6 +4,9 @@ import router
 import ../../src/rulings
 
 pub view Navigation(is_game_master: Bool) {
+  // "Show as" doesn't cover a game master's other screens, so there's no link to them meanwhile.
+  live faces_players = is_game_master and router.query("party") is not none
+
   <nav>
     <a href={keeping_viewpoint("/")} aria-current={current("")}>
       <Icon name={icons.crown}/>"Board"
@@ -14,10 +17,12 @@ pub view Navigation(is_game_master: Bool) {
     <a href={keeping_viewpoint("/chronicle")} aria-current={current("chronicle")}>
       <Icon name={icons.scroll_text}/>"Chronicle"
     </a>
-    <a href="/sessions" aria-current={current("sessions")}>
-      <Icon name={icons.book_open}/>"Sessions"
-    </a>
-    if is_game_master {
+    if not @faces_players {
+      <a href="/sessions" aria-current={current("sessions")}>
+        <Icon name={icons.book_open}/>"Sessions"
+      </a>
+    }
+    if is_game_master and not @faces_players {
       <RulingsLink/>
       <a href="/parties" aria-current={current("parties")}><Icon name={icons.users}/>"Parties"</a>
     }
