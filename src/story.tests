@@ -151,6 +151,16 @@ test "the chronicle lists what the reader may know, latest first" with test_tabs
   })
 }
 
+test "the chronicle's search finds a date as it's shown" with test_tabs {
+  play(() => {
+    tab = two_seasons().ann.open_tab("/chronicle")
+    (date_shown, points) = each(("Longnight", "+1"), ("11 Embers", "+6"))
+    tab.type(css("input[type=search]"), date_shown)
+    wait(1s)
+    expect tab.texts(css("tbody .points")) == [points]
+  })
+}
+
 test "a screen that's turned toward the players stays so from the board to the chronicle"
     with test_tabs {
   play(() => {
