@@ -13,6 +13,7 @@ import ./score_views { FactionName, PointsFigure, SecretBadge }
 data Row {
   position: Int,
   day: Day,
+  date: Text,
   note: Text,
   faction: Faction,
   points: Int,
@@ -27,6 +28,7 @@ fn row_for(position: Int, event: Event) -> Row {
   Row {
     position,
     day: score.day,
+    date: calendar.date(score.day),
     note: score.note,
     faction: score.faction,
     points: score.points,
@@ -40,7 +42,7 @@ fn columns() -> List<data_table.Column> {
   places = Place.all.map(it => FilterOption { value: it.title, label: it.title })
   [
     data_table.column("note", "What happened", cell_class: "wrap"),
-    data_table.column("day", "Day"),
+    data_table.column("day", "Day", also_shows: ["date"]),
     data_table.column("faction", "Faction", options: factions),
     data_table.column("points", "Points"),
     data_table.column("place", "Place", options: places),
