@@ -41,6 +41,18 @@ test "a game master records a session, amends it and deletes it" with test_tabs 
   })
 }
 
+test "Escape doesn't throw a recap away" with test_tabs {
+  play(() => {
+    tab = cast().ann.open_tab("/sessions")
+    tab.click("New session for Oars")
+    tab.type("Recap, for your players", "An hour's writing")
+    tab.press("escape")
+    expect tab.is_visible("Discard what you've entered?")
+    tab.click("Keep editing")
+    expect tab.value("Recap, for your players") == "An hour's writing"
+  })
+}
+
 test "a party's date is the furthest day that it has played, even after a flashback"
     with test_tabs {
   play(() => {
