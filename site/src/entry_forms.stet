@@ -1,14 +1,13 @@
 // The forms that score an entry and amend one.
 import calls
 import editing { Draft }
-import widgets/dialog
 import ../../share/calendar
 import ../../share/standings { Score }
 import ../../share/world { Faction, Place }
 import ../../src/entries { ListedEntry }
 import ../../src/session { Session, SessionId }
 import ../../src/sessions { ListedSession }
-import ./layout { Field }
+import ./layout { Field, FormDialog }
 import ./petition_views { Stakes }
 
 pub view NewEntryForm(listed: ListedSession) {
@@ -43,8 +42,9 @@ pub view AmendEntryDialog(entry: ListedEntry, session: Session, on.close) {
   // This is as it was when the dialog opened, so that saving can't undo a strike that came since.
   var is_amendment = entry.status is :accepted
 
-  <dialog.Dialog class="roomy" aria-label="Amend entry" on.close={on.close()}>
+  <FormDialog form_id="amend-entry" label="Amend entry" is_roomy={true} on.close={on.close()}>
     <form
+      id="amend-entry"
       edits={edit @draft}
       key={entry.id}
       on.submit={
@@ -67,7 +67,7 @@ pub view AmendEntryDialog(entry: ListedEntry, session: Session, on.close) {
         <button type="button" on.click={on.close()}>"Cancel"</button>
       </Forecast>
     </form>
-  </dialog.Dialog>
+  </FormDialog>
 }
 
 // The note is left out, so that typing it doesn't ask the server anything.

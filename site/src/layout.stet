@@ -1,4 +1,5 @@
 // What the screens share.
+import form_state
 import icons { Icon }
 import widgets/dialog
 import widgets/toasts
@@ -47,6 +48,18 @@ pub view Shell(children: view()) in Layout {
 // An input and its label. If what's typed is refused, Stet puts the reason after the label, inside
 // the div.
 pub view Field(label: Str, ...input) {<div><label>{label} <input .../></label></div>}
+
+// A dialog around the form whose id is `form_id`. Escape or a click outside may be a slip, so it
+// asks before it throws anything away.
+pub view FormDialog(form_id: Str, label: Str, on.close, children: view(), is_roomy: Bool = false) {
+  fn dismiss() {
+    if not form_state.is_dirty(form_id) or await dialog.confirm("Discard what you've entered?", accept: "Discard", decline: "Keep editing", is_destructive: true) {
+      await on.close()
+    }
+  }
+
+  <dialog.Dialog class.roomy={is_roomy} aria-label={label} on.close={await dismiss()}>children()</dialog.Dialog>
+}
 
 // The foot of a form that's in a dialog.
 pub view FormButtons(on.cancel, action: Str = "Save") {

@@ -8,7 +8,7 @@ import ../../src/account
 import ../../src/parties { Details, ListedParty }
 import ../../src/sample
 import ../../src/seats { Player }
-import ./layout { Field, FormButtons, Shell }
+import ./layout { Field, FormButtons, FormDialog, Shell }
 
 view PartiesScreen() at "/parties" in Shell {
   live me = await Server.account.me()
@@ -119,8 +119,9 @@ view Seats(party: ListedParty, players: [Player]) {
 view NewPartyDialog(on.close) {
   var draft = Draft<Details>.blank()
 
-  <dialog.Dialog aria-label="New party" on.close={on.close()}>
+  <FormDialog form_id="new-party" label="New party" on.close={on.close()}>
     <form
+      id="new-party"
       edits={edit @draft}
       key={0}
       on.submit={
@@ -132,14 +133,15 @@ view NewPartyDialog(on.close) {
       <PartyFields draft={edit @draft}/>
       <FormButtons on.cancel={on.close()}/>
     </form>
-  </dialog.Dialog>
+  </FormDialog>
 }
 
 view EditPartyDialog(party: ListedParty, on.close) {
   var draft = Draft.of(party.details)
 
-  <dialog.Dialog aria-label="Edit party" on.close={on.close()}>
+  <FormDialog form_id="edit-party" label="Edit party" on.close={on.close()}>
     <form
+      id="edit-party"
       edits={edit @draft}
       key={party.id}
       on.submit={
@@ -152,7 +154,7 @@ view EditPartyDialog(party: ListedParty, on.close) {
       <p class="muted">"A new game master takes over all of the party's sessions."</p>
       <FormButtons on.cancel={on.close()}/>
     </form>
-  </dialog.Dialog>
+  </FormDialog>
 }
 
 view PartyFields(edit draft: Draft<Details>) {

@@ -1,14 +1,13 @@
 // The dialogs that record a session and amend one.
 import editing { Draft }
 import router
-import widgets/dialog
 import ../../share/calendar
 import ../../share/calendar { Day }
 import ../../share/world { Place }
 import ../../src/session { Session }
 import ../../src/sessions { Journal, ListedSession }
 import ./day_field { DayField }
-import ./layout { Field, FormButtons }
+import ./layout { Field, FormButtons, FormDialog }
 
 pub view NewSessionDialog(journal: Journal, on.close) {
   var draft = Draft<Session>.blank().preset((edit new) => {
@@ -16,8 +15,9 @@ pub view NewSessionDialog(journal: Journal, on.close) {
     new.last_day.set(journal.today)
   })
 
-  <dialog.Dialog class="roomy" aria-label="New session" on.close={on.close()}>
+  <FormDialog form_id="new-session" label="New session" is_roomy={true} on.close={on.close()}>
     <form
+      id="new-session"
       edits={edit @draft}
       key={journal.party}
       on.submit={
@@ -32,14 +32,15 @@ pub view NewSessionDialog(journal: Journal, on.close) {
       />
       <FormButtons on.cancel={on.close()}/>
     </form>
-  </dialog.Dialog>
+  </FormDialog>
 }
 
 pub view AmendSessionDialog(listed: ListedSession, on.close) {
   var draft = Draft.of(listed.session)
 
-  <dialog.Dialog class="roomy" aria-label="Amend session" on.close={on.close()}>
+  <FormDialog form_id="amend-session" label="Amend session" is_roomy={true} on.close={on.close()}>
     <form
+      id="amend-session"
       edits={edit @draft}
       key={listed.id}
       on.submit={
@@ -51,7 +52,7 @@ pub view AmendSessionDialog(listed: ListedSession, on.close) {
       <SessionFields draft={edit @draft} reached={listed.session.last_day}/>
       <FormButtons on.cancel={on.close()}/>
     </form>
-  </dialog.Dialog>
+  </FormDialog>
 }
 
 // `reached` is a day that the players are known to have got to.
