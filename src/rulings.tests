@@ -314,3 +314,26 @@ test "a change whose conflict has gone says so, and still waits" with test_tabs 
     expect totals(people.bo) == (0, 26)
   })
 }
+
+const reason_field = "Reason, for the game masters (optional)"
+
+test "no part of a half-typed secret, or of a ruling's reason, is left on the device"
+    with test_tabs {
+  play(() => {
+    people = harbor_is_held()
+    people.ann.send(Server.entries.add(siege, coup()))
+    (who, path, opener, field) = each(
+      (people.ann, "/sessions/1/1", "Secret from players", "Gain or loss"),
+      (people.ann, "/sessions/1/1", "Amend: Something happened", "Gain or loss"),
+      (people.organizer, "/rulings", reason_field, reason_field),
+    )
+
+    tab = who.open_tab(path)
+    tab.click(opener)
+    tab.type(field, "37")
+    wait(2s)
+    tab.reload()
+    wait(2s)
+    expect not tab.screen().contains("37")
+  })
+}
