@@ -35,4 +35,5 @@ The rules:
 - A player has one seat. To move, they're first unseated by their game master or the organizer.
 - Game masters can see everyone's email address, and can invite and disable players. Organizers can demote or disable each other.
 - "Show as" covers the board, the places and the chronicle. A game master's other screens always show secrets, so nothing links to them meanwhile. The browser's Back can still reach them. If the server can't be reached, the screen stays as it was and says so.
+- A half-typed entry, or a ruling's reason, isn't kept on the device, so a reload loses it.
 - The sample campaign loads only while there are no parties, and can't be unloaded.

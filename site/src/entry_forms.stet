@@ -1,4 +1,5 @@
-// The forms that score an entry and amend one.
+// The forms that score an entry and amend one. Neither is stored on the device, since a half-typed
+// secret shouldn't be left on a laptop that players also use.
 import calls
 import editing { Draft }
 import ../../share/calendar
@@ -19,6 +20,7 @@ pub view NewEntryForm(listed: ListedSession) {
   <form
     class="card"
     aria-label="New entry"
+    data-never-store=""
     edits={edit @draft}
     key={listed.id}
     on.submit={
@@ -45,6 +47,7 @@ pub view AmendEntryDialog(entry: ListedEntry, session: Session, on.close) {
   <FormDialog form_id="amend-entry" label="Amend entry" is_roomy={true} on.close={on.close()}>
     <form
       id="amend-entry"
+      data-never-store=""
       edits={edit @draft}
       key={entry.id}
       on.submit={
@@ -101,14 +104,7 @@ view Forecast(session: SessionId, number: Int?, score: Score?, action: Str, chil
 }
 
 view ScoreFields(edit draft: Draft<Score>, session: Session) {
-  // A half-typed secret shouldn't be left on a laptop that players also use.
-  <Field
-    label="What happened"
-    value={edit @draft.note}
-    required
-    autocomplete="off"
-    data-never-store=""
-  />
+  <Field label="What happened" value={edit @draft.note} required autocomplete="off"/>
   <div class="score-fields">
     <div>
       <label>

@@ -55,6 +55,7 @@ view PetitionCard(listed: ListedPetition, may_rule: Bool) {
     if may_rule {
       // A ruling can't be taken back, so Enter in the reason mustn't make one.
       <form
+        data-never-store=""
         on.submit={
           await Server.rulings.rule(@decision.seen, form)
           toasts.show("Your ruling has been recorded.", kind: :success)
