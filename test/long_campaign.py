@@ -59,6 +59,20 @@ def play(client):
     return sent
 
 
+def skip_years(client, party, years):
+    """Records the longest sessions that are allowed, each of which names every place."""
+    for year in years:
+        session = {"title": "A year passes", "first_day": year * 240, "last_day": year * 240 + 239, "places": PLACES, "recap": ""}
+        client.call("sessions/add", party=party, session=session)
+
+
+def pile_up(client):
+    """Sends late entries that nobody rules on. The list of rulings works each one out afresh."""
+    for number in range(60):
+        score = {"day": 2, "faction": FACTIONS[number % 6], "points": 3, "place": PLACES[number // 10], "note": "Late", "is_secret": False}
+        client.call("entries/add", session={"party": 1, "number": 1}, score=score)
+
+
 def check(client):
     client.call("account/sign_in", email="organizer@example.com", password="a-long-password")
     client.slowest = 0
@@ -71,6 +85,10 @@ def check(client):
     client.call("entries/add", session={"party": 1, "number": 1}, score=upset)
     [listed] = client.call("rulings/waiting")
     assert len(listed["petition"]["affected"]) > 100
+
+    pile_up(client)
+    skip_years(client, 1, range(4, 14))
+    assert len(client.call("rulings/waiting")) > 40
     print(f"{len(counted)} entries count, and the slowest call took {client.slowest:.2f} s")
     assert client.slowest < 5
 
