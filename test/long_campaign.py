@@ -87,7 +87,8 @@ def check(client):
     assert len(listed["petition"]["affected"]) > 100
 
     pile_up(client)
-    skip_years(client, 1, range(4, 14))
+    for party in range(1, 5):
+        skip_years(client, party, range(4, 100))  # to the end of the calendar
     assert len(client.call("rulings/waiting")) > 40
     print(f"{len(counted)} entries count, and the slowest call took {client.slowest:.2f} s")
     assert client.slowest < 5
