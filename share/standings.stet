@@ -46,6 +46,25 @@ pub fn influence(scores: [Score], place: Place, faction: Faction, day: Day) -> I
   })
 }
 
+// Every faction's influence, from one pass over the scores.
+fn influences(scores: [Score], place: Place, day: Day) -> List<Int> {
+  claim result.size == Faction.all.size
+  claim every faction: Faction {
+    result[Int(faction)] == influence(scores, place, faction, day)
+  }
+
+  var amounts = List.filled(Faction.all.size, 0)
+  for done, score in scores {
+    invariant amounts.size == Faction.all.size and every faction: Faction {
+      amounts[Int(faction)] == influence(scores[..done], place, faction, day)
+    }
+
+    if score.place == place and score.day <= day { amounts[Int(score.faction)] += score.points }
+  }
+
+  amounts
+}
+
 spec fn holds(scores: [Score], place: Place, faction: Faction, day: Day) -> Bool {
   influence(scores, place, faction, day) >= 5 and every rival: Faction {
     rival == faction
@@ -58,9 +77,10 @@ spec fn holds(scores: [Score], place: Place, faction: Faction, day: Day) -> Bool
 pub fn holder(scores: [Score], place: Place, day: Day) -> Faction? {
   claim every faction: Faction { (result == faction) == holds(scores, place, faction, day) }
 
+  amounts = influences(scores, place, day)
   var leader: Faction? = none, most = least_to_hold - 1
   for faction in Faction.all {
-    amount = influence(scores, place, faction, day)
+    amount = amounts[Int(faction)]
     if amount > most {
       leader = faction
       most = amount

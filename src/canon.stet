@@ -212,7 +212,21 @@ fn first_overturn(
       and not found.is_secret
   }
 
+  // A place only changes hands on a day when something is scored there.
+  turning_days = days_scored(before, place, session) + days_scored(after, place, session)
   for day in session.first_day..=session.last_day {
+    invariant every earlier: Day {
+      if session.first_day <= earlier < day {
+        holder(before, place, earlier) == holder(after, place, earlier)
+      }
+    }
+
+    if day > session.first_day and not turning_days.has(day) {
+      proof quiet_day_keeps_holder(before, place, day)
+      proof quiet_day_keeps_holder(after, place, day)
+      continue
+    }
+
     (was, becomes) = (holder(before, place, day), holder(after, place, day))
     if was != becomes {
       return Overturn {
@@ -228,4 +242,21 @@ fn first_overturn(
   }
 
   none
+}
+
+fn days_scored(scores: [Score], place: Place, session: Session) -> List<Day> {
+  claim every it in scores {
+    if it.place == place and session.first_day <= it.day <= session.last_day { result.has(it.day) }
+  }
+
+  scores.filter(it => session.covers(it.day) and it.place == place).map(it => it.day)
+}
+
+proof fn quiet_day_keeps_holder(scores: [Score], place: Place, day: Day) {
+  require day > 0 and every it in scores { it.place != place or it.day != day }
+  claim holder(scores, place, day) == holder(scores, place, day - 1)
+
+  prove every faction: Faction {
+    influence(scores, place, faction, day) == influence(scores, place, faction, day - 1)
+  }
 }

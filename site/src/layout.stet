@@ -53,12 +53,20 @@ pub view Field(label: Str, ...input) {<div><label>{label} <input .../></label></
 // asks before it throws anything away.
 pub view FormDialog(form_id: Str, label: Str, on.close, children: view(), is_roomy: Bool = false) {
   fn dismiss() {
-    if not form_state.is_dirty(form_id) or await dialog.confirm("Discard what you've entered?", accept: "Discard", decline: "Keep editing", is_destructive: true) {
+    if not form_state.is_dirty(form_id)
+        or await dialog.confirm(
+          "Discard what you've entered?",
+          accept: "Discard",
+          decline: "Keep editing",
+          is_destructive: true,
+        ) {
       await on.close()
     }
   }
 
-  <dialog.Dialog class.roomy={is_roomy} aria-label={label} on.close={await dismiss()}>children()</dialog.Dialog>
+  <dialog.Dialog class.roomy={is_roomy} aria-label={label} on.close={await dismiss()}>
+    children()
+  </dialog.Dialog>
 }
 
 // The foot of a form that's in a dialog.
