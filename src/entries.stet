@@ -51,6 +51,13 @@ export query preview(
 
 // allow(mass-assignment): a game master is meant to set all of a score.
 export mutation add(_staff: Staff, edit db: State, edit tx: Tx, session: SessionId, score: Score) {
+  claim if succeeds {
+    any number: Int {
+      db.has_taken(old db, EntryId { session, number }, score)
+        and old db.is_unused(EntryId { session, number })
+    }
+  }
+
   db.add_entry(tx, session, score)
 }
 
@@ -64,6 +71,10 @@ export mutation amend(
 ) -> Score {
   // An amendment never brings back an entry that was struck, rejected or withdrawn.
   claim if old db.counted(id.key()) is none { fails }
+  claim if succeeds { db.has_taken(old db, id, result) }
+  claim if succeeds and old db.counted(id.key()) is some(was) {
+    change.over(was) returns typed and result == typed
+  }
 
   counted = db.own_entry(tx, id).accepted
     else fail calls.invalid("This entry no longer counts. To bring it back, use “Enter again”.")
@@ -82,6 +93,8 @@ export mutation enter_again(
   id: EntryId,
   change: Edit<Score>,
 ) -> Score {
+  claim if succeeds { db.has_taken(old db, id, result) }
+
   saved = db.own_entry(tx, id)
   if saved.accepted is not none { fail calls.invalid("This entry already counts.") }
   score = change.over(saved.wording())
@@ -91,6 +104,8 @@ export mutation enter_again(
 
 // allow(mass-assignment): what was seen is only compared.
 export mutation strike(staff: Staff, edit db: State, edit tx: Tx, seen: Seen<ListedEntry>) {
+  claim if succeeds { db.has_taken(old db, seen.value.id, none) }
+
   id = seen.value.id
   seen.check_unchanged(listed(db, staff, id, db.own_entry(tx, id)))
   db.change_entry(tx, id, none)

@@ -17,6 +17,21 @@ pub spec fn State.counts_as(self, before: State, id: EntryId, score: Score?) -> 
   }
 }
 
+pub spec fn State.is_unused(self, id: EntryId) -> Bool { @entries.row(id.key()) is none }
+
+pub spec fn State.is_waiting(self, id: EntryId) -> Bool {
+  @entries.row(id.key())?.waiting is not none
+}
+
+// Whether just what a game master asked for now counts, or else waits and has changed nothing.
+pub spec fn State.has_taken(self, before: State, id: EntryId, asked: Score?) -> Bool {
+  if @entries.row(id.key())?.waiting is some(change) {
+    change.score == asked and @counts_as(before, id, before.counted(id.key()))
+  } else {
+    @counts_as(before, id, asked)
+  }
+}
+
 // ## What a reader may know
 // `party` is the one through whose players' eyes they look, or none if they see everything.
 
@@ -80,6 +95,15 @@ pub spec fn State.agrees_for(self, other: State, party: Int) -> Bool {
 }
 
 // ## What has been played
+
+pub spec fn State.recorded(self, id: SessionId) -> Session? { @sessions.row(id.key()) }
+
+// Whether one session is recorded as `session`, and every other as it was `before`.
+pub spec fn State.records_as(self, before: State, id: SessionId, session: Session?) -> Bool {
+  every other: SessionId {
+    @recorded(other) == if other == id { session } else { before.recorded(other) }
+  }
+}
 
 // Each session that had been played still stands, unless whatever has changed may overturn it.
 spec fn State.keeps_what_was_played(self, before: State) -> Bool {

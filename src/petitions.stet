@@ -23,6 +23,7 @@ pub data Petition {
 
 // The entry's waiting change, with what it would overturn as things stand now.
 pub fn petition(db: State, staff: Staff, id: EntryId, saved: Entry) -> Petition? {
+  claim if succeeds { (result is none) == (saved.waiting is none) }
   claim if succeeds and result is some(shown) {
     shown.id == id
       and saved.waiting is some(change)

@@ -2,7 +2,7 @@
 import calls { Seen }
 import server/backend { Staff, Tx }
 import ./account
-import ./entry { Reason }
+import ./entry { EntryId, Reason }
 import ./petitions
 import ./petitions { Petition }
 import ./state { State }
@@ -12,6 +12,12 @@ pub data ListedPetition { petition: Petition, author: Text, at: Moment, party: T
 
 // Oldest first.
 export query waiting(staff: Staff, db: State) -> List<ListedPetition> {
+  // No change is left waiting where the organizer can't see it. This is only tested, since the
+  // prover can't follow a walk over an index.
+  tested claim if succeeds {
+    every id: EntryId { result.any(it => it.petition.id == id) == db.is_waiting(id) }
+  }
+
   db.waiting_entries(staff).filter_map(((id, saved)) => {
     change = try saved.waiting
     ListedPetition {

@@ -70,6 +70,10 @@ fn in_story_order(rows: [(SessionId, Session)]) -> List<ListedSession> {
 export query one(user: User, db: State, id: SessionId) -> SessionPage {
   spec lines_known = db.lines_known(db.viewpoint(user, none))
   claim if succeeds {
+    result.listed.id == id and db.recorded(id) == result.listed.session
+  }
+
+  claim if succeeds {
     result.holdings == holdings(lines_known.map(it => it.score), result.listed.session)
   }
 
@@ -119,6 +123,12 @@ export mutation add(
   party: Int,
   session: Session,
 ) -> SessionId {
+  claim if succeeds {
+    result.party == party
+      and old db.recorded(result) is none
+      and db.records_as(old db, result, session)
+  }
+
   db.add_session(tx, party, session)
 }
 
@@ -130,6 +140,8 @@ export mutation amend(
   id: SessionId,
   change: Edit<Session>,
 ) -> Session {
+  claim if succeeds { db.records_as(old db, id, result) }
+
   session = change.over(db.own_session(tx, id))
   db.amend_session(tx, id, session)
   session
@@ -137,6 +149,8 @@ export mutation amend(
 
 // allow(mass-assignment): what was seen is only compared.
 export mutation remove(_staff: Staff, edit db: State, edit tx: Tx, seen: Seen<ListedSession>) {
+  claim if succeeds { db.records_as(old db, seen.value.id, none) }
+
   id = seen.value.id
   seen.check_unchanged(ListedSession { id, session: db.own_session(tx, id) })
   db.remove_session(tx, id)
