@@ -100,7 +100,21 @@ pub State is saved_state.Stored {
       entries_fit and sessions_fit,
     )
 
-    // The guard misses nothing, whether in a change or in the rows that a release starts with.
+    seats_have_parties = after.seats.all_changes(before.seats, (_, _, seat) => {
+      party = seat else return true
+      after.parties.has(party)
+    })
+
+    entries_have_parties =
+      after.entries.all_changes(before.entries, ((party, _, _), _, _) => after.parties.has(party))
+    parties_stay = after.parties.all_changes(before.parties, (_, _, party) => party is not none)
+    checks.guard_rule(
+      "every seat and entry has a party",
+      seats_have_parties and entries_have_parties and parties_stay,
+    )
+
+    // The guards miss nothing, whether in a change or in the rows that a release starts with.
+    proved require if before.parties_exist() and checks.have_passed() { after.parties_exist() }
     proved require if before.entries_fit_sessions() and checks.have_passed() {
       after.entries_fit_sessions()
     }

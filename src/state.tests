@@ -77,6 +77,8 @@ test "only the organizer or a party's game master changes its seats" {
   expect not is_allowed("bo", db => db.seats.remove("pia"))
 }
 
+test "every seat has a party" { expect not is_allowed("olga", db => db.seats.put("quin", 3)) }
+
 test "only a party's game master changes its sessions" {
   (id, longer) = (each(midwinter, (2, 2)), session_on("Longer", 200, 220))
   expect is_allowed("bo", db => db.sessions.put(id, longer))
