@@ -1,6 +1,12 @@
 # Notes
 
 ## Open questions
+- **May a game master overturn their own party's sessions with no ruling? Please decide this before a release.** For now they can, in the three ways below. Another party's sessions are safe from all three.
+  - They can untick a place, or move or delete the session, make the entry, and then put the session back. That leaves no trace on the session, and works even for an entry that the organizer has rejected. The alternative is to have such a change to a session wait for a ruling. A mistyped year would then show players the future until the organizer came.
+  - A session that begins on the day that an earlier one ended may change who held a place on that day. A new session begins there by default, and a flashback months later may too. The alternative is to allow that only of the very next sitting, or never.
+  - An entry never waits on account of its own session, however long ago that was played. The alternative is to close a session once the party's next is recorded.
+- **May a game master disable or enable any player?** For now they may, even one at another table, or one whom the organizer has disabled, who then has their seat back. The alternative is to leave both to the organizer.
+- **May the organizer rule on their own party's changes?** For now they may. Otherwise one who runs a party would need a second organizer.
 - **What counts as "already played"?** For now it's who held each place that a session names, on each of that session's days. A change to a total, or to who leads the board, needs no ruling by itself.
 - **May game masters see each other's secrets?** For now they all do, and so does the organizer, since they share one world. So nobody can run one party and play in another with the same account.
 - **Whose are a party's sessions once it changes hands?** For now they go with the party, to its new game master.
@@ -26,14 +32,14 @@ The rules:
 - An entry never needs a ruling on account of its own session, or of its party's earlier session that ended on the day that its own began. Its party's other sessions count like anyone's.
 - Telling a secret, or hiding a public entry, is an amendment like any other. If it has to wait, the entry stays as visible as it was.
 - A waiting change goes on waiting even if it no longer overturns anything. Its entry can't be changed until it's ruled on or withdrawn.
-- A ruling is final, but a rejected, withdrawn or struck entry can be entered again. The organizer may rule on their own party's changes.
+- A ruling is final, but a rejected, withdrawn or struck entry can be entered again.
 - Recording or amending a session never needs a ruling, even if it unticks a place. It can't leave out a day on which one of its entries counts or waits.
 - A session lasts at most a year, and names at least one place. It can't be deleted once it has an entry, or a ruling has named it.
 - An entry is worth 1 to 99 points, gained or lost. One with no place counts only toward the standing.
 - A party that hasn't played is at 1 Thaw 412. Parties can be renamed and handed over, but not removed, and no two share a name.
 - Players see which party made a public entry, but nothing of another party's sessions or date, and nothing of rulings.
 - A player has one seat. To move, they're first unseated by their game master or the organizer.
-- Game masters can see everyone's email address, and can invite and disable players. Organizers can demote or disable each other.
+- Game masters can see everyone's email address, and can invite, disable and enable players. Organizers can demote or disable each other.
 - "Show as" covers the board, the places and the chronicle. A game master's other screens always show secrets, so nothing links to them meanwhile. The browser's Back can still reach them. If the server can't be reached, the screen stays as it was and says so.
 - A half-typed entry, or a ruling's reason, isn't kept on the device, so a reload loses it.
 - The sample campaign loads only while there are no parties, and can't be unloaded.

@@ -21,19 +21,19 @@ NOTES.md has who may do what, and the finer rules.
 | Rule | Proved | Only tested |
 |-|-|-|
 | Standings are the accepted entries up to the day, in any order | The story that a reader is sent has every accepted entry that they may know, once each, and nothing else. A party's date is the furthest day that it has played. A seated player or a game master is never refused their own view. For any list of scores: the totals, the board's order, the places in each row, and each faction's influence in a place | That the page passes that list and the chosen day to those sums, and what it draws. The order of level factions, the strips of who held a place when, and the day that a game master's board opens on |
-| A session shows who held its places | Its page has the holders on its eve and on its last day, and its own scores, all as the reader may know them | That its title, days and places are the saved ones |
+| A session shows who held its places | It's sent as it was saved, with the holders on its eve and on its last day, and its own scores, all as the reader may know them | What the page draws |
 | Players get no secrets, and nothing beyond their date | The story, a session's page and the journals send a player the same reply, or the same refusal, whatever is hidden from them: secret or later entries, waiting changes, histories, rulings, and other parties' sessions and seats | That players can call no other query of the campaign, and that no refusal of a change gives anything away. Those tests compare every route's bytes with and without a hidden entry, amendment, strike, withdrawal, ruling or session |
-| Game masters amend only their own sessions | For every mutation. So are that only the organizer rules or sets up parties, and that only they or a party's game master change its seats. The store refuses a change to an entry only if it's another's, is off the session's days or already has one waiting | The words of each refusal, that a fair change to a session is accepted, and that each form's values are the ones that are saved |
-| What's been played isn't overturned without a ruling | For every mutation: each session still stands, in truth and as players knew it, unless the organizer has just approved the change in a ruling that names that session. The exceptions are the entry's own session, and its party's earlier ones that ended on the day that it began. A change waits only if it would overturn a session, and just those sessions are named | That the places, days and holders that were found are copied to the screen, and the form's warning |
+| Game masters amend only their own sessions | For every mutation. So are that only the organizer rules or sets up parties, and that only they or a party's game master change its seats. A new entry or session, an amendment to an entry, a strike and a deletion are saved as they were sent, and change no other entry's score and no other session. An amended session, or an entry that's entered again, is saved as the reply says. An amendment never brings back an entry that doesn't count. The store refuses a change to an entry only if it's another's, is off the session's days or already has one waiting | The words of each refusal, that a fair change gets as far as the store, that those two replies are what was typed, and that each form sends its values |
+| What's been played isn't overturned without a ruling | For every mutation: each session still stands, in truth and as players knew it, unless the organizer has just approved the change in a ruling that names that session. The exceptions are the entry's own session, and its party's earlier ones that ended on the day that it began. That's of one mutation at a time, so it doesn't stop a game master from unticking a place, changing who held it, and ticking it again (NOTES.md). A change waits only if it would overturn a session, and just those sessions are named | That the organizer's list has every waiting change, that the places, days and holders that were found are copied to the screen, and the form's warning |
 | The organizer rules on what they were shown | An approval makes just the change that was shown, and overturns just the sessions that were named, with the same exceptions | That a rejection or a withdrawal from an out-of-date screen is refused |
-| A waiting or rejected change changes nothing | Waiting, rejecting and withdrawing leave every entry counting as it did, and approving changes only that one. No mutation rewrites an entry's history | The history screens |
+| A waiting or rejected change changes nothing | Waiting, rejecting and withdrawing leave every entry counting as it did, and approving changes only that one. A struck entry says what it last counted as. No mutation rewrites an entry's history | The history screens, and each entry's row in its session |
 | An entry falls on one of its session's days | For every mutation, and for a waiting change too | The words of the refusal |
 
-**Where the proofs stop.** They take the store's word for its tables, and the sign-in's for who is calling and their role. They say nothing of a call that panics. Some rest on every entry's fitting its session, and on every entry's and seat's having a party. Both are proved of a new campaign and of every mutation, but a release only checks the first on the rows that it starts with. Nothing hides from a player how long a reply takes, or what they can guess when news that they expected is held for a ruling.
+**Where the proofs stop.** They take the store's word for its tables, and the sign-in's for who is calling and their role. They say nothing of a call that panics. Some rest on every entry's fitting its session, and on every entry's and seat's having a party. Both are proved of a new campaign and of every mutation, and a release checks them on the rows that it starts with. They cover what a player's account is sent, and not a game master's screen, so that "Show as" links to no secret is only tested. Nothing hides from a player how long a reply takes, or what they can guess when news that they expected is held for a ruling.
 
 **Checked as it runs.** Every save also passes src/rules.stet, which has the rules about who may change what, the history, what's been played and a session's days. That only game masters set someone else's name is checked there, and isn't proved.
 
-**The tests.** A plain model (src/model.tests) follows drawn campaigns, in which sessions and entries come, change and go, both on the store and through the server. The request search never gets a ruling or a withdrawal to save, since it can't quote a waiting change, so each of those runs through the server goes on until both have. Nor does the search load the sample, withdraw an invitation or set a password, which have scenes. Scenes also cover races, lost replies and crashes, and test/long_campaign.py plays 600 sessions through the built server.
+**The tests.** A plain model (src/model.tests) follows drawn campaigns, in which sessions and entries come, change and go, both on the store and through the server. The request search never gets a ruling or a withdrawal to save, since it can't quote a waiting change, so each of those runs through the server goes on until both have. Nor does the search load the sample, withdraw an invitation or set a password, which have scenes. Scenes also cover races, lost replies and crashes, and test/long_campaign.py plays 600 sessions through the built server, and then times a backlog of rulings over a full calendar.
 
 ## The code
 Start at src/state.stet. Its campaign tables are private to that module, so every query has to go through src/access.stet, and every change through src/changes.stet and src/rules.stet. src/canon.stet finds what a change would overturn. src/meaning.stet states the rules for the proofs, and src/secrecy.stet has those about what players are sent. The page is in site/, and share/ has what both sides use. Run `stet accept` after changing a saved type.

@@ -7,7 +7,7 @@ import ../share/standings { Score, score, secret, standing }
 import ./campaign { Cast, cast, moths, oars, played, session_on }
 import ./entries { fill_in }
 import ./main { play }
-import ./session { SessionId }
+import ./session { Session, SessionId }
 import ./sessions
 import ./story { board }
 
@@ -211,6 +211,51 @@ test "a struck entry says what it counted as, and not what a rejected amendment 
     ann.send(Server.entries.strike(Seen.of(saved)))
     struck = copy ann.send(Server.entries.of_session(siege))[1]
     expect (struck.status, struck.score) == (:struck, plot)
+  })
+}
+
+// ## Where a party's own session is overturned with no ruling
+// These show what happens today. Each is an open question in NOTES.md.
+
+const own_feast = SessionId { party: oars, number: 2 }
+
+// The Oars themselves played Midwinter under the Tide Guild.
+fn oars_have_feasted() -> Cast {
+  people = cast()
+  _ = played(people.ann, oars, "The siege", 160, 164)
+  people.ann.send(Server.entries.add(siege, score(160, :tide_guild, 6)))
+  _ = played(people.ann, oars, "The feast", 210, 210)
+  people
+}
+
+test "a rejected entry counts if it's entered again while the place is unticked" {
+  play(() => {
+    people = oars_have_feasted()
+    ann = copy people.ann
+    ann.send(Server.entries.add(siege, coup()))
+    petition = copy petitions_for(ann)[0]
+    people.organizer.send(ruling(petition, false))
+
+    ticked = session_on("The feast", 210, 210)
+    unticked = Session { ..ticked, places: [:mirefen] }
+    _ = ann.send(Server.sessions.amend(own_feast, Edit.of(ticked, unticked)))
+    _ = ann.send(Server.entries.enter_again(petition.id, Edit.of(coup(), coup())))
+    _ = ann.send(Server.sessions.amend(own_feast, Edit.of(unticked, ticked)))
+    expect people.pia.send(Server.sessions.one(own_feast)).holdings[0].after == :gull_runners
+  })
+}
+
+test "a flashback to a session's last day changes who held a place on it" {
+  play(() => {
+    people = oars_have_feasted()
+    _ = people.ann.send(Server.sessions.add(oars, Session {
+      ..session_on("Spring", 240, 250),
+      places: [:mirefen],
+    }))
+
+    flashback = played(people.ann, oars, "That night", 210, 210)
+    people.ann.send(Server.entries.add(flashback, score(210, :gull_runners, 9)))
+    expect people.pia.send(Server.sessions.one(own_feast)).holdings[0].after == :gull_runners
   })
 }
 

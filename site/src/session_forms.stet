@@ -85,7 +85,7 @@ view SessionFields(edit draft: Draft<Session>, reached: Day?) {
     }
   </fieldset>
   <small class="muted">
-    "Nobody can change who held those places on these days without a ruling."
+    "No other party can change who held those places on these days without a ruling."
   </small>
   <label>"Recap, for your players" <textarea rows="3" value={edit @draft.recap}></textarea></label>
 }
