@@ -23,7 +23,7 @@ NOTES.md has who may do what, and the finer rules.
 | Standings are the accepted entries up to the day, in any order | The story that a reader is sent has every accepted entry that they may know, once each, and nothing else. A party's date is the furthest day that it has played. A seated player or a game master is never refused their own view. For any list of scores: the totals, the board's order, the places in each row, and each faction's influence in a place | That the page passes that list and the chosen day to those sums, and what it draws. The order of level factions, the strips of who held a place when, and the day that a game master's board opens on |
 | A session shows who held its places | It's sent as it was saved, with the holders on its eve and on its last day, and its own scores, all as the reader may know them | What the page draws |
 | Players get no secrets, and nothing beyond their date | The story, a session's page and the journals send a player the same reply, or the same refusal, whatever is hidden from them: secret or later entries, waiting changes, histories, rulings, and other parties' sessions and seats | That players can call no other query of the campaign, and that no refusal of a change gives anything away. Those tests compare every route's bytes with and without a hidden entry, amendment, strike, withdrawal, ruling or session |
-| Game masters amend only their own sessions | For every mutation. So are that only the organizer rules or sets up parties, and that only they or a party's game master change its seats. A new entry or session, an amendment to an entry, a strike and a deletion are saved as they were sent, and change no other entry's score and no other session. An amended session, or an entry that's entered again, is saved as the reply says. An amendment never brings back an entry that doesn't count. The store refuses a change to an entry only if it's another's, is off the session's days or already has one waiting | The words of each refusal, that a fair change gets as far as the store, that those two replies are what was typed, and that each form sends its values |
+| Game masters amend only their own sessions | For every mutation. So are that only the organizer rules or sets up parties, and that only they or a party's game master change its seats. A new entry or session, an amendment to an entry, a strike and a deletion are saved as they were sent. An amended session, or an entry that's entered again, is saved as the reply says. An amendment never brings back an entry that doesn't count. The store refuses a change to an entry only if it's another's, is off the session's days or already has one waiting | The words of each refusal, that a fair change gets as far as the store, that those two replies are what was typed, and that each form sends its values |
 | What's been played isn't overturned without a ruling | For every mutation: each session still stands, in truth and as players knew it, unless the organizer has just approved the change in a ruling that names that session. The exceptions are the entry's own session, and its party's earlier ones that ended on the day that it began. That's of one mutation at a time, so it doesn't stop a game master from unticking a place, changing who held it, and ticking it again (NOTES.md). A change waits only if it would overturn a session, and just those sessions are named | That the organizer's list has every waiting change, that the places, days and holders that were found are copied to the screen, and the form's warning |
 | The organizer rules on what they were shown | An approval makes just the change that was shown, and overturns just the sessions that were named, with the same exceptions | That a rejection or a withdrawal from an out-of-date screen is refused |
 | A waiting or rejected change changes nothing | Waiting, rejecting and withdrawing leave every entry counting as it did, and approving changes only that one. A struck entry says what it last counted as. No mutation rewrites an entry's history | The history screens, and each entry's row in its session |
