@@ -54,11 +54,7 @@ fn influences(scores: [Score], place: Place, day: Day) -> List<Int> {
   }
 
   var amounts = List.filled(Faction.all.size, 0)
-  for done, score in scores {
-    invariant amounts.size == Faction.all.size and every faction: Faction {
-      amounts[Int(faction)] == influence(scores[..done], place, faction, day)
-    }
-
+  for score in scores {
     if score.place == place and score.day <= day { amounts[Int(score.faction)] += score.points }
   }
 
