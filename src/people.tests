@@ -1,11 +1,13 @@
 import test_tabs { open_tab }
 import server/scenarios { TestClient, anonymous, checkpoint }
 import ./account { mailed_code, signed_in }
+import ./campaign { cast }
 import ./main { play }
 import ./parties
 import ./people
 import ./seats
 import ./reset
+import ./story
 import ../share/roles { Role }
 
 // Returns someone whom the admin has invited, and their account's id.
@@ -78,5 +80,31 @@ test "an invitation isn't withdrawn while its party would be left with nobody to
       and e.message == "They run Oars. Give that party to someone else first."
     organizer.send(Server.people.withdraw(pia_id))
     expect organizer.send(Server.seats.players()).is_empty()
+  })
+}
+
+test "no game master undoes the organizer's disabling, or disables anyone" with scenarios {
+  play(() => {
+    people = cast()
+    organizer = copy people.organizer
+    organizer.send(Server.people.invite("Rae", "rae@example.com", :player))
+    (pia_id, rae_id) = (id_of(organizer, "pia"), id_of(organizer, "rae"))
+    for id in [copy pia_id, copy rae_id] { organizer.send(Server.people.set_disabled(id, true)) }
+
+    before = organizer.send(Server.people.list())
+    for who in [copy people.ann, copy people.bo] {
+      for call in [
+        Server.people.set_disabled(pia_id, false),
+        Server.people.set_disabled(rae_id, false),
+        Server.people.withdraw(rae_id),
+        Server.people.set_disabled(id_of(organizer, "quin"), true),
+      ] {
+        expect who.send(call) fails e and e.kind is :forbidden
+      }
+    }
+
+    expect organizer.send(Server.people.list()) == before
+    organizer.send(Server.people.set_disabled(pia_id, false))
+    expect signed_in("pia").send(Server.story.so_far(none)).party == "Oars"
   })
 }
