@@ -73,6 +73,9 @@ Invitation is backend.Change {
 
 // Removes someone who hasn't accepted, which ends their link and frees their address.
 export mutation withdraw(staff: Staff, edit db: State, edit tx: Tx, id: Text) {
+  // Otherwise a game master could invite them afresh.
+  claim if succeeds and old tx.members.get(id)?.disabled == true { staff.role >= 5 }
+
   members.withdraw_invitation(edit tx, id, members.as_staff(staff), database)
   if db.parties.all().values().first_where(it => it.game_master_id == id) is some(party) {
     fail calls.invalid("They run {party.name}. Give that party to someone else first.")
@@ -95,6 +98,8 @@ export mutation set_disabled(
   id: Text,
   is_disabled: Bool,
 ) {
+  claim if succeeds { staff.role >= 5 }
+
   if is_disabled {
     members.disable(edit tx, id, members.as_staff(staff), database)
   } else {

@@ -1,7 +1,8 @@
+import random
 import test_tabs { open_tab }
-import server/scenarios { TestClient, anonymous, checkpoint }
+import server/scenarios { TestClient, anonymous, checkpoint, wait }
 import ./account { mailed_code, signed_in }
-import ./campaign { cast }
+import ./campaign { cast, oars }
 import ./main { play }
 import ./parties
 import ./people
@@ -106,5 +107,57 @@ test "no game master undoes the organizer's disabling, or disables anyone" with 
     expect organizer.send(Server.people.list()) == before
     organizer.send(Server.people.set_disabled(pia_id, false))
     expect signed_in("pia").send(Server.story.so_far(none)).party == "Oars"
+  })
+}
+
+// All that can be done about someone's account. The last two are their own doing.
+type Move = disable | enable | withdraw | invite | promote | unseat | join | reset_password
+
+fn try_move(who: TestClient, move: Move, name: Str, id: Str) {
+  (email, since) = ("{name}@example.com", checkpoint())
+  _ = match move {
+    :disable => who.post_call(Server.people.set_disabled(id, true))
+    :enable => who.post_call(Server.people.set_disabled(id, false))
+    :withdraw => who.post_call(Server.people.withdraw(id))
+    :invite => who.post_call(Server.people.invite(name, email, :player))
+    :promote => who.post_call(Server.people.set_role(id, :game_master))
+    :unseat => who.post_call(Server.seats.remove(oars, id))
+    :join => anonymous().post_call(Server.account.join(name, email, "a-password", none))
+    :reset_password => anonymous().post_call(Server.reset.send_link(email))
+  }
+
+  // They use any code that they're mailed.
+  wait(20s)
+  if since.outgoing_calls("MAIL {email}").is_empty() { return }
+  code = mailed_code(name, since)
+  _ = anonymous().post_call(Server.reset.set_password(code, "a-password"))
+  _ = anonymous().post_call(Server.account.join(name, email, "a-password", code))
+}
+
+// Pia has a seat, and Rae hasn't accepted her invitation.
+test "whatever game masters and players do, just those whom the organizer disabled are disabled" (
+  seed: u8,
+) with scenarios {
+  set_time_limit(5m)
+  play(() => {
+    people = cast()
+    organizer = copy people.organizer
+    organizer.send(Server.people.invite("rae", "rae@example.com", :player))
+    var dice = random.new(Int(seed))
+    name = each("pia", "rae")
+    id = id_of(organizer, name)
+    for is_disabled in [true, false, true] {
+      if not organizer.send(Server.people.list()).any(it => it.id == id) { break }
+      organizer.send(Server.people.set_disabled(id, is_disabled))
+      var moves = Move.all.map(move => move)
+      dice.shuffle(edit moves)
+      for move in moves {
+        try_move([people.ann, people.bo][dice.below(2)], move, name, id)
+        disabled = organizer.send(Server.people.list()).filter(it => it.is_disabled)
+        expect disabled.map(it => it.id) == if is_disabled { [id] } else { [] }
+        signing_in = Server.account.sign_in("{name}@example.com", "a-password")
+        expect not is_disabled or anonymous().send(signing_in) fails _
+      }
+    }
   })
 }
