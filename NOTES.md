@@ -5,7 +5,6 @@
   - They can untick a place, or move or delete the session, make the entry, and then put the session back. That leaves no trace on the session, and works even for an entry that the organizer has rejected. The alternative is to have such a change to a session wait for a ruling. A mistyped year would then show players the future until the organizer came.
   - A session that begins on the day that an earlier one ended may change who held a place on that day. A new session begins there by default, and a flashback months later may too. The alternative is to allow that only of the very next sitting, or never.
   - An entry never waits on account of its own session, however long ago that was played. The alternative is to close a session once the party's next is recorded.
-- **May a game master disable or enable any player?** For now they may, even one at another table, or one whom the organizer has disabled, who then has their seat back. The alternative is to leave both to the organizer.
 - **May the organizer rule on their own party's changes?** For now they may. Otherwise one who runs a party would need a second organizer.
 - **What counts as "already played"?** For now it's who held each place that a session names, on each of that session's days. A change to a total, or to who leads the board, needs no ruling by itself.
 - **May game masters see each other's secrets?** For now they all do, and so does the organizer, since they share one world. So nobody can run one party and play in another with the same account.
@@ -16,7 +15,7 @@ Who may see and do what:
 - A **visitor**, or a **player with no seat** in a party, sees nothing of the campaign.
 - A **player** sees their own party's sessions, and every party's accepted, public entries up to their own party's date. They change nothing.
 - A **game master** sees everything. They record and amend the sessions and entries of the parties that they run, and seat players in those.
-- The **organizer** sees everything, sets up the parties, gives out roles, seats anyone and makes the rulings. They may run a party too, but can't amend one that they don't run.
+- The **organizer** sees everything, sets up the parties, gives out roles, disables and enables people, seats anyone and makes the rulings. They may run a party too, but can't amend one that they don't run.
 
 The rules:
 1. The standings on any day are the sum of the accepted entries up to that day, whatever order they arrived in.
@@ -27,6 +26,7 @@ The rules:
 6. A change that is waiting, rejected or withdrawn changes nothing.
 7. An entry's history is never rewritten.
 8. Every entry falls on one of its session's days.
+9. Someone whom the organizer has disabled stays disabled until an organizer says otherwise.
 
 ## Other rules
 - An entry never needs a ruling on account of its own session, or of its party's earlier session that ended on the day that its own began. Its party's other sessions count like anyone's.
@@ -39,7 +39,8 @@ The rules:
 - A party that hasn't played is at 1 Thaw 412. Parties can be renamed and handed over, but not removed, and no two share a name.
 - Players see which party made a public entry, but nothing of another party's sessions or date, and nothing of rulings.
 - A player has one seat. To move, they're first unseated by their game master or the organizer.
-- Game masters can see everyone's email address, and can invite, disable and enable players. Organizers can demote or disable each other.
+- Game masters can see everyone's email address, and can invite players. They can withdraw a player's invitation, unless that player is disabled or has a seat at another table. Organizers can demote or disable each other.
+- Someone who's disabled keeps their seat, and has it again once they're enabled.
 - "Show as" covers the board, the places and the chronicle. A game master's other screens always show secrets, so nothing links to them meanwhile. The browser's Back can still reach them. If the server can't be reached, the screen stays as it was and says so.
 - A half-typed entry, or a ruling's reason, isn't kept on the device, so a reload loses it.
 - The sample campaign loads only while there are no parties, and can't be unloaded.

@@ -62,9 +62,8 @@ const not_for_players = """
 
 const not_for_game_masters = """
   /_calls/people/* /_calls/parties/* /_calls/rulings/rule /_calls/sample/*
-  except /_calls/people/list /_calls/people/invite
-  /_calls/people/withdraw /_calls/people/set_disabled /_calls/parties/list
-  /_calls/parties/game_masters
+  except /_calls/people/list /_calls/people/invite /_calls/people/withdraw
+  /_calls/parties/list /_calls/parties/game_masters
   """
 
 // This is called for each of two parties, on one server. If the test can't make an export work, it

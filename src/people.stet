@@ -1,6 +1,6 @@
-// What game masters and organizers do to other people's accounts. Each can change those of a lower
-// rank, and organizers can also demote or disable each other. Nobody can change their own, so an
-// organizer is always left.
+// What game masters and organizers do to other people's accounts. Game masters invite players.
+// Organizers give roles, and disable or enable anyone, even each other. Nobody can change their own
+// account, so an organizer is always left.
 //
 // Nothing here sets a password or an address, since whoever can do that can sign in as anyone, and
 // read what's private to them. People choose their own passwords, by a link that's mailed to them.
@@ -34,10 +34,12 @@ pub data Person {
   role: Role,
   is_invited: Bool,
   is_disabled: Bool,
-  may_change: Bool,
+  may_change: Bool,  // their role, and whether they're disabled
+  may_withdraw: Bool,
 }
 
 export query list(staff: Staff) -> List<Person> {
+  is_organizer = roles.is_at_least(staff.role, :organizer)
   database.members().list().items.map(member => Person {
     id: member.id,
     name: account.name_of(database.state(), member.id),
@@ -45,10 +47,9 @@ export query list(staff: Staff) -> List<Person> {
     role: roles.with_rank(member.role),
     is_invited: member.invited,
     is_disabled: member.disabled,
-    may_change: member.role < staff.role
-      or (member.role == staff.role
-        and staff.role >= Role.organizer.rank()
-        and member.id != staff.id),
+    may_change: is_organizer and member.id != staff.id,
+    may_withdraw: member.invited
+      and (is_organizer or (member.role < staff.role and not member.disabled)),
   })
 }
 
@@ -76,6 +77,7 @@ export mutation withdraw(staff: Staff, edit db: State, edit tx: Tx, id: Text) {
   // Otherwise a game master could invite them afresh.
   claim if succeeds and old tx.members.get(id)?.disabled == true { staff.role >= 5 }
 
+  if tx.members.get(id)?.disabled == true { roles.check_at_least(staff.role, :organizer) }
   members.withdraw_invitation(edit tx, id, members.as_staff(staff), database)
   if db.parties.all().values().first_where(it => it.game_master_id == id) is some(party) {
     fail calls.invalid("They run {party.name}. Give that party to someone else first.")
@@ -100,6 +102,7 @@ export mutation set_disabled(
 ) {
   claim if succeeds { staff.role >= 5 }
 
+  roles.check_at_least(staff.role, :organizer)
   if is_disabled {
     members.disable(edit tx, id, members.as_staff(staff), database)
   } else {

@@ -1,5 +1,5 @@
 import random
-import test_tabs { open_tab }
+import test_tabs { css, open_tab }
 import server/scenarios { TestClient, anonymous, checkpoint, wait }
 import ./account { mailed_code, signed_in }
 import ./campaign { cast, oars }
@@ -107,6 +107,35 @@ test "no game master undoes the organizer's disabling, or disables anyone" with 
     expect organizer.send(Server.people.list()) == before
     organizer.send(Server.people.set_disabled(pia_id, false))
     expect signed_in("pia").send(Server.story.so_far(none)).party == "Oars"
+  })
+}
+
+test "a game master is only offered to withdraw the invitation of a player who isn't disabled"
+    with scenarios, test_tabs {
+  play(() => {
+    people = cast()
+    organizer = copy people.organizer
+    for (name, role) in [("rae", Role.player), ("sam", Role.player), ("tam", Role.game_master)] {
+      organizer.send(Server.people.invite(name, "{name}@example.com", role))
+    }
+
+    for name in ["pia", "sam"] {
+      organizer.send(Server.people.set_disabled(id_of(organizer, name), true))
+    }
+
+    tab = people.ann.open_tab("/people")
+    expect tab.count(css(".list button[aria-haspopup]")) == 1
+    tab.click("Change rae@example.com")
+    expect tab.texts(css("[role=menuitem]")) == ["Withdraw the invitation"]
+    tab.click("Withdraw the invitation")
+    expect not tab.screen().contains("rae@example.com")
+
+    office = organizer.open_tab("/people")
+    office.click("Change sam@example.com")
+    expect office.texts(css("[role=menuitem]"))
+      == ["Make a game master", "Make an organizer", "Enable", "Withdraw the invitation"]
+    office.click("Withdraw the invitation")
+    expect not office.screen().contains("sam@example.com")
   })
 }
 

@@ -25,7 +25,7 @@ view PeopleScreen() at "/people" in Shell {
     <div class="columns">
       <ul class="list wide">
         for person in @everyone {
-          <PersonRow person={person} is_organizer={@me.is_organizer}/>
+          <PersonRow person={person}/>
         }
       </ul>
       <InvitationForm is_organizer={@me.is_organizer}/>
@@ -63,7 +63,7 @@ table what_it_allows(role: Role) -> Str {
   :organizer   => "An organizer makes rulings, and can demote or disable any other, including you."
 }
 
-view PersonRow(person: Person, is_organizer: Bool) {
+view PersonRow(person: Person) {
   fn set_role(role: Role) {
     question = "Make {person.name} {role.with_article()}?"
     if await dialog.confirm(question, what_it_allows(role), accept: "Change role") {
@@ -76,20 +76,22 @@ view PersonRow(person: Person, is_organizer: Bool) {
     <div><strong>{person.name}</strong><small>"{person.role.title()} · {person.email}"</small></div>
     if person.is_invited { <span class="badge">"Invited"</span> }
     if person.is_disabled { <span class="badge danger">"Disabled"</span> }
-    if person.may_change {
+    if person.may_change or person.may_withdraw {
       <menus.Menu class="ghost icon" aria-label="Change {person.email}">
         view label() { <Icon name={icons.ellipsis}/> }
-        for role in Role.all.filter(it => is_organizer and it != person.role) key role {
-          <menus.MenuItem on.click={await set_role(role)}>
-            "Make {role.with_article()}"
+        if person.may_change {
+          for role in Role.all.filter(it => it != person.role) key role {
+            <menus.MenuItem on.click={await set_role(role)}>
+              "Make {role.with_article()}"
+            </menus.MenuItem>
+          }
+          <menus.MenuItem
+            on.click={await Server.people.set_disabled(person.id, not person.is_disabled)}
+          >
+            if person.is_disabled { "Enable" } else { "Disable" }
           </menus.MenuItem>
         }
-        <menus.MenuItem
-          on.click={await Server.people.set_disabled(person.id, not person.is_disabled)}
-        >
-          if person.is_disabled { "Enable" } else { "Disable" }
-        </menus.MenuItem>
-        if person.is_invited {
+        if person.may_withdraw {
           <menus.MenuItem on.click={await Server.people.withdraw(person.id)}>
             "Withdraw the invitation"
           </menus.MenuItem>
