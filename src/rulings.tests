@@ -228,23 +228,6 @@ fn oars_have_feasted() -> Cast {
   people
 }
 
-test "a rejected entry counts if it's entered again while the place is unticked" {
-  play(() => {
-    people = oars_have_feasted()
-    ann = copy people.ann
-    ann.send(Server.entries.add(siege, coup()))
-    petition = copy petitions_for(ann)[0]
-    people.organizer.send(ruling(petition, false))
-
-    ticked = session_on("The feast", 210, 210)
-    unticked = Session { ..ticked, places: [:mirefen] }
-    _ = ann.send(Server.sessions.amend(own_feast, Edit.of(ticked, unticked)))
-    _ = ann.send(Server.entries.enter_again(petition.id, Edit.of(coup(), coup())))
-    _ = ann.send(Server.sessions.amend(own_feast, Edit.of(unticked, ticked)))
-    expect people.pia.send(Server.sessions.one(own_feast)).holdings[0].after == :gull_runners
-  })
-}
-
 test "a flashback to a session's last day changes who held a place on it" {
   play(() => {
     people = oars_have_feasted()

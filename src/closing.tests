@@ -1,0 +1,94 @@
+// Played sessions close, so that a ruling can't be sidestepped.
+import calls { Edit, Seen }
+import server/scenarios { TestClient }
+import ../share/calendar { Day }
+import ../share/standings { Score, score }
+import ../share/world { Faction }
+import ./campaign { Cast, cast, oars, played, session_on }
+import ./entries
+import ./main { play }
+import ./petitions { Petition }
+import ./rulings
+import ./session { Session, SessionId }
+import ./sessions { ListedSession }
+
+with scenarios
+
+// Embers begins on day 150, and Longnight on 210.
+const autumn = SessionId { party: oars, number: 1 }
+const autumn_as_played = session_on("Autumn", 150, 152)
+
+const midwinter_as_played = Session {
+  ..session_on("Midwinter", 210, 211),
+  places: [:harbor, :mirefen],
+}
+
+const fen_as_played = Session { ..session_on("Fen", 210, 210), places: [:mirefen] }
+const coup = score(151, :gull_runners, 9)
+
+// The Tide Guild took the harbor on the first day of the Oars' Autumn.
+fn after_autumn() -> Cast {
+  people = cast()
+  _ = record(people, autumn_as_played)
+  people.ann.send(Server.entries.add(autumn, score(150, :tide_guild, 6)))
+  people
+}
+
+fn record(people: Cast, session: Session) -> SessionId {
+  people.ann.send(Server.sessions.add(oars, session))
+}
+
+fn listed(people: Cast, id: SessionId) -> ListedSession {
+  people.ann.send(Server.sessions.one(id)).listed
+}
+
+fn amend(people: Cast, id: SessionId, session: Session) {
+  _ = people.ann.send(Server.sessions.amend(id, Edit.of(listed(people, id).session, session)))
+}
+
+fn delete(people: Cast, id: SessionId) {
+  people.ann.send(Server.sessions.remove(Seen.of(listed(people, id))))
+}
+
+fn newest_petition(people: Cast) -> Petition {
+  people.organizer.send(Server.rulings.waiting()).last()?.petition else panic("nothing is waiting")
+}
+
+fn reject(people: Cast, petition: Petition) {
+  people.organizer.send(Server.rulings.rule(Seen.of(petition), false, ""))
+}
+
+// Who held a session's first place at its end, as the Oars' players are told.
+fn holder_after(people: Cast, id: SessionId) -> Faction? {
+  people.pia.send(Server.sessions.one(id)).holdings[0].after
+}
+
+test "a rejected entry can't be slipped in while the session that it would overturn is changed" {
+  play(() => {
+    people = after_autumn()
+    midwinter = record(people, midwinter_as_played)
+    people.ann.send(Server.entries.add(autumn, coup))
+    petition = newest_petition(people)
+    reject(people, petition)
+
+    out_of_the_way = each(
+      Session { ..midwinter_as_played, places: [:mirefen] },
+      Session { ..midwinter_as_played, first_day: 100, last_day: 101 },
+    )
+
+    expect amend(people, midwinter, out_of_the_way) fails e and e.kind is :invalid
+    _ = people.ann.send(Server.entries.enter_again(petition.id, Edit.of(coup, coup)))
+    expect newest_petition(people).id == petition.id
+    expect listed(people, midwinter).session == midwinter_as_played
+    expect holder_after(people, midwinter) == :tide_guild
+  })
+}
+
+test "a session can't be deleted once the party has played on" {
+  play(() => {
+    people = after_autumn()
+    midwinter = record(people, midwinter_as_played)
+    _ = record(people, fen_as_played)
+    expect delete(people, midwinter) fails e and e.kind is :invalid
+  })
+}
