@@ -25,6 +25,7 @@ pub data DrawnSession { first_day: Start, length: Small, venue: Venue }
 pub type Step =
   | record_session(Bool, DrawnSession)
   | amend_session(u8, DrawnSession)
+  | tick_places(u8, Venue)
   | delete_session(u8)
   | add(u8, DrawnScore)
   | amend(u8, DrawnScore)
@@ -43,7 +44,7 @@ pub type Action =
   | rule(EntryId, Bool)
   | withdraw(EntryId)
 
-pub data Sitting { id: SessionId, session: Session, is_in_ruling: Bool = false }
+pub data Sitting { id: SessionId, session: Session, is_in_ruling: Bool = false, is_closed: Bool = false }
 
 pub data Modeled {
   id: EntryId,
@@ -71,6 +72,10 @@ pub fn Model.action_for(self, step: Step) -> Action? {
       :record_session(if is_first { 1 } else { 2 }, session_of(drawn))
     :amend_session(pick, drawn) =>
       :amend_session((try picked(@sittings, pick)).id, session_of(drawn))
+    :tick_places(pick, venue) => {
+      Sitting { id, session, .. } = try picked(@sittings, pick)
+      :amend_session(id, Session { ..session, places: places_of(venue), recap: "Amended" })
+    }
     :delete_session(pick) => :delete_session((try picked(@sittings, pick)).id)
     :add(pick, drawn) => {
       session = (try picked(@sittings, pick)).id
@@ -101,18 +106,20 @@ fn Model.usually_waiting(self, pick: u8) -> EntryId? {
   })?.id
 }
 
-fn session_of(drawn: DrawnSession) -> Session {
-  places: Places = match drawn.venue {
+fn places_of(venue: Venue) -> Places {
+  match venue {
     :harbor => [:harbor]
     :mirefen => [:mirefen]
     :both => [:harbor, :mirefen]
   }
+}
 
+fn session_of(drawn: DrawnSession) -> Session {
   Session {
     title: "Drawn",
     first_day: drawn.first_day,
     last_day: drawn.first_day + drawn.length,
-    places,
+    places: places_of(drawn.venue),
     recap: "",
   }
 }
@@ -133,6 +140,10 @@ fn Model.score_in(self, session: SessionId, drawn: DrawnScore) -> Score {
 
 pub fn Model.session(self, id: SessionId) -> Session {
   @sittings.first_where(it => it.id == id)?.session else panic("no such session")
+}
+
+pub fn Model.is_closed(self, id: SessionId) -> Bool {
+  @sittings.any(it => it.id == id and it.is_closed)
 }
 
 pub fn Model.date_of(self, party: Int) -> Int {
@@ -195,9 +206,17 @@ pub fn Model.apply(edit self, action: Action) -> Bool {
   match action {
     :record_session(party, session) => {
       last = @sittings.filter(it => it.id.party == party).map(it => it.id.number).max() else 0
+      for edit sitting in @sittings {
+        if sitting.id.party == party { sitting.is_closed = true }
+      }
+
       @sittings.push(Sitting { id: SessionId { party, number: last + 1 }, session })
     }
     :amend_session(id, session) => {
+      was = @session(id)
+      is_moved = (was.first_day, was.last_day) != (session.first_day, session.last_day)
+      is_unticked = was.places.any(place => not session.places.has(place))
+      if @is_closed(id) and (is_moved or is_unticked) { return false }
       own = @entries.filter(it => it.id.session == id)
       if not own.all(it => fits(it.counts, session) and fits(it.wants, session)) { return false }
       for edit sitting in @sittings {
@@ -206,7 +225,7 @@ pub fn Model.apply(edit self, action: Action) -> Bool {
     }
     :delete_session(id) => {
       if @entries.any(it => it.id.session == id)
-          or @sittings.any(it => it.id == id and it.is_in_ruling) {
+          or @sittings.any(it => it.id == id and (it.is_in_ruling or it.is_closed)) {
         return false
       }
 
@@ -224,7 +243,9 @@ pub fn Model.apply(edit self, action: Action) -> Bool {
       if not is_waiting { return false }
       named = @upset_by(id, wants)
       for edit sitting in @sittings {
-        if named.has((sitting.id.party, sitting.id.number)) { sitting.is_in_ruling = true }
+        if not named.has((sitting.id.party, sitting.id.number)) { continue }
+        sitting.is_in_ruling = true
+        if not is_approved { sitting.is_closed = true }
       }
 
       @entries[at] = Modeled { id, counts: if is_approved { wants } else { counts } }

@@ -71,7 +71,7 @@ fn draw_step(edit dice: random.Rng) -> Step {
     is_secret: dice.below(3) == 0,
   }
 
-  match dice.below(12) {
+  match dice.below(13) {
     0 => :record_session(pick % 2 == 0, session)
     1 => :amend_session(pick, session)
     2 => :delete_session(pick)
@@ -80,6 +80,7 @@ fn draw_step(edit dice: random.Rng) -> Step {
     5 => :approve(pick)
     6 => :reject(pick)
     7 => :withdraw(pick)
+    8 => :tick_places(pick, session.venue)
     else => :add(pick, score)
   }
 }
