@@ -1,8 +1,7 @@
 # Notes
 
 ## Open questions
-- **May a game master overturn their own party's sessions with no ruling? Please decide this before a release.** For now they can, in the three ways below. Another party's sessions are safe from all three.
-  - They can untick a place, or move or delete the session, make the entry, and then put the session back. That leaves no trace on the session, and works even for an entry that the organizer has rejected. The alternative is to have such a change to a session wait for a ruling. A mistyped year would then show players the future until the organizer came.
+- **May a game master overturn their own party's sessions with no ruling? Please decide this before a release.** For now they can, in the two ways below. Another party's sessions are safe from both.
   - A session that begins on the day that an earlier one ended may change who held a place on that day. A new session begins there by default, and a flashback months later may too. The alternative is to allow that only of the very next sitting, or never.
   - An entry never waits on account of its own session, however long ago that was played. The alternative is to close a session once the party's next is recorded.
 - **May the organizer rule on their own party's changes?** For now they may. Otherwise one who runs a party would need a second organizer.
@@ -33,7 +32,9 @@ The rules:
 - Telling a secret, or hiding a public entry, is an amendment like any other. If it has to wait, the entry stays as visible as it was.
 - A waiting change goes on waiting even if it no longer overturns anything. Its entry can't be changed until it's ruled on or withdrawn.
 - A ruling is final, but a rejected, withdrawn or struck entry can be entered again.
-- Recording or amending a session never needs a ruling, even if it unticks a place. It can't leave out a day on which one of its entries counts or waits.
+- A new session is open. It closes when its party records another, or when the organizer rejects a change that names it. Deleting the later session doesn't reopen it.
+- A closed session's title and recap can be changed, and more places ticked. Changing its days, unticking a place or deleting it is refused, and nothing of that amendment is saved.
+- Recording a session, or amending an open one, never needs a ruling, even if it unticks a place. It can't leave out a day on which one of its entries counts or waits.
 - A session lasts at most a year, and names at least one place. It can't be deleted once it has an entry, or a ruling has named it.
 - An entry is worth 1 to 99 points, gained or lost. One with no place counts only toward the standing.
 - A party that hasn't played is at 1 Thaw 412. Parties can be renamed and handed over, but not removed, and no two share a name.

@@ -118,9 +118,9 @@ pub fn State.may_amend(self, user_id: Str, role: Int, party: Int) -> Bool {
   roles.is_at_least(role, :game_master) and @is_run_by(party, user_id)
 }
 
-// A player always gets false, since a secret entry is one reason why a session can't be deleted.
+// A player always gets false, since a secret entry or a ruling can be why a session has to stay.
 pub fn State.may_delete(self, user: User, id: SessionId) -> Bool {
-  @may_amend(user.id, user.role, id.party) and @reason_to_keep(id) is none
+  @may_amend(user.id, user.role, id.party) and not @is_closed(id) and @reason_to_keep(id) is none
 }
 
 fn State.check_may_amend(self, tx: Tx, party: Int) {

@@ -157,12 +157,15 @@ fn change_and_undo(game_master: TestClient) {
   [amended, twin, ..] = game_master.send(Server.entries.of_session(id)) else never
   _ = game_master.send(Server.entries.amend(amended.id, Edit.of(amended.score, twin.score)))
 
-  shorter = Session { ..session, last_day: 12 }
-  _ = game_master.send(Server.sessions.amend(id, Edit.of(session, shorter)))
-  _ = game_master.send(Server.sessions.amend(id, Edit.of(shorter, session)))
+  retold = Session { ..session, recap: "Retold" }
+  _ = game_master.send(Server.sessions.amend(id, Edit.of(session, retold)))
+  _ = game_master.send(Server.sessions.amend(id, Edit.of(retold, session)))
 
   spare = Session { ..session, first_day: 5, last_day: 5 }
   spare_id = game_master.send(Server.sessions.add(id.party, spare))
+  longer = Session { ..spare, last_day: 12 }
+  _ = game_master.send(Server.sessions.amend(spare_id, Edit.of(spare, longer)))
+  _ = game_master.send(Server.sessions.amend(spare_id, Edit.of(longer, spare)))
   game_master.send(Server.sessions.remove(Seen.of(ListedSession { id: spare_id, session: spare })))
   _ = game_master.send(Server.sessions.add(id.party, spare))
 }

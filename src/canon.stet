@@ -17,6 +17,8 @@ pub data Overturn {
   is_secret: Bool,
 }
 
+pub fn Overturn.session_id(self) -> SessionId { SessionId { party: @party, number: @session } }
+
 pub fn public(scores: [Score]) -> List<Score> {
   claim result == scores.filter(score => score.is_secret == false)
 

@@ -23,14 +23,17 @@ pub fn State.unseat(edit self, tx: Tx, player_id: Str, party: Int) {
 
 pub fn State.add_session(edit self, tx: Tx, party: Int, session: Session) -> SessionId {
   @check_may_amend(tx, party)
-  last = @sessions_of(party).last()?.0.number else 0
-  id = SessionId { party, number: last + 1 }
+  earlier = @sessions_of(party).map(((id, _)) => id)
+  id = SessionId { party, number: (earlier.last()?.number else 0) + 1 }
+  @close_all(earlier)
   @sessions.insert(id.key(), session)
   id
 }
 
 pub fn State.amend_session(edit self, tx: Tx, id: SessionId, session: Session) {
-  _ = @own_session(tx, id)
+  saved = @own_session(tx, id)
+  if not session.has_days_of(saved) { @check_open(id, "change its days") }
+  if not session.has_places_of(saved) { @check_open(id, "untick a place") }
   if @day_left_out(id, session) is some(day) {
     fail calls.invalid(
       "This session has an entry on {calendar.date(day)}. Move or strike that first."
@@ -42,6 +45,7 @@ pub fn State.amend_session(edit self, tx: Tx, id: SessionId, session: Session) {
 
 pub fn State.remove_session(edit self, tx: Tx, id: SessionId) {
   _ = @own_session(tx, id)
+  @check_open(id, "delete it")
   if @reason_to_keep(id) is some(reason) {
     fail calls.invalid("{reason}, so it stays in the record.")
   }
@@ -53,6 +57,18 @@ fn State.reason_to_keep(self, id: SessionId) -> Str? {
   if @entries.count_under(id.key()) > 0 { return "This session has entries" }
   if @entries.count_by(it => it.at_stake, id.key()) > 0 { return "A ruling names this session" }
   none
+}
+
+fn State.check_open(self, id: SessionId, wanted: Str) {
+  if @is_closed(id) {
+    fail calls.invalid("This session is closed. To {wanted}, ask the organizer to reopen it.")
+  }
+}
+
+fn State.close_all(edit self, ids: [SessionId]) {
+  for id in ids {
+    if not @is_closed(id) { @closings.put(id.key(), Closing { is_closed: true }) }
+  }
 }
 
 // ## Entries
@@ -137,6 +153,7 @@ pub fn State.rule_on(edit self, tx: Tx, id: EntryId, is_approved: Bool, reason: 
   var saved = @entries.get(id.key()) else fail no_longer_waiting()
   change = saved.waiting else fail no_longer_waiting()
   at_stake = @overturned_by(id, change.score)
+  if not is_approved { @close_all(at_stake.map(it => it.session_id())) }
   saved.settle(change, :ruled(Ruling {
     is_approved,
     reason,

@@ -1,6 +1,8 @@
 // Played sessions close, so that a ruling can't be sidestepped.
 import calls { Edit, Seen }
-import server/scenarios { TestClient }
+import test_tabs { wait }
+import server/scenarios
+import ../share/calendar
 import ../share/calendar { Day }
 import ../share/standings { Score, score }
 import ../share/world { Faction }
@@ -11,6 +13,7 @@ import ./petitions { Petition }
 import ./rulings
 import ./session { Session, SessionId }
 import ./sessions { ListedSession }
+import ./story
 
 with scenarios
 
@@ -90,5 +93,37 @@ test "a session can't be deleted once the party has played on" {
     midwinter = record(people, midwinter_as_played)
     _ = record(people, fen_as_played)
     expect delete(people, midwinter) fails e and e.kind is :invalid
+    expect not people.ann.send(Server.sessions.one(midwinter)).may_delete
+  })
+}
+
+test "a mistyped year is mended at once" {
+  play(() => {
+    people = after_autumn()
+    midwinter = record(people, Session { ..midwinter_as_played, first_day: 450, last_day: 451 })
+    amend(people, midwinter, midwinter_as_played)
+    expect calendar.date(people.pia.send(Server.story.so_far(none)).last_day) == "2 Longnight 412"
+  })
+}
+
+test "nothing of a refused amendment is saved, even from a form that was opened earlier"
+    with test_tabs {
+  play(() => {
+    people = after_autumn()
+    tab = people.ann.open_tab("/sessions/1/1")
+    tab.click("Amend session")
+    tab.type("Recap, for your players", "Fog")
+    tab.type("Last day: date", "4")
+    _ = record(people, midwinter_as_played)
+    wait(each(0s, 5s))
+    tab.click("Save")
+    expect tab.is_visible(
+      "This session is closed. To change its days, ask the organizer to reopen it."
+    )
+    expect listed(people, autumn).session == autumn_as_played
+
+    tab.type("Last day: date", "3")
+    tab.click("Save")
+    expect listed(people, autumn).session == Session { ..autumn_as_played, recap: "Fog" }
   })
 }

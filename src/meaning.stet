@@ -105,6 +105,10 @@ pub spec fn State.records_as(self, before: State, id: SessionId, session: Sessio
   }
 }
 
+pub spec fn State.has_closed(self, id: SessionId) -> Bool {
+  @closings.row(id.key()) is some(closing) and closing.is_closed
+}
+
 // Each session that had been played still stands, unless whatever has changed may overturn it.
 spec fn State.keeps_what_was_played(self, before: State) -> Bool {
   every id: SessionId {

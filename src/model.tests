@@ -44,7 +44,12 @@ pub type Action =
   | rule(EntryId, Bool)
   | withdraw(EntryId)
 
-pub data Sitting { id: SessionId, session: Session, is_in_ruling: Bool = false, is_closed: Bool = false }
+pub data Sitting {
+  id: SessionId,
+  session: Session,
+  is_in_ruling: Bool = false,
+  is_closed: Bool = false,
+}
 
 pub data Modeled {
   id: EntryId,

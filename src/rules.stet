@@ -10,7 +10,7 @@ pub State is saved_state.Stored {
 
   fn rules(before: State, after: State, edit tx: saved_state.Tx) {
     // A new table won't compile until it's listed here.
-    State { names, parties, seats, sessions, entries } = after
+    State { names, parties, seats, sessions, closings, entries } = after
     is_organizer = roles.is_at_least(tx.role, :organizer)
 
     own_name = roles.is_at_least(tx.role, :game_master)
@@ -38,6 +38,23 @@ pub State is saved_state.Stored {
     kept_own_sessions =
       tx.keeps_rule("only a party's game master changes its sessions", own_sessions)
     proved require kept_own_sessions
+
+    closed_are_fixed = sessions.all_changes(before.sessions, ((party, number), was, now) => {
+      played = was else return true
+      not before.is_closed(SessionId { party, number })
+        or (now is some(amended) and amended.has_days_of(played) and amended.has_places_of(played))
+    })
+
+    kept_closed_are_fixed =
+      tx.keeps_rule("a closed session keeps its days and its places", closed_are_fixed)
+    proved require kept_closed_are_fixed
+
+    stay_closed = closings.all_changes(before.closings, (_, was, now) => {
+      is_organizer or was?.is_closed != true or now?.is_closed == true
+    })
+
+    kept_stay_closed = tx.keeps_rule("only the organizer reopens a session", stay_closed)
+    proved require kept_stay_closed
 
     own_entries = entries.all_changes(before.entries, ((party, _, _), was, now) => {
       if new_outcome(was, now) is some(:ruled(_)) {

@@ -170,10 +170,16 @@ test "a session that a ruling names can't be deleted" {
   play(() => {
     people = harbor_is_held()
     people.ann.send(Server.entries.add(siege, coup()))
-    people.organizer.send(ruling(petitions_for(people.ann)[0], each(true, false)))
+    is_approved = each(true, false)
+    people.organizer.send(ruling(petitions_for(people.ann)[0], is_approved))
     listed = people.bo.send(Server.sessions.one(feast)).listed
     expect people.bo.send(Server.sessions.remove(Seen.of(listed))) fails e
-      and e.message == "A ruling names this session, so it stays in the record."
+      and e.message
+        == if is_approved {
+          "A ruling names this session, so it stays in the record."
+        } else {
+          "This session is closed. To delete it, ask the organizer to reopen it."
+        }
   })
 }
 

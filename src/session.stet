@@ -24,7 +24,18 @@ pub Session is Json
 
 pub fn Session.covers(self, day: Day) -> Bool { @first_day <= day <= @last_day }
 
+pub fn Session.has_days_of(self, other: Session) -> Bool {
+  @first_day == other.first_day and @last_day == other.last_day
+}
+
+pub fn Session.has_places_of(self, other: Session) -> Bool {
+  other.places.all(place => @places.has(place))
+}
+
 // Each party numbers its sessions from 1, as they're recorded.
 pub data SessionId { party: Int, number: Int }
 
 pub fn SessionId.key(self) -> (Int, Int) { (@party, @number) }
+
+// Whether a session is closed. That could give a ruling away, so it's kept apart from `Session`.
+pub data Closing { is_closed: Bool = false }

@@ -22,7 +22,7 @@ import ./entry { Change, Entry, EntryId, Outcome, Reason, Ruling }
 import ./knowledge
 import ./knowledge { Line }
 import ./row_lemmas
-import ./session { Session, SessionId }
+import ./session { Closing, Session, SessionId }
 
 // A form shows the message that follows each `where`.
 pub type UserName = Text
@@ -58,6 +58,9 @@ pub type State {
   seats: store.Table<Text, Int> = store.Table(),               // each player's party, by user id
   sessions: store.Table<(Int, Int), Session> = store.Table(),  // by party and number
 
+  // By party and number. A session has no row here until it first closes.
+  closings: store.Table<(Int, Int), Closing> = store.Table(),
+
   // By party, session and number.
   entries: store.Table<(Int, Int, Int), Entry, store.InMemory, EntryIndexes> = store.Table(),
 }
@@ -92,6 +95,13 @@ fn State.sessions_of(self, party: Int) -> List<(SessionId, Session)> {
   rows = @sessions.all().under(party).to_list()
   proof row_lemmas.same_picks(rows, @sessions.entries(), row => session_of(row, party))
   rows.map(((key, session)) => (SessionId { party, number: key.1 }, session))
+}
+
+fn State.is_closed(self, id: SessionId) -> Bool {
+  // The rules and the code both call this, so only this claim would notice a mistake in it.
+  claim result == @has_closed(id)
+
+  @closings.get(id.key())?.is_closed == true
 }
 
 fn State.entries_of(self, session: SessionId) -> List<(EntryId, Entry)> {

@@ -6,12 +6,13 @@ import ./campaign { session_on }
 
 const autumn = (1, 1)
 const midwinter = (2, 1)
+const thaw = (2, 3)
 const first_entry = (1, 1, 1)
 const second_entry = (1, 1, 2)
 const waiting_entry = (1, 1, 3)
 const coup = score(152, :gull_runners, 9)
 
-// Ann runs party 1, with which Pia plays, and Bo runs party 2.
+// Ann runs party 1, with which Pia plays, and Bo runs party 2. Only Bo's Thaw is closed.
 fn sample_state() -> State {
   var sample = State {}
   sample.parties.insert(1, Party { name: "Oars", game_master_id: "ann" })
@@ -19,6 +20,8 @@ fn sample_state() -> State {
   sample.seats.insert("pia", 1)
   sample.sessions.insert(autumn, session_on("Autumn", 150, 155))
   sample.sessions.insert(midwinter, session_on("Midwinter", 210, 212))
+  sample.sessions.insert(thaw, session_on("Thaw", 5, 9))
+  sample.closings.insert(thaw, Closing { is_closed: true })
   record(edit sample, first_entry, score(150, :tide_guild, 6))
   sample.entries.insert(waiting_entry, Entry { waiting: asked_for(coup) })
   sample
@@ -84,6 +87,30 @@ test "only a party's game master changes its sessions" {
   expect is_allowed("bo", db => db.sessions.put(id, longer))
   expect not is_allowed(each("ann", "olga", "pia"), db => db.sessions.put(id, longer))
   expect not is_allowed("ann", db => db.sessions.remove(midwinter))
+}
+
+test "a closed session keeps its days and its places" {
+  more = Session { ..session_on("Renamed", 5, 9), places: [:mirefen, :harbor], recap: "More" }
+  expect is_allowed("bo", db => db.sessions.put(thaw, more))
+  expect not is_allowed(
+    "bo",
+    db => db.sessions.put(
+      thaw,
+      each(
+        Session { ..more, first_day: 4 },
+        Session { ..more, last_day: 8 },
+        Session { ..more, places: [:mirefen] },
+      ),
+    ),
+  )
+
+  expect not is_allowed("bo", db => db.sessions.remove(thaw))
+}
+
+test "only the organizer reopens a session" {
+  expect is_allowed("olga", db => db.closings.put(thaw, Closing {}))
+  expect not is_allowed(each("bo", ""), db => db.closings.put(thaw, Closing {}))
+  expect not is_allowed("bo", db => db.closings.remove(thaw))
 }
 
 test "only a party's game master changes its entries" {
