@@ -4,7 +4,7 @@ import test_tabs { wait }
 import server/scenarios
 import ../share/calendar
 import ../share/calendar { Day }
-import ../share/standings { Score, score }
+import ../share/standings { Score, influence, score }
 import ../share/world { Faction }
 import ./campaign { Cast, cast, oars, played, session_on }
 import ./entries
@@ -57,6 +57,18 @@ fn newest_petition(people: Cast) -> Petition {
   people.organizer.send(Server.rulings.waiting()).last()?.petition else panic("nothing is waiting")
 }
 
+// The titles of the sessions that each waiting change names, oldest change first.
+fn waiting(people: Cast) -> List<List<Text>> {
+  people.organizer.send(Server.rulings.waiting())
+    .map(it => it.petition.affected.map(named => named.title))
+}
+
+// The Tide Guild's and the Gull Runners' influence at the harbor, from all that counts.
+fn harbor(people: Cast) -> (Int, Int) {
+  scores = people.ann.send(Server.story.so_far(none)).events.map(it => it.score)
+  (influence(scores, :harbor, :tide_guild, 239), influence(scores, :harbor, :gull_runners, 239))
+}
+
 fn reject(people: Cast, petition: Petition) {
   people.organizer.send(Server.rulings.rule(Seen.of(petition), false, ""))
 }
@@ -94,6 +106,33 @@ test "a session can't be deleted once the party has played on" {
     _ = record(people, fen_as_played)
     expect delete(people, midwinter) fails e and e.kind is :invalid
     expect not people.ann.send(Server.sessions.one(midwinter)).may_delete
+  })
+}
+
+test "an entry in a closed session waits if it would overturn that session" {
+  play(() => {
+    people = after_autumn()
+    fen = record(people, fen_as_played)
+    people.ann.send(Server.entries.add(autumn, score(151, :gull_runners, 2)))
+    expect waiting(people).is_empty() and harbor(people) == (6, 2)
+
+    people.ann.send(Server.entries.add(autumn, coup))
+    expect waiting(people) == [["Autumn"]]
+    petition = newest_petition(people)
+    people.ann.send(Server.rulings.withdraw(Seen.of(petition)))
+    delete(people, fen)
+    _ = people.ann.send(Server.entries.enter_again(petition.id, Edit.of(coup, coup)))
+    expect waiting(people) == [["Autumn"]] and harbor(people) == (6, 2)
+  })
+}
+
+test "a flashback to a session's last day waits once the party has gone past that day" {
+  play(() => {
+    people = after_autumn()
+    _ = record(people, fen_as_played)
+    flashback = record(people, session_on("Flashback", 152, 152))
+    people.ann.send(Server.entries.add(flashback, score(152, :gull_runners, 9)))
+    expect waiting(people) == [["Autumn"]] and holder_after(people, autumn) == :tide_guild
   })
 }
 

@@ -220,34 +220,6 @@ test "a struck entry says what it counted as, and not what a rejected amendment 
   })
 }
 
-// ## Where a party's own session is overturned with no ruling
-// These show what happens today. Each is an open question in NOTES.md.
-
-const own_feast = SessionId { party: oars, number: 2 }
-
-// The Oars themselves played Midwinter under the Tide Guild.
-fn oars_have_feasted() -> Cast {
-  people = cast()
-  _ = played(people.ann, oars, "The siege", 160, 164)
-  people.ann.send(Server.entries.add(siege, score(160, :tide_guild, 6)))
-  _ = played(people.ann, oars, "The feast", 210, 210)
-  people
-}
-
-test "a flashback to a session's last day changes who held a place on it" {
-  play(() => {
-    people = oars_have_feasted()
-    _ = people.ann.send(Server.sessions.add(oars, Session {
-      ..session_on("Spring", 240, 250),
-      places: [:mirefen],
-    }))
-
-    flashback = played(people.ann, oars, "That night", 210, 210)
-    people.ann.send(Server.entries.add(flashback, score(210, :gull_runners, 9)))
-    expect people.pia.send(Server.sessions.one(own_feast)).holdings[0].after == :gull_runners
-  })
-}
-
 // ## Through the page
 
 const feast_is_overturned: List<Text> = [
