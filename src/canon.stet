@@ -42,6 +42,13 @@ pub spec fn stands(before: [Score], after: [Score], session: Session) -> Bool {
   }
 }
 
+// Whether a place has the same holder on a day, both in truth and as players knew.
+pub spec fn is_held_alike(before: [Score], after: [Score], place: Place, day: Day) -> Bool {
+  if max(before.size, after.size) > Size.max_items() { return true }
+  holder(before, place, day) == holder(after, place, day)
+    and holder(public(before), place, day) == holder(public(after), place, day)
+}
+
 pub spec fn names(overturns: [Overturn], id: SessionId) -> Bool {
   any it in overturns { it.party == id.party and it.session == id.number }
 }

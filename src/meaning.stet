@@ -105,10 +105,6 @@ pub spec fn State.records_as(self, before: State, id: SessionId, session: Sessio
   }
 }
 
-pub spec fn State.has_closed(self, id: SessionId) -> Bool {
-  @closings.row(id.key()) is some(closing) and closing.is_closed
-}
-
 // Each session that had been played still stands, unless whatever has changed may overturn it.
 spec fn State.keeps_what_was_played(self, before: State) -> Bool {
   every id: SessionId {
@@ -130,9 +126,13 @@ spec fn State.may_overturn(
   id: SessionId,
   played: Session,
 ) -> Bool {
-  key = changed.key()
   own = before.sessions.row(changed.session.key()) else return false
-  if canon.is_open_to(id, played, changed.session, own) { return true }
+  canon.is_open_to(id, played, changed.session, own) or @has_just_approved(before, changed, id)
+}
+
+// Whether a change to this entry has just been approved, by a ruling that names the session.
+spec fn State.has_just_approved(self, before: State, changed: EntryId, id: SessionId) -> Bool {
+  key = changed.key()
   history = @entries.row(key)?.history else return false
   history.size > (before.entries.row(key)?.history.size else 0)
     and history.last()?.outcome is some(:ruled(ruling))
@@ -146,6 +146,52 @@ pub spec fn State.upsets(self, before: State, changed: EntryId, id: SessionId) -
     and before.sessions.row(id.key()) is some(played)
     and not canon.is_open_to(id, played, changed.session, own)
     and not canon.stands(before.scores(), @scores(), played)
+}
+
+// ## Closed sessions
+
+pub spec fn State.has_closed(self, id: SessionId) -> Bool {
+  @closings.row(id.key()) is some(closing) and closing.is_closed
+}
+
+// Whether `later` is open, and takes up the day on which the same party's `earlier` session ended.
+// None of the party's other sessions may go past that day.
+spec fn State.is_second_sitting(self, later: SessionId, earlier: SessionId) -> Bool {
+  later.party == earlier.party
+    and later.number > earlier.number
+    and not @has_closed(later)
+    and @recorded(later) is some(second)
+    and @recorded(earlier)?.last_day == second.first_day
+    and every number: Int {
+      if number != later.number and @sessions.row((later.party, number)) is some(other) {
+        other.last_day <= second.first_day
+      }
+    }
+}
+
+// Whether a closed session has played who held a place on a day.
+spec fn State.has_settled(self, id: SessionId, place: Place, day: Day) -> Bool {
+  @has_closed(id)
+    and @recorded(id) is some(played)
+    and played.places.has(place)
+    and played.first_day <= day <= played.last_day
+}
+
+// Whether this is a session's last day, and a second sitting is being played on it.
+spec fn State.is_sitting_again(self, id: SessionId, day: Day) -> Bool {
+  @recorded(id)?.last_day == day and any later: SessionId { @is_second_sitting(later, id) }
+}
+
+// Who held a closed session's places on its days only changes by an approval that names it, or by a
+// second sitting on its last day.
+spec fn State.keeps_what_was_settled(self, before: State) -> Bool {
+  every id: SessionId, place: Place, day: Day {
+    if before.has_settled(id, place, day) {
+      canon.is_held_alike(before.scores(), @scores(), place, day)
+        or before.is_sitting_again(id, day)
+        or any changed: EntryId { @has_just_approved(before, changed, id) }
+    }
+  }
 }
 
 // ## What the rows refer to

@@ -184,13 +184,14 @@ pub fn Model.upset_by(self, id: EntryId, wanted: Score?) -> List<(Int, Int)> {
   before = @entries.filter_map(it => it.counts)
   var after = @entries.filter(it => it.id != id).filter_map(it => it.counts)
   if wanted is some(score) { after.push(score) }
+  (is_open, began) = (not @is_closed(id.session), @session(id.session).first_day)
+  others = @sittings.filter(it => it.id.party == id.session.party and it.id != id.session)
+  has_gone_past = others.any(it => it.session.last_day > began)
   var upset = Set<(Int, Int)>()
   for Sitting { id: other, session, .. } in @sittings {
     is_earlier = other.party == id.session.party and other.number < id.session.number
-    if other == id.session or (is_earlier and session.last_day == @session(id.session).first_day) {
-      continue
-    }
-
+    if is_open and other == id.session { continue }
+    if is_open and is_earlier and session.last_day == began and not has_gone_past { continue }
     for place in session.places {
       for day in session.first_day..=session.last_day {
         for with_secrets in [true, false] {

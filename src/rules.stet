@@ -96,6 +96,7 @@ pub State is saved_state.Stored {
       proved require if before.parties_exist() { after.parties_exist() }
       proved require if before.entries_fit_sessions() { after.entries_fit_sessions() }
       proved require if before.entries_fit_sessions() { after.keeps_what_was_played(before) }
+      proved require if before.entries_fit_sessions() { after.keeps_what_was_settled(before) }
     }
   }
 

@@ -16,6 +16,7 @@ import ../share/calendar { Day }
 import ../share/roles
 import ../share/roles { Role }
 import ../share/standings { Score }
+import ../share/world { Place }
 import ./canon
 import ./canon { Overturn }
 import ./entry { Change, Entry, EntryId, Outcome, Reason, Ruling }
