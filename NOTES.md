@@ -1,13 +1,7 @@
 # Notes
 
 ## Open questions
-- **May a game master overturn their own party's sessions with no ruling? Please decide this before a release.** For now they can, in the two ways below. Another party's sessions are safe from both.
-  - A session that begins on the day that an earlier one ended may change who held a place on that day. A new session begins there by default, and a flashback months later may too. The alternative is to allow that only of the very next sitting, or never.
-  - An entry never waits on account of its own session, however long ago that was played. The alternative is to close a session once the party's next is recorded.
-- **May the organizer rule on their own party's changes?** For now they may. Otherwise one who runs a party would need a second organizer.
-- **What counts as "already played"?** For now it's who held each place that a session names, on each of that session's days. A change to a total, or to who leads the board, needs no ruling by itself.
-- **May game masters see each other's secrets?** For now they all do, and so does the organizer, since they share one world. So nobody can run one party and play in another with the same account.
-- **Whose are a party's sessions once it changes hands?** For now they go with the party, to its new game master.
+There are none.
 
 ## Rules that must always hold
 Who may see and do what:
@@ -26,9 +20,15 @@ The rules:
 7. An entry's history is never rewritten.
 8. Every entry falls on one of its session's days.
 9. Someone whom the organizer has disabled stays disabled until an organizer says otherwise.
+10. While a session is closed, nothing that game masters do, in any number of steps, changes who held its places on its days, in truth or as players knew, unless the organizer approves a change that names it. A second sitting on its last day is the one exception.
 
 ## Other rules
-- An entry never needs a ruling on account of its own session, or of its party's earlier session that ended on the day that its own began. Its party's other sessions count like anyone's.
+- "Already played" is who held a session's ticked places on its days. A change to a total, or to who leads the board, needs no ruling by itself.
+- An entry in an open session never waits on account of that session. A closed session's entries can still be added, amended, struck and entered again, but it's protected from them like any other.
+- A second sitting is an open session that begins on the day that an earlier one of its party ended, while no other session of that party goes past that day. Its entries don't wait on account of that earlier session. The party's other sessions count like anyone's.
+- The organizer may rule on their own party's changes.
+- Game masters see each other's secrets, so nobody can run one party and play in another with the same account.
+- When a party changes hands, its sessions go with it.
 - Telling a secret, or hiding a public entry, is an amendment like any other. If it has to wait, the entry stays as visible as it was.
 - A waiting change goes on waiting even if it no longer overturns anything. Its entry can't be changed until it's ruled on or withdrawn.
 - A ruling is final, but a rejected, withdrawn or struck entry can be entered again.

@@ -138,13 +138,13 @@ fn play_two_sessions(subject: Str, party: Int, game_master: TestClient, organize
   game_master.send(Server.entries.strike(Seen.of(listed[1])))
   _ = game_master.send(Server.entries.enter_again(listed[1].id, Edit.of(small, small)))
 
-  // Each of these would overturn the later session. The last is left waiting.
+  // Each of these would overturn both sessions. The last is left waiting.
   for _ in 0..3 {
     game_master.send(Server.entries.add(first, Score { ..small, points: 9 }))
   }
 
   waiting = game_master.send(Server.entries.of_session(first)).filter_map(it => it.petition)
-  expect waiting[0].affected[0].id == later
+  expect waiting[0].affected.map(it => it.id) == [first, later]
   game_master.send(Server.rulings.withdraw(Seen.of(waiting[0])))
   organizer.send(Server.rulings.rule(Seen.of(waiting[1]), false, ""))
 }

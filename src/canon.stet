@@ -67,21 +67,22 @@ pub spec fn Overturn.is_true_of(self, before: [Score], after: [Score], session: 
     }
 }
 
-// An entry's own session is still being written up. So is any earlier one of the same party that
-// ended on the day that it began, since a day's second sitting may change what its first left.
-pub spec fn is_open_to(id: SessionId, session: Session, own_id: SessionId, own: Session) -> Bool {
-  if id.party != own_id.party or id.number > own_id.number { return false }
-  id.number == own_id.number or session.last_day == own.first_day
-}
+// The sessions that an entry in an open one can't overturn without a ruling. Its own is still being
+// written up. A day's second sitting may also change what its first left, until the party has gone
+// past that day.
+pub fn protected_from_open(
+  sessions: [(SessionId, Session)],
+  own_id: SessionId,
+  own: Session,
+) -> List<(SessionId, Session)> {
+  others = sessions.filter(((id, _)) => id != own_id)
+  if others.any(((id, session)) => id.party == own_id.party and session.last_day > own.first_day) {
+    return others
+  }
 
-pub fn is_protected(id: SessionId, session: Session, own_id: SessionId, own: Session) -> Bool {
-  claim if id.party != own_id.party or id.number > own_id.number { result }
-  claim result != is_open_to(id, session, own_id, own)
-
-  id != own_id
-    and not (id.party == own_id.party
-      and id.number < own_id.number
-      and session.last_day == own.first_day)
+  others.filter(((id, session)) => {
+    id.party != own_id.party or id.number > own_id.number or session.last_day != own.first_day
+  })
 }
 
 // What going from the scores `before` to those `after` would overturn in these sessions.

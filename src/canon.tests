@@ -41,15 +41,26 @@ test "a secret can overturn the truth, and telling it can overturn what the play
 
 test "a party's last sitting is only open to change on the day that the next one begins" {
   (first, second) = (SessionId { party: 1, number: 1 }, SessionId { party: 1, number: 2 })
-  morning = session_on("Morning", 10, 15)
-  expect not is_protected(first, morning, first, morning)
-  expect not is_protected(first, morning, second, session_on("Evening", 15, 16))
-  expect is_protected(first, morning, second, session_on("Flashback", each(3, 14), 14))
-  expect is_protected(second, session_on("Evening", 15, 15), first, session_on("Noon", 15, 15))
-  expect is_protected(
-    first,
-    morning,
-    SessionId { party: 2, number: 2 },
-    session_on("Rivals", 15, 16),
-  )
+  morning = (first, session_on("Morning", 10, 15))
+  expect not is_protected(morning, morning)
+  expect not is_protected(morning, (second, session_on("Evening", 15, 16)))
+  expect is_protected(morning, (second, session_on("Flashback", each(3, 14), 14)))
+  expect is_protected((second, session_on("Evening", 15, 15)), (first, session_on("Noon", 15, 15)))
+  expect is_protected(morning, (SessionId { party: 2, number: 2 }, session_on("Rivals", 15, 16)))
+}
+
+test "and only until another of that party's sessions goes past that day" {
+  morning = (SessionId { party: 1, number: 1 }, session_on("Morning", 10, 15))
+  evening = (SessionId { party: 1, number: 3 }, session_on("Evening", 15, 20))
+  (party, number, last_day) = (each(1, 2), each(2, 4), each(Day(15), Day(16)))
+  other = (SessionId { party, number }, session_on("Another", 0, last_day))
+  expect is_protected(morning, evening, others: [other]) == (party == 1 and last_day == 16)
+}
+
+fn is_protected(
+  played: (SessionId, Session),
+  own: (SessionId, Session),
+  others: [(SessionId, Session)] = [],
+) -> Bool {
+  protected_from_open(others + [played, own], own.0, own.1).has(played)
 }

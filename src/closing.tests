@@ -136,6 +136,58 @@ test "a flashback to a session's last day waits once the party has gone past tha
   })
 }
 
+test "a session that a rejection has named is protected from its own entries too" {
+  play(() => {
+    people = after_autumn()
+    midwinter = record(people, midwinter_as_played)
+    people.ann.send(Server.entries.add(autumn, coup))
+    expect waiting(people) == [["Autumn", "Midwinter"]]
+    petition = newest_petition(people)
+    reject(people, petition)
+
+    expect amend(people, midwinter, Session { ..midwinter_as_played, places: [:mirefen] }) fails e
+      and e.message == "This session is closed. To untick a place, ask the organizer to reopen it."
+    moved = Session { ..midwinter_as_played, first_day: 212, last_day: 213 }
+    expect amend(people, midwinter, moved) fails e
+      and e.message == "This session is closed. To change its days, ask the organizer to reopen it."
+    expect delete(people, midwinter) fails e
+      and e.message == "This session is closed. To delete it, ask the organizer to reopen it."
+    retold = Session {
+      ..midwinter_as_played,
+      places: [:old_light, :mirefen, :harbor],
+      recap: "Snow",
+    }
+
+    amend(people, midwinter, retold)
+    expect listed(people, midwinter).session == retold
+
+    _ = people.ann.send(Server.entries.enter_again(petition.id, Edit.of(coup, coup)))
+    people.ann.send(Server.entries.add(midwinter, score(210, :gull_runners, 9)))
+    expect waiting(people) == [["Autumn", "Midwinter"], ["Midwinter"]]
+    expect harbor(people) == (6, 0)
+  })
+}
+
+test "a second sitting may change who held a place on its day, until it closes" {
+  play(() => {
+    people = after_autumn()
+    evening = record(people, session_on("Evening", 152, 152))
+    people.ann.send(Server.entries.add(evening, score(152, :gull_runners, 9)))
+    expect harbor(people) == (6, 9)
+
+    night = record(people, session_on("Night", 152, 152))
+    people.ann.send(Server.entries.add(night, score(152, :tide_guild, 5)))
+    expect harbor(people) == (11, 9) and holder_after(people, night) == :tide_guild
+
+    [scored] = people.ann.send(Server.entries.of_session(evening)) else panic("there's one entry")
+    people.ann.send(Server.entries.strike(Seen.of(scored)))
+    expect harbor(people) == (11, 0) and waiting(people).is_empty()
+
+    people.ann.send(Server.entries.add(evening, score(152, :gull_runners, 20)))
+    expect waiting(people) == [["Autumn", "Evening", "Night"]]
+  })
+}
+
 test "a mistyped year is mended at once" {
   play(() => {
     people = after_autumn()

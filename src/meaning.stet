@@ -111,23 +111,23 @@ spec fn State.keeps_what_was_played(self, before: State) -> Bool {
     if before.sessions.row(id.key()) is some(played) {
       canon.stands(before.scores(), @scores(), played) or every changed: EntryId {
         @counted(changed.key()) == before.counted(changed.key())
-          or @may_overturn(before, changed, id, played)
+          or @may_overturn(before, changed, id)
       }
     }
   }
 }
 
+// Whether an entry in the session `own` may overturn the session `id` with no ruling.
+spec fn State.is_open_to(self, id: SessionId, own: SessionId) -> Bool {
+  (id == own and @recorded(own) is not none and not @has_closed(own)) or @is_second_sitting(own, id)
+}
+
 // Whether the session was still open to the entry that has changed, or else that change has just
-// been approved by a ruling that names the session.
-spec fn State.may_overturn(
-  self,
-  before: State,
-  changed: EntryId,
-  id: SessionId,
-  played: Session,
-) -> Bool {
-  own = before.sessions.row(changed.session.key()) else return false
-  canon.is_open_to(id, played, changed.session, own) or @has_just_approved(before, changed, id)
+// been approved by a ruling that names the session. The entry has to be on its own session's days.
+spec fn State.may_overturn(self, before: State, changed: EntryId, id: SessionId) -> Bool {
+  own = before.recorded(changed.session) else return false
+  (if @counted(changed.key()) is some(score) { own.first_day <= score.day <= own.last_day })
+    and (before.is_open_to(id, changed.session) or @has_just_approved(before, changed, id))
 }
 
 // Whether a change to this entry has just been approved, by a ruling that names the session.
@@ -142,9 +142,9 @@ spec fn State.has_just_approved(self, before: State, changed: EntryId, id: Sessi
 
 // Whether a session that wasn't open to the entry that changed no longer stands.
 pub spec fn State.upsets(self, before: State, changed: EntryId, id: SessionId) -> Bool {
-  before.sessions.row(changed.session.key()) is some(own)
-    and before.sessions.row(id.key()) is some(played)
-    and not canon.is_open_to(id, played, changed.session, own)
+  before.recorded(changed.session) is not none
+    and before.recorded(id) is some(played)
+    and not before.is_open_to(id, changed.session)
     and not canon.stands(before.scores(), @scores(), played)
 }
 

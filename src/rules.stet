@@ -151,7 +151,6 @@ fn new_outcome(was: Entry?, now: Entry?) -> Outcome? {
 }
 
 fn State.keeps_canon(self, before: State, id: SessionId) -> Bool {
-  own = @sessions.get(id.key()) else return false
-  protected = before.protected_from(id, own)
+  protected = before.protected_from(id)
   canon.overturned(before.accepted_scores(), @accepted_scores(), protected).is_empty()
 }

@@ -158,8 +158,8 @@ fn State.overturned_by(self, id: EntryId, score: Score?) -> List<Overturn> {
     }
   }
 
-  own = @sessions.get(id.session.key()) else return []
-  canon.overturned(@accepted_scores(), @scores_if(id, score), @protected_from(id.session, own))
+  if not @sessions.has(id.session.key()) { return [] }
+  canon.overturned(@accepted_scores(), @scores_if(id, score), @protected_from(id.session))
 }
 
 fn State.scores_if(self, id: EntryId, score: Score?) -> List<Score> {
@@ -186,20 +186,19 @@ fn State.accepted_scores(self) -> List<Score> {
   @entries.all().values().filter_map(saved => saved.accepted)
 }
 
-fn State.protected_from(self, own_id: SessionId, own: Session) -> List<(SessionId, Session)> {
+fn State.protected_from(self, own_id: SessionId) -> List<(SessionId, Session)> {
   // The rules and the code both call this, so only these claims would notice a mistake in it.
   claim every item in result {
-    @sessions.row(item.0.key()) == item.1 and not canon.is_open_to(item.0, item.1, own_id, own)
+    @recorded(item.0) == item.1 and not @is_open_to(item.0, own_id)
   }
 
   claim every id: SessionId {
-    if @sessions.row(id.key()) is some(session) and not canon.is_open_to(id, session, own_id, own) {
-      result.has((id, session))
-    }
+    if @recorded(id) is some(session) and not @is_open_to(id, own_id) { result.has((id, session)) }
   }
 
   all = @sessions.all()
     .to_list()
     .map((((party, number), session)) => (SessionId { party, number }, session))
-  all.filter(((id, session)) => canon.is_protected(id, session, own_id, own))
+  own = @sessions.get(own_id.key()) else return all
+  if @is_closed(own_id) { all } else { canon.protected_from_open(all, own_id, own) }
 }
