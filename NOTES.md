@@ -8,7 +8,7 @@ Who may see and do what:
 - A **visitor**, or a **player with no seat** in a party, sees nothing of the campaign.
 - A **player** sees their own party's sessions, and every party's accepted, public entries up to their own party's date. They change nothing.
 - A **game master** sees everything. They record and amend the sessions and entries of the parties that they run, and seat players in those.
-- The **organizer** sees everything, sets up the parties, gives out roles, disables and enables people, seats anyone and makes the rulings. They may run a party too, but can't amend one that they don't run.
+- The **organizer** sees everything, sets up the parties, gives out roles, disables and enables people, seats anyone, makes the rulings, and reopens or closes any session. They may run a party too, but can't amend one that they don't run.
 
 The rules:
 1. The standings on any day are the sum of the accepted entries up to that day, whatever order they arrived in.
@@ -21,18 +21,20 @@ The rules:
 8. Every entry falls on one of its session's days.
 9. Someone whom the organizer has disabled stays disabled until an organizer says otherwise.
 10. While a session is closed, nothing that game masters do, in any number of steps, changes who held its places on its days, in truth or as players knew, unless the organizer approves a change that names it. A second sitting on its last day is the one exception.
+11. Nothing that a player is sent depends on whether a session is closed.
 
 ## Other rules
 - "Already played" is who held a session's ticked places on its days. A change to a total, or to who leads the board, needs no ruling by itself.
 - An entry in an open session never waits on account of that session. A closed session's entries can still be added, amended, struck and entered again, but it's protected from them like any other.
 - A second sitting is an open session that begins on the day that an earlier one of its party ended, while no other session of that party goes past that day. Its entries don't wait on account of that earlier session. The party's other sessions count like anyone's.
-- The organizer may rule on their own party's changes.
+- The organizer may rule on their own party's changes, and reopen its sessions.
 - Game masters see each other's secrets, so nobody can run one party and play in another with the same account.
 - When a party changes hands, its sessions go with it.
 - Telling a secret, or hiding a public entry, is an amendment like any other. If it has to wait, the entry stays as visible as it was.
 - A waiting change goes on waiting even if it no longer overturns anything. Its entry can't be changed until it's ruled on or withdrawn.
 - A ruling is final, but a rejected, withdrawn or struck entry can be entered again.
 - A new session is open. It closes when its party records another, or when the organizer rejects a change that names it. Deleting the later session doesn't reopen it.
+- Reopening or closing a session changes no entry and no standing, and is refused if the session was amended after the organizer saw it. A reopened session closes again in the same ways, so a party's new session closes all of its open ones.
 - A closed session's title and recap can be changed, and more places ticked. Changing its days, unticking a place or deleting it is refused, and nothing of that amendment is saved.
 - Recording a session, or amending an open one, never needs a ruling, even if it unticks a place. It can't leave out a day on which one of its entries counts or waits.
 - A session lasts at most a year, and names at least one place. It can't be deleted once it has an entry, or a ruling has named it.

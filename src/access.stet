@@ -95,6 +95,12 @@ pub fn State.session_seen(self, viewer: Viewer, id: SessionId) -> Session {
   fail calls.not_found("There's no such session.")
 }
 
+pub fn State.session(self, _staff: Staff, id: SessionId) -> Session {
+  @sessions.get(id.key()) else fail calls.not_found("That session has been deleted.")
+}
+
+pub fn State.closing(self, _staff: Staff, id: SessionId) -> Closing { @closing_of(id) }
+
 // The furthest day that a party has played, or else the story's first.
 pub fn State.date_of(self, viewer: Viewer, party: Int) -> Day {
   claim result == 0 or any number: Int { @sessions.row((party, number))?.last_day == result }

@@ -7,6 +7,7 @@ import ../share/standings { Note, Score, secret }
 import ../share/world { Place }
 import ./account { joined, signed_in }
 import ./campaign { session_on }
+import ./closings
 import ./main { play }
 import ./parties { Details }
 import ./people { invited }
@@ -50,6 +51,7 @@ test "only game masters can tell what a member's email address is" with scenario
     _ = bo.post_call(Server.sessions.add(1, session))
     _ = bo.post_call(Server.sessions.amend(id, Edit.of(session, session)))
     _ = bo.post_call(Server.sessions.remove(Seen.of(ListedSession { id, session })))
+    _ = bo.post_call(Server.closings.set_closed(Seen.of(ListedSession { id, session }), false))
   })
 }
 
@@ -62,6 +64,7 @@ const not_for_players = """
 
 const not_for_game_masters = """
   /_calls/people/* /_calls/parties/* /_calls/rulings/rule /_calls/sample/*
+  /_calls/closings/set_closed
   except /_calls/people/list /_calls/people/invite /_calls/people/withdraw
   /_calls/parties/list /_calls/parties/game_masters
   """
@@ -97,6 +100,7 @@ fn party_of(name: Str, subject: Str) -> Customer {
     people: [copy player],
     staff: [copy game_master, copy organizer],  // They may see every party's data.
     staff_only: [
+      "/_calls/closings/*",
       "/_calls/entries/*",
       "/_calls/history/*",
       "/_calls/people/*",
@@ -147,6 +151,11 @@ fn play_two_sessions(subject: Str, party: Int, game_master: TestClient, organize
   expect waiting[0].affected.map(it => it.id) == [first, later]
   game_master.send(Server.rulings.withdraw(Seen.of(waiting[0])))
   organizer.send(Server.rulings.rule(Seen.of(waiting[1]), false, ""))
+
+  for is_closed in [false, true] {
+    seen = Seen.of(ListedSession { id: first, session: sitting })
+    organizer.send(Server.closings.set_closed(seen, is_closed))
+  }
 }
 
 // The search replays the set-up's requests, and one that's out of date is refused. Undoing a change

@@ -51,12 +51,25 @@ pub fn State.remove_session(edit self, tx: Tx, id: SessionId) {
   }
 
   @sessions.remove(id.key())
+  @closings.remove(id.key())  // The party's next session may be given the same number.
 }
 
 fn State.reason_to_keep(self, id: SessionId) -> Str? {
   if @entries.count_under(id.key()) > 0 { return "This session has entries" }
   if @entries.count_by(it => it.at_stake, id.key()) > 0 { return "A ruling names this session" }
   none
+}
+
+pub fn State.set_closed(edit self, tx: Tx, id: SessionId, is_closed: Bool) {
+  check_organizer(tx)
+  if not @sessions.has(id.key()) { fail calls.not_found("That session has been deleted.") }
+  if is_closed == @is_closed(id) {
+    fail calls.invalid("This session is already {if is_closed { "closed" } else { "open" }}.")
+  }
+
+  if is_closed { return @close_all([id]) }
+  reopened = Reopening { organizer_id: tx.user_id, at: tx.now }
+  @closings.put(id.key(), Closing { is_closed: false, reopened })
 }
 
 fn State.check_open(self, id: SessionId, wanted: Str) {
@@ -67,7 +80,9 @@ fn State.check_open(self, id: SessionId, wanted: Str) {
 
 fn State.close_all(edit self, ids: [SessionId]) {
   for id in ids {
-    if not @is_closed(id) { @closings.put(id.key(), Closing { is_closed: true }) }
+    if not @is_closed(id) {
+      @closings.put(id.key(), Closing { ..@closing_of(id), is_closed: true })
+    }
   }
 }
 

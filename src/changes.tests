@@ -6,6 +6,7 @@ fn perform(edit db: State, tx: saved_state.Tx, action: Action) {
     :record_session(party, session) => _ = db.add_session(tx, party, session)
     :amend_session(id, session) => db.amend_session(tx, id, session)
     :delete_session(id) => db.remove_session(tx, id)
+    :set_closed(id, is_closed) => db.set_closed(tx, id, is_closed)
     :add(id, score) => db.add_entry(tx, id.session, score)
     :change(id, wanted) => db.change_entry(tx, id, wanted)
     :rule(id, is_approved) => db.rule_on(tx, id, is_approved, "")
@@ -42,6 +43,12 @@ test "what counts, what waits and which sessions are named all match the model" 
     for modeled in expected.entries {
       waiting = db.entries.get(modeled.id.key())?.waiting
       expect (waiting is not none, waiting?.score) == (modeled.is_waiting, modeled.wants)
+    }
+
+    for sitting in expected.sittings {
+      closing = db.closing_of(sitting.id)
+      expect (closing.is_closed, closing.reopened is not none)
+        == (sitting.is_closed, sitting.was_reopened)
     }
 
     expect db.sessions_of(1) + db.sessions_of(2)

@@ -4,6 +4,7 @@ import server/scenarios { Reply, TestClient, anonymous }
 import server/two_worlds
 import ../share/standings { Score, score, secret }
 import ./campaign { Cast, cast, moths, oars, played, session_on }
+import ./closings
 import ./entries { ListedEntry }
 import ./entry { EntryId }
 import ./main { play }
@@ -39,10 +40,9 @@ fn is_hidden_after(prepare: concurrent fn(Cast), do_secretly: concurrent fn(Cast
     saved = session_on("The siege", 160, 164)
     _ = people.pia.post_call(Server.sessions.add(oars, saved))
     _ = people.pia.post_call(Server.sessions.amend(siege, Edit.of(saved, saved)))
-    _ = people.pia.post_call(Server.sessions.remove(Seen.of(ListedSession {
-      id: siege,
-      session: saved,
-    })))
+    seen = Seen.of(ListedSession { id: siege, session: saved })
+    _ = people.pia.post_call(Server.sessions.remove(seen))
+    _ = people.pia.post_call(Server.closings.set_closed(seen, false))
 
     id = EntryId { session: siege, number: 2 }
     guess = Seen.of(Petition { id, revision: 0, was: none, score: coup(), affected: [] })
@@ -153,6 +153,33 @@ test "a player can't tell that a ruling has overturned their own session in secr
     people => people.organizer.post_call(
       Server.rulings.rule(petition_in(people, flashback), true, "")
     ),
+  )
+}
+
+test "a player can't tell that a rejection has closed their own session" {
+  set_time_limit(5m)
+  flashback = SessionId { party: moths, number: 2 }
+  is_hidden_after(
+    people => {
+      _ = played(people.bo, moths, "Long ago", 100, 100)
+      people.bo.send(Server.entries.add(flashback, secret(100, :gull_runners, 9)))
+      expect petition_in(people, flashback).value.affected.any(it => it.id == siege)
+    },
+    people => people.organizer.post_call(
+      Server.rulings.rule(petition_in(people, flashback), false, "")
+    ),
+  )
+}
+
+test "a player can't tell that the organizer has closed or reopened their own session" {
+  set_time_limit(5m)
+  is_closed = each(true, false)
+  seen = Seen.of(ListedSession { id: siege, session: session_on("The siege", 160, 164) })
+  is_hidden_after(
+    people => if not is_closed {
+      people.organizer.send(Server.closings.set_closed(seen, true))
+    },
+    people => people.organizer.post_call(Server.closings.set_closed(seen, is_closed)),
   )
 }
 

@@ -154,6 +154,13 @@ pub spec fn State.has_closed(self, id: SessionId) -> Bool {
   @closings.row(id.key()) is some(closing) and closing.is_closed
 }
 
+// Whether nothing has changed, apart from whether this one session is closed.
+pub spec fn State.differs_only_in_closing(self, before: State, id: SessionId) -> Bool {
+  identical(self, State { ..before, closings: @closings }) and every other: SessionId {
+    other == id or @has_closed(other) == before.has_closed(other)
+  }
+}
+
 // Whether `later` is open, and takes up the day on which the same party's `earlier` session ended.
 // None of the party's other sessions may go past that day.
 spec fn State.is_second_sitting(self, later: SessionId, earlier: SessionId) -> Bool {

@@ -27,6 +27,7 @@ pub type Step =
   | amend_session(u8, DrawnSession)
   | tick_places(u8, Venue)
   | delete_session(u8)
+  | set_closed(u8, Bool)
   | add(u8, DrawnScore)
   | amend(u8, DrawnScore)
   | strike(u8)
@@ -39,6 +40,7 @@ pub type Action =
   | record_session(Int, Session)
   | amend_session(SessionId, Session)
   | delete_session(SessionId)
+  | set_closed(SessionId, Bool)
   | add(EntryId, Score)
   | change(EntryId, Score?)
   | rule(EntryId, Bool)
@@ -49,6 +51,7 @@ pub data Sitting {
   session: Session,
   is_in_ruling: Bool = false,
   is_closed: Bool = false,
+  was_reopened: Bool = false,
 }
 
 pub data Modeled {
@@ -82,6 +85,7 @@ pub fn Model.action_for(self, step: Step) -> Action? {
       :amend_session(id, Session { ..session, places: places_of(venue), recap: "Amended" })
     }
     :delete_session(pick) => :delete_session((try picked(@sittings, pick)).id)
+    :set_closed(pick, is_closed) => :set_closed((try picked(@sittings, pick)).id, is_closed)
     :add(pick, drawn) => {
       session = (try picked(@sittings, pick)).id
       number = @entries.count(it => it.id.session == session) + 1
@@ -236,6 +240,14 @@ pub fn Model.apply(edit self, action: Action) -> Bool {
       }
 
       @sittings.retain(it => it.id != id)
+    }
+    :set_closed(id, is_closed) => {
+      if @is_closed(id) == is_closed { return false }
+      for edit sitting in @sittings {
+        if sitting.id != id { continue }
+        sitting.is_closed = is_closed
+        if not is_closed { sitting.was_reopened = true }
+      }
     }
     :add(id, score) => {
       if not fits(score, @session(id.session)) { return false }

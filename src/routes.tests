@@ -4,6 +4,7 @@ import calls { CallErrorKind, Edit, Seen }
 import random
 import server/scenarios { TestClient, kill, start }
 import ./campaign { Cast, cast, moths, oars }
+import ./closings
 import ./entries { ListedEntry }
 import ./entry { EntryId }
 import ./main { play }
@@ -41,12 +42,14 @@ test "every reply matches the model, until each kind of change has been saved" (
   })
 }
 
-const kinds = 9
+const kinds = 11
 
 table kind_of(action: Action) -> Str {
   :record_session(_, _) => "record a session"
   :amend_session(_, _)  => "amend a session"
   :delete_session(_)    => "delete a session"
+  :set_closed(_, true)  => "close a session"
+  :set_closed(_, false) => "reopen a session"
   :add(_, _)            => "add"
   :change(_, some(_))   => "amend"
   :change(_, none)      => "strike"
@@ -71,7 +74,7 @@ fn draw_step(edit dice: random.Rng) -> Step {
     is_secret: dice.below(3) == 0,
   }
 
-  match dice.below(13) {
+  match dice.below(15) {
     0 => :record_session(pick % 2 == 0, session)
     1 => :amend_session(pick, session)
     2 => :delete_session(pick)
@@ -81,6 +84,7 @@ fn draw_step(edit dice: random.Rng) -> Step {
     6 => :reject(pick)
     7 => :withdraw(pick)
     8 => :tick_places(pick, session.venue)
+    9 | 10 => :set_closed(pick, dice.below(3) == 0)
     else => :add(pick, score)
   }
 }
@@ -89,7 +93,7 @@ fn draw_step(edit dice: random.Rng) -> Step {
 fn callers_for(people: Cast, action: Action) -> (TestClient, List<TestClient>) {
   Cast { organizer, ann, bo, pia, quin } = people
   party = match action {
-    :rule(_, _) => return (organizer, [ann, bo, pia, quin])
+    :rule(_, _) | :set_closed(_, _) => return (organizer, [ann, bo, pia, quin])
     :record_session(id, _) => id
     :amend_session(id, _) | :delete_session(id) => id.party
     :add(id, _) | :change(id, _) | :withdraw(id) => id.session.party
@@ -112,6 +116,12 @@ fn send(reader: TestClient, who: TestClient, expected: Model, action: Action) {
       _ = who.send(Server.sessions.amend(id, Edit.of(expected.session(id), session)))
     :delete_session(id) =>
       who.send(Server.sessions.remove(Seen.of(ListedSession { id, session: expected.session(id) })))
+    :set_closed(id, is_closed) => who.send(
+      Server.closings.set_closed(
+        Seen.of(ListedSession { id, session: expected.session(id) }),
+        is_closed,
+      )
+    )
     :add(id, score) => who.send(Server.entries.add(id.session, score))
     :change(id, some(score)) => {
       shown = listed(reader, id)

@@ -38,4 +38,6 @@ pub data SessionId { party: Int, number: Int }
 pub fn SessionId.key(self) -> (Int, Int) { (@party, @number) }
 
 // Whether a session is closed. That could give a ruling away, so it's kept apart from `Session`.
-pub data Closing { is_closed: Bool = false }
+pub data Closing { is_closed: Bool = false, reopened: Reopening? = none }
+
+pub data Reopening { organizer_id: Text, at: Moment }

@@ -23,7 +23,7 @@ import ./entry { Change, Entry, EntryId, Outcome, Reason, Ruling }
 import ./knowledge
 import ./knowledge { Line }
 import ./row_lemmas
-import ./session { Closing, Session, SessionId }
+import ./session { Closing, Reopening, Session, SessionId }
 
 // A form shows the message that follows each `where`.
 pub type UserName = Text
@@ -98,11 +98,13 @@ fn State.sessions_of(self, party: Int) -> List<(SessionId, Session)> {
   rows.map(((key, session)) => (SessionId { party, number: key.1 }, session))
 }
 
+fn State.closing_of(self, id: SessionId) -> Closing { @closings.get(id.key()) else Closing {} }
+
 fn State.is_closed(self, id: SessionId) -> Bool {
   // The rules and the code both call this, so only this claim would notice a mistake in it.
   claim result == @has_closed(id)
 
-  @closings.get(id.key())?.is_closed == true
+  @closing_of(id).is_closed
 }
 
 fn State.entries_of(self, session: SessionId) -> List<(EntryId, Entry)> {

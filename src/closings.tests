@@ -1,18 +1,17 @@
-// Played sessions close, so that a ruling can't be sidestepped.
-import calls { Edit, Seen }
+import calls { Edit, ExportCall }
+import tasks
 import test_tabs { wait }
 import server/scenarios
 import ../share/calendar
 import ../share/calendar { Day }
-import ../share/standings { Score, influence, score }
+import ../share/standings { Score, influence, score, secret }
 import ../share/world { Faction }
-import ./campaign { Cast, cast, oars, played, session_on }
+import ./campaign { Cast, cast, moths, oars, played, session_on }
 import ./entries
 import ./main { play }
 import ./petitions { Petition }
 import ./rulings
-import ./session { Session, SessionId }
-import ./sessions { ListedSession }
+import ./session { Session }
 import ./story
 
 with scenarios
@@ -51,6 +50,14 @@ fn amend(people: Cast, id: SessionId, session: Session) {
 
 fn delete(people: Cast, id: SessionId) {
   people.ann.send(Server.sessions.remove(Seen.of(listed(people, id))))
+}
+
+fn setting_closed(people: Cast, id: SessionId, is_closed: Bool) -> ExportCall<()> {
+  Server.closings.set_closed(Seen.of(listed(people, id)), is_closed)
+}
+
+fn status(people: Cast, id: SessionId) -> SessionStatus {
+  people.ann.send(Server.closings.of_session(id))
 }
 
 fn newest_petition(people: Cast) -> Petition {
@@ -194,6 +201,90 @@ test "a mistyped year is mended at once" {
     midwinter = record(people, Session { ..midwinter_as_played, first_day: 450, last_day: 451 })
     amend(people, midwinter, midwinter_as_played)
     expect calendar.date(people.pia.send(Server.story.so_far(none)).last_day) == "2 Longnight 412"
+  })
+}
+
+test "only the organizer reopens a session, and it closes again in the same ways" {
+  play(() => {
+    people = after_autumn()
+    _ = record(people, midwinter_as_played)
+    expect people.ann.send(setting_closed(people, autumn, false)) fails e and e.kind is :forbidden
+    people.organizer.send(setting_closed(people, autumn, false))
+    amend(people, autumn, Session { ..autumn_as_played, last_day: 153 })
+    people.ann.send(Server.entries.add(autumn, coup))
+    expect waiting(people) == [["Midwinter"]]
+
+    _ = record(people, fen_as_played)
+    expect waiting(people) == [["Autumn", "Midwinter"]]
+    expect status(people, autumn).reopened?.organizer == "Organizer"
+  })
+}
+
+test "a player is sent the same before a rejection closes their session, after it, and once it's reopened" {
+  play(() => {
+    people = after_autumn()
+    before = sent_to_pia(people)
+    reaping = played(people.bo, moths, "Reaping", 120, 120)
+    people.bo.send(Server.entries.add(reaping, secret(120, :gull_runners, 9)))
+    expect waiting(people) == [["Autumn"]] and not status(people, autumn).is_closed
+
+    reject(people, newest_petition(people))
+    expect status(people, autumn).is_closed and sent_to_pia(people) == before
+    people.organizer.send(setting_closed(people, autumn, false))
+    expect not status(people, autumn).is_closed and sent_to_pia(people) == before
+  })
+}
+
+fn sent_to_pia(people: Cast) -> List<Text> {
+  [
+    people.pia.post_call(Server.story.so_far(none)).body,
+    people.pia.post_call(Server.sessions.journals()).body,
+    people.pia.post_call(Server.sessions.one(autumn)).body,
+    people.pia.post_call(Server.closings.of_session(autumn)).body,
+  ]
+}
+
+test "a reopened session still can't be deleted if a rejection has named it" {
+  play(() => {
+    people = after_autumn()
+    midwinter = record(people, midwinter_as_played)
+    people.ann.send(Server.entries.add(autumn, coup))
+    reject(people, newest_petition(people))
+    people.organizer.send(setting_closed(people, midwinter, false))
+    expect delete(people, midwinter) fails e
+      and e.message == "A ruling names this session, so it stays in the record."
+  })
+}
+
+test "a session that takes a deleted one's number has never been reopened" {
+  play(() => {
+    people = after_autumn()
+    fen = record(people, fen_as_played)
+    for is_closed in [true, false] {
+      people.organizer.send(setting_closed(people, fen, is_closed))
+    }
+
+    delete(people, fen)
+    expect record(people, midwinter_as_played) == fen
+    expect status(people, fen) == SessionStatus { is_closed: false, reopened: none }
+  })
+}
+
+test "when closing a session races unticking its place, just one of them happens" {
+  play(() => {
+    people = after_autumn()
+    closing = setting_closed(people, autumn, true)
+    unticked = Session { ..autumn_as_played, places: [:mirefen] }
+    unticking = Server.sessions.amend(autumn, Edit.of(autumn_as_played, unticked))
+    simulate(only: [], () => {
+      saved = tasks.map_index(2, i => {
+        if i == 0 { return people.organizer.post_call(closing).status() < 300 }
+        people.ann.post_call(unticking).status() < 300
+      })
+
+      expect saved[0] != saved[1] and status(people, autumn).is_closed == saved[0]
+      expect listed(people, autumn).session == if saved[0] { autumn_as_played } else { unticked }
+    })
   })
 }
 
