@@ -18,6 +18,7 @@ h2 { font-family: var(--font-heading); font-size: 1.3rem }
 .refusal h1 { margin-bottom: 1rem; font-weight: 400; text-wrap: balance }
 .reading { max-width: 52rem }
 .recap { font-family: var(--font-heading); font-size: 1.1rem; line-height: 1.6; white-space: pre-line }
+.closing > small { flex: 1 1 14rem }
 .holdings { display: flex; flex-wrap: wrap; gap: .75rem 2.5rem }
 .holdings dt { font-size: .85rem; font-weight: 400; color: var(--muted-foreground) }
 .holdings dd { display: flex; gap: .5rem; align-items: center; margin: 0; font: 1.15rem var(--font-heading) }

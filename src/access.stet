@@ -101,6 +101,10 @@ pub fn State.session(self, _staff: Staff, id: SessionId) -> Session {
 
 pub fn State.closing(self, _staff: Staff, id: SessionId) -> Closing { @closing_of(id) }
 
+pub fn State.open_sessions(self, _staff: Staff, party: Int) -> List<(SessionId, Session)> {
+  @sessions_of(party).filter(((id, _)) => not @is_closed(id))
+}
+
 // The furthest day that a party has played, or else the story's first.
 pub fn State.date_of(self, viewer: Viewer, party: Int) -> Day {
   claim result == 0 or any number: Int { @sessions.row((party, number))?.last_day == result }

@@ -25,6 +25,16 @@ export query of_session(staff: Staff, db: State, id: SessionId) -> SessionStatus
   }
 }
 
+// The sessions that will close when the party records its next, in the order of their numbers.
+export query still_open(staff: Staff, db: State, party: Int) -> List<ListedSession> {
+  claim succeeds and every id: SessionId {
+    result.any(it => it.id == id)
+      == (id.party == party and db.recorded(id) is not none and not db.has_closed(id))
+  }
+
+  db.open_sessions(staff, party).map(((id, session)) => ListedSession { id, session })
+}
+
 // allow(mass-assignment): what was seen is only compared.
 export mutation set_closed(
   staff: Staff,

@@ -1,6 +1,6 @@
 import calls { Edit, ExportCall }
 import tasks
-import test_tabs { wait }
+import test_tabs { css, wait }
 import server/scenarios
 import ../share/calendar
 import ../share/calendar { Day }
@@ -285,6 +285,57 @@ test "when closing a session races unticking its place, just one of them happens
       expect saved[0] != saved[1] and status(people, autumn).is_closed == saved[0]
       expect listed(people, autumn).session == if saved[0] { autumn_as_played } else { unticked }
     })
+  })
+}
+
+// ## Through the page
+
+const open_line = "Open Its game master can rewrite it until it closes."
+const closed_line = "Closed Its days and ticked places stay, unless the organizer reopens it."
+
+test "the organizer closes and reopens a session on its page, and only game masters see that"
+    with test_tabs {
+  play(() => {
+    people = after_autumn()
+    (organizer, ann, bo, pia) = (
+      people.organizer.open_tab("/sessions/1/1"),
+      people.ann.open_tab("/sessions/1/1"),
+      people.bo.open_tab("/sessions/1/1"),
+      people.pia.open_tab("/sessions/1/1"),
+    )
+
+    (line, for_pia) = (css(".closing"), pia.screen())
+    expect ann.texts(line) == [open_line] and pia.count(line) == 0
+    organizer.click("Close session")
+    wait(2s)
+    expect ann.texts(line) == [closed_line] and bo.texts(line) == [closed_line]
+    expect pia.screen() == for_pia
+
+    organizer.click("Reopen session")
+    organizer.click("Reopen")
+    wait(5m)
+    reopened = "Last reopened by Organizer, 5 minutes ago."
+    expect ann.texts(line) == ["{open_line} {reopened}"] and pia.screen() == for_pia
+    organizer.click("Close session")
+    expect organizer.texts(line) == ["{closed_line} {reopened} Reopen session"]
+  })
+}
+
+test "the form for a new session says which it will close" with test_tabs {
+  play(() => {
+    people = after_autumn()
+    (ann, bo) = (people.ann.open_tab("/sessions"), people.bo.open_tab("/sessions"))
+    (warning, ending) = (css(".will-close"), "Only the organizer can reopen a session.")
+    bo.click("New session for Moths")
+    expect bo.count(warning) == 0
+
+    _ = record(people, midwinter_as_played)
+    ann.click("New session for Oars")
+    expect ann.texts(warning) == ["Saving this closes session 2, “Midwinter”. {ending}"]
+    people.organizer.send(setting_closed(people, autumn, false))
+    wait(2s)
+    expect ann.texts(warning)
+      == ["Saving this closes session 1, “Autumn” and session 2, “Midwinter”. {ending}"]
   })
 }
 

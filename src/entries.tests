@@ -1,5 +1,5 @@
 import test_tabs { BrowserTab, css, wait }
-import server/scenarios
+import server/scenarios { TestClient }
 import ../share/standings { score }
 import ./campaign { cast, oars, played, session_on }
 import ./main { play }
@@ -63,14 +63,19 @@ test "nobody but a party's game master scores, amends or strikes in its sessions
     (session, gain) = (played(people.ann, oars, "The siege", 160, 164), score(160, :tide_guild, 3))
     people.ann.send(Server.entries.add(session, gain))
     saved = copy people.bo.send(Server.entries.of_session(session))[0]
-    for who in [copy people.bo, copy people.organizer, copy people.pia] {
+    others: List<(TestClient, List<Text>)> = [
+      (people.bo, []),
+      (people.organizer, ["Close session"]),
+      (people.pia, []),
+    ]
+    for (who, buttons) in others {
       expect who.send(Server.entries.add(session, gain)) fails e and e.kind is :forbidden
       amendment = Edit.of(gain, score(160, :tide_guild, 9))
       expect who.send(Server.entries.amend(saved.id, amendment)) fails e and e.kind is :forbidden
       expect who.send(Server.entries.enter_again(saved.id, amendment)) fails e
         and e.kind is :forbidden
       expect who.send(Server.entries.strike(Seen.of(saved))) fails e and e.kind is :forbidden
-      expect who.open_tab("/sessions/1/1").count(css("main button")) == 0
+      expect who.open_tab("/sessions/1/1").texts(css("main button")) == buttons
     }
 
     expect people.pia.send(Server.entries.of_session(session)) fails e and e.kind is :forbidden

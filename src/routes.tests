@@ -175,6 +175,11 @@ fn expect_same_replies(people: Cast, expected: Model) {
       )
   }
 
+  for party in [oars, moths] {
+    expect people.ann.send(Server.closings.still_open(party)).map(it => it.id)
+      == expected.sittings.filter(it => it.id.party == party and not it.is_closed).map(it => it.id)
+  }
+
   petitions = people.organizer.send(Server.rulings.waiting()).map(it => it.petition)
   expect petitions
       .sorted_by(it => it.id.key())

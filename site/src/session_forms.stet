@@ -6,6 +6,7 @@ import ../../share/calendar { Day }
 import ../../share/world { Place }
 import ../../src/session { Session }
 import ../../src/sessions { Journal, ListedSession }
+import ./closing_views { ClosingWarning }
 import ./day_field { DayField }
 import ./layout { Field, FormButtons, FormDialog }
 
@@ -30,6 +31,7 @@ pub view NewSessionDialog(journal: Journal, on.close) {
         draft={edit @draft}
         reached={if journal.sessions.is_empty() { none } else { journal.today }}
       />
+      <ClosingWarning party={journal.party}/>
       <FormButtons on.cancel={on.close()}/>
     </form>
   </FormDialog>

@@ -7,6 +7,7 @@ import ../../share/standings { Score }
 import ../../src/account
 import ../../src/session { SessionId }
 import ../../src/sessions { Holding, ListedSession }
+import ./closing_views { ClosingStatus }
 import ./history_views { OverturnNotice, SessionHistory }
 import ./layout { Shell }
 import ./ledger { Ledger }
@@ -31,6 +32,9 @@ view SessionScreen(party: Int, number: Int) at "/sessions/{party}/{number}" in S
         <SessionButtons listed={@found.listed} may_delete={@found.may_delete}/>
       }
     </header>
+    if @me.is_game_master {
+      <ClosingStatus listed={@found.listed} is_organizer={@me.is_organizer}/>
+    }
     if not @session.recap.is_blank() { <p class="recap">{@session.recap}</p> }
     <Holdings holdings={@found.holdings}/>
     if @me.is_game_master { <OverturnNotice session={@found.listed.id}/> }
