@@ -34,6 +34,7 @@ The rules:
 - A waiting change goes on waiting even if it no longer overturns anything. Its entry can't be changed until it's ruled on or withdrawn.
 - A ruling is final, but a rejected, withdrawn or struck entry can be entered again.
 - A new session is open. It closes when its party records another, or when the organizer rejects a change that names it. Deleting the later session doesn't reopen it.
+- In a campaign that was saved before sessions could close, a session starts closed if its party has recorded a later one, or a rejection has named it.
 - Reopening or closing a session changes no entry and no standing, and is refused if the session was amended after the organizer saw it. A reopened session closes again in the same ways, so a party's new session closes all of its open ones.
 - A closed session's title and recap can be changed, and more places ticked. Changing its days, unticking a place or deleting it is refused, and nothing of that amendment is saved.
 - Recording a session, or amending an open one, never needs a ruling, even if it unticks a place. It can't leave out a day on which one of its entries counts or waits.

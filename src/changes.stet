@@ -183,3 +183,33 @@ pub fn State.rule_on(edit self, tx: Tx, id: EntryId, is_approved: Bool, reason: 
 pub fn no_longer_waiting() -> calls.CallError {
   calls.invalid("That change has already been ruled on, or withdrawn.")
 }
+
+// ## Campaigns that were saved before sessions could close
+
+// Every other start saves nothing here, so that the server can still be read on a full disk.
+pub fn close_old_sessions() {
+  if database.state().overdue_to_close().is_empty() { return }
+  database.change(no_caller(), (db, _) => db.close_all(db.overdue_to_close()))
+}
+
+// This leaves out a session that has ever closed, since the organizer may have reopened it.
+fn State.overdue_to_close(self) -> List<SessionId> {
+  never_closed = @sessions.all()
+    .keys()
+    .filter(key => not @closings.has(key))
+    .map(((party, number)) => SessionId { party, number })
+  never_closed.filter(id => @has_played_after(id) or @is_named_by_rejection(id))
+}
+
+fn State.has_played_after(self, id: SessionId) -> Bool {
+  @sessions.all().under(id.party).reversed().limit(1).keys().any(key => key.1 > id.number)
+}
+
+fn State.is_named_by_rejection(self, id: SessionId) -> Bool {
+  steps = @entries.all_with_key(it => it.at_stake, id.key()).values().flat_map(it => it.history)
+  steps.any(step => {
+    step.outcome is :ruled(ruling)
+      and not ruling.is_approved
+      and ruling.at_stake.any(it => it.session_id() == id)
+  })
+}

@@ -9,6 +9,7 @@ part rules
 import calls
 import server/backend { Staff, Tx, User }
 import server/members
+import server/rules { no_caller }
 import server/saved_state
 import server/store
 import ../share/calendar
