@@ -75,6 +75,20 @@ pub fn protected_from_open(
   own_id: SessionId,
   own: Session,
 ) -> List<(SessionId, Session)> {
+  spec has_gone_past = any other in sessions {
+    other.0 != own_id and other.0.party == own_id.party and other.1.last_day > own.first_day
+  }
+
+  claim every item: (SessionId, Session) {
+    result.has(item)
+      == (sessions.has(item)
+        and item.0 != own_id
+        and (has_gone_past
+          or item.0.party != own_id.party
+          or item.0.number > own_id.number
+          or item.1.last_day != own.first_day))
+  }
+
   others = sessions.filter(((id, _)) => id != own_id)
   if others.any(((id, session)) => id.party == own_id.party and session.last_day > own.first_day) {
     return others
@@ -269,4 +283,27 @@ proof fn quiet_day_keeps_holder(scores: [Score], place: Place, day: Day) {
   prove every faction: Faction {
     influence(scores, place, faction, day) == influence(scores, place, faction, day - 1)
   }
+}
+
+pub proof fn same_past_gives_same_holder(a: [Score], b: [Score], place: Place, day: Day) {
+  require a.filter(it => it.day <= day) == b.filter(it => it.day <= day)
+  claim is_held_alike(a, b, place, day)
+
+  if max(a.size, b.size) > Size.max_items() { return }
+  prove every faction: Faction {
+    influence(a, place, faction, day) == influence(b, place, faction, day)
+      and influence(public(a), place, faction, day) == influence(public(b), place, faction, day)
+  } by {
+    only_the_past_counts(a, place, faction, day)
+    only_the_past_counts(b, place, faction, day)
+  }
+}
+
+proof fn only_the_past_counts(scores: [Score], place: Place, faction: Faction, day: Day) {
+  require scores.size <= Size.max_items()
+
+  spec past = scores.filter(it => it.day <= day)
+  claim influence(scores, place, faction, day) == influence(past, place, faction, day)
+  claim influence(public(scores), place, faction, day)
+    == influence(public(past), place, faction, day)
 }

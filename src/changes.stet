@@ -22,6 +22,8 @@ pub fn State.unseat(edit self, tx: Tx, player_id: Str, party: Int) {
 // ## Sessions
 
 pub fn State.add_session(edit self, tx: Tx, party: Int, session: Session) -> SessionId {
+  claim if old @closings_have_sessions() { @closings_have_sessions() }
+
   @check_may_amend(tx, party)
   earlier = @sessions_of(party).map(((id, _)) => id)
   id = SessionId { party, number: (earlier.last()?.number else 0) + 1 }
@@ -79,7 +81,21 @@ fn State.check_open(self, id: SessionId, wanted: Str) {
 }
 
 fn State.close_all(edit self, ids: [SessionId]) {
-  for id in ids {
+  claim identical(self, State { ..old self, closings: @closings })
+  claim every id: SessionId { @has_closed(id) == (old @has_closed(id) or ids.has(id)) }
+  claim every id: SessionId {
+    ids.has(id) or @closings.row(id.key()) == old @closings.row(id.key())
+  }
+
+  for done, id in ids {
+    invariant every other: SessionId {
+      if ids[..done].has(other) {
+        @has_closed(other)
+      } else {
+        @closings.row(other.key()) == old @closings.row(other.key())
+      }
+    }
+
     if not @is_closed(id) {
       @closings.put(id.key(), Closing { ..@closing_of(id), is_closed: true })
     }
@@ -162,6 +178,14 @@ pub fn State.rule_on(edit self, tx: Tx, id: EntryId, is_approved: Bool, reason: 
   claim succeeds == (tx.role >= 5 and old @entries.row(id.key())?.waiting is not none)
   claim if succeeds { @entries.row(id.key())?.waiting is none }
   claim if not is_approved { @scores() == old @scores() }
+  claim if succeeds and old @entries.row(id.key())?.waiting is some(change) {
+    every other: SessionId {
+      @has_closed(other)
+        == (old @has_closed(other)
+          or (not is_approved and canon.names(old @overturned_by(id, change.score), other)))
+    }
+  }
+
   claim if old @entries_fit_sessions() { @keeps_what_was_played(old self) }
 
   check_organizer(tx)

@@ -3,6 +3,89 @@ part of state
 
 pub proof fn a_new_campaign_is_sound() {
   claim State {}.parties_exist() and State {}.entries_fit_sessions()
+  claim State {}.closings_have_sessions()
+}
+
+// `steps` is the campaign after each of any number of changes, every one of which has the proof in
+// `State.rules`. While a session stays closed, they can't add up to overturning it.
+pub proof fn a_closed_session_stands(steps: [State], id: SessionId, place: Place, day: Day) {
+  require steps.size > 0, steps[0].has_settled(id, place, day)
+  require every step in steps { step.scores().size <= Size.max_items() }  // as any real list is
+  require every i in 1..steps.size {
+    steps[i].keeps_what_was_settled(steps[i - 1])
+      and steps[i].has_closed(id)
+      and not steps[i].may_unsettle(steps[i - 1], id, day)
+  }
+
+  claim steps[steps.size - 1].has_settled(id, place, day)
+  claim canon.is_held_alike(steps[0].scores(), steps[steps.size - 1].scores(), place, day)
+
+  if steps.size > 1 {
+    a_closed_session_stands(steps[..steps.size - 1], id, place, day)
+  }
+}
+
+// A second sitting's entries fall on its own days, so it only reaches the first one's last.
+proof fn settled_days_are_kept(before: State, after: State) {
+  require before.entries_fit_sessions(), after.keeps_what_was_played(before)
+  claim every id: SessionId, place: Place, day: Day {
+    if before.has_settled(id, place, day) {
+      canon.is_held_alike(before.scores(), after.scores(), place, day)
+        or after.may_unsettle(before, id, day)
+    }
+  }
+
+  prove every id: SessionId, place: Place, day: Day {
+    if before.has_settled(id, place, day) and not after.may_unsettle(before, id, day) {
+      canon.is_held_alike(before.scores(), after.scores(), place, day)
+    }
+  } by {
+    if before.has_settled(id, place, day) and not after.may_unsettle(before, id, day) {
+      settled_day_is_kept(before, after, id, place, day)
+    }
+  }
+}
+
+proof fn settled_day_is_kept(before: State, after: State, id: SessionId, place: Place, day: Day) {
+  require before.entries_fit_sessions(), after.keeps_what_was_played(before)
+  require before.has_settled(id, place, day), not after.may_unsettle(before, id, day)
+  claim canon.is_held_alike(before.scores(), after.scores(), place, day)
+
+  if before.recorded(id) is some(played)
+      and not canon.stands(before.scores(), after.scores(), played) {
+    prove every key: (Int, Int, Int) {
+      until(before.counted(key), day) == until(after.counted(key), day)
+    } by {
+      changed = EntryId { session: SessionId { party: key.0, number: key.1 }, number: key.2 }
+      prove before.counted(key) == after.counted(key) or after.may_overturn(before, changed, id)
+    }
+
+    later_scores_change_no_holder(before, after, place, day)
+  }
+}
+
+spec fn until(counts: Score?, day: Day) -> Score? {
+  if counts is some(score) and score.day <= day { score } else { none }
+}
+
+proof fn later_scores_change_no_holder(a: State, b: State, place: Place, day: Day) {
+  require every key: (Int, Int, Int) { until(a.counted(key), day) == until(b.counted(key), day) }
+  claim canon.is_held_alike(a.scores(), b.scores(), place, day)
+
+  row_lemmas.same_picks(a.entries.entries(), b.entries.entries(), row => until(row.1.accepted, day))
+  row_lemmas.pick_then_filter(
+    a.entries.entries(),
+    row => row.1.accepted,
+    score => score.day <= day,
+    row => until(row.1.accepted, day),
+  )
+  row_lemmas.pick_then_filter(
+    b.entries.entries(),
+    row => row.1.accepted,
+    score => score.day <= day,
+    row => until(row.1.accepted, day),
+  )
+  canon.same_past_gives_same_holder(a.scores(), b.scores(), place, day)
 }
 
 proof fn same_counts_give_same_scores(a: State, b: State) {

@@ -79,7 +79,8 @@ spec fn session_of(row: ((Int, Int), Session), party: Int) -> (SessionId, Sessio
 }
 
 // Whether two campaigns agree on all that a player may know. They may differ in any secret or later
-// entry, in whatever is waiting, in every history, and in other parties' sessions and seats.
+// entry, in whatever is waiting, in every history, in which sessions are closed, and in other
+// parties' sessions and seats.
 pub spec fn State.looks_like(self, other: State, player_id: Str) -> Bool {
   identical(@names, other.names)
     and identical(@parties, other.parties)
@@ -189,16 +190,21 @@ spec fn State.is_sitting_again(self, id: SessionId, day: Day) -> Bool {
   @recorded(id)?.last_day == day and any later: SessionId { @is_second_sitting(later, id) }
 }
 
-// Who held a closed session's places on its days only changes by an approval that names it, or by a
-// second sitting on its last day.
+// A closed session keeps its places and its days. Who held them only changes by an approval that
+// names it, or by a second sitting on its last day.
 spec fn State.keeps_what_was_settled(self, before: State) -> Bool {
   every id: SessionId, place: Place, day: Day {
     if before.has_settled(id, place, day) {
-      canon.is_held_alike(before.scores(), @scores(), place, day)
-        or before.is_sitting_again(id, day)
-        or any changed: EntryId { @has_just_approved(before, changed, id) }
+      (@has_settled(id, place, day) or not @has_closed(id))
+        and (canon.is_held_alike(before.scores(), @scores(), place, day)
+          or @may_unsettle(before, id, day))
     }
   }
+}
+
+spec fn State.may_unsettle(self, before: State, id: SessionId, day: Day) -> Bool {
+  before.is_sitting_again(id, day)
+    or any changed: EntryId { @has_just_approved(before, changed, id) }
 }
 
 // ## What the rows refer to
@@ -208,6 +214,11 @@ pub spec fn State.parties_exist(self) -> Bool {
   (every id: Text {
     if @seats.row(id) is some(party) { @parties.row(party) is not none }
   }) and every key: (Int, Int, Int) { @entries.row(key) is none or @parties.row(key.0) is not none }
+}
+
+// So a new session can't be closed already.
+pub spec fn State.closings_have_sessions(self) -> Bool {
+  every key: (Int, Int) { @closings.row(key) is none or @sessions.row(key) is not none }
 }
 
 // Every entry has a session, and counts or waits only on that session's days.

@@ -94,8 +94,13 @@ pub State is saved_state.Stored {
     // These are the rules as meaning.stet has them, without the helpers that the guards use.
     if not tx.skips_proof {
       proved require if before.parties_exist() { after.parties_exist() }
+      proved require if before.closings_have_sessions() { after.closings_have_sessions() }
       proved require if before.entries_fit_sessions() { after.entries_fit_sessions() }
       proved require if before.entries_fit_sessions() { after.keeps_what_was_played(before) }
+      proof if before.entries_fit_sessions() and after.keeps_what_was_played(before) {
+        settled_days_are_kept(before, after)
+      }
+
       proved require if before.entries_fit_sessions() { after.keeps_what_was_settled(before) }
     }
   }

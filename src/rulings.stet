@@ -55,6 +55,14 @@ export mutation rule(
 
   claim if not is_approved { db.scores() == old db.scores() }
 
+  // A rejection closes just the sessions that were named, and an approval closes none.
+  claim if succeeds {
+    every id: SessionId {
+      db.has_closed(id)
+        == (old db.has_closed(id) or (not is_approved and shown.affected.any(it => it.id == id)))
+    }
+  }
+
   state.check_organizer(tx)
   check_as_seen(db, staff, seen)
   db.rule_on(tx, seen.value.id, is_approved, reason)

@@ -18,10 +18,12 @@ export mutation load(staff: Staff, edit db: State, edit tx: Tx) {
 
   for chapter in sample_story.chapters {
     invariant db.has_only_new_entries(old db)
+    invariant if old db.closings_have_sessions() { db.closings_have_sessions() }
 
     session = db.add_session(tx, chapter.party, chapter.session)
     for score in chapter.scores {
       invariant db.has_only_new_entries(old db)
+      invariant if old db.closings_have_sessions() { db.closings_have_sessions() }
 
       db.add_entry(tx, session, score)
     }
@@ -29,6 +31,7 @@ export mutation load(staff: Staff, edit db: State, edit tx: Tx) {
 
   for (session, score) in sample_story.late_entries {
     invariant db.has_only_new_entries(old db)
+    invariant if old db.closings_have_sessions() { db.closings_have_sessions() }
 
     db.add_entry(tx, session, score)
   }

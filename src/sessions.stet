@@ -129,6 +129,14 @@ export mutation add(
       and db.records_as(old db, result, session)
   }
 
+  // It's open, and closes just its own party's others.
+  claim if succeeds and old db.closings_have_sessions() {
+    every id: SessionId {
+      db.has_closed(id)
+        == (old db.has_closed(id) or (id.party == party and old db.recorded(id) is not none))
+    }
+  }
+
   db.add_session(tx, party, session)
 }
 
@@ -150,6 +158,7 @@ export mutation amend(
 // allow(mass-assignment): what was seen is only compared.
 export mutation remove(_staff: Staff, edit db: State, edit tx: Tx, seen: Seen<ListedSession>) {
   claim if succeeds { db.records_as(old db, seen.value.id, none) }
+  claim every id: SessionId { db.has_closed(id) == old db.has_closed(id) }
 
   id = seen.value.id
   seen.check_unchanged(ListedSession { id, session: db.own_session(tx, id) })

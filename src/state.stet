@@ -202,6 +202,11 @@ fn State.protected_from(self, own_id: SessionId) -> List<(SessionId, Session)> {
   all = @sessions.all()
     .to_list()
     .map((((party, number), session)) => (SessionId { party, number }, session))
+  prove every item in all { @recorded(item.0) == item.1 }
+  prove every id: SessionId {
+    if @recorded(id) is some(session) { all.has((id, session)) }
+  }
+
   own = @sessions.get(own_id.key()) else return all
   if @is_closed(own_id) { all } else { canon.protected_from_open(all, own_id, own) }
 }
