@@ -82,6 +82,10 @@ fn State.check_open(self, id: SessionId, wanted: Str) {
 
 fn State.close_all(edit self, ids: [SessionId]) {
   claim identical(self, State { ..old self, closings: @closings })
+  claim if old @closings_have_sessions() and ids.all(id => old @recorded(id) is not none) {
+    @closings_have_sessions()
+  }
+
   claim every id: SessionId { @has_closed(id) == (old @has_closed(id) or ids.has(id)) }
   claim every id: SessionId {
     ids.has(id) or @closings.row(id.key()) == old @closings.row(id.key())
@@ -187,6 +191,7 @@ pub fn State.rule_on(edit self, tx: Tx, id: EntryId, is_approved: Bool, reason: 
   }
 
   claim if old @entries_fit_sessions() { @keeps_what_was_played(old self) }
+  claim if old @closings_have_sessions() { @closings_have_sessions() }
 
   check_organizer(tx)
   var saved = @entries.get(id.key()) else fail no_longer_waiting()

@@ -161,6 +161,8 @@ fn State.overturned_by(self, id: EntryId, score: Score?) -> List<Overturn> {
     }
   }
 
+  claim every it in result { @recorded(it.session_id()) is not none }
+
   if not @sessions.has(id.session.key()) { return [] }
   canon.overturned(@accepted_scores(), @scores_if(id, score), @protected_from(id.session))
 }
