@@ -73,6 +73,18 @@ def pile_up(client):
         client.call("entries/add", session={"party": 1, "number": 1}, score=score)
 
 
+def reopen_all(client, party):
+    """Reopens each of a party's sessions, and then closes them all at once by recording another."""
+    [journal] = [it for it in client.call("sessions/journals") if it["party"] == party]
+    [latest] = client.call("closings/still_open", party=party)
+    for listed in journal["sessions"]:
+        if listed != latest:
+            client.call("closings/set_closed", seen=listed, is_closed=False)
+    assert len(client.call("closings/still_open", party=party)) == len(journal["sessions"])
+    newest = client.call("sessions/add", party=party, session=latest["session"])
+    assert [it["id"] for it in client.call("closings/still_open", party=party)] == [newest]
+
+
 def check(client):
     client.call("account/sign_in", email="organizer@example.com", password="a-long-password")
     client.slowest = 0
@@ -90,6 +102,7 @@ def check(client):
     for party in range(1, 5):
         skip_years(client, party, range(4, 100))  # to the end of the calendar
     assert len(client.call("rulings/waiting")) > 40
+    reopen_all(client, 1)
     print(f"{len(counted)} entries count, and the slowest call took {client.slowest:.2f} s")
     assert client.slowest < 5
 
