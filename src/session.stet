@@ -25,6 +25,9 @@ pub Session is Json
 pub fn Session.covers(self, day: Day) -> Bool { @first_day <= day <= @last_day }
 
 pub fn Session.has_days_of(self, other: Session) -> Bool {
+  // The rules and the code both call this, so only this claim would notice a mistake in it.
+  claim result == every day: Day { @covers(day) == (other.first_day <= day <= other.last_day) }
+
   @first_day == other.first_day and @last_day == other.last_day
 }
 

@@ -130,7 +130,8 @@ export mutation add(
   }
 
   // It's open, and closes just its own party's others.
-  claim if succeeds and old db.closings_have_sessions() {
+  claim if succeeds and old db.closings_have_sessions() { not db.has_closed(result) }
+  claim if succeeds {
     every id: SessionId {
       db.has_closed(id)
         == (old db.has_closed(id) or (id.party == party and old db.recorded(id) is not none))
