@@ -84,8 +84,9 @@ pub fn Model.action_for(self, step: Step) -> Action? {
       Sitting { id, session, .. } = try picked(@sittings, pick)
       :amend_session(id, Session { ..session, places: places_of(venue), recap: "Amended" })
     }
-    :delete_session(pick) => :delete_session((try picked(@sittings, pick)).id)
-    :set_closed(pick, is_closed) => :set_closed((try picked(@sittings, pick)).id, is_closed)
+    :delete_session(pick) => :delete_session(try @usually_open(pick))
+    :set_closed(pick, true) => :set_closed(try @usually_open(pick), true)
+    :set_closed(pick, false) => :set_closed((try picked(@sittings, pick)).id, false)
     :add(pick, drawn) => {
       session = (try picked(@sittings, pick)).id
       number = @entries.count(it => it.id.session == session) + 1
@@ -104,6 +105,11 @@ pub fn Model.action_for(self, step: Step) -> Action? {
 
 fn picked<T: Copy>(items: [T], pick: u8) -> T? {
   if items.is_empty() { none } else { items[Int(pick) % items.size] }
+}
+
+fn Model.usually_open(self, pick: u8) -> SessionId? {
+  open = @sittings.filter(it => not it.is_closed)
+  (if pick % 3 == 2 or open.is_empty() { picked(@sittings, pick) } else { picked(open, pick) })?.id
 }
 
 fn Model.usually_waiting(self, pick: u8) -> EntryId? {
