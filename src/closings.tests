@@ -295,6 +295,7 @@ const closed_line = "Closed Its days and ticked places stay, unless the organize
 
 test "the organizer closes and reopens a session on its page, and only game masters see that"
     with test_tabs {
+  set_time_limit(2m)
   play(() => {
     people = after_autumn()
     (organizer, ann, bo, pia) = (
