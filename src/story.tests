@@ -75,6 +75,17 @@ test "a game master's board has the secrets and every day, or just what a party 
   })
 }
 
+test "the bookmarks give their year once the reader's story spans more than one" with test_tabs {
+  play(() => {
+    people = two_seasons()
+    _ = played(people.bo, moths, "The thaw", 240, 240)
+    bookmarks = css(".bookmarks button")
+    expect people.ann.open_tab("/").texts(bookmarks) == ["Oars 15 Embers 412", "Moths 1 Thaw 413"]
+    expect people.quin.open_tab("/").texts(bookmarks) == ["Moths 1 Thaw 413"]
+    expect people.pia.open_tab("/").texts(bookmarks) == ["Oars 15 Embers"]
+  })
+}
+
 test "a player can't look through another party's eyes" {
   play(() => {
     people = two_seasons()

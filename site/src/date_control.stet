@@ -15,6 +15,12 @@ fn position(known: Story, day: Day) -> F64 {
   100.0 * F64(day - known.first_day) / F64(max(1, known.last_day - known.first_day))
 }
 
+// With no years, bookmarks that are over a year apart would look close together.
+fn bookmark_date(known: Story, day: Day) -> Text {
+  is_one_year = calendar.year_of(known.first_day) == calendar.year_of(known.last_day)
+  if is_one_year { calendar.short_date(day) } else { calendar.date(day) }
+}
+
 pub view DateControl(known: Story, edit chosen: Int?) {
   live day = day_shown(known, @chosen)
 
@@ -70,7 +76,7 @@ pub view DateControl(known: Story, edit chosen: Int?) {
           aria-pressed={@day == bookmark.day}
           on.click={go_to(bookmark.day)}
         >
-          {bookmark.name} <small>{calendar.short_date(bookmark.day)}</small>
+          {bookmark.name} <small>{bookmark_date(known, bookmark.day)}</small>
         </button>
       }
     </div>
