@@ -152,6 +152,46 @@ test "the timeline puts each session on its days, and a player's has only their 
   })
 }
 
+test "the timeline shows the whole number of every session, however short or close" with test_tabs {
+  set_time_limit(2m)
+  play(() => {
+    people = cast()
+    _ = played(people.ann, oars, "Long ago", 0, 20)
+    for day in 228..=239 {
+      _ = played(people.ann, oars, "A day out", Day(day), Day(day))
+    }
+
+    tab = people.pia.open_tab("/sessions")
+    tab.resize(800, 800)
+    (frame, bars) = (tab.bounding_box(css(".timeline")), tab.bounding_boxes(css(".timeline a")))
+    expect bars.size == 13 and not tab.overflows_horizontally(css(".timeline a"))
+    for i, bar in bars {
+      expect bar.x + bar.width <= frame.x + frame.width
+      expect not bars[..i].any(other => other.overlaps(bar))
+    }
+  })
+}
+
+test "the timeline opens at a game master's own date, and at the end for the organizer"
+    with test_tabs {
+  set_time_limit(2m)
+  play(() => {
+    people = cast()
+    _ = played(people.bo, moths, "Long ago", 0, 5)
+    _ = played(people.ann, oars, "The siege", 400, 405)
+    _ = played(people.bo, moths, "Years on", 900, 905)
+    (who, shown) = each(
+      (people.ann, "The siege, 11–16 Embers 413"),
+      (people.bo, "Years on, 1–6 Frost 415"),
+      (people.organizer, "Years on, 1–6 Frost 415"),
+    )
+
+    tab = who.open_tab("/sessions")
+    (frame, bar) = (tab.bounding_box(css(".timeline")), tab.bounding_box(shown))
+    expect frame.x + frame.width / 2.0 < bar.x and bar.x + bar.width < frame.x + frame.width
+  })
+}
+
 test "a long journal shows its latest sessions, until the rest are asked for" with test_tabs {
   play(() => {
     people = cast()
