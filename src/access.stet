@@ -193,8 +193,8 @@ pub fn State.entries_at_odds_with(
     .map(row => (EntryId(row.key()), row.value()))
 }
 
-pub fn State.preview(self, _staff: Staff, id: EntryId, score: Score?) -> List<Overturn> {
-  @overturned_by(id, score)
+pub fn State.preview(self, _staff: Staff, id: EntryId, fact: Fact?) -> List<Overturn> {
+  @overturned_by(id, fact)
 }
 
 pub fn State.title_of(self, _staff: Staff, id: SessionId) -> Text {

@@ -108,19 +108,19 @@ fn State.close_all(edit self, ids: [SessionId]) {
 
 // ## Entries
 
-pub fn State.add_entry(edit self, tx: Tx, session: SessionId, score: Score) {
+pub fn State.add_entry(edit self, tx: Tx, session: SessionId, fact: Fact) {
   id = EntryId { session, number: @entries.count_under(session.key()) + 1 }
   if @entries.has(id.key()) { panic("entries are numbered in turn, and never removed") }
-  @change_entry(tx, id, score)
+  @change_entry(tx, id, fact)
 }
 
-// With no score, this strikes the entry. A change that would overturn something waits instead.
-pub fn State.change_entry(edit self, tx: Tx, id: EntryId, score: Score?) {
-  spec is_harmless = old @overturned_by(id, score).is_empty()
-  claim if succeeds and is_harmless { @counted(id.key()) == score }
+// With no fact, this strikes the entry. A change that would overturn something waits instead.
+pub fn State.change_entry(edit self, tx: Tx, id: EntryId, fact: Fact?) {
+  spec is_harmless = old @overturned_by(id, fact).is_empty()
+  claim if succeeds and is_harmless { @counted(id.key()) == fact }
   claim if not is_harmless { @counted(id.key()) == old @counted(id.key()) }
   claim if succeeds and not is_harmless {
-    @entries.row(id.key())?.waiting is some(change) and change.score == score
+    @entries.row(id.key())?.waiting is some(change) and change.fact == fact
   }
 
   claim @counts_as(old self, id, @counted(id.key()))  // No other entry changes.
@@ -130,11 +130,11 @@ pub fn State.change_entry(edit self, tx: Tx, id: EntryId, score: Score?) {
   claim succeeds
     == (old @may_amend(tx.user_id, tx.role, id.session.party)
       and old @sessions.row(id.session.key()) is some(own)
-      and (if score is some(scored) { own.first_day <= scored.day <= own.last_day })
+      and (if fact is some(asked) { own.first_day <= asked.day() <= own.last_day })
       and old @entries.row(id.key())?.waiting is none)
 
   session = @own_session(tx, id.session)
-  if score is some(scored) and not session.covers(scored.day) {
+  if fact is some(asked) and not session.covers(asked.day()) {
     days = calendar.span(session.first_day, session.last_day)
     fail calls.invalid("Choose one of this session's days, {days}.", field: "day")
   }
@@ -144,9 +144,9 @@ pub fn State.change_entry(edit self, tx: Tx, id: EntryId, score: Score?) {
     fail calls.invalid("This entry is waiting for a ruling. Withdraw that change first.")
   }
 
-  if score == saved.accepted { return }
-  change = Change { score, author_id: tx.user_id, at: tx.now }
-  if @overturned_by(id, score).is_empty() {
+  if fact == saved.accepted { return }
+  change = Change { fact, author_id: tx.user_id, at: tx.now }
+  if @overturned_by(id, fact).is_empty() {
     saved.settle(change, :recorded)
   } else {
     saved.waiting = change
@@ -172,7 +172,7 @@ pub fn State.withdraw(edit self, tx: Tx, id: EntryId) {
 
 pub fn State.rule_on(edit self, tx: Tx, id: EntryId, is_approved: Bool, reason: Reason) {
   claim if succeeds and is_approved {
-    @counted(id.key()) == old @entries.row(id.key())?.waiting?.score
+    @counted(id.key()) == old @entries.row(id.key())?.waiting?.fact
   }
 
   claim every key: (Int, Int, Int) {
@@ -186,7 +186,7 @@ pub fn State.rule_on(edit self, tx: Tx, id: EntryId, is_approved: Bool, reason: 
     every other: SessionId {
       @has_closed(other)
         == (old @has_closed(other)
-          or (not is_approved and canon.names(old @overturned_by(id, change.score), other)))
+          or (not is_approved and canon.names(old @overturned_by(id, change.fact), other)))
     }
   }
 
@@ -196,7 +196,7 @@ pub fn State.rule_on(edit self, tx: Tx, id: EntryId, is_approved: Bool, reason: 
   check_organizer(tx)
   var saved = @entries.get(id.key()) else fail no_longer_waiting()
   change = saved.waiting else fail no_longer_waiting()
-  at_stake = @overturned_by(id, change.score)
+  at_stake = @overturned_by(id, change.fact)
   if not is_approved { @close_all(at_stake.map(it => it.session_id())) }
   saved.settle(change, :ruled(Ruling {
     is_approved,

@@ -7,15 +7,17 @@ fn perform(edit db: State, tx: saved_state.Tx, action: Action) {
     :amend_session(id, session) => db.amend_session(tx, id, session)
     :delete_session(id) => db.remove_session(tx, id)
     :set_closed(id, is_closed) => db.set_closed(tx, id, is_closed)
-    :add(id, score) => db.add_entry(tx, id.session, score)
-    :change(id, wanted) => db.change_entry(tx, id, wanted)
+    :add(id, score) => db.add_entry(tx, id.session, :score(score))
+    :change(id, wanted) => db.change_entry(tx, id, fact_of(wanted))
     :rule(id, is_approved) => db.rule_on(tx, id, is_approved, "")
     :withdraw(id) => db.withdraw(tx, id)
   }
 }
 
+fn fact_of(score: Score?) -> Fact? { :score(try score) }
+
 fn named_by(db: State, id: EntryId, wanted: Score?) -> List<(Int, Int)> {
-  Set.of(db.overturned_by(id, wanted).map(it => (it.party, it.session))).keys()
+  Set.of(db.overturned_by(id, fact_of(wanted)).map(it => (it.party, it.session))).keys()
 }
 
 test "what counts, what waits and which sessions are named all match the model" (
@@ -42,7 +44,7 @@ test "what counts, what waits and which sessions are named all match the model" 
     expect db.accepted_lines().map(line => line.score) == expected.known_to(none)
     for modeled in expected.entries {
       waiting = db.entries.get(modeled.id.key())?.waiting
-      expect (waiting is not none, waiting?.score) == (modeled.is_waiting, modeled.wants)
+      expect (waiting is not none, waiting?.fact?.as_score()) == (modeled.is_waiting, modeled.wants)
     }
 
     for sitting in expected.sittings {

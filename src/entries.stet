@@ -3,6 +3,7 @@ import calls { Edit, Seen }
 import server/backend { Staff, Tx }
 import ../share/standings { Score }
 import ./entry { Entry, EntryId }
+import ./fact { Fact }
 import ./petitions
 import ./petitions { AffectedSession, Petition }
 import ./session { SessionId }
@@ -15,7 +16,11 @@ pub data ListedEntry { key id: EntryId, score: Score, status: Status, petition: 
 
 fn listed(db: State, staff: Staff, id: EntryId, saved: Entry) -> ListedEntry {
   petition = petitions.petition(db, staff, id, saved)
-  ListedEntry { id, score: saved.wording(), status: status_of(saved), petition }
+  ListedEntry { id, score: score_of(saved.wording()), status: status_of(saved), petition }
+}
+
+fn score_of(fact: Fact) -> Score {
+  fact.as_score() else fail calls.not_found("There's no such entry.")
 }
 
 fn status_of(saved: Entry) -> Status {
@@ -44,21 +49,21 @@ export query preview(
   number: Int?,
   score: Score?,
 ) -> List<AffectedSession> {
-  if score is none { return [] }
+  typed = score else return []
   id = EntryId { session, number: number else 0 }
-  petitions.affected_sessions(db, staff, db.preview(staff, id, score))
+  petitions.affected_sessions(db, staff, db.preview(staff, id, :score(typed)))
 }
 
 // allow(mass-assignment): a game master is meant to set all of a score.
 export mutation add(_staff: Staff, edit db: State, edit tx: Tx, session: SessionId, score: Score) {
   claim if succeeds {
     any number: Int {
-      db.has_taken(old db, EntryId { session, number }, score)
+      db.has_taken(old db, EntryId { session, number }, :score(score))
         and old db.is_unused(EntryId { session, number })
     }
   }
 
-  db.add_entry(tx, session, score)
+  db.add_entry(tx, session, :score(score))
 }
 
 // allow(mass-assignment): a game master is meant to set all of a score.
@@ -71,16 +76,16 @@ export mutation amend(
 ) -> Score {
   // An amendment never brings back an entry that was struck, rejected or withdrawn.
   claim if old db.counted(id.key()) is none { fails }
-  claim if succeeds { db.has_taken(old db, id, result) }
-  claim if succeeds and old db.counted(id.key()) is some(was) {
+  claim if succeeds { db.has_taken(old db, id, :score(result)) }
+  claim if succeeds and old db.counted(id.key()) is some(:score(was)) {
     change.over(was) returns typed and result == typed
   }
 
   counted = db.own_entry(tx, id).accepted
     else fail calls.invalid("This entry no longer counts. To bring it back, use “Enter again”.")
 
-  score = change.over(counted)
-  db.change_entry(tx, id, score)
+  score = change.over(score_of(counted))
+  db.change_entry(tx, id, :score(score))
   score
 }
 
@@ -93,12 +98,12 @@ export mutation enter_again(
   id: EntryId,
   change: Edit<Score>,
 ) -> Score {
-  claim if succeeds { db.has_taken(old db, id, result) }
+  claim if succeeds { db.has_taken(old db, id, :score(result)) }
 
   saved = db.own_entry(tx, id)
   if saved.accepted is not none { fail calls.invalid("This entry already counts.") }
-  score = change.over(saved.wording())
-  db.change_entry(tx, id, score)
+  score = change.over(score_of(saved.wording()))
+  db.change_entry(tx, id, :score(score))
   score
 }
 

@@ -1,7 +1,10 @@
 // An entry, and how it changes over its life.
+import server/store
 import ../share/calendar { Day }
-import ../share/standings { Score }
 import ./canon { Overturn }
+import ./fact { Fact }
+import ./old_entry
+import ./old_entry { EntryV1 }
 import ./session { Session, SessionId }
 
 // Each session numbers its entries from 1.
@@ -13,8 +16,8 @@ pub fn EntryId.new(key: (Int, Int, Int)) -> EntryId {
   EntryId { session: SessionId { party: key.0, number: key.1 }, number: key.2 }
 }
 
-// What a game master asks for. With no score, it strikes the entry from the board.
-pub data Change { score: Score?, author_id: Text, at: Moment }
+// What a game master asks for. With no fact, it strikes the entry.
+pub data Change { fact: Fact?, author_id: Text, at: Moment }
 
 pub type Reason = Text where it.char_count() <= 500, "Keep the reason to 500 characters."
 
@@ -37,38 +40,43 @@ pub table Outcome.takes_effect(self) -> Bool {
 }
 
 // A change that's over and done with. `was` is what counted before it.
-pub data Settled { was: Score?, change: Change, outcome: Outcome }
+pub data Settled { was: Fact?, change: Change, outcome: Outcome }
 
-// Only `accepted` counts toward the standings. The history is oldest first.
-pub data Entry { accepted: Score? = none, waiting: Change? = none, history: List<Settled> = [] }
+// Only `accepted` counts. The history is oldest first.
+pub data Entry { accepted: Fact? = none, waiting: Change? = none, history: List<Settled> = [] }
+
+pub Entry is store.Row {
+  version = 2
+  fn upgrade(take old: EntryV1) -> Entry { old_entry.upgraded(old) }
+}
 
 pub fn Entry.settle(edit self, change: Change, outcome: Outcome) {
   // An entry that counted goes on saying the same, unless an amendment takes effect. That's so
   // whatever was asked for earlier.
   claim if old @accepted is some(counted) {
-    @wording() == if outcome.takes_effect() { change.score else counted } else { counted }
+    @wording() == if outcome.takes_effect() { change.fact else counted } else { counted }
   }
 
   // One that didn't count says what was asked for, however that came out.
-  claim if old @accepted is none and change.score is some(asked) { @wording() == asked }
+  claim if old @accepted is none and change.fact is some(asked) { @wording() == asked }
 
   @history.push(Settled { was: @accepted, change, outcome })
   @waiting = none
-  if outcome.takes_effect() { @accepted = change.score }
+  if outcome.takes_effect() { @accepted = change.fact }
 }
 
 // What the entry says, even if it doesn't count.
-pub fn Entry.wording(self) -> Score {
-  if @accepted is some(score) { return score }
-  if @waiting?.score is some(score) { return score }
+pub fn Entry.wording(self) -> Fact {
+  if @accepted is some(fact) { return fact }
+  if @waiting?.fact is some(fact) { return fact }
   step = @history.last() else panic("an entry begins with a change")
-  (step.change.score else step.was) else panic("only an entry that counts can be struck")
+  (step.change.fact else step.was) else panic("only an entry that counts can be struck")
 }
 
 // Whether the entry counts, and waits to count, only on days of this session.
 pub spec fn Entry.falls_within(self, session: Session) -> Bool {
-  (if @accepted is some(counts) { session.first_day <= counts.day <= session.last_day })
-    and (if @waiting?.score is some(waits) { session.first_day <= waits.day <= session.last_day })
+  (if @accepted is some(counts) { session.first_day <= counts.day() <= session.last_day })
+    and (if @waiting?.fact is some(waits) { session.first_day <= waits.day() <= session.last_day })
 }
 
 // A day that `session` doesn't cover, on which the entry counts or is waiting to.
@@ -76,8 +84,8 @@ pub fn Entry.day_outside(self, session: Session) -> Day? {
   // The rules and the code both call this, so only this claim would notice a mistake in it.
   claim (result is none) == @falls_within(session)
 
-  if @accepted is some(score) and not session.covers(score.day) { return score.day }
-  if @waiting?.score is some(score) and not session.covers(score.day) { return score.day }
+  if @accepted is some(fact) and not session.covers(fact.day()) { return fact.day() }
+  if @waiting?.fact is some(fact) and not session.covers(fact.day()) { return fact.day() }
   none
 }
 
@@ -92,5 +100,5 @@ pub fn Entry.follows(self, earlier: Entry) -> Bool {
   @history[..@history.size - 1] == earlier.history
     and step.was == earlier.accepted
     and earlier.waiting == (if step.outcome is :recorded { none } else { some(step.change) })
-    and @accepted == (if step.outcome.takes_effect() { step.change.score } else { step.was })
+    and @accepted == (if step.outcome.takes_effect() { step.change.fact } else { step.was })
 }

@@ -1,8 +1,8 @@
 // Every change that has been settled, for game masters and the organizer.
 import server/backend { Staff }
-import ../share/standings { Score }
 import ./account
 import ./entry { Entry, EntryId, Outcome }
+import ./fact { Fact }
 import ./petitions
 import ./petitions { AffectedSession }
 import ./session { SessionId }
@@ -25,8 +25,8 @@ pub data Record {
   session: Text,
   author: Text,
   at: Moment,
-  was: Score?,
-  score: Score?,
+  was: Fact?,
+  fact: Fact?,
   ending: Ending,
 }
 
@@ -61,7 +61,7 @@ fn records(db: State, staff: Staff, entries: [(EntryId, Entry)]) -> List<Record>
         author: account.name_of(db, step.change.author_id),
         at: step.change.at,
         was: step.was,
-        score: step.change.score,
+        fact: step.change.fact,
         ending: ending_of(db, staff, step.outcome),
       })
     }

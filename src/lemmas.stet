@@ -64,26 +64,30 @@ proof fn settled_day_is_kept(before: State, after: State, id: SessionId, place: 
   }
 }
 
-spec fn until(counts: Score?, day: Day) -> Score? {
-  if counts is some(score) and score.day <= day { score } else { none }
+spec fn until(counts: Fact?, day: Day) -> Fact? {
+  if counts is some(fact) and fact.day() <= day { fact } else { none }
 }
 
 proof fn later_scores_change_no_holder(a: State, b: State, place: Place, day: Day) {
   require every key: (Int, Int, Int) { until(a.counted(key), day) == until(b.counted(key), day) }
   claim canon.is_held_alike(a.scores(), b.scores(), place, day)
 
-  row_lemmas.same_picks(a.entries.entries(), b.entries.entries(), row => until(row.1.accepted, day))
+  row_lemmas.same_picks(
+    a.entries.entries(),
+    b.entries.entries(),
+    row => score_in(until(row.1.accepted, day)),
+  )
   row_lemmas.pick_then_filter(
     a.entries.entries(),
-    row => row.1.accepted,
+    row => score_in(row.1.accepted),
     score => score.day <= day,
-    row => until(row.1.accepted, day),
+    row => score_in(until(row.1.accepted, day)),
   )
   row_lemmas.pick_then_filter(
     b.entries.entries(),
-    row => row.1.accepted,
+    row => score_in(row.1.accepted),
     score => score.day <= day,
-    row => until(row.1.accepted, day),
+    row => score_in(until(row.1.accepted, day)),
   )
   canon.same_past_gives_same_holder(a.scores(), b.scores(), place, day)
 }
@@ -92,7 +96,7 @@ proof fn same_counts_give_same_scores(a: State, b: State) {
   require every key: (Int, Int, Int) { a.counted(key) == b.counted(key) }
   claim a.scores() == b.scores()
 
-  row_lemmas.same_picks(a.entries.entries(), b.entries.entries(), row => row.1.accepted)
+  row_lemmas.same_picks(a.entries.entries(), b.entries.entries(), row => score_in(row.1.accepted))
 }
 
 pub proof fn same_sessions_are_known(a: State, b: State, party: Int) {
@@ -125,7 +129,7 @@ proof fn same_lines_are_known(a: State, b: State, party: Int) {
 
 // What a party's players may know of an entry.
 spec fn State.known_as(self, key: (Int, Int, Int), party: Int) -> Score? {
-  score = try @counted(key)
+  score = try score_in(@counted(key))
   if @may_know(party, score) { score } else { none }
 }
 
@@ -157,8 +161,8 @@ pub fn hidden_entry_makes_no_difference(
   )
 }
 
-spec fn State.is_hidden(self, player_id: Str, counts: Score?) -> Bool {
-  if counts is some(score) { score.is_secret or not @has_reached(player_id, score.day) }
+spec fn State.is_hidden(self, player_id: Str, counts: Fact?) -> Bool {
+  if score_in(counts) is some(score) { score.is_secret or not @has_reached(player_id, score.day) }
 }
 
 // What a mutation that adds many entries has to keep true as it goes.

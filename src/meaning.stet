@@ -4,16 +4,22 @@ part of state
 
 // ## What counts
 
-// What an entry adds to the standings.
-pub spec fn State.counted(self, key: (Int, Int, Int)) -> Score? { @entries.row(key)?.accepted }
+// What an entry counts as.
+pub spec fn State.counted(self, key: (Int, Int, Int)) -> Fact? { @entries.row(key)?.accepted }
 
 // Each score that counts, once.
-pub spec fn State.scores(self) -> [Score] { @entries.entries().filter_map(row => row.1.accepted) }
+pub spec fn State.scores(self) -> [Score] {
+  @entries.entries().filter_map(row => score_in(row.1.accepted))
+}
 
-// Whether one entry counts as `score`, and every other as it did `before`.
-pub spec fn State.counts_as(self, before: State, id: EntryId, score: Score?) -> Bool {
+pub spec fn score_in(counts: Fact?) -> Score? {
+  if counts is some(:score(score)) { score } else { none }
+}
+
+// Whether one entry counts as `fact`, and every other as it did `before`.
+pub spec fn State.counts_as(self, before: State, id: EntryId, fact: Fact?) -> Bool {
   every key: (Int, Int, Int) {
-    @counted(key) == if key == id.key() { score } else { before.counted(key) }
+    @counted(key) == if key == id.key() { fact } else { before.counted(key) }
   }
 }
 
@@ -24,9 +30,9 @@ pub spec fn State.is_waiting(self, id: EntryId) -> Bool {
 }
 
 // Whether just what a game master asked for now counts, or else waits and has changed nothing.
-pub spec fn State.has_taken(self, before: State, id: EntryId, asked: Score?) -> Bool {
+pub spec fn State.has_taken(self, before: State, id: EntryId, asked: Fact?) -> Bool {
   if @entries.row(id.key())?.waiting is some(change) {
-    change.score == asked and @counts_as(before, id, before.counted(id.key()))
+    change.fact == asked and @counts_as(before, id, before.counted(id.key()))
   } else {
     @counts_as(before, id, asked)
   }
@@ -65,7 +71,7 @@ pub spec fn State.lines_known(self, party: Int?) -> [Line] {
 spec fn State.lines(self) -> [Line] { @entries.entries().filter_map(row => line_of(row)) }
 
 spec fn line_of(row: ((Int, Int, Int), Entry)) -> Line? {
-  score = try row.1.accepted
+  score = try score_in(row.1.accepted)
   Line { session: SessionId { party: row.0.0, number: row.0.1 }, score }
 }
 
@@ -127,7 +133,7 @@ spec fn State.is_open_to(self, id: SessionId, own: SessionId) -> Bool {
 // been approved by a ruling that names the session. The entry has to be on its own session's days.
 spec fn State.may_overturn(self, before: State, changed: EntryId, id: SessionId) -> Bool {
   own = before.recorded(changed.session) else return false
-  (if @counted(changed.key()) is some(score) { own.first_day <= score.day <= own.last_day })
+  (if @counted(changed.key()) is some(fact) { own.first_day <= fact.day() <= own.last_day })
     and (before.is_open_to(id, changed.session) or @has_just_approved(before, changed, id))
 }
 

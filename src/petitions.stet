@@ -1,10 +1,10 @@
 // How a change that needs a ruling is put to game masters and the organizer.
 import server/backend { Staff }
 import ../share/calendar { Day }
-import ../share/standings { Score }
 import ../share/world { Faction, Place }
 import ./canon { Overturn }
 import ./entry { Entry, EntryId }
+import ./fact { Fact }
 import ./session { SessionId }
 import ./state { State }
 
@@ -16,8 +16,8 @@ pub data AffectedSession { key id: SessionId, party: Text, title: Text, handover
 pub data Petition {
   key id: EntryId,
   revision: Int,
-  was: Score?,
-  score: Score?,
+  was: Fact?,
+  fact: Fact?,
   affected: List<AffectedSession>,
 }
 
@@ -27,14 +27,14 @@ pub fn petition(db: State, staff: Staff, id: EntryId, saved: Entry) -> Petition?
   claim if succeeds and result is some(shown) {
     shown.id == id
       and saved.waiting is some(change)
-      and shown.score == change.score
+      and shown.fact == change.fact
       and shown.was == saved.accepted
       and shown.revision == saved.history.size
   }
 
   claim if succeeds and result is some(shown) {
     every after: State {
-      if after.counts_as(db, id, shown.score) {
+      if after.counts_as(db, id, shown.fact) {
         every other: SessionId {
           shown.affected.any(it => it.id == other) == after.upsets(db, id, other)
         }
@@ -42,9 +42,9 @@ pub fn petition(db: State, staff: Staff, id: EntryId, saved: Entry) -> Petition?
     }
   }
 
-  score = (try saved.waiting).score
-  affected = affected_sessions(db, staff, db.preview(staff, id, score))
-  Petition { id, revision: saved.history.size, was: saved.accepted, score, affected }
+  fact = (try saved.waiting).fact
+  affected = affected_sessions(db, staff, db.preview(staff, id, fact))
+  Petition { id, revision: saved.history.size, was: saved.accepted, fact, affected }
 }
 
 // In the order of the story.

@@ -147,7 +147,7 @@ fn listed(reader: TestClient, id: EntryId) -> ListedEntry {
 // If nothing is waiting, this makes a petition up.
 fn petition(reader: TestClient, id: EntryId) -> Seen<Petition> {
   Seen.of(listed(reader, id).petition
-    else Petition { id, revision: 0, was: none, score: none, affected: [] })
+    else Petition { id, revision: 0, was: none, fact: none, affected: [] })
 }
 
 fn expect_same_replies(people: Cast, expected: Model) {
@@ -183,7 +183,14 @@ fn expect_same_replies(people: Cast, expected: Model) {
   petitions = people.organizer.send(Server.rulings.waiting()).map(it => it.petition)
   expect petitions
       .sorted_by(it => it.id.key())
-      .map(it => (it.id, it.was, it.score, it.affected.map(other => other.id.key()).sorted()))
+      .map(
+        it => (
+          it.id,
+          it.was?.as_score(),
+          it.fact?.as_score(),
+          it.affected.map(other => other.id.key()).sorted(),
+        )
+      )
     == expected.entries
       .filter(it => it.is_waiting)
       .sorted_by(it => it.id.key())

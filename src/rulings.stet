@@ -44,7 +44,7 @@ export mutation rule(
   // An approval makes just the change that was shown, and upsets just the sessions that were named.
   spec shown = seen.value
   claim if succeeds and is_approved {
-    old db.counted(shown.id.key()) == shown.was and db.counts_as(old db, shown.id, shown.score)
+    old db.counted(shown.id.key()) == shown.was and db.counts_as(old db, shown.id, shown.fact)
   }
 
   claim if succeeds and is_approved {

@@ -25,7 +25,7 @@ export mutation load(staff: Staff, edit db: State, edit tx: Tx) {
       invariant db.has_only_new_entries(old db)
       invariant if old db.closings_have_sessions() { db.closings_have_sessions() }
 
-      db.add_entry(tx, session, score)
+      db.add_entry(tx, session, :score(score))
     }
   }
 
@@ -33,6 +33,6 @@ export mutation load(staff: Staff, edit db: State, edit tx: Tx) {
     invariant db.has_only_new_entries(old db)
     invariant if old db.closings_have_sessions() { db.closings_have_sessions() }
 
-    db.add_entry(tx, session, score)
+    db.add_entry(tx, session, :score(score))
   }
 }

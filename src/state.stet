@@ -21,6 +21,7 @@ import ../share/world { Place }
 import ./canon
 import ./canon { Overturn }
 import ./entry { Change, Entry, EntryId, Outcome, Reason, Ruling }
+import ./fact { Fact }
 import ./knowledge
 import ./knowledge { Line }
 import ./row_lemmas
@@ -137,23 +138,23 @@ fn State.accepted_lines(self) -> List<Line> {
   claim result.map(line => line.score) == @scores()
   claim result == @lines()
 
-  @entries.all().to_list().filter_map(((key, saved)) => saved.accepted.map(score => Line {
+  @entries.all().to_list().filter_map(((key, saved)) => Line {
     session: EntryId(key).session,
-    score,
-  }))
+    score: try saved.accepted?.as_score(),
+  })
 }
 
-// What would be overturned if an entry counted as `score`, or with none, didn't count.
-fn State.overturned_by(self, id: EntryId, score: Score?) -> List<Overturn> {
+// What would be overturned if an entry counted as `fact`, or with none, didn't count.
+fn State.overturned_by(self, id: EntryId, fact: Fact?) -> List<Overturn> {
   // It names just the sessions that the change would upset, and says nothing of them that isn't so.
   claim every after: State {
-    if after.counts_as(self, id, score) {
+    if after.counts_as(self, id, fact) {
       every other: SessionId { after.upsets(self, id, other) == canon.names(result, other) }
     }
   }
 
   claim every after: State {
-    if after.counts_as(self, id, score) {
+    if after.counts_as(self, id, fact) {
       every it in result {
         @sessions.row((it.party, it.session)) is some(played)
           and it.is_true_of(@scores(), after.scores(), played)
@@ -164,20 +165,20 @@ fn State.overturned_by(self, id: EntryId, score: Score?) -> List<Overturn> {
   claim every it in result { @recorded(it.session_id()) is not none }
 
   if not @sessions.has(id.session.key()) { return [] }
-  canon.overturned(@accepted_scores(), @scores_if(id, score), @protected_from(id.session))
+  canon.overturned(@accepted_scores(), @scores_if(id, fact), @protected_from(id.session))
 }
 
-fn State.scores_if(self, id: EntryId, score: Score?) -> List<Score> {
+fn State.scores_if(self, id: EntryId, fact: Fact?) -> List<Score> {
   claim every after: State {
-    if after.counts_as(self, id, score) { result == after.scores() }
+    if after.counts_as(self, id, fact) { result == after.scores() }
   }
 
   var supposed = copy self
 
   // allow(lost-edit): it's a dry run.
-  supposed.entries.put(id.key(), Entry { accepted: score })
+  supposed.entries.put(id.key(), Entry { accepted: fact })
   prove every after: State {
-    if after.counts_as(self, id, score) { supposed.scores() == after.scores() }
+    if after.counts_as(self, id, fact) { supposed.scores() == after.scores() }
   } by {
     same_counts_give_same_scores(supposed, after)
   }
@@ -188,7 +189,7 @@ fn State.scores_if(self, id: EntryId, score: Score?) -> List<Score> {
 fn State.accepted_scores(self) -> List<Score> {
   claim result == @scores()
 
-  @entries.all().values().filter_map(saved => saved.accepted)
+  @entries.all().values().filter_map(saved => saved.accepted?.as_score())
 }
 
 fn State.protected_from(self, own_id: SessionId) -> List<(SessionId, Session)> {

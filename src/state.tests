@@ -35,7 +35,7 @@ fn record(edit db: State, key: (Int, Int, Int), changed: Score?) {
 }
 
 fn asked_for(changed: Score?) -> Change {
-  Change { score: changed, author_id: "ann", at: Moment.epoch() }
+  Change { fact: changed.map(it => Fact.score(it)), author_id: "ann", at: Moment.epoch() }
 }
 
 fn ruled(is_approved: Bool) -> Outcome {
@@ -123,7 +123,7 @@ test "an entry counts as its history says, and that's never rewritten" {
   gain = score(150, :tide_guild, 7)
   expect not is_allowed("ann", db => db.entries.remove(first_entry))
   expect not is_allowed("ann", db => {
-    _ = db.entries.update(first_entry, saved => { saved.accepted = gain })
+    _ = db.entries.update(first_entry, saved => { saved.accepted = :score(gain) })
   })
 
   expect not is_allowed("ann", db => {
@@ -162,7 +162,7 @@ test "a change that's rejected or withdrawn changes nothing" {
   expect is_allowed(user_id, db => settle(edit db, asked_for(coup), outcome))
   expect not is_allowed(user_id, db => {
     settle(edit db, asked_for(coup), outcome)
-    _ = db.entries.update(waiting_entry, saved => { saved.accepted = coup })
+    _ = db.entries.update(waiting_entry, saved => { saved.accepted = :score(coup) })
   })
 }
 

@@ -1,24 +1,29 @@
-// Starts the server on a campaign that was saved before sessions could close.
+// Starts the server on a campaign that was saved before sessions could close, or secrets be
+// exposed.
 import calls { Seen }
 import server/rules
 import server/saved_state
 import server/scenarios { TestClient, kill, start }
 import server/store
-import ../share/standings { score }
+import ../share/standings { Score, score, secret }
 import ./account { signed_in }
 import ./campaign { session_on }
 import ./canon { Overturn }
 import ./closings
-import ./entry { Change, Entry, Ruling }
+import ./entry { Ruling }
+import ./history
 import ./main { test_settings }
+import ./old_entry { ChangeV1, EntryV1, SettledV1 }
+import ./rulings
 import ./session { Session, SessionId }
 import ./sessions
 import ./state { Party }
+import ./story
 
 type OldState {
   parties: store.Table<Int, Party> = store.Table(),
   sessions: store.Table<(Int, Int), Session> = store.Table(),
-  entries: store.Table<(Int, Int, Int), Entry> = store.Table(),
+  entries: store.Table<(Int, Int, Int), EntryV1> = store.Table(),
 }
 
 OldState is store.Tables
@@ -37,8 +42,8 @@ fn play_old_campaign(edit db: OldState) {
 
   db.sessions.put((1, 2), session_on("Second", 200, 200))
   db.sessions.put((1, 3), session_on("Flashback", 10, 10))
-  change = Change { score: score(10, :tide_guild, 9), author_id: "gone", at: Moment.epoch() }
-  var saved = Entry {}
+  change = asked_for(gain)
+  var saved = EntryV1 { accepted: gain }
   for (party, is_approved) in [(2, false), (3, true)] {
     overturn = Overturn {
       party,
@@ -50,16 +55,38 @@ fn play_old_campaign(edit db: OldState) {
       is_secret: false,
     }
 
-    saved.settle(change, :ruled(Ruling {
+    ruling = Ruling {
       is_approved,
       reason: "",
       organizer_id: "gone",
       at: Moment.epoch(),
       at_stake: [overturn],
-    }))
+    }
+
+    saved.history.push(SettledV1 { was: none, change, outcome: :ruled(ruling) })
   }
 
   db.entries.put((1, 3, 1), saved)
+
+  // This secret has been amended once, and is waiting to be amended again.
+  db.entries.put((1, 2, 1), EntryV1 {
+    accepted: plots[1],
+    waiting: asked_for(plots[2]),
+    history: [
+      SettledV1 { was: none, change: asked_for(plots[0]), outcome: :recorded },
+      SettledV1 { was: plots[0], change: asked_for(plots[1]), outcome: :recorded },
+    ],
+  })
+}
+
+const gain = score(10, :tide_guild, 9)
+
+const plots = [
+  secret(200, :reed_clans, 1), secret(200, :reed_clans, 2), secret(200, :reed_clans, 20),
+]
+
+fn asked_for(wanted: Score) -> ChangeV1 {
+  ChangeV1 { score: wanted, author_id: "gone", at: Moment.epoch() }
 }
 
 fn either_build() -> u8 {
@@ -101,5 +128,26 @@ test "a saved session starts closed if its party has played on or a rejection na
     start([])
     scenarios.wait(1s)
     expect closed_sessions(organizer) == [(1, 2)]
+  })
+}
+
+test "a saved entry counts, waits and keeps its history as it did" with scenarios {
+  scenarios.run(either_build, autostart: false, settings: test_settings(), () => {
+    start(["BUILD=old"])
+    scenarios.wait(1s)
+    start(["BUILD=new"])
+    scenarios.wait(1s)
+    organizer = signed_in("admin")
+    expect organizer.send(Server.story.so_far(none)).events.map(it => it.score) == [gain, plots[1]]
+    expect organizer.send(Server.history.rulings()).size == 2
+    records = organizer.send(Server.history.of_session(SessionId { party: 1, number: 2 }))
+    expect records.map(it => (it.was?.as_score(), it.fact?.as_score()))
+      == [(plots[0], plots[1]), (none, plots[0])]
+
+    [waiting] = organizer.send(Server.rulings.waiting()) else panic("one should be waiting")
+    organizer.send(Server.rulings.rule(Seen.of(waiting.petition), true, ""))
+    kill()
+    start([])
+    expect organizer.send(Server.story.so_far(none)).events.map(it => it.score) == [gain, plots[2]]
   })
 }

@@ -55,7 +55,7 @@ def play(client):
             petition, is_approved = waiting[0]["petition"], dice.random() < 0.5
             client.call("rulings/rule", seen=petition, is_approved=is_approved, reason="")
             if not is_approved:
-                del sent[petition["score"]["note"]]
+                del sent[petition["fact"]["score"]["note"]]
     return sent
 
 

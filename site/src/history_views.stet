@@ -34,7 +34,7 @@ pub view RecordList(records: [Record], names_session: Bool) {
         <header>
           <EndingBadge ending={record.ending}/>
           <strong>
-            "{change_name(record.was is not none, record.score is not none)} from {record.author}"
+            "{change_name(record.was is not none, record.fact is not none)} from {record.author}"
           </strong>
           <small class="muted">
             if names_session {
@@ -44,7 +44,7 @@ pub view RecordList(records: [Record], names_session: Bool) {
             <RelativeTime at={record.at} is_past={true}/>
           </small>
         </header>
-        <ChangeText was={record.was} score={record.score}/>
+        <ChangeText was={record.was} fact={record.fact}/>
         if record.ending is :ruled(verdict) { <VerdictText verdict={verdict}/> }
       </li>
     }

@@ -7,7 +7,7 @@ import ../../src/rulings
 import ../../src/session { Session }
 import ../../src/sessions { ListedSession }
 import ./entry_forms { AmendEntryDialog, NewEntryForm }
-import ./petition_views { Stakes }
+import ./petition_views { FactText, Stakes }
 import ./score_views { ScoreText }
 
 pub view Ledger(listed: ListedSession, may_amend: Bool) {
@@ -76,7 +76,7 @@ view WaitingChange(petition: Petition, note: Str, may_withdraw: Bool) {
   <div class="stakes">
     <header class="row">
       <strong>
-        match (petition.was, petition.score) {
+        match (petition.was, petition.fact) {
           (none, _) => "This doesn't count yet. It's waiting for a ruling."
           (_, some(_)) => "This amendment is waiting for a ruling."
           (_, none) => "Striking this is waiting for a ruling."
@@ -92,8 +92,8 @@ view WaitingChange(petition: Petition, note: Str, may_withdraw: Bool) {
         </button>
       }
     </header>
-    if petition.was is not none and petition.score is some(score) {
-      <ScoreText score={score}></ScoreText>
+    if petition.was is not none and petition.fact is some(fact) {
+      <FactText fact={fact}/>
     }
     <Stakes affected={petition.affected}/>
   </div>

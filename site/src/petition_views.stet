@@ -1,6 +1,6 @@
 // Shows a change to an entry, and the sessions that it would overturn.
 import ../../share/calendar
-import ../../share/standings { Score }
+import ../../src/fact { Fact }
 import ../../src/petitions { AffectedSession }
 import ../../src/session { SessionId }
 import ./score_views { ChangeOfHands, ScoreText, SecretBadge }
@@ -12,13 +12,21 @@ pub table change_name(has_old: Bool, has_new: Bool) -> Str {
 }
 
 // What counted before is crossed out.
-pub view ChangeText(was: Score?, score: Score?) {
+pub view ChangeText(was: Fact?, fact: Fact?) {
   <div class="change">
-    if was is some(old_score) {
-      <del class="uncounted"><ScoreText score={old_score}></ScoreText></del>
-    }
-    if score is some(new_score) { <ScoreText score={new_score}></ScoreText> }
+    if was is some(old_fact) { <del class="uncounted"><FactText fact={old_fact}/></del> }
+    if fact is some(new_fact) { <FactText fact={new_fact}/> }
   </div>
+}
+
+pub view FactText(fact: Fact) {
+  if fact is :score(score) { <ScoreText score={score}></ScoreText> }
+}
+
+// The words by which a button tells one entry from another.
+pub table words_of(fact: Fact) -> Text {
+  :score(score)       => score.note
+  :exposure(exposure) => exposure.account
 }
 
 pub view SessionLink(id: SessionId, party: Str, title: Str) {

@@ -7,7 +7,7 @@ import ../../src/history
 import ../../src/rulings { ListedPetition }
 import ./history_views { RecordList }
 import ./layout { Field, Shell }
-import ./petition_views { ChangeText, SessionLink, Stakes, change_name }
+import ./petition_views { ChangeText, SessionLink, Stakes, change_name, words_of }
 
 view RulingsScreen() at "/rulings" in Shell {
   live me = await Server.account.me()
@@ -37,12 +37,12 @@ view RulingsScreen() at "/rulings" in Shell {
 view PetitionCard(listed: ListedPetition, may_rule: Bool) {
   live petition = listed.petition
   live decision = calls.deciding_on(@petition)
-  live note = (@petition.score else @petition.was)?.note else ""
+  live note = (@petition.fact else @petition.was).map(words_of) else ""
 
   <div class="card stack petition">
     <header>
       <h2>
-        "{change_name(@petition.was is not none, @petition.score is not none)} from {listed.author}"
+        "{change_name(@petition.was is not none, @petition.fact is not none)} from {listed.author}"
       </h2>
       <small class="muted">
         <SessionLink id={@petition.id.session} party={listed.party} title={listed.session}/>
@@ -50,7 +50,7 @@ view PetitionCard(listed: ListedPetition, may_rule: Bool) {
         <RelativeTime at={listed.at} is_past={true}/>
       </small>
     </header>
-    <ChangeText was={@petition.was} score={@petition.score}/>
+    <ChangeText was={@petition.was} fact={@petition.fact}/>
     <div class="stakes"><Stakes affected={@petition.affected}/></div>
     if may_rule {
       // A ruling can't be taken back, so Enter in the reason mustn't make one.

@@ -18,7 +18,9 @@ fn months_of(journals: [Journal]) -> List<Day> {
 fn rows_of(sessions: [ListedSession]) -> List<List<ListedSession>> {
   var rows: List<List<ListedSession>> = [[]]
   for listed in sessions {
-    free = rows.find_where(row => (row.last().map(drawn_until) else 0) <= listed.session.first_day)
+    free = rows.find_where(
+      row => row.is_empty() or drawn_until(row[row.size - 1]) <= listed.session.first_day
+    )
     if free is some(i) { rows[i].push(listed) } else { rows.push([listed]) }
   }
 
@@ -72,7 +74,9 @@ view Lane(journal: Journal, start: Day, day_count: F64) {
           if i == 0 and not row.is_empty() {
             <hr style.width="{100.0 * F64(journal.today + 1 - start) / day_count}%"/>
           }
-          for listed in row { <SessionBar listed={listed} start={start} day_count={day_count}/> }
+          for listed in row {
+            <SessionBar listed={listed} start={start} day_count={day_count}/>
+          }
         </div>
       }
     </div>
