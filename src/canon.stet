@@ -19,11 +19,8 @@ pub data Overturn {
 
 pub fn Overturn.session_id(self) -> SessionId { SessionId { party: @party, number: @session } }
 
-pub fn public(scores: [Score]) -> List<Score> {
-  claim result == scores.filter(score => score.is_secret == false)
-
-  scores.filter(score => not score.is_secret)
-}
+// The scores that count, as they really are and as players come to know them.
+pub data Board { truth: List<Score>, known: List<Score> }
 
 spec fn keeps_holder(before: [Score], after: [Score], session: Session, place: Place) -> Bool {
   every day: Day {
@@ -33,20 +30,20 @@ spec fn keeps_holder(before: [Score], after: [Score], session: Session, place: P
   }
 }
 
-// Whether a session still stands as it was played.
+// Whether a session still stands as it was played, going by one side of the board.
 pub spec fn stands(before: [Score], after: [Score], session: Session) -> Bool {
   if max(before.size, after.size) > Size.max_items() { return true }  // No real list is so long.
-  every place in session.places {
-    keeps_holder(before, after, session, place)
-      and keeps_holder(public(before), public(after), session, place)
-  }
+  every place in session.places { keeps_holder(before, after, session, place) }
 }
 
-// Whether a place has the same holder on a day, both in truth and as players knew.
+spec fn Board.keeps(self, before: Board, session: Session) -> Bool {
+  stands(before.truth, @truth, session) and stands(before.known, @known, session)
+}
+
+// Whether a place has the same holder on a day.
 pub spec fn is_held_alike(before: [Score], after: [Score], place: Place, day: Day) -> Bool {
   if max(before.size, after.size) > Size.max_items() { return true }
   holder(before, place, day) == holder(after, place, day)
-    and holder(public(before), place, day) == holder(public(after), place, day)
 }
 
 pub spec fn names(overturns: [Overturn], id: SessionId) -> Bool {
@@ -59,12 +56,8 @@ pub spec fn Overturn.is_true_of(self, before: [Score], after: [Score], session: 
     and session.places.has(@place)
     and session.first_day <= @day <= session.last_day
     and @was != @becomes
-    and if @is_secret {
-      @was == holder(before, @place, @day) and @becomes == holder(after, @place, @day)
-    } else {
-      @was == holder(public(before), @place, @day)
-        and @becomes == holder(public(after), @place, @day)
-    }
+    and @was == holder(before, @place, @day)
+    and @becomes == holder(after, @place, @day)
 }
 
 // The sessions that an entry in an open one can't overturn without a ruling. Its own is still being
@@ -99,15 +92,11 @@ pub fn protected_from_open(
   })
 }
 
-// What going from the scores `before` to those `after` would overturn in these sessions.
-pub fn overturned(
-  before: [Score],
-  after: [Score],
-  sessions: [(SessionId, Session)],
-) -> List<Overturn> {
-  claim result.is_empty() == every item in sessions { stands(before, after, item.1) }
+// What going from the board `before` to the one `after` would overturn in these sessions.
+pub fn overturned(before: Board, after: Board, sessions: [(SessionId, Session)]) -> List<Overturn> {
+  claim result.is_empty() == every item in sessions { after.keeps(before, item.1) }
   claim every item in sessions {
-    stands(before, after, item.1)
+    after.keeps(before, item.1)
       or result.any(it => it.party == item.0.party and it.session == item.0.number)
   }
 
@@ -115,19 +104,22 @@ pub fn overturned(
     any item in sessions {
       it.party == item.0.party
         and it.session == item.0.number
-        and it.is_true_of(before, after, item.1)
+        and if it.is_secret {
+          it.is_true_of(before.truth, after.truth, item.1)
+        } else {
+          it.is_true_of(before.known, after.known, item.1)
+        }
     }
   }
 
-  (known_before, known_after) = (public(before), public(after))
-  changed = changed_scores(before, after) + changed_scores(known_before, known_after)
+  changed = changed_scores(before.truth, after.truth) + changed_scores(before.known, after.known)
   var found = List<Overturn>()
   for (id, session) in sessions {
     for place in session.places {
       if not reaches(changed, place, session.last_day) { continue }
-      known = first_overturn(known_before, known_after, id, session, place)
+      known = first_overturn(before.known, after.known, id, session, place)
       if known is some(overturn) { found.push(overturn) }
-      truth = first_overturn(before, after, id, session, place)
+      truth = first_overturn(before.truth, after.truth, id, session, place)
       if truth is some(overturn) and truth != known {
         found.push(Overturn { ..overturn, is_secret: true })
       }
@@ -292,7 +284,6 @@ pub proof fn same_past_gives_same_holder(a: [Score], b: [Score], place: Place, d
   if max(a.size, b.size) > Size.max_items() { return }
   prove every faction: Faction {
     influence(a, place, faction, day) == influence(b, place, faction, day)
-      and influence(public(a), place, faction, day) == influence(public(b), place, faction, day)
   } by {
     only_the_past_counts(a, place, faction, day)
     only_the_past_counts(b, place, faction, day)
@@ -304,6 +295,4 @@ proof fn only_the_past_counts(scores: [Score], place: Place, faction: Faction, d
 
   spec past = scores.filter(it => it.day <= day)
   claim influence(scores, place, faction, day) == influence(past, place, faction, day)
-  claim influence(public(scores), place, faction, day)
-    == influence(public(past), place, faction, day)
 }

@@ -5,8 +5,13 @@ const feast = SessionId { party: 2, number: 1 }
 
 // What would be overturned in a session that was played at the harbor on days 210 to 212.
 fn at_midwinter(before: [Score], after: [Score]) -> List<(Day, Faction?, Faction?, Bool)> {
-  found = overturned(before, after, [(feast, session_on("The feast", 210, 212))])
+  found =
+    overturned(board_of(before), board_of(after), [(feast, session_on("The feast", 210, 212))])
   found.map(it => (it.day, it.was, it.becomes, it.is_secret))
+}
+
+fn board_of(scores: [Score]) -> Board {
+  Board { truth: scores, known: scores.filter(it => not it.is_secret) }
 }
 
 test "an earlier gain overturns a session only if it changes who held one of its places" {

@@ -157,7 +157,7 @@ pub fn State.change_entry(edit self, tx: Tx, id: EntryId, fact: Fact?) {
 
 pub fn State.withdraw(edit self, tx: Tx, id: EntryId) {
   claim every key: (Int, Int, Int) { @counted(key) == old @counted(key) }
-  claim @scores() == old @scores()
+  claim @scores_match(old self)
   claim if succeeds { @entries.row(id.key())?.waiting is none }
   claim succeeds
     == (old @may_amend(tx.user_id, tx.role, id.session.party)
@@ -181,7 +181,7 @@ pub fn State.rule_on(edit self, tx: Tx, id: EntryId, is_approved: Bool, reason: 
 
   claim succeeds == (tx.role >= 5 and old @entries.row(id.key())?.waiting is not none)
   claim if succeeds { @entries.row(id.key())?.waiting is none }
-  claim if not is_approved { @scores() == old @scores() }
+  claim if not is_approved { @scores_match(old self) }
   claim if succeeds and old @entries.row(id.key())?.waiting is some(change) {
     every other: SessionId {
       @has_closed(other)

@@ -18,7 +18,7 @@ pub proof fn a_closed_session_stands(steps: [State], id: SessionId, place: Place
   }
 
   claim steps[steps.size - 1].has_settled(id, place, day)
-  claim canon.is_held_alike(steps[0].scores(), steps[steps.size - 1].scores(), place, day)
+  claim steps[steps.size - 1].is_held_alike(steps[0], place, day)
 
   if steps.size > 1 {
     a_closed_session_stands(steps[..steps.size - 1], id, place, day)
@@ -30,14 +30,13 @@ proof fn settled_days_are_kept(before: State, after: State) {
   require before.entries_fit_sessions(), after.keeps_what_was_played(before)
   claim every id: SessionId, place: Place, day: Day {
     if before.has_settled(id, place, day) {
-      canon.is_held_alike(before.scores(), after.scores(), place, day)
-        or after.may_unsettle(before, id, day)
+      after.is_held_alike(before, place, day) or after.may_unsettle(before, id, day)
     }
   }
 
   prove every id: SessionId, place: Place, day: Day {
     if before.has_settled(id, place, day) and not after.may_unsettle(before, id, day) {
-      canon.is_held_alike(before.scores(), after.scores(), place, day)
+      after.is_held_alike(before, place, day)
     }
   } by {
     if before.has_settled(id, place, day) and not after.may_unsettle(before, id, day) {
@@ -49,10 +48,9 @@ proof fn settled_days_are_kept(before: State, after: State) {
 proof fn settled_day_is_kept(before: State, after: State, id: SessionId, place: Place, day: Day) {
   require before.entries_fit_sessions(), after.keeps_what_was_played(before)
   require before.has_settled(id, place, day), not after.may_unsettle(before, id, day)
-  claim canon.is_held_alike(before.scores(), after.scores(), place, day)
+  claim after.is_held_alike(before, place, day)
 
-  if before.recorded(id) is some(played)
-      and not canon.stands(before.scores(), after.scores(), played) {
+  if before.recorded(id) is some(played) and not after.keeps(before, played) {
     prove every key: (Int, Int, Int) {
       until(before.counted(key), day) == until(after.counted(key), day)
     } by {
@@ -70,7 +68,7 @@ spec fn until(counts: Fact?, day: Day) -> Fact? {
 
 proof fn later_scores_change_no_holder(a: State, b: State, place: Place, day: Day) {
   require every key: (Int, Int, Int) { until(a.counted(key), day) == until(b.counted(key), day) }
-  claim canon.is_held_alike(a.scores(), b.scores(), place, day)
+  claim b.is_held_alike(a, place, day)
 
   row_lemmas.same_picks(
     a.entries.entries(),
@@ -94,7 +92,7 @@ proof fn later_scores_change_no_holder(a: State, b: State, place: Place, day: Da
 
 proof fn same_counts_give_same_scores(a: State, b: State) {
   require every key: (Int, Int, Int) { a.counted(key) == b.counted(key) }
-  claim a.scores() == b.scores()
+  claim a.scores_match(b)
 
   row_lemmas.same_picks(a.entries.entries(), b.entries.entries(), row => score_in(row.1.accepted))
 }
@@ -108,34 +106,10 @@ pub proof fn same_sessions_are_known(a: State, b: State, party: Int) {
 }
 
 proof fn same_lines_are_known(a: State, b: State, party: Int) {
-  require identical(a.sessions, b.sessions)
-  require every key: (Int, Int, Int) { a.known_as(key, party) == b.known_as(key, party) }
+  require every key: (Int, Int, Int) { a.line_known(key, party) == b.line_known(key, party) }
   claim a.lines_known(party) == b.lines_known(party)
 
-  row_lemmas.same_picks(a.entries.entries(), b.entries.entries(), row => a.line_known(row, party))
-  row_lemmas.pick_then_filter(
-    a.entries.entries(),
-    row => line_of(row),
-    line => a.may_know(party, line.score),
-    row => a.line_known(row, party),
-  )
-  row_lemmas.pick_then_filter(
-    b.entries.entries(),
-    row => line_of(row),
-    line => b.may_know(party, line.score),
-    row => a.line_known(row, party),
-  )
-}
-
-// What a party's players may know of an entry.
-spec fn State.known_as(self, key: (Int, Int, Int), party: Int) -> Score? {
-  score = try score_in(@counted(key))
-  if @may_know(party, score) { score } else { none }
-}
-
-spec fn State.line_known(self, row: ((Int, Int, Int), Entry), party: Int) -> Line? {
-  line = try line_of(row)
-  if @may_know(party, line.score) { line } else { none }
+  row_lemmas.same_picks(a.entries.entries(), b.entries.entries(), row => a.line_known(row.0, party))
 }
 
 // This keeps `looks_like` from asking for too much: an entry can change in any way at all, as long

@@ -38,6 +38,52 @@ pub spec fn State.has_taken(self, before: State, id: EntryId, asked: Fact?) -> B
   }
 }
 
+// ## Exposures
+
+// The exposure that this entry counts as, if it has effect on the entry `secret`.
+spec fn State.exposure_of(self, secret: (Int, Int, Int), counts: Fact?) -> Exposure? {
+  if counts is some(:exposure(exposure))
+      and exposure.secret.key() == secret
+      and score_in(@counted(secret)) is some(score)
+      and score.is_secret
+      and score.day <= exposure.day {
+    exposure
+  } else {
+    none
+  }
+}
+
+// Each exposure that has effect on an entry, once.
+spec fn State.tellings(self, secret: (Int, Int, Int)) -> [Telling] {
+  @entries.entries().filter_map(row => @telling_of(row, secret))
+}
+
+spec fn State.telling_of(self, row: ((Int, Int, Int), Entry), secret: (Int, Int, Int)) -> Telling? {
+  Exposure { day, account, .. } = try @exposure_of(secret, row.1.accepted)
+  Telling { session: SessionId { party: row.0.0, number: row.0.1 }, day, account }
+}
+
+// What an entry adds to the standings as players know them. A secret counts from its earliest
+// exposure.
+spec fn State.as_known(self, key: (Int, Int, Int)) -> Score? {
+  score = try score_in(@counted(key))
+  if not score.is_secret { return score }
+  Score { ..score, day: try @tellings(key).map(it => it.day).min(), is_secret: false }
+}
+
+// Each score that players come to know, once.
+pub spec fn State.known_scores(self) -> [Score] {
+  @entries.entries().filter_map(row => @as_known(row.0))
+}
+
+spec fn State.has_board(self, board: Board) -> Bool {
+  board.truth == @scores() and board.known == @known_scores()
+}
+
+pub spec fn State.scores_match(self, other: State) -> Bool {
+  @scores() == other.scores() and @known_scores() == other.known_scores()
+}
+
 // ## What a reader may know
 // `party` is the one through whose players' eyes they look, or none if they see everything.
 
@@ -59,20 +105,24 @@ pub spec fn State.is_date_of(self, party: Int, day: Day) -> Bool {
   }
 }
 
-spec fn State.may_know(self, party: Int?, score: Score) -> Bool {
-  if party is some(own) { not score.is_secret and @has_played_to(own, score.day) }
-}
-
 // Each accepted entry that the reader may know, once.
 pub spec fn State.lines_known(self, party: Int?) -> [Line] {
-  @lines().filter(line => @may_know(party, line.score))
+  own = party else return @lines()
+  @entries.entries().filter_map(row => @line_known(row.0, own))
 }
 
-spec fn State.lines(self) -> [Line] { @entries.entries().filter_map(row => line_of(row)) }
+spec fn State.lines(self) -> [Line] { @entries.entries().filter_map(row => @line_of(row.0)) }
 
-spec fn line_of(row: ((Int, Int, Int), Entry)) -> Line? {
-  score = try score_in(row.1.accepted)
-  Line { session: SessionId { party: row.0.0, number: row.0.1 }, score }
+spec fn State.line_of(self, key: (Int, Int, Int)) -> Line? {
+  score = try score_in(@counted(key))
+  session = SessionId { party: key.0, number: key.1 }
+  Line { session, score, happened_on: score.day, tellings: @tellings(key) }
+}
+
+spec fn State.line_known(self, key: (Int, Int, Int), party: Int) -> Line? {
+  (line, score) = (try @line_of(key), try @as_known(key))
+  if not @has_played_to(party, score.day) { return none }
+  Line { ..line, score, tellings: line.tellings.filter(it => @has_played_to(party, it.day)) }
 }
 
 // Each of a party's sessions, once.
@@ -112,11 +162,23 @@ pub spec fn State.records_as(self, before: State, id: SessionId, session: Sessio
   }
 }
 
+// Whether a session stands as it was played, both in truth and as players knew.
+spec fn State.keeps(self, before: State, played: Session) -> Bool {
+  canon.stands(before.scores(), @scores(), played)
+    and canon.stands(before.known_scores(), @known_scores(), played)
+}
+
+// The same, for one place on one day.
+spec fn State.is_held_alike(self, before: State, place: Place, day: Day) -> Bool {
+  canon.is_held_alike(before.scores(), @scores(), place, day)
+    and canon.is_held_alike(before.known_scores(), @known_scores(), place, day)
+}
+
 // Each session that had been played still stands, unless whatever has changed may overturn it.
 spec fn State.keeps_what_was_played(self, before: State) -> Bool {
   every id: SessionId {
     if before.sessions.row(id.key()) is some(played) {
-      canon.stands(before.scores(), @scores(), played) or every changed: EntryId {
+      @keeps(before, played) or every changed: EntryId {
         @counted(changed.key()) == before.counted(changed.key())
           or @may_overturn(before, changed, id)
       }
@@ -152,7 +214,7 @@ pub spec fn State.upsets(self, before: State, changed: EntryId, id: SessionId) -
   before.recorded(changed.session) is not none
     and before.recorded(id) is some(played)
     and not before.is_open_to(id, changed.session)
-    and not canon.stands(before.scores(), @scores(), played)
+    and not @keeps(before, played)
 }
 
 // ## Closed sessions
@@ -202,8 +264,7 @@ spec fn State.keeps_what_was_settled(self, before: State) -> Bool {
   every id: SessionId, place: Place, day: Day {
     if before.has_settled(id, place, day) {
       (@has_settled(id, place, day) or not @has_closed(id))
-        and (canon.is_held_alike(before.scores(), @scores(), place, day)
-          or @may_unsettle(before, id, day))
+        and (@is_held_alike(before, place, day) or @may_unsettle(before, id, day))
     }
   }
 }

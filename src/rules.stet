@@ -157,5 +157,5 @@ fn new_outcome(was: Entry?, now: Entry?) -> Outcome? {
 
 fn State.keeps_canon(self, before: State, id: SessionId) -> Bool {
   protected = before.protected_from(id)
-  canon.overturned(before.accepted_scores(), @accepted_scores(), protected).is_empty()
+  canon.overturned(before.board(), @board(), protected).is_empty()
 }

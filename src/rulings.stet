@@ -53,7 +53,7 @@ export mutation rule(
     }
   }
 
-  claim if not is_approved { db.scores() == old db.scores() }
+  claim if not is_approved { db.scores_match(old db) }
 
   // A rejection closes just the sessions that were named, and an approval closes none.
   claim if succeeds {

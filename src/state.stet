@@ -19,11 +19,11 @@ import ../share/roles { Role }
 import ../share/standings { Score }
 import ../share/world { Place }
 import ./canon
-import ./canon { Overturn }
+import ./canon { Board, Overturn }
 import ./entry { Change, Entry, EntryId, Outcome, Reason, Ruling }
-import ./fact { Fact }
+import ./fact { Exposure, Fact }
 import ./knowledge
-import ./knowledge { Line }
+import ./knowledge { Line, Telling }
 import ./row_lemmas
 import ./session { Closing, Reopening, Session, SessionId }
 
@@ -135,13 +135,20 @@ fn State.day_left_out(self, id: SessionId, session: Session) -> Day? {
 
 // All that counts toward the standings.
 fn State.accepted_lines(self) -> List<Line> {
-  claim result.map(line => line.score) == @scores()
   claim result == @lines()
 
-  @entries.all().to_list().filter_map(((key, saved)) => Line {
-    session: EntryId(key).session,
-    score: try saved.accepted?.as_score(),
+  rows = @entries.all().to_list()
+  exposures = exposures_among(rows)
+  rows.filter_map(((key, saved)) => {
+    (id, score) = (EntryId(key), try saved.accepted?.as_score())
+    tellings = knowledge.tellings(exposures, id, score)
+    Line { session: id.session, score, happened_on: score.day, tellings }
   })
+}
+
+// Those that count, even if they're idle.
+fn exposures_among(rows: [((Int, Int, Int), Entry)]) -> List<(SessionId, Exposure)> {
+  rows.filter_map(((key, saved)) => (EntryId(key).session, try saved.accepted?.as_exposure()))
 }
 
 // What would be overturned if an entry counted as `fact`, or with none, didn't count.
@@ -157,7 +164,11 @@ fn State.overturned_by(self, id: EntryId, fact: Fact?) -> List<Overturn> {
     if after.counts_as(self, id, fact) {
       every it in result {
         @sessions.row((it.party, it.session)) is some(played)
-          and it.is_true_of(@scores(), after.scores(), played)
+          and if it.is_secret {
+            it.is_true_of(@scores(), after.scores(), played)
+          } else {
+            it.is_true_of(@known_scores(), after.known_scores(), played)
+          }
       }
     }
   }
@@ -165,12 +176,12 @@ fn State.overturned_by(self, id: EntryId, fact: Fact?) -> List<Overturn> {
   claim every it in result { @recorded(it.session_id()) is not none }
 
   if not @sessions.has(id.session.key()) { return [] }
-  canon.overturned(@accepted_scores(), @scores_if(id, fact), @protected_from(id.session))
+  canon.overturned(@board(), @board_if(id, fact), @protected_from(id.session))
 }
 
-fn State.scores_if(self, id: EntryId, fact: Fact?) -> List<Score> {
+fn State.board_if(self, id: EntryId, fact: Fact?) -> Board {
   claim every after: State {
-    if after.counts_as(self, id, fact) { result == after.scores() }
+    if after.counts_as(self, id, fact) { after.has_board(result) }
   }
 
   var supposed = copy self
@@ -178,18 +189,19 @@ fn State.scores_if(self, id: EntryId, fact: Fact?) -> List<Score> {
   // allow(lost-edit): it's a dry run.
   supposed.entries.put(id.key(), Entry { accepted: fact })
   prove every after: State {
-    if after.counts_as(self, id, fact) { supposed.scores() == after.scores() }
+    if after.counts_as(self, id, fact) { supposed.scores_match(after) }
   } by {
     same_counts_give_same_scores(supposed, after)
   }
 
-  supposed.accepted_scores()
+  supposed.board()
 }
 
-fn State.accepted_scores(self) -> List<Score> {
-  claim result == @scores()
+fn State.board(self) -> Board {
+  claim @has_board(result)
 
-  @entries.all().values().filter_map(saved => saved.accepted?.as_score())
+  lines = @accepted_lines()
+  Board { truth: lines.map(line => line.score), known: lines.filter_map(line => line.as_known()) }
 }
 
 fn State.protected_from(self, own_id: SessionId) -> List<(SessionId, Session)> {

@@ -1,7 +1,7 @@
 // These tests break each rule in `State.rules` on purpose. The mutations never do, so nothing else
 // would notice if a rule were weakened or removed.
 
-import ../share/standings { score }
+import ../share/standings { EarlyDay, score, secret }
 import ./campaign { session_on }
 
 const autumn = (1, 1)
@@ -29,9 +29,17 @@ fn sample_state() -> State {
 
 // Changes an entry without any of the mutations' checks.
 fn record(edit db: State, key: (Int, Int, Int), changed: Score?) {
+  record_fact(edit db, key, changed.map(it => Fact.score(it)))
+}
+
+fn record_fact(edit db: State, key: (Int, Int, Int), fact: Fact?) {
   var saved = db.entries.get(key) else Entry {}
-  saved.settle(asked_for(changed), :recorded)
+  saved.settle(Change { fact, author_id: "ann", at: Moment.epoch() }, :recorded)
   db.entries.put(key, saved)
+}
+
+fn exposure(key: (Int, Int, Int), day: Day) -> Fact {
+  :exposure(Exposure { secret: EntryId(key), day, account: "It came out" })
 }
 
 fn asked_for(changed: Score?) -> Change {
@@ -177,4 +185,36 @@ test "nothing that's been played is overturned without a ruling" {
     record(edit db, second_entry, half)
     record(edit db, (1, 1, 4), half)
   })
+}
+
+test "nor as players knew it, by an exposure" {
+  plot = secret(151, :gull_runners, 7)
+  var before = sample_state()
+  before.sessions.put(autumn, session_on("Autumn", 150, 213))
+  record(edit before, second_entry, plot)
+  for (exposed_on, is_kept) in [(Day(155), false), (212, false), (213, true)] {
+    var after = copy before
+    var tx = saved_state.fake_tx("ann", Moment.epoch(), 1)
+    record_fact(edit after, (1, 1, 4), exposure(second_entry, exposed_on))
+    saved_state.run_rules(before, after, edit tx)
+    expect (tx.broken_rule is none) == is_kept
+  }
+}
+
+test "for players, a secret counts once, from the earliest exposure that has effect" (
+  days: List<EarlyDay>,
+  happened_on: EarlyDay,
+) {
+  var db = State {}
+  hidden = secret(happened_on, :gull_runners, 9)
+  record(edit db, first_entry, hidden)
+  for number, day in days {
+    record_fact(edit db, (2, 1, number), exposure(first_entry, day))
+  }
+
+  expect db.board().truth == [hidden]
+  expect db.board().known == match days.filter(day => day >= happened_on).min() {
+    some(day) => [Score { ..hidden, day, is_secret: false }]
+    none => []
+  }
 }
