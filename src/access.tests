@@ -8,6 +8,7 @@ import ../share/world { Place }
 import ./account { joined, signed_in }
 import ./campaign { session_on }
 import ./closings
+import ./fact { Account }
 import ./main { play }
 import ./parties { Details }
 import ./people { invited }
@@ -15,6 +16,8 @@ import ./session { Session, SessionId, Title }
 import ./state { PartyName }
 import ./seats
 import ./entries
+import ./entry { EntryId }
+import ./exposures
 import ./sessions { ListedSession }
 import ./rulings
 
@@ -102,6 +105,7 @@ fn party_of(name: Str, subject: Str) -> Customer {
     staff_only: [
       "/_calls/closings/*",
       "/_calls/entries/*",
+      "/_calls/exposures/*",
       "/_calls/history/*",
       "/_calls/people/*",
       "/_calls/parties/*",
@@ -142,6 +146,8 @@ fn play_two_sessions(subject: Str, party: Int, game_master: TestClient, organize
   game_master.send(Server.entries.strike(Seen.of(listed[1])))
   _ = game_master.send(Server.entries.enter_again(listed[1].id, Edit.of(small, small)))
 
+  expose_and_strike(subject, game_master, later, listed[0].id)
+
   // Each of these would overturn both sessions. The last is left waiting.
   for _ in 0..3 {
     game_master.send(Server.entries.add(first, Score { ..small, points: 9 }))
@@ -158,6 +164,22 @@ fn play_two_sessions(subject: Str, party: Int, game_master: TestClient, organize
   }
 }
 
+// An exposure that counts is news for every party, so this leaves it struck.
+fn expose_and_strike(subject: Str, game_master: TestClient, session: SessionId, hidden: EntryId) {
+  told = exposures.Details { day: 30, account: Account.of("How {subject} heard") else never }
+  (id, retold) = (EntryId { session, number: 1 }, exposures.Details { ..told, account: "Retold" })
+  game_master.send(Server.exposures.add(session, hidden, told))
+  _ = game_master.send(Server.exposures.amend(id, Edit.of(told, retold)))
+  strike_exposure(game_master, session)
+  _ = game_master.send(Server.exposures.enter_again(id, Edit.of(retold, told)))
+  strike_exposure(game_master, session)
+}
+
+fn strike_exposure(game_master: TestClient, session: SessionId) {
+  listed = game_master.send(Server.exposures.of_session(session))
+  game_master.send(Server.exposures.strike(Seen.of(listed[0])))
+}
+
 // The search replays the set-up's requests, and one that's out of date is refused. Undoing a change
 // makes its request current again.
 fn change_and_undo(game_master: TestClient) {
@@ -165,6 +187,11 @@ fn change_and_undo(game_master: TestClient) {
   ListedSession { id, session } = journal.sessions[0]
   [amended, twin, ..] = game_master.send(Server.entries.of_session(id)) else never
   _ = game_master.send(Server.entries.amend(amended.id, Edit.of(amended.score, twin.score)))
+
+  struck = copy game_master.send(Server.exposures.of_session(journal.sessions[1].id))[0]
+  _ = game_master.send(
+    Server.exposures.enter_again(struck.id, Edit.of(struck.details, struck.details))
+  )
 
   retold = Session { ..session, recap: "Retold" }
   _ = game_master.send(Server.sessions.amend(id, Edit.of(session, retold)))

@@ -28,7 +28,7 @@ pub fn cast() -> Cast {
   Cast { organizer, ann, bo, pia, quin }
 }
 
-fn set_up_party(
+pub fn set_up_party(
   organizer: TestClient,
   id: Int,
   name: state.PartyName,

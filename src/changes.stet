@@ -36,9 +36,9 @@ pub fn State.amend_session(edit self, tx: Tx, id: SessionId, session: Session) {
   saved = @own_session(tx, id)
   if not session.has_days_of(saved) { @check_open(id, "change its days") }
   if not session.has_places_of(saved) { @check_open(id, "untick a place") }
-  if @day_left_out(id, session) is some(day) {
+  if @fact_left_out(id, session) is some(fact) {
     fail calls.invalid(
-      "This session has an entry on {calendar.date(day)}. Move or strike that first."
+      "This session has an {fact.noun()} on {calendar.date(fact.day())}. Move or strike that first."
     )
   }
 
@@ -57,7 +57,11 @@ pub fn State.remove_session(edit self, tx: Tx, id: SessionId) {
 }
 
 fn State.reason_to_keep(self, id: SessionId) -> Str? {
-  if @entries.count_under(id.key()) > 0 { return "This session has entries" }
+  if @entries.count_under(id.key()) > 0 {
+    has_scores = @entries_of(id).any(((_, saved)) => saved.wording() is :score(_))
+    return if has_scores { "This session has entries" } else { "This session has exposures" }
+  }
+
   if @entries.count_by(it => it.at_stake, id.key()) > 0 { return "A ruling names this session" }
   none
 }
@@ -131,7 +135,11 @@ pub fn State.change_entry(edit self, tx: Tx, id: EntryId, fact: Fact?) {
     == (old @may_amend(tx.user_id, tx.role, id.session.party)
       and old @sessions.row(id.session.key()) is some(own)
       and (if fact is some(asked) { own.first_day <= asked.day() <= own.last_day })
-      and old @entries.row(id.key())?.waiting is none)
+      and old @entries.row(id.key())?.waiting is none
+      and (if fact is some(asked) and old @entries.row(id.key()) is some(was) {
+        was.may_become(asked)
+      })
+      and (if fact is some(:exposure(exposure)) { old @would_have_effect(exposure) }))
 
   session = @own_session(tx, id.session)
   if fact is some(asked) and not session.covers(asked.day()) {
@@ -141,7 +149,18 @@ pub fn State.change_entry(edit self, tx: Tx, id: EntryId, fact: Fact?) {
 
   var saved = @entries.get(id.key()) else Entry {}
   if saved.waiting is not none {
-    fail calls.invalid("This entry is waiting for a ruling. Withdraw that change first.")
+    fail calls.invalid(
+      "This {saved.wording().noun()} is waiting for a ruling. Withdraw that change first."
+    )
+  }
+
+  if fact is some(asked) and not saved.may_become(asked) {
+    fail calls.invalid("An amendment can't change what this is about. Add another instead.")
+  }
+
+  if fact is some(:exposure(exposure))
+      and exposure.why_idle(@entries.get(exposure.secret.key())?.accepted) is some(reason) {
+    fail calls.invalid("That can't be exposed, since {reason}.")
   }
 
   if fact == saved.accepted { return }

@@ -23,7 +23,7 @@ fn score_of(fact: Fact) -> Score {
   fact.as_score() else fail calls.not_found("There's no such entry.")
 }
 
-fn status_of(saved: Entry) -> Status {
+pub fn status_of(saved: Entry) -> Status {
   if saved.accepted is not none { return :accepted }
   if saved.waiting is not none { return :waiting }
   match saved.history.last()?.outcome {
@@ -35,8 +35,8 @@ fn status_of(saved: Entry) -> Status {
 
 // In the order of the story.
 export query of_session(staff: Staff, db: State, session: SessionId) -> List<ListedEntry> {
-  rows = db.entries_in(staff, session).map(((id, saved)) => listed(db, staff, id, saved))
-  rows.sorted_by(it => it.score.day)
+  rows = db.entries_in(staff, session).filter(((_, saved)) => saved.wording() is :score(_))
+  rows.map(((id, saved)) => listed(db, staff, id, saved)).sorted_by(it => it.score.day)
 }
 
 // What an entry would overturn if it were saved as `score`. A new entry has no number yet, and

@@ -1,6 +1,5 @@
 // An entry, and how it changes over its life.
 import server/store
-import ../share/calendar { Day }
 import ./canon { Overturn }
 import ./fact { Fact }
 import ./old_entry
@@ -73,19 +72,25 @@ pub fn Entry.wording(self) -> Fact {
   (step.change.fact else step.was) else panic("only an entry that counts can be struck")
 }
 
+// A score stays a score, and an exposure stays about the secret that it began with.
+pub fn Entry.may_become(self, fact: Fact) -> Bool {
+  first = (@history.first()?.change else @waiting)?.fact else return true
+  first.as_exposure()?.secret == fact.as_exposure()?.secret
+}
+
 // Whether the entry counts, and waits to count, only on days of this session.
 pub spec fn Entry.falls_within(self, session: Session) -> Bool {
   (if @accepted is some(counts) { session.first_day <= counts.day() <= session.last_day })
     and (if @waiting?.fact is some(waits) { session.first_day <= waits.day() <= session.last_day })
 }
 
-// A day that `session` doesn't cover, on which the entry counts or is waiting to.
-pub fn Entry.day_outside(self, session: Session) -> Day? {
+// What the entry counts as, or is waiting to, on a day that `session` doesn't cover.
+pub fn Entry.fact_outside(self, session: Session) -> Fact? {
   // The rules and the code both call this, so only this claim would notice a mistake in it.
   claim (result is none) == @falls_within(session)
 
-  if @accepted is some(fact) and not session.covers(fact.day()) { return fact.day() }
-  if @waiting?.fact is some(fact) and not session.covers(fact.day()) { return fact.day() }
+  if @accepted is some(fact) and not session.covers(fact.day()) { return fact }
+  if @waiting?.fact is some(fact) and not session.covers(fact.day()) { return fact }
   none
 }
 

@@ -4,7 +4,7 @@ import ./account
 import ./entry { Entry, EntryId, Outcome }
 import ./fact { Fact }
 import ./petitions
-import ./petitions { AffectedSession }
+import ./petitions { AffectedSession, Subject }
 import ./session { SessionId }
 import ./state { State }
 
@@ -27,6 +27,7 @@ pub data Record {
   at: Moment,
   was: Fact?,
   fact: Fact?,
+  subject: Subject?,
   ending: Ending,
 }
 
@@ -62,6 +63,7 @@ fn records(db: State, staff: Staff, entries: [(EntryId, Entry)]) -> List<Record>
         at: step.change.at,
         was: step.was,
         fact: step.change.fact,
+        subject: petitions.subject_of_change(db, staff, step.was, step.change.fact),
         ending: ending_of(db, staff, step.outcome),
       })
     }

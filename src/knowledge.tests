@@ -45,7 +45,15 @@ fn is_hidden_after(prepare: concurrent fn(Cast), do_secretly: concurrent fn(Cast
     _ = people.pia.post_call(Server.closings.set_closed(seen, false))
 
     id = EntryId { session: siege, number: 2 }
-    guess = Seen.of(Petition { id, revision: 0, was: none, fact: :score(coup()), affected: [] })
+    guess = Seen.of(Petition {
+      id,
+      revision: 0,
+      was: none,
+      fact: :score(coup()),
+      subject: none,
+      affected: [],
+    })
+
     _ = people.pia.post_call(Server.rulings.withdraw(guess))
     _ = people.pia.post_call(Server.entries.amend(id, Edit.of(plot, plot)))
     _ = people.pia.post_call(Server.entries.enter_again(id, Edit.of(plot, plot)))

@@ -40,17 +40,10 @@ pub spec fn State.has_taken(self, before: State, id: EntryId, asked: Fact?) -> B
 
 // ## Exposures
 
-// The exposure that this entry counts as, if it has effect on the entry `secret`.
-spec fn State.exposure_of(self, secret: (Int, Int, Int), counts: Fact?) -> Exposure? {
-  if counts is some(:exposure(exposure))
-      and exposure.secret.key() == secret
-      and score_in(@counted(secret)) is some(score)
-      and score.is_secret
-      and score.day <= exposure.day {
-    exposure
-  } else {
-    none
-  }
+pub spec fn State.would_have_effect(self, exposure: Exposure) -> Bool {
+  @counted(exposure.secret.key()) is some(:score(score))
+    and score.is_secret
+    and score.day <= exposure.day
 }
 
 // Each exposure that has effect on an entry, once.
@@ -59,8 +52,10 @@ spec fn State.tellings(self, secret: (Int, Int, Int)) -> [Telling] {
 }
 
 spec fn State.telling_of(self, row: ((Int, Int, Int), Entry), secret: (Int, Int, Int)) -> Telling? {
-  Exposure { day, account, .. } = try @exposure_of(secret, row.1.accepted)
-  Telling { session: SessionId { party: row.0.0, number: row.0.1 }, day, account }
+  some(:exposure(exposure)) = row.1.accepted else return none
+  if exposure.secret.key() != secret or not @would_have_effect(exposure) { return none }
+  session = SessionId { party: row.0.0, number: row.0.1 }
+  Telling { session, day: exposure.day, account: exposure.account }
 }
 
 // What an entry adds to the standings as players know them. A secret counts from its earliest

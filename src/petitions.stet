@@ -1,10 +1,11 @@
 // How a change that needs a ruling is put to game masters and the organizer.
 import server/backend { Staff }
 import ../share/calendar { Day }
+import ../share/standings { Score }
 import ../share/world { Faction, Place }
 import ./canon { Overturn }
 import ./entry { Entry, EntryId }
-import ./fact { Fact }
+import ./fact { Exposure, Fact }
 import ./session { SessionId }
 import ./state { State }
 
@@ -12,12 +13,31 @@ pub data Handover { place: Place, day: Day, was: Faction?, becomes: Faction?, is
 
 pub data AffectedSession { key id: SessionId, party: Text, title: Text, handovers: List<Handover> }
 
+// The entry that an exposure is about, as it stands now.
+pub data Subject { id: EntryId, score: Score, party: Text, why_idle: Text? }
+
+pub fn subject_of(db: State, staff: Staff, exposure: Exposure) -> Subject {
+  (id, saved) = (exposure.secret, db.entry(staff, exposure.secret))
+  Subject {
+    id,
+    score: saved.wording().as_score() else panic("only a score can be exposed, and it stays one"),
+    party: db.party(id.session.party).name,
+    why_idle: exposure.why_idle(saved.accepted),
+  }
+}
+
+// This is none unless the change is to an exposure.
+pub fn subject_of_change(db: State, staff: Staff, was: Fact?, fact: Fact?) -> Subject? {
+  subject_of(db, staff, try (fact else was)?.as_exposure())
+}
+
 // All that a ruling depends on. `revision` tells a change from the same one that was sent before.
 pub data Petition {
   key id: EntryId,
   revision: Int,
   was: Fact?,
   fact: Fact?,
+  subject: Subject?,
   affected: List<AffectedSession>,
 }
 
@@ -44,7 +64,8 @@ pub fn petition(db: State, staff: Staff, id: EntryId, saved: Entry) -> Petition?
 
   fact = (try saved.waiting).fact
   affected = affected_sessions(db, staff, db.preview(staff, id, fact))
-  Petition { id, revision: saved.history.size, was: saved.accepted, fact, affected }
+  subject = subject_of_change(db, staff, saved.accepted, fact)
+  Petition { id, revision: saved.history.size, was: saved.accepted, fact, subject, affected }
 }
 
 // In the order of the story.

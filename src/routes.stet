@@ -5,6 +5,7 @@ import ./account
 import ./account_mail
 import ./closings
 import ./entries
+import ./exposures
 import ./history
 import ./parties
 import ./people
@@ -28,6 +29,7 @@ pub fn add(edit router: backend.Router) {
   account.add_routes(edit router)
   closings.add_routes(edit router)
   entries.add_routes(edit router)
+  exposures.add_routes(edit router)
   history.add_routes(edit router)
   parties.add_routes(edit router)
   people.add_routes(edit router)

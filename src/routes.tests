@@ -147,7 +147,7 @@ fn listed(reader: TestClient, id: EntryId) -> ListedEntry {
 // If nothing is waiting, this makes a petition up.
 fn petition(reader: TestClient, id: EntryId) -> Seen<Petition> {
   Seen.of(listed(reader, id).petition
-    else Petition { id, revision: 0, was: none, fact: none, affected: [] })
+    else Petition { id, revision: 0, was: none, fact: none, subject: none, affected: [] })
 }
 
 fn expect_same_replies(people: Cast, expected: Model) {

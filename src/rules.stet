@@ -80,6 +80,17 @@ pub State is saved_state.Stored {
     )
     proved require kept_honest_history
 
+    // A change that was already waiting was tested when it began to.
+    same_subject = entries.all_changes(before.entries, (_, was, now) => {
+      (earlier, changed) = (was else return true, now else return true)
+      asked = if changed.waiting is some(change) { change.fact } else { changed.accepted }
+      earlier.waiting is not none or earlier.may_become(asked else return true)
+    })
+
+    kept_same_subject =
+      tx.keeps_rule("a score stays a score, and an exposure keeps its secret", same_subject)
+    proved require kept_same_subject
+
     // This compares the two boards as they really are, so it also catches several entries that only
     // overturn a session together.
     canon_is_kept = entries.all_changes(before.entries, (key, was, now) => {
@@ -109,13 +120,13 @@ pub State is saved_state.Stored {
   fn invariants(before: State, after: State, edit checks: saved_state.Checks) {
     entries_fit = after.entries.all_changes(before.entries, ((party, number, _), _, changed) => {
       saved = changed else return true
-      after.sessions.get((party, number)) is some(session) and saved.day_outside(session) is none
+      after.sessions.get((party, number)) is some(session) and saved.fact_outside(session) is none
     })
 
     sessions_fit = after.sessions.all_changes(before.sessions, ((party, number), _, changed) => {
       id = SessionId { party, number }
       session = changed else return after.entries_of(id).is_empty()
-      after.day_left_out(id, session) is none
+      after.fact_left_out(id, session) is none
     })
 
     checks.guard_rule(

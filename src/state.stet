@@ -124,13 +124,13 @@ fn State.entries_of(self, session: SessionId) -> List<(EntryId, Entry)> {
   rows.map(((key, saved)) => (EntryId(key), saved))
 }
 
-// The day of one of a session's entries that wouldn't fit if the session became `session`.
-fn State.day_left_out(self, id: SessionId, session: Session) -> Day? {
+// One of a session's entries that wouldn't fit if the session became `session`.
+fn State.fact_left_out(self, id: SessionId, session: Session) -> Fact? {
   claim (result is none) == every number: Int {
     if @entries.row((id.party, id.number, number)) is some(saved) { saved.falls_within(session) }
   }
 
-  @entries_of(id).filter_map(((_, saved)) => saved.day_outside(session)).first()
+  @entries_of(id).filter_map(((_, saved)) => saved.fact_outside(session)).first()
 }
 
 // All that counts toward the standings.

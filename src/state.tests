@@ -61,7 +61,10 @@ table role_of(user_id: Str) -> Role {
 }
 
 fn is_allowed(user_id: Str, make_edit: fn(edit State)) -> Bool {
-  before = sample_state()
+  is_allowed_from(sample_state(), user_id, make_edit)
+}
+
+fn is_allowed_from(before: State, user_id: Str, make_edit: fn(edit State)) -> Bool {
   var after = copy before
   var tx = saved_state.fake_tx(user_id, Moment.epoch(), role_of(user_id).rank())
   make_edit(edit after)
@@ -140,6 +143,19 @@ test "an entry counts as its history says, and that's never rewritten" {
   })
 }
 
+test "a score stays a score, and an exposure keeps its secret" {
+  var before = sample_state()
+  record_fact(edit before, second_entry, exposure(first_entry, 150))
+  if each(true, false) { record_fact(edit before, second_entry, none) }
+  (fact, is_kept) = each(
+    (exposure(first_entry, 151), true),
+    (exposure(waiting_entry, 150), false),
+    (Fact.score(score(150, :tide_guild, 1)), false),
+  )
+
+  expect is_allowed_from(before, "ann", db => record_fact(edit db, second_entry, fact)) == is_kept
+}
+
 test "every entry falls on one of its session's days" {
   expect not is_allowed("ann", db => record(edit db, second_entry, score(156, :tide_guild, 1)))
   expect not is_allowed("ann", db => record(edit db, (1, 2, 1), score(150, :tide_guild, 1)))
@@ -192,13 +208,12 @@ test "nor as players knew it, by an exposure" {
   var before = sample_state()
   before.sessions.put(autumn, session_on("Autumn", 150, 213))
   record(edit before, second_entry, plot)
-  for (exposed_on, is_kept) in [(Day(155), false), (212, false), (213, true)] {
-    var after = copy before
-    var tx = saved_state.fake_tx("ann", Moment.epoch(), 1)
-    record_fact(edit after, (1, 1, 4), exposure(second_entry, exposed_on))
-    saved_state.run_rules(before, after, edit tx)
-    expect (tx.broken_rule is none) == is_kept
-  }
+  day = each(Day(155), Day(212), Day(213))
+  expect is_allowed_from(
+    before,
+    "ann",
+    db => record_fact(edit db, (1, 1, 4), exposure(second_entry, day)),
+  ) == (day == 213)
 }
 
 test "for players, a secret counts once, from the earliest exposure that has effect" (

@@ -1,0 +1,283 @@
+// The ticket's cases for exposing a secret, as the server answers them.
+import server/scenarios { TestClient }
+import ../share/standings { Score, holder, score, secret, standing }
+import ../share/world { Faction }
+import ./campaign { Cast, cast, moths, oars, played, session_on, set_up_party }
+import ./entries { ListedEntry }
+import ./main { play }
+import ./rulings
+import ./session { Session, Title }
+import ./sessions { ListedSession }
+import ./story { Story }
+
+with scenarios
+
+const fenwalkers = 3
+pub const autumn = SessionId { party: oars, number: 1 }
+pub const market = SessionId { party: oars, number: 2 }
+pub const midwinter = SessionId { party: moths, number: 1 }
+pub const ice = SessionId { party: fenwalkers, number: 1 }
+pub const bribe = EntryId { session: autumn, number: 2 }
+
+pub fn embers(date: Int) -> Day { Day(149 + date) }
+pub fn frost(date: Int) -> Day { Day(179 + date) }
+pub fn longnight(date: Int) -> Day { Day(209 + date) }
+
+// Cy runs the Fenwalkers, with whom Rae plays.
+pub data Tables { people: Cast, cy: TestClient, rae: TestClient }
+
+pub fn bribe_is_hidden() -> Tables {
+  people = cast()
+  (cy, rae) = set_up_party(people.organizer, fenwalkers, "Fenwalkers", "cy", "rae")
+  _ = played(people.ann, oars, "Autumn", embers(1), embers(3))
+  people.ann.send(Server.entries.add(autumn, score(embers(1), :tide_guild, 6)))
+  paid = Score { ..secret(embers(2), :gull_runners, 9), note: "The bribe" }
+  people.ann.send(Server.entries.add(autumn, paid))
+  _ = played(people.ann, oars, "Market", embers(10), embers(11))
+  _ = played(people.bo, moths, "Midwinter", longnight(1), longnight(3))
+  _ = cy.send(Server.sessions.add(fenwalkers, in_mirefen("Ice", frost(5), frost(6))))
+  Tables { people, cy, rae }
+}
+
+pub fn bribe_is_exposed() -> Tables {
+  tables = bribe_is_hidden()
+  tables.people.bo.send(Server.exposures.add(midwinter, bribe, on(longnight(2))))
+  tables
+}
+
+pub fn in_mirefen(title: Title, first_day: Day, last_day: Day) -> Session {
+  Session { ..session_on(title, first_day, last_day), places: [:mirefen] }
+}
+
+pub fn on(day: Day) -> Details { Details { day, account: "A clerk talks" } }
+
+fn story_of(who: TestClient) -> Story { who.send(Server.story.so_far(none)) }
+
+fn total(who: TestClient, faction: Faction, day: Day) -> Int {
+  standing(story_of(who).events.map(it => it.score), faction, day)
+}
+
+// The Gull Runners' standing, and who holds the harbor.
+fn harbor(who: TestClient, day: Day) -> (Int, Faction?) {
+  scores = story_of(who).events.map(it => it.score)
+  (standing(scores, :gull_runners, day), holder(scores, :harbor, day))
+}
+
+// Every reply that a player can get about the campaign.
+fn sent_to(player: TestClient) -> (Story, List<sessions.Journal>, List<sessions.SessionPage>) {
+  journals = player.send(Server.sessions.journals())
+  pages = journals[0].sessions.map(it => player.send(Server.sessions.one(it.id)))
+  (story_of(player), journals, pages)
+}
+
+// The sessions that each waiting change names.
+fn named(who: TestClient) -> List<List<Text>> {
+  who.send(Server.rulings.waiting()).map(it => it.petition.affected.map(other => other.title))
+}
+
+fn rule(organizer: TestClient, is_approved: Bool) {
+  seen = Seen.of(organizer.send(Server.rulings.waiting())[0].petition)
+  organizer.send(Server.rulings.rule(seen, is_approved, ""))
+}
+
+pub fn exposure_in(who: TestClient, session: SessionId) -> ListedExposure {
+  copy who.send(Server.exposures.of_session(session))[0]
+}
+
+pub fn entry_of(who: TestClient, id: EntryId) -> ListedEntry {
+  who.send(Server.entries.of_session(id.session)).first_where(it => it.id == id) else never
+}
+
+pub fn amend_entry(who: TestClient, id: EntryId, change: fn(Score) -> Score) {
+  was = entry_of(who, id).score
+  _ = who.send(Server.entries.amend(id, Edit.of(was, change(was))))
+}
+
+test "an exposed secret counts from that day, for the parties that have reached it" {
+  play(() => {
+    Tables { people, rae, .. } = bribe_is_hidden()
+    before = (sent_to(people.pia), sent_to(rae))
+    people.bo.send(Server.exposures.add(midwinter, bribe, on(longnight(2))))
+    expect named(people.bo).is_empty()
+    expect harbor(people.quin, longnight(1)) == (0, :tide_guild)
+    expect harbor(people.quin, longnight(2)) == (9, :gull_runners)
+    expect (sent_to(people.pia), sent_to(rae)) == before
+    expect [1, 2].map(date => total(people.ann, :gull_runners, embers(date))) == [0, 9]
+    expect total(people.ann, :gull_runners, longnight(3)) == 9
+  })
+}
+
+test "a secret that's exposed twice counts once, from the earlier day" {
+  play(() => {
+    Tables { people, cy, rae } = bribe_is_exposed()
+    before = (sent_to(people.pia), sent_to(people.quin), sent_to(rae))
+    cy.send(Server.exposures.add(ice, bribe, on(frost(5))))
+    expect named(cy) == [["Midwinter"]]
+    rule(people.organizer, false)
+    expect (sent_to(people.pia), sent_to(people.quin), sent_to(rae)) == before
+
+    again = Edit.of(on(frost(5)), on(frost(5)))
+    _ = cy.send(Server.exposures.enter_again(exposure_in(cy, ice).id, again))
+    rule(people.organizer, true)
+    for who in [copy rae, copy people.quin] {
+      expect [4, 5].map(date => total(who, :gull_runners, frost(date))) == [0, 9]
+    }
+
+    expect total(people.quin, :gull_runners, longnight(2)) == 9
+    expect sent_to(people.pia) == before.0
+
+    (fenwalkers_know, moths_count) =
+      (sent_to(rae), story_of(people.quin).events.map(it => it.score))
+    people.bo.send(Server.exposures.strike(Seen.of(exposure_in(cy, midwinter))))
+    expect exposure_in(cy, midwinter).status == :struck and sent_to(rae) == fenwalkers_know
+    expect story_of(people.quin).events.map(it => it.score) == moths_count
+
+    cy.send(Server.exposures.strike(Seen.of(exposure_in(cy, ice))))
+    expect named(cy) == [["Midwinter"]]
+  })
+}
+
+test "an exposed secret is still its own game master's to amend" {
+  play(() => {
+    people = bribe_is_exposed().people
+    amend_entry(people.ann, bribe, was => Score { ..was, points: 8 })
+    expect named(people.ann).is_empty() and total(people.quin, :gull_runners, longnight(2)) == 8
+    amend_entry(people.ann, bribe, was => Score { ..was, points: 5 })
+    expect named(people.ann) == [["Autumn", "Market", "Midwinter"]]
+  })
+}
+
+test "what players knew in a session includes what had been exposed by then" {
+  play(() => {
+    is_exposed = each(true, false)
+    Tables { people, cy, .. } = if is_exposed { bribe_is_exposed() } else { bribe_is_hidden() }
+    people.bo.send(Server.entries.add(midwinter, secret(longnight(1), :gull_runners, 5)))
+    expect named(cy).is_empty()
+    cy.send(Server.entries.add(ice, score(frost(5), :tide_guild, 4)))
+    expect named(cy) == if is_exposed { [["Midwinter"]] } else { [] }
+  })
+}
+
+test "an exposure is idle while its entry is struck, public or later" {
+  play(() => {
+    Tables { people, rae, .. } = bribe_is_hidden()
+    Cast { ann, bo, pia, quin, .. } = people
+    (plot, id) = (secret(embers(10), :ashen_court, 4, place: none), EntryId((oars, 2, 1)))
+    before = sent_to(quin)
+    ann.send(Server.entries.add(market, plot))
+    bo.send(Server.exposures.add(midwinter, id, on(longnight(1))))
+    exposed = sent_to(quin)
+    expect [frost(30), longnight(1)].map(day => total(quin, :ashen_court, day)) == [0, 4]
+
+    ann.send(Server.entries.strike(Seen.of(entry_of(ann, id))))
+    expect sent_to(quin) == before
+    expect exposure_in(bo, midwinter).subject.why_idle == "the entry doesn't count"
+    _ = ann.send(Server.entries.enter_again(id, Edit.of(plot, plot)))
+    expect sent_to(quin) == exposed and exposure_in(bo, midwinter).subject.why_idle is none
+
+    longer = Edit.of(
+      session_on("Market", embers(10), embers(11)),
+      session_on("Market", embers(10), longnight(2)),
+    )
+    _ = ann.send(Server.sessions.amend(market, longer))
+    amend_entry(ann, id, was => Score { ..was, day: longnight(2) })
+    expect sent_to(quin) == before
+    expect exposure_in(bo, midwinter).subject.why_idle
+      == "the entry comes later, on 2 Longnight 412"
+
+    amend_entry(ann, id, _ => Score { ..plot, is_secret: false })
+    expect exposure_in(bo, midwinter).subject.why_idle == "the entry isn't secret"
+    for who in [copy pia, copy quin, copy rae] {
+      expect [9, 10].map(date => total(who, :ashen_court, embers(date))) == [0, 4]
+      expect total(who, :ashen_court, longnight(3)) == 4
+    }
+
+    public = sent_to(quin)
+    bo.send(Server.exposures.strike(Seen.of(exposure_in(bo, midwinter))))
+    expect sent_to(quin) == public
+  })
+}
+
+test "an exposure is refused off its session's days, or if it would be idle" {
+  play(() => {
+    Cast { ann, bo, .. } = bribe_is_exposed().people
+    expect bo.send(Server.exposures.add(midwinter, bribe, on(longnight(4)))) fails e
+      and e.message == "Choose one of this session's days, 1–3 Longnight 412."
+    expect ann.send(Server.exposures.add(autumn, bribe, on(embers(1)))) fails e
+      and e.message == "That can't be exposed, since the entry comes later, on 2 Embers 412."
+    expect bo.send(Server.exposures.add(midwinter, EntryId((oars, 1, 1)), on(longnight(2)))) fails e
+      and e.message == "That can't be exposed, since the entry isn't secret."
+    for no_entry in [EntryId((oars, 1, 3)), exposure_in(bo, midwinter).id] {
+      expect bo.send(Server.exposures.add(midwinter, no_entry, on(longnight(2)))) fails e
+        and e.message == "That can't be exposed, since the entry doesn't count."
+    }
+
+    expect Account.of(each("", " ", "x".repeat(301))) is none
+    expect Account.of("é".repeat(300)) is not none
+    ann.send(Server.exposures.add(autumn, bribe, on(embers(3))))
+    expect named(ann) == [["Autumn", "Market", "Midwinter"]]
+  })
+}
+
+test "an exposure keeps its day in its session, and its session in the record" {
+  play(() => {
+    bo = bribe_is_exposed().people.bo
+    session = session_on("Midwinter", longnight(1), longnight(3))
+    shorter = Edit.of(session, Session { ..session, last_day: longnight(1) })
+    expect bo.send(Server.sessions.amend(midwinter, shorter)) fails e
+      and e.message == "This session has an exposure on 2 Longnight 412. Move or strike that first."
+    expect bo.send(Server.sessions.remove(Seen.of(ListedSession {
+      id: midwinter,
+      session,
+    }))) fails e and e.message == "This session has exposures, so it stays in the record."
+  })
+}
+
+test "only a party's game master changes its exposures, and that gives them no hold on the secret" {
+  play(() => {
+    Cast { organizer, ann, bo, quin, .. } = bribe_is_exposed().people
+    (saved, moved) = (exposure_in(bo, midwinter), Edit.of(on(longnight(2)), on(longnight(3))))
+    for who in [copy ann, copy organizer, copy quin] {
+      expect who.send(Server.exposures.strike(Seen.of(saved))) fails e and e.kind is :forbidden
+      expect who.send(Server.exposures.amend(saved.id, moved)) fails e and e.kind is :forbidden
+      expect who.send(Server.exposures.enter_again(saved.id, moved)) fails e
+        and e.kind is :forbidden
+      expect who.send(Server.exposures.add(midwinter, bribe, on(longnight(3)))) fails e
+        and e.kind is :forbidden
+    }
+
+    expect amend_entry(bo, bribe, was => Score { ..was, points: 8 }) fails e
+      and e.kind is :forbidden
+
+    // Neither kind can be turned into the other.
+    gain = score(longnight(2), :tide_guild, 1)
+    expect bo.send(Server.entries.amend(saved.id, Edit.of(gain, gain))) fails e
+      and e.kind is :not_found
+    expect ann.send(Server.exposures.amend(bribe, moved)) fails e and e.kind is :not_found
+    expect exposure_in(bo, midwinter) == saved
+  })
+}
+
+test "a closed session is protected from its own exposure" {
+  play(() => {
+    bo = bribe_is_exposed().people.bo
+    _ = bo.send(Server.sessions.add(moths, in_mirefen("Thawing", 240, 240)))
+    moved = Edit.of(on(longnight(2)), on(longnight(3)))
+    id = exposure_in(bo, midwinter).id
+    _ = bo.send(Server.exposures.amend(id, moved))
+    expect named(bo) == [["Midwinter"]]
+    expect bo.send(Server.exposures.amend(id, moved)) fails e
+      and e.message == "This exposure is waiting for a ruling. Withdraw that change first."
+  })
+}
+
+test "a ruling on an exposure is refused if its secret has changed since it was shown" {
+  play(() => {
+    Tables { people, cy, .. } = bribe_is_hidden()
+    cy.send(Server.exposures.add(ice, bribe, on(frost(5))))
+    stale = Seen.of(people.organizer.send(Server.rulings.waiting())[0].petition)
+    amend_entry(people.ann, bribe, was => Score { ..was, note: "A murder" })
+    expect people.organizer.send(Server.rulings.rule(stale, true, "")) fails e
+      and e.code == "changed_elsewhere"
+  })
+}
