@@ -57,6 +57,11 @@ td .points { font-size: 1.1rem }
 .entries > li { flex-wrap: wrap }
 .entries .actions { flex: none; gap: 0; margin-inline-start: auto }
 
+/* Exposures */
+.exposure-note { display: block; margin-top: .125rem; color: var(--muted-foreground); overflow-wrap: anywhere }
+.entries > li > .exposure-note { flex: 1 1 100%; margin: -.5rem 0 0; padding-inline-start: 3.75rem }
+td .badge + .badge { margin-inline-start: .25rem }
+
 /* Rulings */
 .change { display: grid; gap: .5rem }
 .change del { text-decoration: none }

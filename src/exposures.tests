@@ -1,4 +1,5 @@
-// The ticket's cases for exposing a secret, as the server answers them.
+// The ticket's cases for exposing a secret, as the server answers them and the page shows them.
+import test_tabs { css, wait }
 import server/scenarios { TestClient }
 import ../share/standings { Score, holder, score, secret, standing }
 import ../share/world { Faction }
@@ -8,7 +9,7 @@ import ./main { play }
 import ./rulings
 import ./session { Session, Title }
 import ./sessions { ListedSession }
-import ./story { Story }
+import ./story { Story, board }
 
 with scenarios
 
@@ -279,5 +280,96 @@ test "a ruling on an exposure is refused if its secret has changed since it was 
     amend_entry(people.ann, bribe, was => Score { ..was, note: "A murder" })
     expect people.organizer.send(Server.rulings.rule(stale, true, "")) fails e
       and e.code == "changed_elsewhere"
+  })
+}
+
+// ## What people see
+
+test "a player's chronicle has the secret once their party reaches the day that it came to light"
+    with test_tabs {
+  play(() => {
+    Cast { ann, pia, .. } = bribe_is_exposed().people
+    one_day = in_mirefen("Feast", longnight(1), longnight(1))
+    feast = ann.send(Server.sessions.add(oars, one_day))
+    (tab, rows) = (pia.open_tab("/chronicle"), css("tbody tr"))
+    guild = "Something happened 1 Embers 412 Tide Guild +6 Greywater Harbor Oars, session 1"
+    expect tab.texts(rows) == [guild]
+
+    extended = Edit.of(one_day, Session { ..one_day, last_day: longnight(2) })
+    _ = ann.send(Server.sessions.amend(feast, extended))
+    wait(2s)
+    learned: List<Text> = [
+      "The bribe Exposed Happened on 2 Embers 412 Exposed on 2 Longnight 412 by Moths: A clerk talks 2 Longnight 412 Gull Runners +9 Greywater Harbor Oars, session 1",
+      guild,
+    ]
+    expect tab.texts(rows) == learned and tab.count(css(".exposure-note a")) == 0
+    expect story_of(pia).events[1].exposures.map(it => it.session) == [none]
+    for session in [autumn, market] {
+      expect pia.send(Server.sessions.one(session)).holdings[0].after == :tide_guild
+    }
+
+    tab.visit("/sessions/1/1")
+    expect tab.texts(css(".entries li"))[1]
+      == "+9 The bribe Gull Runners Greywater Harbor 2 Embers 412 Exposed Exposed on 2 Longnight 412 by Moths: A clerk talks"
+    expect tab.count(css(".exposures")) == 0
+
+    expect ann.send(Server.story.so_far(oars)) == story_of(pia)
+    expect ann.open_tab("/chronicle?party={oars}").texts(rows) == learned
+  })
+}
+
+test "players get each exposure that they've reached, and their own on its session's page"
+    with test_tabs {
+  play(() => {
+    Tables { people, cy, rae } = bribe_is_exposed()
+    cy.send(Server.exposures.add(ice, bribe, Details { day: frost(5), account: "A letter thaws" }))
+    rule(people.organizer, true)
+    (quin, notes) = (people.quin.open_tab("/chronicle"), css(".exposure-note"))
+    both: List<Text> = [
+      "Exposed on 5 Frost 412 by Fenwalkers: A letter thaws",
+      "Exposed on 2 Longnight 412 by Moths, session 1: A clerk talks",
+    ]
+    expect quin.texts(notes)[0] == "Happened on 2 Embers 412" and quin.texts(notes)[1..] == both
+    expect quin.texts(css("tbody .points")) == ["+9", "+6"]
+    expect rae.open_tab("/chronicle").texts(notes)[1..]
+      == ["Exposed on 5 Frost 412 by Fenwalkers, session 1: A letter thaws"]
+
+    quin.type(css("input[type=search]"), "clerk")
+    wait(1s)
+    expect quin.texts(css("tbody .points")) == ["+9"]
+    quin.click("Moths, session 1")
+    expect quin.texts(css(".exposures .score"))
+      == ["+9 The bribe Gull Runners Greywater Harbor 2 Embers 412 Exposed"]
+    expect quin.texts(notes) == both
+
+    // A screen that's turned toward the players links to no session's secrets.
+    turned = people.bo.open_tab("/chronicle?party={moths}")
+    expect turned.texts(notes)[1..] == both and turned.count(css("tbody a")) == 0
+  })
+}
+
+test "a game master's board and chronicle tell what's still hidden from what's been exposed"
+    with test_tabs {
+  play(() => {
+    Cast { bo, quin, .. } = bribe_is_exposed().people
+    _ = bo.send(Server.sessions.add(moths, in_mirefen("Thawing", 240, 240)))
+    tab = bo.open_tab("/?day={longnight(1)}")
+    expect board(tab)[0] == "Gull Runners Holds Greywater Harbor · +9 in secret 9"
+    tab.click("Day after")
+    expect board(tab)[0] == "Gull Runners Holds Greywater Harbor 9"
+    expect tab.texts(css(".bookmarks button"))
+      == ["Oars 11 Embers 412", "Fenwalkers 6 Frost 412", "Moths 1 Thaw 413"]
+
+    tab.click("Chronicle")
+    expect tab.texts(css("tbody tr"))[0]
+      == "The bribe Secret Exposed Exposed on 2 Longnight 412 by Moths, session 1: A clerk talks 2 Embers 412 Gull Runners +9 Greywater Harbor Oars, session 1"
+
+    player = quin.open_tab("/?day={longnight(1)}")
+    expect board(player)[0] == "Tide Guild Holds Greywater Harbor 6"
+    player.click("Day after")
+    expect board(player)[0] == "Gull Runners Holds Greywater Harbor 9"
+    player.click("Places")
+    expect player.attribute(css(".reigns .of-gull_runners"), "data-tip")
+      == "Gull Runners, 2 Longnight 412 – 1 Thaw 413"
   })
 }

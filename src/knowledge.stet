@@ -27,6 +27,10 @@ pub fn Line.as_known(self) -> Score? {
   Score { ..@score, day: try @tellings.map(it => it.day).min(), is_secret: false }
 }
 
+pub fn Line.is_exposed_in(self, session: SessionId) -> Bool {
+  @tellings.any(it => it.session == session)
+}
+
 fn Line.known_by(self, today: Day) -> Line? {
   score = try @as_known()
   if score.day > today { return none }

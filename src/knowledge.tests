@@ -7,6 +7,7 @@ import ./campaign { Cast, cast, moths, oars, played, session_on }
 import ./closings
 import ./entries { ListedEntry }
 import ./entry { EntryId }
+import ./exposures { on }
 import ./main { play }
 import ./people { id_of }
 import ./petitions { Petition }
@@ -57,6 +58,7 @@ fn is_hidden_after(prepare: concurrent fn(Cast), do_secretly: concurrent fn(Cast
     _ = people.pia.post_call(Server.rulings.withdraw(guess))
     _ = people.pia.post_call(Server.entries.amend(id, Edit.of(plot, plot)))
     _ = people.pia.post_call(Server.entries.enter_again(id, Edit.of(plot, plot)))
+    _ = people.pia.post_call(Server.exposures.add(siege, id, on(164)))
   })
 }
 
@@ -204,6 +206,55 @@ test "a player can't tell that another party's session has been amended or delet
       Server.sessions.amend(feast, Edit.of(saved, session_on("An early feast", 100, 170)))
     )
   })
+}
+
+const plot_id = EntryId { session: siege, number: 2 }
+
+test "a player can't tell that a secret has been exposed after their party's date" {
+  set_time_limit(5m)
+  is_hidden_after(
+    people => people.ann.send(Server.entries.add(siege, plot)),
+    people => people.bo.post_call(Server.exposures.add(feast, plot_id, on(210))),
+  )
+}
+
+test "nor that such a secret has been amended, or its exposure struck" {
+  set_time_limit(5m)
+  is_amended = each(true, false)
+  is_hidden_after(
+    people => {
+      people.ann.send(Server.entries.add(siege, plot))
+      people.bo.send(Server.exposures.add(feast, plot_id, on(210)))
+    },
+    people => if is_amended {
+      change(people.ann, latest_in(people, siege), Score { ..plot, points: 7 })
+    } else {
+      exposure = copy people.bo.send(Server.exposures.of_session(feast))[0]
+      people.bo.post_call(Server.exposures.strike(Seen.of(exposure)))
+    },
+  )
+}
+
+test "a player who has learned a secret can't tell that it's exposed again later" {
+  set_time_limit(5m)
+  is_hidden_after(
+    people => {
+      people.ann.send(Server.entries.add(siege, plot))
+      people.ann.send(Server.exposures.add(siege, plot_id, on(162)))
+    },
+    people => people.bo.post_call(Server.exposures.add(feast, plot_id, on(210))),
+  )
+}
+
+test "a player can't tell that an exposure in their own session is waiting for a ruling" {
+  set_time_limit(5m)
+  is_hidden_after(
+    people => {
+      people.bo.send(Server.entries.add(feast, secret(210, :tide_guild, 9)))
+      people.ann.send(Server.entries.add(siege, secret(161, :gull_runners, 9)))
+    },
+    people => people.ann.post_call(Server.exposures.add(siege, plot_id, on(162))),
+  )
 }
 
 test "a session that has only secrets looks like one that has nothing" {

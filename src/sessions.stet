@@ -7,6 +7,8 @@ import ../share/world { Faction, Place }
 import ./account
 import ./session { Session, SessionId }
 import ./state { State }
+import ./story
+import ./story { Event }
 
 pub data ListedSession { key id: SessionId, session: Session }
 
@@ -23,12 +25,14 @@ pub data Journal {
 // Who held one of a session's places on the day before it, and at its end.
 pub data Holding { key place: Place, before: Faction?, after: Faction? }
 
-// The holdings and the scores are those that the reader may know.
+// All as the reader may know it. `events` are the session's own entries, and `exposed` the secrets
+// that came to light in it.
 pub data SessionPage {
   listed: ListedSession,
   party: Text,
   holdings: List<Holding>,
-  scores: List<Score>,
+  events: List<Event>,
+  exposed: List<Event>,
   may_amend: Bool,
   may_delete: Bool,
 }
@@ -78,7 +82,10 @@ export query one(user: User, db: State, id: SessionId) -> SessionPage {
   }
 
   claim if succeeds {
-    is_permutation(result.scores, lines_known.filter(it => it.session == id).map(it => it.score))
+    is_permutation(
+      result.events.map(it => it.score),
+      lines_known.filter(it => it.session == id).map(it => it.score),
+    )
   }
 
   viewer = db.viewer(user)
@@ -87,10 +94,8 @@ export query one(user: User, db: State, id: SessionId) -> SessionPage {
     listed: ListedSession { id, session },
     party: db.party(id.party).name,
     holdings: holdings(lines.map(line => line.score), session),
-    scores: lines
-      .filter(line => line.session == id)
-      .map(line => line.score)
-      .sorted_by(it => it.day),
+    events: story.events_for(db, viewer, lines.filter(line => line.session == id)),
+    exposed: story.events_for(db, viewer, lines.filter(line => line.is_exposed_in(id))),
     may_amend: db.may_amend(user.id, user.role, id.party),
     may_delete: db.may_delete(user, id),
   }

@@ -4,11 +4,22 @@ import server/backend { User }
 import ../share/calendar
 import ../share/calendar { Day }
 import ../share/standings { Score }
+import ./knowledge { Line, Telling }
 import ./session { SessionId }
 import ./state { State, Viewer }
 
-// `session` is none if the reader may not open it.
-pub data Event { score: Score, party: Text, session: SessionId? }
+// In both of these, `session` is none if the reader may not open it.
+pub data Exposed { day: Day, party: Text, session: SessionId?, account: Text }
+
+// For players, an exposed secret's score is public, and on the day that it came to light. The
+// exposures are those that have effect and that the reader has reached, earliest first.
+pub data Event {
+  score: Score,
+  happened_on: Day,
+  party: Text,
+  session: SessionId?,
+  exposures: List<Exposed>,
+}
 
 // Where a party has got to.
 pub data Bookmark { key party: Int, name: Text, day: Day }
@@ -68,7 +79,7 @@ export query so_far(user: User, db: State, as_party: Int?) -> Story {
 
   viewer = db.viewer(user).narrowed_to(as_party)
   bookmarks = bookmarks_for(db, viewer)
-  events = events_for(db, viewer)
+  events = events_for(db, viewer, db.lines_seen(viewer))
   last_day = bookmarks.map(it => it.day).max() else 0
   first_day = (bookmarks.map(it => it.day) + events.map(it => it.score.day)).min() else 0
   Story {
@@ -81,7 +92,7 @@ export query so_far(user: User, db: State, as_party: Int?) -> Story {
   }
 }
 
-// This and `events_for` are public for the proof in secrecy.stet.
+// This is public for the proof in secrecy.stet.
 pub fn bookmarks_for(db: State, viewer: Viewer) -> List<Bookmark> {
   claim succeeds
   claim if succeeds {
@@ -102,17 +113,34 @@ pub fn bookmarks_for(db: State, viewer: Viewer) -> List<Bookmark> {
   playing.map(id => Bookmark { party: id, name: db.party(id).name, day: db.date_of(viewer, id) })
 }
 
-pub fn events_for(db: State, viewer: Viewer) -> List<Event> {
-  claim if db.parties_exist() { succeeds }
+// In the order of the story.
+pub fn events_for(db: State, viewer: Viewer, lines: [Line]) -> List<Event> {
   claim if succeeds {
-    is_permutation(result.map(it => it.score), db.lines_known(viewer.party).map(it => it.score))
+    is_permutation(result.map(it => it.score), lines.map(it => it.score))
   }
 
-  events = db.lines_seen(viewer).map(line => Event {
+  events = lines.map(line => Event {
     score: line.score,
+    happened_on: line.happened_on,
     party: db.party(line.session.party).name,
-    session: if viewer.sees_party(line.session.party) { line.session } else { none },
+    session: link_for(viewer, line.session),
+    exposures: exposures_for(db, viewer, line.tellings),
   })
 
   events.sorted_by(event => event.score.day)
+}
+
+pub fn exposures_for(db: State, viewer: Viewer, tellings: [Telling]) -> List<Exposed> {
+  exposures = tellings.map(it => Exposed {
+    day: it.day,
+    party: db.party(it.session.party).name,
+    session: link_for(viewer, it.session),
+    account: it.account,
+  })
+
+  exposures.sorted_by(it => it.day)
+}
+
+fn link_for(viewer: Viewer, session: SessionId) -> SessionId? {
+  if viewer.sees_party(session.party) { session } else { none }
 }

@@ -1,8 +1,9 @@
 // The board: a column of names and numerals, with the date beneath.
+import ../../share/calendar { Day }
 import ../../share/standings
 import ../../share/standings { Standing }
 import ../../src/account
-import ../../src/story
+import ../../src/story { Event }
 import ./date_control { DateControl, ViewpointSelect, day_shown }
 import ./layout { Shell }
 import ./score_views { FactionName, numeral, signed }
@@ -12,7 +13,7 @@ view BoardScreen(edit day: Int? = none, edit party: Int? = none) at "/" in Shell
   live known = await Server.story.so_far(@party)
   live shown = day_shown(@known, @day)
   live scores = @known.events.map(event => event.score)
-  live secrets = @scores.filter(score => score.is_secret)
+  live secrets = @known.events.filter(it => is_hidden_on(it, @shown)).map(it => it.score)
 
   <title>"Standings"</title>
   <main class="board">
@@ -40,6 +41,10 @@ view BoardScreen(edit day: Int? = none, edit party: Int? = none) at "/" in Shell
     }
     if @me.is_game_master { <ViewpointSelect party={edit @party}/> }
   </main>
+}
+
+fn is_hidden_on(entry: Event, day: Day) -> Bool {
+  entry.score.is_secret and entry.exposures.all(it => it.day > day)
 }
 
 view StandingRow(row: Standing, in_secret: Int) {

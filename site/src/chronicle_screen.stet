@@ -7,6 +7,7 @@ import ../../share/world { Faction, Place }
 import ../../src/account
 import ../../src/story { Event }
 import ./date_control { ViewpointSelect }
+import ./exposure_views { ExposedBadge, ExposureNotes, Source }
 import ./layout { Shell }
 import ./score_views { FactionName, PointsFigure, SecretBadge }
 
@@ -15,6 +16,7 @@ data Row {
   day: Day,
   date: Text,
   note: Text,
+  exposures: Text,
   faction: Faction,
   points: Int,
   place: Text,
@@ -30,6 +32,7 @@ fn row_for(position: Int, event: Event) -> Row {
     day: score.day,
     date: calendar.date(score.day),
     note: score.note,
+    exposures: event.exposures.map(it => "Exposed by {it.party}: {it.account}").join(" "),
     faction: score.faction,
     points: score.points,
     place: score.place?.title else "",
@@ -41,7 +44,7 @@ fn columns() -> List<data_table.Column> {
   factions = Faction.all.map(it => FilterOption { value: it.name, label: it.title })
   places = Place.all.map(it => FilterOption { value: it.title, label: it.title })
   [
-    data_table.column("note", "What happened", cell_class: "wrap"),
+    data_table.column("note", "What happened", cell_class: "wrap", also_shows: ["exposures"]),
     data_table.column("day", "Day", also_shows: ["date"]),
     data_table.column("faction", "Faction", options: factions),
     data_table.column("points", "Points"),
@@ -89,20 +92,18 @@ view Cell(happened: Event, field: Str, links_session: Bool) {
     "note" => {
       <span class="note">"{score.note} "</span>
       if score.is_secret { <SecretBadge/> }
+      if not happened.exposures.is_empty() {
+        <ExposedBadge/>
+        if not score.is_secret {
+          <small class="exposure-note">"Happened on {calendar.date(happened.happened_on)}"</small>
+        }
+        <ExposureNotes exposures={happened.exposures} is_linked={links_session}/>
+      }
     }
     "day" => "{calendar.date(score.day)}"
     "faction" => <FactionName faction={score.faction}/>
     "points" => <PointsFigure points={score.points}/>
     "place" => <span>{score.place?.title else "—"}</span>
-    else => if happened.session is some(id) {
-      label = "{happened.party}, session {id.number}"
-      if links_session {
-        <a href="/sessions/{id.party}/{id.number}">{label}</a>
-      } else {
-        <span>{label}</span>
-      }
-    } else {
-      {happened.party}
-    }
+    else => <Source party={happened.party} session={happened.session} is_linked={links_session}/>
   }
 }

@@ -3,15 +3,16 @@ import calls
 import router
 import widgets/dialog
 import ../../share/calendar
-import ../../share/standings { Score }
 import ../../src/account
 import ../../src/session { SessionId }
 import ../../src/sessions { Holding, ListedSession }
+import ../../src/story { Event }
 import ./closing_views { ClosingStatus }
+import ./exposure_views { EventText }
 import ./history_views { OverturnNotice, SessionHistory }
 import ./layout { Shell }
 import ./ledger { Ledger }
-import ./score_views { ChangeOfHands, FactionName, ScoreText }
+import ./score_views { ChangeOfHands, FactionName }
 import ./session_forms { AmendSessionDialog }
 
 view SessionScreen(party: Int, number: Int) at "/sessions/{party}/{number}" in Shell {
@@ -43,9 +44,15 @@ view SessionScreen(party: Int, number: Int) at "/sessions/{party}/{number}" in S
       if @me.is_game_master {
         <Ledger listed={@found.listed} may_amend={@found.may_amend}/>
       } else {
-        <KnownScores scores={@found.scores}/>
+        <KnownEvents events={@found.events}/>
       }
     </section>
+    if not @me.is_game_master and not @found.exposed.is_empty() {
+      <section class="exposures">
+        <h2>"Secrets that came to light"</h2>
+        <KnownEvents events={@found.exposed}/>
+      </section>
+    }
     if @me.is_game_master { <SessionHistory session={@found.listed.id}/> }
   </main>
 }
@@ -67,12 +74,12 @@ view Holdings(holdings: [Holding]) {
   </dl>
 }
 
-view KnownScores(scores: [Score]) {
-  if scores.is_empty() {
+view KnownEvents(events: [Event]) {
+  if events.is_empty() {
     <p class="empty">"No faction gained or lost, as far as you know."</p>
   }
   <ul class="list entries">
-    for i, score in scores key i { <li><ScoreText score={score}></ScoreText></li> }
+    for i, known in events.sorted_by(it => it.happened_on) key i { <li><EventText known={known}/></li> }
   </ul>
 }
 

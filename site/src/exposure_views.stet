@@ -1,0 +1,43 @@
+// Shows how a secret came to light.
+import icons { Icon }
+import ../../share/calendar
+import ../../share/standings { Score }
+import ../../src/session { SessionId }
+import ../../src/story { Event, Exposed }
+import ./score_views { ScoreText }
+
+pub view ExposedBadge() {
+  <span class="badge warning"><Icon name={icons.eye}/>"Exposed"</span>
+}
+
+// A party, with its session if the reader may open that.
+pub view Source(party: Str, session: SessionId?, is_linked: Bool) {
+  if session is some(id) {
+    label = "{party}, session {id.number}"
+    if is_linked {
+      <a href="/sessions/{id.party}/{id.number}">{label}</a>
+    } else {
+      <span>{label}</span>
+    }
+  } else {
+    {party}
+  }
+}
+
+pub view ExposureNotes(exposures: [Exposed], is_linked: Bool = true) {
+  for i, it in exposures key i {
+    <small class="exposure-note">
+      "Exposed on {calendar.date(it.day)} by "
+      <Source party={it.party} session={it.session} is_linked={is_linked}/>
+      ": {it.account}"
+    </small>
+  }
+}
+
+// An entry as players get it, on the day that it happened.
+pub view EventText(known: Event) {
+  <ScoreText score={Score { ..known.score, day: known.happened_on }}>
+    if not known.exposures.is_empty() { <ExposedBadge/> }
+  </ScoreText>
+  <ExposureNotes exposures={known.exposures}/>
+}
