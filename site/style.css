@@ -60,6 +60,15 @@ td .points { font-size: 1.1rem }
 /* Exposures */
 .exposure-note { display: block; margin-top: .125rem; color: var(--muted-foreground); overflow-wrap: anywhere }
 .entries > li > .exposure-note { flex: 1 1 100%; margin: -.5rem 0 0; padding-inline-start: 3.75rem }
+.subject { flex: 1 1 100%; display: grid; gap: .5rem; min-width: 0; margin-inline-start: 3.75rem; padding-block: .25rem; border-inline-start: 2px solid var(--border) }
+dialog .subject { margin-inline-start: 0 }
+.idle { margin: 0; padding-inline-start: 1rem }
+.secret-text { flex: 1; min-width: 0 }
+.secret-text .exposure-note { padding-inline-start: 3.75rem }
+.secret-picker input { width: 100% }
+.secret-picker footer { margin-top: 1rem; text-align: end }
+.secret-list { max-height: min(24rem, 50dvh); overflow-y: auto }
+.chosen-secret { display: flex; flex-wrap: wrap; gap: .5rem; align-items: start; margin-block: 1rem }
 td .badge + .badge { margin-inline-start: .25rem }
 
 /* Rulings */

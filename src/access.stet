@@ -24,6 +24,8 @@ pub fn State.viewer(self, user: User) -> Viewer {
   Viewer { party }
 }
 
+pub fn full_view(_staff: Staff) -> Viewer { Viewer { party: none } }
+
 // The same viewer, looking through a party's eyes if one is given. That never shows a player more.
 pub fn Viewer.narrowed_to(self, party: Int?) -> Viewer {
   claim if succeeds and @party is not none { result.party == @party }
@@ -164,6 +166,15 @@ pub fn State.lines_seen(self, viewer: Viewer) -> List<Line> {
 // Only a game master's or the organizer's call comes with a `Staff`.
 pub fn State.entries_in(self, _staff: Staff, session: SessionId) -> List<(EntryId, Entry)> {
   @entries_of(session)
+}
+
+pub fn State.secrets(self, _staff: Staff) -> List<(EntryId, Score, List<Telling>)> {
+  rows = @entries.all().to_list()
+  exposures = exposures_among(rows)
+  rows.filter_map(((key, saved)) => {
+    (id, score) = (EntryId(key), try saved.accepted?.as_score())
+    if score.is_secret { (id, score, knowledge.tellings(exposures, id, score)) } else { none }
+  })
 }
 
 pub fn State.entry(self, _staff: Staff, id: EntryId) -> Entry {

@@ -2,6 +2,7 @@
 import calls { Edit, Seen }
 import server/backend { Staff, Tx }
 import ../share/calendar { Day }
+import ../share/standings { Score }
 import ./entries
 import ./entries { Status }
 import ./entry { Entry, EntryId }
@@ -10,6 +11,8 @@ import ./petitions
 import ./petitions { AffectedSession, Petition, Subject }
 import ./session { SessionId }
 import ./state { State }
+import ./story
+import ./story { Exposed }
 
 // All that an amendment can change.
 pub data Details { day: Day, account: Account }
@@ -21,6 +24,8 @@ pub data ListedExposure {
   status: Status,
   petition: Petition?,
 }
+
+pub data Secret { key id: EntryId, score: Score, party: Text, exposures: List<Exposed> }
 
 fn listed(db: State, staff: Staff, id: EntryId, saved: Entry) -> ListedExposure {
   exposure = exposure_of(saved.wording())
@@ -49,6 +54,16 @@ fn exposing(secret: EntryId, details: Details) -> Fact {
 export query of_session(staff: Staff, db: State, session: SessionId) -> List<ListedExposure> {
   rows = db.entries_in(staff, session).filter(((_, saved)) => saved.wording() is :exposure(_))
   rows.map(((id, saved)) => listed(db, staff, id, saved)).sorted_by(it => it.details.day)
+}
+
+// Every party's secrets that count, each with the exposures that have effect on it.
+export query secrets(staff: Staff, db: State) -> List<Secret> {
+  db.secrets(staff).map(((id, score, tellings)) => Secret {
+    id,
+    score,
+    party: db.party(id.session.party).name,
+    exposures: story.exposures_for(db, state.full_view(staff), tellings),
+  })
 }
 
 // What an exposure would overturn if it were saved on `day`. A new one has no number yet, and an

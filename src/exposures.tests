@@ -373,3 +373,136 @@ test "a game master's board and chronicle tell what's still hidden from what's b
       == "Gull Runners, 2 Longnight 412 – 1 Thaw 413"
   })
 }
+
+// ## Through the page
+
+const the_bribe = "+9 The bribe Gull Runners Greywater Harbor 2 Embers 412 Secret"
+
+test "a game master picks a secret, exposes it, amends that, strikes it and enters it again"
+    with test_tabs {
+  play(() => {
+    Tables { people, cy, .. } = bribe_is_hidden()
+    cy.send(Server.entries.add(ice, secret(frost(5), :reed_clans, 2, place: none)))
+    people.ann.send(Server.entries.add(market, score(embers(10), :reed_clans, 1)))
+    tab = people.bo.open_tab("/sessions/2/1")
+    tab.click("Expose a secret")
+    expect tab.texts(css("[role=option]")) == [
+      "+2 Something hidden happened Reed Clans 5 Frost 412 Secret Fenwalkers",
+      "{the_bribe} Oars",
+    ]
+    tab.type("Which secret", "oars")
+    tab.click(css("[role=option]"))
+    tab.type("How it came out", " ")
+    tab.click("Expose it")
+    expect tab.is_visible("Say how it came out, in up to 300 characters.")
+    tab.type("How it came out", "A clerk talks")
+    tab.click("Expose it")
+    expect not tab.screen().contains("may not have been saved")
+    rows = css(".exposures .account-text")
+    expect tab.texts(rows) == ["A clerk talks Came out on 3 Longnight 412"]
+    expect tab.texts(css(".exposures .subject")) == ["{the_bribe} Oars, session 1"]
+
+    tab.click("Amend: A clerk talks")
+    tab.type("Day that it came out", "2 Longnight")
+    tab.click("Save")
+    expect harbor(people.quin, longnight(2)) == (9, :gull_runners)
+    tab.click("Strike: A clerk talks")
+    tab.click("Strike")
+    expect tab.texts(rows) == ["A clerk talks Came out on 2 Longnight 412 Struck"]
+    tab.click("Enter again: A clerk talks")
+    tab.click("Save")
+    expect tab.texts(rows) == ["A clerk talks Came out on 2 Longnight 412"]
+
+    tab.click("History (4 changes)")
+    expect tab.texts(css(".history header strong")) == [
+      "New exposure from bo",
+      "Strike of an exposure from bo",
+      "Amendment to an exposure from bo",
+      "New exposure from bo",
+    ]
+  })
+}
+
+test "a secret says where it was exposed, and an idle exposure says why" with test_tabs {
+  play(() => {
+    Cast { ann, bo, .. } = bribe_is_exposed().people
+    bo.send(Server.entries.add(midwinter, secret(longnight(1), :ashen_court, 4, place: none)))
+    plot = EntryId { session: midwinter, number: 2 }
+    bo.send(Server.exposures.add(midwinter, plot, on(longnight(1))))
+
+    tab = ann.open_tab("/sessions/1/1")
+    note = "Exposed on 2 Longnight 412 by Moths, session 1: A clerk talks"
+    expect tab.texts(css(".entries > li:has(.exposure-note) > .score")) == ["{the_bribe} Exposed"]
+    expect tab.texts(css(".exposure-note")) == [note]
+    tab.click("Expose a secret")
+    expect tab.texts(css("[role=option]"))[0] == "{the_bribe} Oars {note}"
+    expect tab.has_text(css("[role=option][aria-disabled=true]"), "After this session")
+
+    tab.visit("/sessions/2/1")
+    expect tab.count(css(".idle")) == 0 and tab.count(css("main button")) == 0
+    bo.send(Server.entries.strike(Seen.of(entry_of(bo, plot))))
+    wait(2s)
+    expect tab.texts(css(".idle"))
+      == ["Idle Players are sent nothing of this exposure, since the entry doesn't count."]
+  })
+}
+
+test "the form warns of a ruling, and the organizer is shown the secret and the account"
+    with test_tabs {
+  play(() => {
+    Tables { people, cy, rae } = bribe_is_exposed()
+    tab = cy.open_tab("/sessions/3/1")
+    tab.click("Expose a secret")
+    tab.click(css("[role=option]"))
+    tab.type("How it came out", "A letter thaws")
+    overturned: List<Text> = [
+      "Moths, session 1: Midwinter Greywater Harbor on 1 Longnight 412: Tide Guild becomes Gull Runners",
+    ]
+    expect tab.texts(css("dialog .affected li")) == overturned
+    tab.click("Send for a ruling")
+    expect tab.texts(css(".exposures .affected li")) == overturned
+    tab.click("Withdraw: A letter thaws")
+    tab.click("Enter again: A letter thaws")
+    tab.click("Send for a ruling")
+
+    organizer = people.organizer.open_tab("/rulings")
+    shown: List<Text> = ["A letter thaws Came out on 6 Frost 412", "{the_bribe} Oars, session 1"]
+    expect organizer.texts(css(".petition h2")) == ["New exposure from cy"]
+    expect organizer.texts(css(".petition .score")) == shown
+    expect organizer.texts(css(".affected li")) == overturned
+    organizer.click("Approve: A letter thaws")
+    expect organizer.texts(css(".records .score")) == shown
+    expect harbor(rae, frost(6)) == (9, :gull_runners)
+    expect people.bo.open_tab("/sessions/2/1").texts(css(".overturned .score")) == shown
+  })
+}
+
+test "a strike is stopped if what it strikes changes while the page is asking" with test_tabs {
+  play(() => {
+    bo = bribe_is_exposed().people.bo
+    (id, tab) = (exposure_in(bo, midwinter).id, bo.open_tab("/sessions/2/1"))
+    tab.click("Strike: A clerk talks")
+    _ = bo.send(Server.exposures.amend(id, Edit.of(on(longnight(2)), on(longnight(3)))))
+    wait(5s)
+    tab.click("Strike")
+    expect tab.has_text(css("body"), "has changed since")
+    expect exposure_in(bo, midwinter).status == :accepted
+  })
+}
+
+test "no part of a half-typed exposure is left on the device" with test_tabs {
+  play(() => {
+    tab = bribe_is_hidden().people.bo.open_tab("/sessions/2/1")
+    for is_first in [true, false] {
+      tab.click("Expose a secret")
+      expect tab.value("Which secret") == ""
+      tab.type("Which secret", "bribe")
+      tab.click(css("[role=option]"))
+      expect tab.value("How it came out") == ""
+      if is_first { tab.type("How it came out", "Half of") }
+      wait(2s)
+      tab.reload()
+      wait(2s)
+    }
+  })
+}

@@ -3,9 +3,11 @@
 import calls
 import editing { Draft }
 import ../../share/calendar
+import ../../share/calendar { Day }
 import ../../share/standings { Score }
 import ../../share/world { Faction, Place }
 import ../../src/entries { ListedEntry }
+import ../../src/petitions { AffectedSession }
 import ../../src/session { Session, SessionId }
 import ../../src/sessions { ListedSession }
 import ./layout { Field, FormDialog }
@@ -16,6 +18,8 @@ pub view NewEntryForm(listed: ListedSession) {
     new.day.set(listed.session.last_day)
     new.place.set(listed.session.places.first())
   })
+
+  live forecast = Server.entries.preview(listed.id, none, effect_of(@draft))
 
   <form
     class="card"
@@ -29,17 +33,13 @@ pub view NewEntryForm(listed: ListedSession) {
     }
   >
     <ScoreFields draft={edit @draft} session={listed.session}/>
-    <Forecast
-      session={listed.id}
-      number={none}
-      score={effect_of(@draft)}
-      action="Add entry"
-    ></Forecast>
+    <Forecast latest={@forecast} action="Add entry"></Forecast>
   </form>
 }
 
 pub view AmendEntryDialog(entry: ListedEntry, session: Session, on.close) {
   var draft = Draft.of(entry.score)
+  live forecast = Server.entries.preview(entry.id.session, entry.id.number, effect_of(@draft))
 
   // This is as it was when the dialog opened, so that saving can't undo a strike that came since.
   var is_amendment = entry.status is :accepted
@@ -61,12 +61,7 @@ pub view AmendEntryDialog(entry: ListedEntry, session: Session, on.close) {
     >
       <h2>"Amend entry"</h2>
       <ScoreFields draft={edit @draft} session={session}/>
-      <Forecast
-        session={entry.id.session}
-        number={entry.id.number}
-        score={effect_of(@draft)}
-        action="Save"
-      >
+      <Forecast latest={@forecast} action="Save">
         <button type="button" on.click={on.close()}>"Cancel"</button>
       </Forecast>
     </form>
@@ -87,9 +82,8 @@ fn effect_of(draft: Draft<Score>) -> Score? {
 
 // A form's buttons, below a warning if what's typed would need a ruling. That's only a forecast,
 // since the server decides again as it saves.
-view Forecast(session: SessionId, number: Int?, score: Score?, action: Str, children: view()) {
-  live latest = Server.entries.preview(session, number, score)
-  live shown = calls.keep_previous(@latest)
+pub view Forecast(latest: List<AffectedSession>?, action: Str, children: view()) {
+  live shown = calls.keep_previous(latest)
   live affected = @shown.value else []
 
   if not @affected.is_empty() {
@@ -131,16 +125,20 @@ view ScoreFields(edit draft: Draft<Score>, session: Session) {
         </select>
       </label>
     </div>
-    <div>
-      <label>
-        "Day"
-        <select value={edit @draft.day} required>
-          for day in session.first_day..=session.last_day {
-            <option value={day}>{calendar.short_date(day)}</option>
-          }
-        </select>
-      </label>
-    </div>
+    <SessionDaySelect label="Day" day={edit @draft.day} session={session}/>
   </div>
   <label><input type="checkbox" checked={edit @draft.is_secret}/>"Secret from players"</label>
+}
+
+pub view SessionDaySelect(label: Str, edit day: Draft<Day>, session: Session) {
+  <div>
+    <label>
+      {label}
+      <select value={edit @day} required>
+        for choice in session.first_day..=session.last_day {
+          <option value={choice}>{calendar.short_date(choice)}</option>
+        }
+      </select>
+    </label>
+  </div>
 }

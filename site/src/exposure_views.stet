@@ -1,7 +1,9 @@
 // Shows how a secret came to light.
 import icons { Icon }
 import ../../share/calendar
+import ../../share/calendar { Day }
 import ../../share/standings { Score }
+import ../../src/petitions { Subject }
 import ../../src/session { SessionId }
 import ../../src/story { Event, Exposed }
 import ./score_views { ScoreText }
@@ -40,4 +42,30 @@ pub view EventText(known: Event) {
     if not known.exposures.is_empty() { <ExposedBadge/> }
   </ScoreText>
   <ExposureNotes exposures={known.exposures}/>
+}
+
+// An exposure, laid out as a score is. `children` go at the end of the small print.
+pub view AccountText(day: Day, account: Str, children: view()) {
+  <div class="score account-text">
+    <span class="points"><Icon name={icons.eye}/></span>
+    <div>
+      <p>{account}</p>
+      <small><span>"Came out on {calendar.date(day)}"</span> children()</small>
+    </div>
+  </div>
+}
+
+// The entry that an exposure is about.
+pub view SubjectText(subject: Subject, says_if_idle: Bool) {
+  <div class="subject">
+    <ScoreText score={subject.score}>
+      <Source party={subject.party} session={subject.id.session} is_linked={true}/>
+    </ScoreText>
+    if says_if_idle and subject.why_idle is some(reason) {
+      <p class="idle">
+        <span class="badge">"Idle"</span>
+        " Players are sent nothing of this exposure, since {reason}."
+      </p>
+    }
+  </div>
 }

@@ -2,6 +2,7 @@
 import widgets/relative_time { RelativeTime }
 import ../../src/history { Ending, Record, Verdict }
 import ../../src/session { SessionId }
+import ./exposure_views { SubjectText }
 import ./petition_views { AffectedList, ChangeText, SessionLink, change_name }
 
 // Tells a session's game master that the ground has moved under what they played.
@@ -34,7 +35,7 @@ pub view RecordList(records: [Record], names_session: Bool) {
         <header>
           <EndingBadge ending={record.ending}/>
           <strong>
-            "{change_name(record.was is not none, record.fact is not none)} from {record.author}"
+            "{change_name(record.subject is not none, record.was is not none, record.fact is not none)} from {record.author}"
           </strong>
           <small class="muted">
             if names_session {
@@ -45,6 +46,7 @@ pub view RecordList(records: [Record], names_session: Bool) {
           </small>
         </header>
         <ChangeText was={record.was} fact={record.fact}/>
+        if record.subject is some(subject) { <SubjectText subject={subject} says_if_idle={false}/> }
         if record.ending is :ruled(verdict) { <VerdictText verdict={verdict}/> }
       </li>
     }

@@ -2,16 +2,20 @@
 import calls
 import widgets/dialog
 import ../../src/entries { ListedEntry, Status }
+import ../../src/exposures
 import ../../src/petitions { Petition }
 import ../../src/rulings
 import ../../src/session { Session }
 import ../../src/sessions { ListedSession }
+import ../../src/story { Exposed }
 import ./entry_forms { AmendEntryDialog, NewEntryForm }
+import ./exposure_views { ExposedBadge, ExposureNotes }
 import ./petition_views { FactText, Stakes }
 import ./score_views { ScoreText }
 
 pub view Ledger(listed: ListedSession, may_amend: Bool) {
   live found = Server.entries.of_session(listed.id)
+  live secrets = Server.exposures.secrets()
 
   if @found is some(rows) {
     if rows.is_empty() {
@@ -19,51 +23,74 @@ pub view Ledger(listed: ListedSession, may_amend: Bool) {
     }
     <ul class="list entries" tabindex="-1">
       for entry in rows {
-        <EntryRow entry={entry} session={listed.session} may_amend={may_amend}/>
+        exposures = @secrets?.first_where(it => it.id == entry.id)?.exposures else []
+        <EntryRow entry={entry} exposures={exposures} session={listed.session} may_amend={may_amend}/>
       }
     </ul>
   }
   if may_amend { <NewEntryForm listed={listed}/> }
 }
 
-view EntryRow(entry: ListedEntry, session: Session, may_amend: Bool) {
+view EntryRow(entry: ListedEntry, exposures: [Exposed], session: Session, may_amend: Bool) {
   live decision = calls.deciding_on(entry)
-  live note = entry.score.note
   var is_amending = false
-
-  fn strike() {
-    detail = "It will stay in the session's history, and stop counting. If that would overturn something already played, it waits for a ruling."
-    if await dialog.confirm("Strike “{@note}”?", detail, accept: "Strike", is_destructive: true) {
-      await Server.entries.strike(@decision.seen)
-    }
-  }
 
   <li class.uncounted={badge_for(entry.status) is not none} tabindex="-1">
     <ScoreText score={entry.score}>
       if badge_for(entry.status) is some(badge) { <span class="badge">{badge}</span> }
+      if not exposures.is_empty() { <ExposedBadge/> }
     </ScoreText>
-    if entry.petition is some(petition) {
-      <WaitingChange petition={petition} note={@note} may_withdraw={may_amend}/>
-    } else if may_amend {
-      <div class="row actions">
-        verb = if entry.status is :accepted { "Amend" } else { "Enter again" }
-        <button class="ghost small" aria-label="{verb}: {@note}" on.click={@is_amending = true}>
-          {verb}
-        </button>
-        if entry.status is :accepted {
-          <button class="ghost small" aria-label="Strike: {@note}" on.click={await strike()}>
-            "Strike"
-          </button>
-        }
-      </div>
-    }
+    <RowActions
+      status={entry.status}
+      petition={entry.petition}
+      note={entry.score.note}
+      may_amend={may_amend}
+      on.amend={@is_amending = true}
+      on.strike={await Server.entries.strike(@decision.seen)}
+    >
+      <ExposureNotes exposures={exposures}/>
+    </RowActions>
     if @is_amending {
       <AmendEntryDialog entry={entry} session={session} on.close={@is_amending = false}/>
     }
   </li>
 }
 
-table badge_for(status: Status) -> Str? {
+// An entry's or an exposure's buttons, or else its waiting change. `children` go between the two.
+pub view RowActions(
+  status: Status,
+  petition: Petition?,
+  note: Str,
+  may_amend: Bool,
+  on.amend,
+  on.strike,
+  children: view(),
+) {
+  fn strike() {
+    detail = "It will stay in the session's history, and stop counting. If that would overturn something already played, it waits for a ruling."
+    if await dialog.confirm("Strike “{note}”?", detail, accept: "Strike", is_destructive: true) {
+      await on.strike()
+    }
+  }
+
+  if petition is none and may_amend {
+    <div class="row actions">
+      verb = if status is :accepted { "Amend" } else { "Enter again" }
+      <button class="ghost small" aria-label="{verb}: {note}" on.click={on.amend()}>{verb}</button>
+      if status is :accepted {
+        <button class="ghost small" aria-label="Strike: {note}" on.click={await strike()}>
+          "Strike"
+        </button>
+      }
+    </div>
+  }
+  children()
+  if petition is some(waiting) {
+    <WaitingChange petition={waiting} note={note} may_withdraw={may_amend}/>
+  }
+}
+
+pub table badge_for(status: Status) -> Str? {
   :accepted or :waiting => none
   :rejected             => "Rejected"
   :withdrawn            => "Withdrawn"

@@ -1,14 +1,18 @@
-// Shows a change to an entry, and the sessions that it would overturn.
+// Shows a change to an entry or an exposure, and the sessions that it would overturn.
 import ../../share/calendar
 import ../../src/fact { Fact }
 import ../../src/petitions { AffectedSession }
 import ../../src/session { SessionId }
+import ./exposure_views { AccountText }
 import ./score_views { ChangeOfHands, ScoreText, SecretBadge }
 
-pub table change_name(has_old: Bool, has_new: Bool) -> Str {
-  false | _     => "New entry"
-  true  | true  => "Amendment"
-  true  | false => "Strike"
+pub table change_name(is_exposure: Bool, has_old: Bool, has_new: Bool) -> Str {
+  false | false | _     => "New entry"
+  false | true  | true  => "Amendment"
+  false | true  | false => "Strike"
+  true  | false | _     => "New exposure"
+  true  | true  | true  => "Amendment to an exposure"
+  true  | true  | false => "Strike of an exposure"
 }
 
 // What counted before is crossed out.
@@ -20,7 +24,10 @@ pub view ChangeText(was: Fact?, fact: Fact?) {
 }
 
 pub view FactText(fact: Fact) {
-  if fact is :score(score) { <ScoreText score={score}></ScoreText> }
+  match fact {
+    :score(score) => <ScoreText score={score}></ScoreText>
+    :exposure(it) => <AccountText day={it.day} account={it.account}></AccountText>
+  }
 }
 
 // The words by which a button tells one entry from another.

@@ -5,6 +5,7 @@ import widgets/toasts
 import ../../src/account
 import ../../src/history
 import ../../src/rulings { ListedPetition }
+import ./exposure_views { SubjectText }
 import ./history_views { RecordList }
 import ./layout { Field, Shell }
 import ./petition_views { ChangeText, SessionLink, Stakes, change_name, words_of }
@@ -42,7 +43,7 @@ view PetitionCard(listed: ListedPetition, may_rule: Bool) {
   <div class="card stack petition">
     <header>
       <h2>
-        "{change_name(@petition.was is not none, @petition.fact is not none)} from {listed.author}"
+        "{change_name(@petition.subject is not none, @petition.was is not none, @petition.fact is not none)} from {listed.author}"
       </h2>
       <small class="muted">
         <SessionLink id={@petition.id.session} party={listed.party} title={listed.session}/>
@@ -51,6 +52,7 @@ view PetitionCard(listed: ListedPetition, may_rule: Bool) {
       </small>
     </header>
     <ChangeText was={@petition.was} fact={@petition.fact}/>
+    if @petition.subject is some(subject) { <SubjectText subject={subject} says_if_idle={true}/> }
     <div class="stakes"><Stakes affected={@petition.affected}/></div>
     if may_rule {
       // A ruling can't be taken back, so Enter in the reason mustn't make one.

@@ -8,6 +8,7 @@ import ../../src/session { SessionId }
 import ../../src/sessions { Holding, ListedSession }
 import ../../src/story { Event }
 import ./closing_views { ClosingStatus }
+import ./exposure_ledger { ExposureLedger }
 import ./exposure_views { EventText }
 import ./history_views { OverturnNotice, SessionHistory }
 import ./layout { Shell }
@@ -47,7 +48,9 @@ view SessionScreen(party: Int, number: Int) at "/sessions/{party}/{number}" in S
         <KnownEvents events={@found.events}/>
       }
     </section>
-    if not @me.is_game_master and not @found.exposed.is_empty() {
+    if @me.is_game_master {
+      <ExposureLedger listed={@found.listed} may_amend={@found.may_amend}/>
+    } else if not @found.exposed.is_empty() {
       <section class="exposures">
         <h2>"Secrets that came to light"</h2>
         <KnownEvents events={@found.exposed}/>
