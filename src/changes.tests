@@ -1,5 +1,5 @@
 // Plays drawn campaigns against the store, and against the model.
-import ./model { Action, Model, Step, opening }
+import ./model { Action, Known, Model, Step, opening }
 
 fn perform(edit db: State, tx: saved_state.Tx, action: Action) {
   match action {
@@ -7,17 +7,21 @@ fn perform(edit db: State, tx: saved_state.Tx, action: Action) {
     :amend_session(id, session) => db.amend_session(tx, id, session)
     :delete_session(id) => db.remove_session(tx, id)
     :set_closed(id, is_closed) => db.set_closed(tx, id, is_closed)
-    :add(id, score) => db.add_entry(tx, id.session, :score(score))
-    :change(id, wanted) => db.change_entry(tx, id, fact_of(wanted))
+    :add(id, fact) => db.add_entry(tx, id.session, fact)
+    :change(id, wanted) => db.change_entry(tx, id, wanted)
     :rule(id, is_approved) => db.rule_on(tx, id, is_approved, "")
     :withdraw(id) => db.withdraw(tx, id)
   }
 }
 
-fn fact_of(score: Score?) -> Fact? { :score(try score) }
+fn named_by(db: State, id: EntryId, wanted: Fact?) -> List<(Int, Int)> {
+  Set.of(db.overturned_by(id, wanted).map(it => (it.party, it.session))).keys()
+}
 
-fn named_by(db: State, id: EntryId, wanted: Score?) -> List<(Int, Int)> {
-  Set.of(db.overturned_by(id, fact_of(wanted)).map(it => (it.party, it.session))).keys()
+fn known_of(line: Line) -> Known {
+  told =
+    line.tellings.map(it => (Int(it.day), it.session.party, "{it.account}")).sorted_by(it => it.0)
+  Known { session: line.session, score: line.score, happened_on: line.happened_on, told }
 }
 
 test "what counts, what waits and which sessions are named all match the model" (
@@ -31,9 +35,7 @@ test "what counts, what waits and which sessions are named all match the model" 
 
   for step in opening + steps {
     action = expected.action_for(step) else continue
-    if action is :add(id, score) {
-      expect named_by(db, id, score) == expected.upset_by(id, score)
-    }
+    if action is :add(id, fact) { expect named_by(db, id, fact) == expected.upset_by(id, fact) }
 
     if action is :change(id, wanted) {
       expect named_by(db, id, wanted) == expected.upset_by(id, wanted)
@@ -41,10 +43,13 @@ test "what counts, what waits and which sessions are named all match the model" 
 
     is_refused = perform(edit db, tx, action) fails _
     expect is_refused != expected.apply(action)
-    expect db.accepted_lines().map(line => line.score) == expected.known_to(none)
+    for party in [none, some(1), some(2)] {
+      expect db.lines_seen(Viewer { party }).map(known_of) == expected.known_to(party)
+    }
+
     for modeled in expected.entries {
       waiting = db.entries.get(modeled.id.key())?.waiting
-      expect (waiting is not none, waiting?.fact?.as_score()) == (modeled.is_waiting, modeled.wants)
+      expect (waiting is not none, waiting?.fact) == (modeled.is_waiting, modeled.wants)
     }
 
     for sitting in expected.sittings {

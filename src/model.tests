@@ -4,6 +4,7 @@
 import ../share/standings { Score }
 import ../share/world { Faction, Place }
 import ./entry { EntryId }
+import ./fact { Exposure, Fact }
 import ./session { Places, Session, SessionId }
 
 pub type Small = Int where 0 <= it <= 3
@@ -29,6 +30,7 @@ pub type Step =
   | delete_session(u8)
   | set_closed(u8, Bool)
   | add(u8, DrawnScore)
+  | expose(u8, u8, Small)
   | amend(u8, DrawnScore)
   | strike(u8)
   | approve(u8)
@@ -41,8 +43,8 @@ pub type Action =
   | amend_session(SessionId, Session)
   | delete_session(SessionId)
   | set_closed(SessionId, Bool)
-  | add(EntryId, Score)
-  | change(EntryId, Score?)
+  | add(EntryId, Fact)
+  | change(EntryId, Fact?)
   | rule(EntryId, Bool)
   | withdraw(EntryId)
 
@@ -54,18 +56,22 @@ pub data Sitting {
   was_reopened: Bool = false,
 }
 
+// An entry, or if it has a `secret`, an exposure.
 pub data Modeled {
   id: EntryId,
-  counts: Score? = none,
+  secret: EntryId? = none,
+  counts: Fact? = none,
   is_waiting: Bool = false,
-  wants: Score? = none,
+  wants: Fact? = none,
 }
 
 pub data Model { sittings: List<Sitting> = [], entries: List<Modeled> = [] }
 
-// Two parties each play twice. Their days overlap, and party 1's sessions share one.
+// Two parties each play twice. Their days overlap, and party 1's sessions share one. Its first has
+// a secret that takes the harbor.
 pub const opening: List<Step> = [
   :record_session(true, DrawnSession { first_day: 0, length: 3, venue: :harbor }),
+  :add(0, DrawnScore { offset: 1, is_guild: false, points: 5, is_harbor: true, is_secret: true }),
   :record_session(true, DrawnSession { first_day: 3, length: 3, venue: :both }),
   :record_session(false, DrawnSession { first_day: 2, length: 3, venue: :mirefen }),
   :record_session(false, DrawnSession { first_day: 8, length: 3, venue: :harbor }),
@@ -89,12 +95,16 @@ pub fn Model.action_for(self, step: Step) -> Action? {
     :set_closed(pick, false) => :set_closed((try picked(@sittings, pick)).id, false)
     :add(pick, drawn) => {
       session = (try picked(@sittings, pick)).id
-      number = @entries.count(it => it.id.session == session) + 1
-      :add(EntryId { session, number }, @score_in(session, drawn))
+      :add(@next_in(session), :score(@score_in(session, drawn)))
+    }
+    :expose(pick, which, offset) => {
+      session = (try picked(@sittings, pick)).id
+      :add(@next_in(session), @exposure_in(session, try @usually_secret(which), offset))
     }
     :amend(pick, drawn) => {
-      id = (try picked(@entries, pick)).id
-      :change(id, @score_in(id.session, drawn))
+      Modeled { id, secret, .. } = try picked(@entries, pick)
+      about = secret else return :change(id, :score(@score_in(id.session, drawn)))
+      :change(id, @exposure_in(id.session, about, drawn.offset))
     }
     :strike(pick) => :change((try picked(@entries, pick)).id, none)
     :approve(pick) => :rule(try @usually_waiting(pick), true)
@@ -110,6 +120,15 @@ fn picked<T: Copy>(items: [T], pick: u8) -> T? {
 fn Model.usually_open(self, pick: u8) -> SessionId? {
   open = @sittings.filter(it => not it.is_closed)
   (if pick % 3 == 2 or open.is_empty() { picked(@sittings, pick) } else { picked(open, pick) })?.id
+}
+
+fn Model.next_in(self, session: SessionId) -> EntryId {
+  EntryId { session, number: @entries.count(it => it.id.session == session) + 1 }
+}
+
+fn Model.usually_secret(self, pick: u8) -> EntryId? {
+  secrets = @entries.filter(it => it.counts is some(:score(score)) and score.is_secret)
+  (if pick % 5 == 4 or secrets.is_empty() { picked(@entries, pick) } else { picked(secrets, pick) })?.id
 }
 
 fn Model.usually_waiting(self, pick: u8) -> EntryId? {
@@ -151,6 +170,11 @@ fn Model.score_in(self, session: SessionId, drawn: DrawnScore) -> Score {
   }
 }
 
+fn Model.exposure_in(self, session: SessionId, secret: EntryId, offset: Small) -> Fact {
+  day = @session(session).first_day + offset
+  :exposure(Exposure { secret, day, account: if offset % 2 == 0 { "Even" } else { "Odd" } })
+}
+
 // ## What should be so
 
 pub fn Model.session(self, id: SessionId) -> Session {
@@ -165,19 +189,45 @@ pub fn Model.date_of(self, party: Int) -> Int {
   @sittings.filter(it => it.id.party == party).map(it => Int(it.session.last_day)).max() else 0
 }
 
+// An entry as a reader has it. `told` is the day, party and account of each exposure.
+pub data Known { session: SessionId, score: Score, happened_on: Int, told: List<(Int, Int, Text)> }
+
 // What a party's players may know, or with none, all that counts. It's in the order of the ids.
-pub fn Model.known_to(self, party: Int?) -> List<Score> {
-  scores = @entries
-    .sorted_by(it => (it.id.session.party, it.id.session.number, it.id.number))
-    .filter_map(it => it.counts)
-  own = party else return scores
-  scores.filter(it => not it.is_secret and it.day <= @date_of(own))
+pub fn Model.known_to(self, party: Int?) -> List<Known> {
+  in_order = @entries.sorted_by(it => (it.id.session.party, it.id.session.number, it.id.number))
+  today = if party is some(own) { @date_of(own) } else { Int.max_value() }
+  in_order.filter_map(entry => {
+    some(:score(score)) = entry.counts else return none
+    told = told_of(in_order, entry.id, score, today).sorted_by(it => it.0)
+    known = Known { session: entry.id.session, score, happened_on: score.day, told }
+    if party is none or (not score.is_secret and score.day <= today) { return known }
+    Known { ..known, score: Score { ..score, day: (try told.first()).0, is_secret: false } }
+  })
 }
 
-pub fn holder_in(scores: [Score], place: Place, day: Int, with_secrets: Bool) -> Faction? {
+// The exposures that have had effect on an entry by `today`.
+fn told_of(entries: [Modeled], id: EntryId, score: Score, today: Int) -> List<(Int, Int, Text)> {
+  entries.filter_map(other => {
+    some(:exposure(it)) = other.counts else return none
+    if it.secret != id or not score.is_secret or not (score.day <= it.day <= today) { return none }
+    (Int(it.day), other.id.session.party, "{it.account}")
+  })
+}
+
+fn holder_among(entries: [Modeled], place: Place, day: Int, in_truth: Bool) -> Faction? {
+  scores = entries.filter_map(entry => {
+    some(:score(score)) = entry.counts else return none
+    is_hidden = score.is_secret and told_of(entries, entry.id, score, day).is_empty()
+    if is_hidden and not in_truth { none } else { score }
+  })
+
+  holder_in(scores, place, day)
+}
+
+pub fn holder_in(scores: [Score], place: Place, day: Int) -> Faction? {
   var guild = 0, gulls = 0
   for score in scores {
-    if score.place != place or score.day > day or (score.is_secret and not with_secrets) {
+    if score.place != place or score.day > day {
       continue
     }
 
@@ -190,10 +240,8 @@ pub fn holder_in(scores: [Score], place: Place, day: Int, with_secrets: Bool) ->
 }
 
 // The sessions that would be overturned if an entry counted as `wanted`, by party and number.
-pub fn Model.upset_by(self, id: EntryId, wanted: Score?) -> List<(Int, Int)> {
-  before = @entries.filter_map(it => it.counts)
-  var after = @entries.filter(it => it.id != id).filter_map(it => it.counts)
-  if wanted is some(score) { after.push(score) }
+pub fn Model.upset_by(self, id: EntryId, wanted: Fact?) -> List<(Int, Int)> {
+  after = @entries.filter(it => it.id != id) + [Modeled { id, counts: wanted }]
   (is_open, began) = (not @is_closed(id.session), @session(id.session).first_day)
   others = @sittings.filter(it => it.id.party == id.session.party and it.id != id.session)
   has_gone_past = others.any(it => it.session.last_day > began)
@@ -204,9 +252,9 @@ pub fn Model.upset_by(self, id: EntryId, wanted: Score?) -> List<(Int, Int)> {
     if is_open and is_earlier and session.last_day == began and not has_gone_past { continue }
     for place in session.places {
       for day in session.first_day..=session.last_day {
-        for with_secrets in [true, false] {
-          if holder_in(before, place, day, with_secrets)
-              != holder_in(after, place, day, with_secrets) {
+        for in_truth in [true, false] {
+          if holder_among(@entries, place, day, in_truth)
+              != holder_among(after, place, day, in_truth) {
             upset.add((other.party, other.number))
           }
         }
@@ -255,15 +303,15 @@ pub fn Model.apply(edit self, action: Action) -> Bool {
         if not is_closed { sitting.was_reopened = true }
       }
     }
-    :add(id, score) => {
-      if not fits(score, @session(id.session)) { return false }
-      @entries.push(Modeled { id })
-      return @propose(id, score)
+    :add(id, fact) => {
+      if not @allows(id, fact) { return false }
+      @entries.push(Modeled { id, secret: if fact is :exposure(it) { it.secret } else { none } })
+      return @propose(id, fact)
     }
     :change(id, wanted) => return @propose(id, wanted)
     :rule(id, is_approved) => {
       at = @position_of(id)
-      Modeled { counts, is_waiting, wants, .. } = copy @entries[at]
+      Modeled { secret, counts, is_waiting, wants, .. } = copy @entries[at]
       if not is_waiting { return false }
       named = @upset_by(id, wants)
       for edit sitting in @sittings {
@@ -272,23 +320,23 @@ pub fn Model.apply(edit self, action: Action) -> Bool {
         if not is_approved { sitting.is_closed = true }
       }
 
-      @entries[at] = Modeled { id, counts: if is_approved { wants } else { counts } }
+      @entries[at] = Modeled { id, secret, counts: if is_approved { wants } else { counts } }
     }
     :withdraw(id) => {
       at = @position_of(id)
       if not @entries[at].is_waiting { return false }
-      @entries[at] = Modeled { id, counts: @entries[at].counts }
+      @entries[at] = Modeled { ..@entries[at], is_waiting: false, wants: none }
     }
   }
 
   true
 }
 
-fn Model.propose(edit self, id: EntryId, wanted: Score?) -> Bool {
+fn Model.propose(edit self, id: EntryId, wanted: Fact?) -> Bool {
   at = @position_of(id)
-  if @entries[at].is_waiting or not fits(wanted, @session(id.session)) { return false }
+  if @entries[at].is_waiting or not @allows(id, wanted) { return false }
   @entries[at] = if @upset_by(id, wanted).is_empty() {
-    Modeled { id, counts: wanted }
+    Modeled { ..@entries[at], counts: wanted }
   } else {
     Modeled { ..@entries[at], is_waiting: true, wants: wanted }
   }
@@ -296,11 +344,27 @@ fn Model.propose(edit self, id: EntryId, wanted: Score?) -> Bool {
   true
 }
 
+fn Model.allows(self, id: EntryId, wanted: Fact?) -> Bool {
+  if not fits(wanted, @session(id.session)) { return false }
+  some(:exposure(exposure)) = wanted else return true
+  @entries.any(it => {
+    it.id == exposure.secret
+      and it.counts is some(:score(score))
+      and score.is_secret
+      and score.day <= exposure.day
+  })
+}
+
 fn Model.position_of(self, id: EntryId) -> Int {
   @entries.find_where(it => it.id == id) else panic("no such entry")
 }
 
-fn fits(score: Score?, session: Session) -> Bool {
-  day = score?.day else return true
+fn fits(fact: Fact?, session: Session) -> Bool {
+  day = match fact {
+    some(:score(score)) => score.day
+    some(:exposure(exposure)) => exposure.day
+    none => return true
+  }
+
   session.first_day <= day and day <= session.last_day
 }

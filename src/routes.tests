@@ -7,10 +7,15 @@ import ./campaign { Cast, cast, moths, oars }
 import ./closings
 import ./entries { ListedEntry }
 import ./entry { EntryId }
+import ./exposures { Details, ListedExposure }
+import ./fact { Exposure }
 import ./main { play }
-import ./model { Action, DrawnScore, DrawnSession, Model, Step, Swing, Venue, holder_in, opening }
+import ./model {
+  Action, DrawnScore, DrawnSession, Known, Model, Step, Swing, Venue, holder_in, opening,
+}
 import ./petitions { Petition }
 import ./sessions { ListedSession }
+import ./story { Event }
 
 with scenarios
 
@@ -28,7 +33,7 @@ test "every reply matches the model, until each kind of change has been saved" (
 
       refusal = refusal_of(people, owner, expected, action)
       expect refusal == if expected.apply(action) { none } else { some(:invalid) }
-      if refusal is none { saved.add(kind_of(action)) }
+      if refusal is none { saved.add(kind_of(action, is_exposure(expected, action))) }
       if dice.below(50) == 0 {
         kill()
         start([])
@@ -42,20 +47,31 @@ test "every reply matches the model, until each kind of change has been saved" (
   })
 }
 
-const kinds = 11
+const kinds = 14
 
-table kind_of(action: Action) -> Str {
-  :record_session(_, _) => "record a session"
-  :amend_session(_, _)  => "amend a session"
-  :delete_session(_)    => "delete a session"
-  :set_closed(_, true)  => "close a session"
-  :set_closed(_, false) => "reopen a session"
-  :add(_, _)            => "add"
-  :change(_, some(_))   => "amend"
-  :change(_, none)      => "strike"
-  :rule(_, true)        => "approve"
-  :rule(_, false)       => "reject"
-  :withdraw(_)          => "withdraw"
+table kind_of(action: Action, is_exposure: Bool) -> Str {
+  :record_session(_, _) | _     => "record a session"
+  :amend_session(_, _)  | _     => "amend a session"
+  :delete_session(_)    | _     => "delete a session"
+  :set_closed(_, true)  | _     => "close a session"
+  :set_closed(_, false) | _     => "reopen a session"
+  :add(_, _)            | false => "add"
+  :change(_, some(_))   | false => "amend"
+  :change(_, none)      | false => "strike"
+  :add(_, _)            | true  => "expose"
+  :change(_, some(_))   | true  => "amend an exposure"
+  :change(_, none)      | true  => "strike an exposure"
+  :rule(_, true)        | _     => "approve"
+  :rule(_, false)       | _     => "reject"
+  :withdraw(_)          | _     => "withdraw"
+}
+
+fn is_exposure(expected: Model, action: Action) -> Bool {
+  match action {
+    :add(id, _) | :change(id, _) =>
+      expected.entries.any(it => it.id == id and it.secret is not none)
+    else => false
+  }
 }
 
 fn draw_step(edit dice: random.Rng) -> Step {
@@ -74,7 +90,7 @@ fn draw_step(edit dice: random.Rng) -> Step {
     is_secret: dice.below(3) == 0,
   }
 
-  match dice.below(15) {
+  match dice.below(18) {
     0 => :record_session(pick % 2 == 0, session)
     1 => :amend_session(pick, session)
     2 => :delete_session(pick)
@@ -85,6 +101,7 @@ fn draw_step(edit dice: random.Rng) -> Step {
     7 => :withdraw(pick)
     8 => :tick_places(pick, session.venue)
     9 | 10 => :set_closed(pick, dice.below(3) == 0)
+    11..=13 => :expose(pick, u8(dice.below(256)), score.offset)
     else => :add(pick, score)
   }
 }
@@ -122,8 +139,21 @@ fn send(reader: TestClient, who: TestClient, expected: Model, action: Action) {
         is_closed,
       )
     )
-    :add(id, score) => who.send(Server.entries.add(id.session, score))
-    :change(id, some(score)) => {
+    :add(id, :score(score)) => who.send(Server.entries.add(id.session, score))
+    :add(id, :exposure(exposure)) =>
+      who.send(Server.exposures.add(id.session, exposure.secret, details_of(exposure)))
+    :change(id, some(:exposure(exposure))) => {
+      shown = listed_exposure(reader, id) else never
+      change = Edit.of(shown.details, details_of(exposure))
+      _ = who.send(
+        if shown.status is :accepted {
+          Server.exposures.amend(id, change)
+        } else {
+          Server.exposures.enter_again(id, change)
+        }
+      )
+    }
+    :change(id, some(:score(score))) => {
       shown = listed(reader, id)
       change = Edit.of(shown.score, score)
       _ = who.send(
@@ -134,7 +164,10 @@ fn send(reader: TestClient, who: TestClient, expected: Model, action: Action) {
         }
       )
     }
-    :change(id, none) => who.send(Server.entries.strike(Seen.of(listed(reader, id))))
+    :change(id, none) => who.send(match listed_exposure(reader, id) {
+      some(shown) => Server.exposures.strike(Seen.of(shown))
+      none => Server.entries.strike(Seen.of(listed(reader, id)))
+    })
     :rule(id, is_approved) => who.send(Server.rulings.rule(petition(reader, id), is_approved, ""))
     :withdraw(id) => who.send(Server.rulings.withdraw(petition(reader, id)))
   }
@@ -144,18 +177,45 @@ fn listed(reader: TestClient, id: EntryId) -> ListedEntry {
   reader.send(Server.entries.of_session(id.session)).first_where(it => it.id == id) else never
 }
 
+fn listed_exposure(reader: TestClient, id: EntryId) -> ListedExposure? {
+  reader.send(Server.exposures.of_session(id.session)).first_where(it => it.id == id)
+}
+
+fn details_of(exposure: Exposure) -> Details {
+  Details { day: exposure.day, account: exposure.account }
+}
+
 // If nothing is waiting, this makes a petition up.
 fn petition(reader: TestClient, id: EntryId) -> Seen<Petition> {
-  Seen.of(listed(reader, id).petition
+  waiting = if listed_exposure(reader, id) is some(shown) {
+    shown.petition
+  } else {
+    listed(reader, id).petition
+  }
+
+  Seen.of(waiting
     else Petition { id, revision: 0, was: none, fact: none, subject: none, affected: [] })
+}
+
+fn expect_same_events(events: [Event], known: [Known], party: Int?) {
+  in_order = known.sorted_by(it => it.score.day)
+  expect events.map(it => (it.score, Int(it.happened_on)))
+    == in_order.map(it => (it.score, it.happened_on))
+  for i, event in events {
+    expect event.exposures.map(it => (Int(it.day), it.party, it.account, it.session is not none))
+      == in_order[i].told.map(((day, teller, account)) => {
+        name: Text = if teller == oars { "Oars" } else { "Moths" }
+        (day, name, account, party is none or party == teller)
+      })
+  }
 }
 
 fn expect_same_replies(people: Cast, expected: Model) {
   readers: List<(TestClient, Int?)> = [(people.pia, oars), (people.quin, moths), (people.ann, none)]
   for (who, party) in readers {
-    (story, known) = (who.send(Server.story.so_far(none)), expected.known_to(party))
-    expect story.events.map(it => it.score) == known.sorted_by(it => it.day)
-    expect story.last_day
+    (so_far, known) = (who.send(Server.story.so_far(none)), expected.known_to(party))
+    expect_same_events(so_far.events, known, party)
+    expect so_far.last_day
       == max(expected.date_of(party else oars), expected.date_of(party else moths))
 
     open = expected.sittings.filter(it => party is none or it.id.party == party)
@@ -166,13 +226,14 @@ fn expect_same_replies(people: Cast, expected: Model) {
         .map(it => (it.id, it.session))
 
     first = open.first() else continue
-    expect who.send(Server.sessions.one(first.id)).holdings.map(it => (it.before, it.after))
-      == first.session.places.map(
-        place => (
-          holder_in(known, place, first.session.first_day - 1, true),
-          holder_in(known, place, first.session.last_day, true),
-        )
+    (page, scores) = (who.send(Server.sessions.one(first.id)), known.map(it => it.score))
+    expect_same_events(page.events, known.filter(it => it.session == first.id), party)
+    expect page.holdings.map(it => (it.before, it.after)) == first.session.places.map(
+      place => (
+        holder_in(scores, place, first.session.first_day - 1),
+        holder_in(scores, place, first.session.last_day),
       )
+    )
   }
 
   for party in [oars, moths] {
@@ -183,14 +244,7 @@ fn expect_same_replies(people: Cast, expected: Model) {
   petitions = people.organizer.send(Server.rulings.waiting()).map(it => it.petition)
   expect petitions
       .sorted_by(it => it.id.key())
-      .map(
-        it => (
-          it.id,
-          it.was?.as_score(),
-          it.fact?.as_score(),
-          it.affected.map(other => other.id.key()).sorted(),
-        )
-      )
+      .map(it => (it.id, it.was, it.fact, it.affected.map(other => other.id.key()).sorted()))
     == expected.entries
       .filter(it => it.is_waiting)
       .sorted_by(it => it.id.key())
