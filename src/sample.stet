@@ -29,10 +29,10 @@ export mutation load(staff: Staff, edit db: State, edit tx: Tx) {
     }
   }
 
-  for (session, score) in sample_story.late_entries {
+  for (session, fact) in sample_story.late_entries {
     invariant db.has_only_new_entries(old db)
     invariant if old db.closings_have_sessions() { db.closings_have_sessions() }
 
-    db.add_entry(tx, session, :score(score))
+    db.add_entry(tx, session, fact)
   }
 }

@@ -1,5 +1,5 @@
 import calls { Edit }
-import test_tabs { css }
+import test_tabs { css, wait }
 import server/scenarios
 import ./account { signed_in }
 import ./campaign { Cast }
@@ -27,7 +27,7 @@ pub fn sample_cast() -> Cast {
   Cast { organizer, ann: people[0], pia: people[1], bo: people[2], quin: people[3] }
 }
 
-test "the organizer loads the sample once, and it has two changes to rule on"
+test "the organizer loads the sample once, and it has an exposure, and two changes to rule on"
     with scenarios, test_tabs {
   play(() => {
     expect invited("ann", :game_master).0.send(Server.sample.load()) fails e
@@ -43,9 +43,15 @@ test "the organizer loads the sample once, and it has two changes to rule on"
       "Tide Guild Holds Greywater Harbor 22",
       "Reed Clans Holds Salt Road, Mirefen 19",
       "Gull Runners +4 in secret 13",
-      "Ashen Court Holds Crown Hill · +5 in secret 12",
+      "Ashen Court Holds Crown Hill 12",
       "Iron Company 12",
     ]
+    tab.click("Day before")
+    expect board(tab).has("Ashen Court Holds Crown Hill · +5 in secret 16")
+    tab.click("Chronicle")
+    tab.type(css("input[type=search]"), "exposed")
+    wait(1s)
+    expect tab.texts(css("tbody .note")) == ["A cousin promises the Company the duchy"]
     expect organizer.send(Server.sample.load()) fails e and e.kind is :invalid
   })
 }

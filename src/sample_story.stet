@@ -3,6 +3,8 @@
 import ../share/calendar { Day }
 import ../share/standings { Note, Points, Score }
 import ../share/world { Faction, Place }
+import ./entry { EntryId }
+import ./fact { Exposure, Fact }
 import ./session { Places, Recap, Session, SessionId, Title }
 import ./state { PartyName }
 
@@ -165,14 +167,23 @@ pub const chapters: List<Chapter> = [
   ),
 ]
 
-// These are scored last, and overturn sessions that have been played by then.
-pub const late_entries: List<(SessionId, Score)> = [
+// These come last. The scores overturn sessions that have been played by then, and the exposure
+// is of the promise that was made in Back Pay.
+pub const late_entries: List<(SessionId, Fact)> = [
   (
     SessionId { party: oars, number: 3 },
-    told(164, :gull_runners, 5, :harbor, "Smugglers seize the quays during the fire"),
+    :score(told(164, :gull_runners, 5, :harbor, "Smugglers seize the quays during the fire")),
   ),
   (
     SessionId { party: deep_six, number: 2 },
-    hidden(176, :iron_company, 4, :salt_road, "The causeway's guides are bought"),
+    :score(hidden(176, :iron_company, 4, :salt_road, "The causeway's guides are bought")),
+  ),
+  (
+    SessionId { party: moths, number: 3 },
+    :exposure(Exposure {
+      secret: EntryId { session: SessionId { party: deep_six, number: 1 }, number: 3 },
+      day: 210,
+      account: "The cousin in the kitchens has the letter in his boot",
+    }),
   ),
 ]
