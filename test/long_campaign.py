@@ -59,6 +59,27 @@ def play(client):
     return sent
 
 
+def expose_all(client):
+    """Exposes every secret twice, the later day first, and checks that players count each once."""
+    first_day = SESSIONS_EACH * 6 + 20
+    session = {"title": "All comes out", "first_day": first_day, "last_day": first_day + 1, "places": PLACES, "recap": ""}
+    session_id, secrets = client.call("sessions/add", party=2, session=session), client.call("exposures/secrets")
+    truth, lagging = scores_for(client, None), scores_for(client, 3)
+    for day in (first_day + 1, first_day):
+        for secret in secrets:
+            client.call("exposures/add", session=session_id, secret=secret["id"], details={"day": day, "account": "It came out"})
+
+    assert len(client.call("exposures/of_session", session=session_id)) == 2 * len(secrets) > 1000
+    assert len(client.call("sessions/one", id=session_id)["exposed"]) == len(secrets)
+    assert len(client.call("history/of_session", session=session_id)) == 2 * len(secrets)
+    assert (scores_for(client, None), scores_for(client, 3)) == (truth, lagging)
+    assert scores_for(client, 2) == [{**it, "day": first_day, "is_secret": False} if it["is_secret"] else it for it in truth]
+
+
+def scores_for(client, party):
+    return sorted((event["score"] for event in client.call("story/so_far", as_party=party)["events"]), key=lambda it: it["note"])
+
+
 def skip_years(client, party, years):
     """Records the longest sessions that are allowed, each of which names every place."""
     for year in years:
@@ -91,6 +112,7 @@ def check(client):
     counted = play(client)
     story = client.call("story/so_far", as_party=None)
     assert {event["score"]["note"]: event["score"] for event in story["events"]} == counted
+    expose_all(client)
 
     # A change on the first day is the most work, since it may overturn every later session.
     upset = {"day": 2, "faction": "reed_clans", "points": 99, "place": "harbor", "note": "An upset", "is_secret": False}
