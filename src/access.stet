@@ -158,9 +158,13 @@ pub fn State.lines_seen(self, viewer: Viewer) -> List<Line> {
   }
 
   claim result == @lines_known(viewer.party)
+  claim if @parties_exist() { result.all(line => @has_parties_of(line)) }
 
+  proof if @parties_exist() { lines_have_parties(self, viewer.party) }
   party = viewer.party else return @accepted_lines()
-  knowledge.known_to_players(@accepted_lines(), @date_of(viewer, party))
+  (lines, today) = (@accepted_lines(), @date_of(viewer, party))
+  proof lines_give_what_is_known(self, party, today)
+  knowledge.known_to_players(lines, today)
 }
 
 // Only a game master's or the organizer's call comes with a `Staff`.
@@ -168,12 +172,12 @@ pub fn State.entries_in(self, _staff: Staff, session: SessionId) -> List<(EntryI
   @entries_of(session)
 }
 
-pub fn State.secrets(self, _staff: Staff) -> List<(EntryId, Score, List<Telling>)> {
+pub fn State.secrets(self, _staff: Staff) -> List<(EntryId, Line)> {
   rows = @entries.all().to_list()
-  exposures = exposures_among(rows)
-  rows.filter_map(((key, saved)) => {
-    (id, score) = (EntryId(key), try saved.accepted?.as_score())
-    if score.is_secret { (id, score, knowledge.tellings(exposures, id, score)) } else { none }
+  exposures = rows.filter_map(exposure_in)
+  rows.filter_map(row => {
+    line = try line_in(row, exposures)
+    if line.score.is_secret { (EntryId(row.0), line) } else { none }
   })
 }
 

@@ -226,6 +226,7 @@ pub fn State.rule_on(edit self, tx: Tx, id: EntryId, is_approved: Bool, reason: 
   }))
 
   @entries.put(id.key(), saved)
+  proof if not is_approved { same_counts_give_same_scores(self, old self) }
 }
 
 pub fn no_longer_waiting() -> calls.CallError {

@@ -74,6 +74,14 @@ pub fn Entry.wording(self) -> Fact {
 
 // A score stays a score, and an exposure stays about the secret that it began with.
 pub fn Entry.may_become(self, fact: Fact) -> Bool {
+  // The rules and the code both call this, so only this claim would notice a mistake in it.
+  spec began = if @history.is_empty() { @waiting?.fact } else { @history[0].change.fact }
+  claim result == match began {
+    some(:score(_)) => fact is :score(_)
+    some(:exposure(was)) => fact is :exposure(now) and now.secret == was.secret
+    none => true
+  }
+
   first = (@history.first()?.change else @waiting)?.fact else return true
   first.as_exposure()?.secret == fact.as_exposure()?.secret
 }

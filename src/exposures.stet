@@ -58,11 +58,11 @@ export query of_session(staff: Staff, db: State, session: SessionId) -> List<Lis
 
 // Every party's secrets that count, each with the exposures that have effect on it.
 export query secrets(staff: Staff, db: State) -> List<Secret> {
-  db.secrets(staff).map(((id, score, tellings)) => Secret {
+  db.secrets(staff).map(((id, line)) => Secret {
     id,
-    score,
+    score: line.score,
     party: db.party(id.session.party).name,
-    exposures: story.exposures_for(db, state.full_view(staff), tellings),
+    exposures: story.exposures_for(db, state.full_view(staff), line.tellings),
   })
 }
 
@@ -89,6 +89,7 @@ export mutation add(
   secret: EntryId,
   details: Details,
 ) {
+  claim db.keeps_every_score(old db)
   claim if succeeds {
     any number: Int {
       db.has_taken(old db, EntryId { session, number }, exposing(secret, details))
@@ -106,6 +107,8 @@ export mutation amend(
   id: EntryId,
   change: Edit<Details>,
 ) -> Details {
+  claim db.keeps_every_score(old db)
+
   // An amendment never brings back an exposure that was struck, rejected or withdrawn.
   claim if succeeds {
     old db.counted(id.key()) is some(:exposure(was))
@@ -128,6 +131,7 @@ export mutation enter_again(
   id: EntryId,
   change: Edit<Details>,
 ) -> Details {
+  claim db.keeps_every_score(old db)
   claim if succeeds {
     any secret: EntryId { db.has_taken(old db, id, exposing(secret, result)) }
   }
@@ -145,6 +149,7 @@ fn save(edit db: State, tx: Tx, id: EntryId, was: Exposure, change: Edit<Details
 
 // allow(mass-assignment): what was seen is only compared.
 export mutation strike(staff: Staff, edit db: State, edit tx: Tx, seen: Seen<ListedExposure>) {
+  claim db.keeps_every_score(old db)
   claim if succeeds { db.has_taken(old db, seen.value.id, none) }
 
   id = seen.value.id

@@ -15,10 +15,13 @@ pub data Line { session: SessionId, score: Score, happened_on: Day, tellings: Li
 // `exposures` are all those that count, each with its session.
 pub fn tellings(exposures: [(SessionId, Exposure)], id: EntryId, score: Score) -> List<Telling> {
   if not score.is_secret { return [] }
-  exposures.filter_map(((session, exposure)) => {
-    if exposure.secret != id or exposure.day < score.day { return none }
-    Telling { session, day: exposure.day, account: exposure.account }
-  })
+  exposures.filter_map(it => telling(it, id, score))
+}
+
+pub fn telling(recorded: (SessionId, Exposure), id: EntryId, score: Score) -> Telling? {
+  (session, exposure) = recorded
+  if exposure.secret != id or exposure.day < score.day { return none }
+  Telling { session, day: exposure.day, account: exposure.account }
 }
 
 // How a line counts for players, once they've got far enough. It's none if they never learn of it.
@@ -31,7 +34,7 @@ pub fn Line.is_exposed_in(self, session: SessionId) -> Bool {
   @tellings.any(it => it.session == session)
 }
 
-fn Line.known_by(self, today: Day) -> Line? {
+pub fn Line.known_by(self, today: Day) -> Line? {
   score = try @as_known()
   if score.day > today { return none }
   Line { ..self, score, tellings: @tellings.filter(it => it.day <= today) }
@@ -45,7 +48,9 @@ pub fn known_to_players(lines: [Line], today: Day) -> List<Line> {
   }
 
   claim every line in lines {
-    line.score.is_secret or line.score.day > today or result.any(it => it.score == line.score)
+    line.score.is_secret
+      or line.score.day > today
+      or result.any(it => it.session == line.session and it.score == line.score)
   }
 
   lines.filter_map(line => line.known_by(today))

@@ -10,7 +10,10 @@ pub proof fn a_new_campaign_is_sound() {
 // `State.rules`. While a session stays closed, they can't add up to overturning it.
 pub proof fn a_closed_session_stands(steps: [State], id: SessionId, place: Place, day: Day) {
   require steps.size > 0, steps[0].has_settled(id, place, day)
-  require every step in steps { step.scores().size <= Size.max_items() }  // as any real list is
+  require every step in steps {
+    max(step.scores().size, step.known_scores().size) <= Size.max_items()  // as any real list is
+  }
+
   require every i in 1..steps.size {
     steps[i].keeps_what_was_settled(steps[i - 1])
       and steps[i].has_closed(id)
@@ -66,9 +69,23 @@ spec fn until(counts: Fact?, day: Day) -> Fact? {
   if counts is some(fact) and fact.day() <= day { fact } else { none }
 }
 
+spec fn score_until(counts: Score?, day: Day) -> Score? {
+  if counts is some(score) and score.day <= day { score } else { none }
+}
+
 proof fn later_scores_change_no_holder(a: State, b: State, place: Place, day: Day) {
   require every key: (Int, Int, Int) { until(a.counted(key), day) == until(b.counted(key), day) }
   claim b.is_held_alike(a, place, day)
+
+  same_true_past(a, b, day)
+  same_known_past(a, b, day)
+  canon.same_past_gives_same_holder(a.scores(), b.scores(), place, day)
+  canon.same_past_gives_same_holder(a.known_scores(), b.known_scores(), place, day)
+}
+
+proof fn same_true_past(a: State, b: State, day: Day) {
+  require every key: (Int, Int, Int) { until(a.counted(key), day) == until(b.counted(key), day) }
+  claim a.scores().filter(it => it.day <= day) == b.scores().filter(it => it.day <= day)
 
   row_lemmas.same_picks(
     a.entries.entries(),
@@ -87,7 +104,55 @@ proof fn later_scores_change_no_holder(a: State, b: State, place: Place, day: Da
     score => score.day <= day,
     row => score_in(until(row.1.accepted, day)),
   )
-  canon.same_past_gives_same_holder(a.scores(), b.scores(), place, day)
+}
+
+proof fn same_known_past(a: State, b: State, day: Day) {
+  require every key: (Int, Int, Int) { until(a.counted(key), day) == until(b.counted(key), day) }
+  claim a.known_scores().filter(it => it.day <= day) == b.known_scores().filter(it => it.day <= day)
+
+  prove every key: (Int, Int, Int) {
+    score_until(a.as_known(key), day) == score_until(b.as_known(key), day)
+  } by {
+    is_known_in_both(a, b, key, day)
+    is_known_in_both(b, a, key, day)
+  }
+
+  row_lemmas.same_picks(
+    a.entries.entries(),
+    b.entries.entries(),
+    row => score_until(a.as_known(row.0), day),
+  )
+  row_lemmas.pick_then_filter(
+    a.entries.entries(),
+    row => a.as_known(row.0),
+    score => score.day <= day,
+    row => score_until(a.as_known(row.0), day),
+  )
+  row_lemmas.pick_then_filter(
+    b.entries.entries(),
+    row => b.as_known(row.0),
+    score => score.day <= day,
+    row => score_until(a.as_known(row.0), day),
+  )
+}
+
+// A secret falls on or before its exposures, so nothing later bears on what was known by a day.
+proof fn is_known_in_both(a: State, b: State, key: (Int, Int, Int), day: Day) {
+  require every other: (Int, Int, Int) {
+    until(a.counted(other), day) == until(b.counted(other), day)
+  }
+
+  claim if a.as_known(key) is some(known) and known.day <= day {
+    b.counted(key) == a.counted(key) and b.as_known(key) is some(also) and also.day <= known.day
+  }
+
+  if a.as_known(key) is some(known)
+      and known.day <= day
+      and score_in(a.counted(key))?.is_secret == true {
+    prove a.is_exposed_by(key, known.day)
+    prove b.counted(key) == a.counted(key)
+    prove b.is_exposed_by(key, known.day)
+  }
 }
 
 proof fn same_counts_give_same_scores(a: State, b: State) {
@@ -95,48 +160,7 @@ proof fn same_counts_give_same_scores(a: State, b: State) {
   claim a.scores_match(b)
 
   row_lemmas.same_picks(a.entries.entries(), b.entries.entries(), row => score_in(row.1.accepted))
-}
-
-pub proof fn same_sessions_are_known(a: State, b: State, party: Int) {
-  require a.agrees_for(b, party)
-  claim a.sessions_played(party) == b.sessions_played(party)
-  claim every day: Day { a.is_date_of(party, day) == b.is_date_of(party, day) }
-
-  row_lemmas.same_picks(a.sessions.entries(), b.sessions.entries(), row => session_of(row, party))
-}
-
-proof fn same_lines_are_known(a: State, b: State, party: Int) {
-  require every key: (Int, Int, Int) { a.line_known(key, party) == b.line_known(key, party) }
-  claim a.lines_known(party) == b.lines_known(party)
-
-  row_lemmas.same_picks(a.entries.entries(), b.entries.entries(), row => a.line_known(row.0, party))
-}
-
-// This keeps `looks_like` from asking for too much: an entry can change in any way at all, as long
-// as players may know neither what it counted as nor what it counts as now.
-pub fn hidden_entry_makes_no_difference(
-  edit db: State,
-  player_id: Str,
-  key: (Int, Int, Int),
-  saved: Entry,
-) -> ProofOnly<Bool> {
-  claim result
-
-  spec was_hidden = db.is_hidden(player_id, db.counted(key))
-  db.entries.put(key, saved)
-  proof if was_hidden
-      and db.is_hidden(player_id, db.counted(key))
-      and db.seats.row(player_id) is some(party) {
-    same_lines_are_known(db, old db, party)
-  }
-
-  proof_only(
-    if was_hidden and db.is_hidden(player_id, db.counted(key)) { db.looks_like(old db, player_id) }
-  )
-}
-
-spec fn State.is_hidden(self, player_id: Str, counts: Fact?) -> Bool {
-  if score_in(counts) is some(score) { score.is_secret or not @has_reached(player_id, score.day) }
+  same_known_past(a, b, 23_999)
 }
 
 // What a mutation that adds many entries has to keep true as it goes.

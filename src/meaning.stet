@@ -23,6 +23,11 @@ pub spec fn State.counts_as(self, before: State, id: EntryId, fact: Fact?) -> Bo
   }
 }
 
+// Whether only exposures may have changed.
+pub spec fn State.keeps_every_score(self, before: State) -> Bool {
+  every key: (Int, Int, Int) { score_in(@counted(key)) == score_in(before.counted(key)) }
+}
+
 pub spec fn State.is_unused(self, id: EntryId) -> Bool { @entries.row(id.key()) is none }
 
 pub spec fn State.is_waiting(self, id: EntryId) -> Bool {
@@ -41,33 +46,84 @@ pub spec fn State.has_taken(self, before: State, id: EntryId, asked: Fact?) -> B
 // ## Exposures
 
 pub spec fn State.would_have_effect(self, exposure: Exposure) -> Bool {
-  @counted(exposure.secret.key()) is some(:score(score))
-    and score.is_secret
-    and score.day <= exposure.day
+  has_effect(exposure, @counted(exposure.secret.key()))
+}
+
+spec fn has_effect(exposure: Exposure, counts: Fact?) -> Bool {
+  counts is some(:score(score)) and score.is_secret and score.day <= exposure.day
+}
+
+// Whether the entry at `key` is an exposure that has effect on the entry `secret`, on this day.
+spec fn State.exposes(self, key: (Int, Int, Int), secret: (Int, Int, Int), day: Day) -> Bool {
+  @counted(key) is some(:exposure(exposure))
+    and exposure.secret.key() == secret
+    and exposure.day == day
+    and @would_have_effect(exposure)
+}
+
+// Whether an entry has been exposed on or before this day.
+spec fn State.is_exposed_by(self, secret: (Int, Int, Int), day: Day) -> Bool {
+  any other: (Int, Int, Int), exposed_on: Day {
+    exposed_on <= day and @exposes(other, secret, exposed_on)
+  }
 }
 
 // Each exposure that has effect on an entry, once.
 spec fn State.tellings(self, secret: (Int, Int, Int)) -> [Telling] {
-  @entries.entries().filter_map(row => @telling_of(row, secret))
+  opaque
+
+  claim every it in result {
+    any key: (Int, Int, Int) { @exposes(key, secret, it.day) and key.0 == it.session.party }
+  }
+
+  claim every key: (Int, Int, Int), day: Day {
+    if @exposes(key, secret, day) { result.any(it => it.day == day) }
+  }
+
+  counts = @counted(secret)
+  @entries.entries().filter_map(row => telling_of(row, secret, counts))
 }
 
-spec fn State.telling_of(self, row: ((Int, Int, Int), Entry), secret: (Int, Int, Int)) -> Telling? {
+spec fn telling_of(
+  row: ((Int, Int, Int), Entry),
+  secret: (Int, Int, Int),
+  counts: Fact?,
+) -> Telling? {
   some(:exposure(exposure)) = row.1.accepted else return none
-  if exposure.secret.key() != secret or not @would_have_effect(exposure) { return none }
+  if exposure.secret.key() != secret or not has_effect(exposure, counts) { return none }
   session = SessionId { party: row.0.0, number: row.0.1 }
   Telling { session, day: exposure.day, account: exposure.account }
+}
+
+spec fn earliest(tellings: [Telling]) -> Day? {
+  claim (result is none) == tellings.is_empty()
+  claim if result is some(day) {
+    tellings.any(it => it.day == day) and every it in tellings { day <= it.day }
+  }
+
+  day = (try tellings.last()).day
+  if earliest(tellings[..tellings.size - 1]) is some(other) and other < day { other } else { day }
 }
 
 // What an entry adds to the standings as players know them. A secret counts from its earliest
 // exposure.
 spec fn State.as_known(self, key: (Int, Int, Int)) -> Score? {
+  // So players count it on just the days by which it has come out, whichever exposure came first.
+  claim if score_in(@counted(key)) is some(score) and score.is_secret {
+    every day: Day {
+      (result is some(known) and known.day <= day) == @is_exposed_by(key, day)
+    }
+  }
+
   score = try score_in(@counted(key))
   if not score.is_secret { return score }
-  Score { ..score, day: try @tellings(key).map(it => it.day).min(), is_secret: false }
+  Score { ..score, day: try earliest(@tellings(key)), is_secret: false }
 }
 
 // Each score that players come to know, once.
 pub spec fn State.known_scores(self) -> [Score] {
+  opaque
+
   @entries.entries().filter_map(row => @as_known(row.0))
 }
 
@@ -110,14 +166,31 @@ spec fn State.lines(self) -> [Line] { @entries.entries().filter_map(row => @line
 
 spec fn State.line_of(self, key: (Int, Int, Int)) -> Line? {
   score = try score_in(@counted(key))
-  session = SessionId { party: key.0, number: key.1 }
-  Line { session, score, happened_on: score.day, tellings: @tellings(key) }
+  line_for(key, score, score.day, @tellings(key))
 }
 
 spec fn State.line_known(self, key: (Int, Int, Int), party: Int) -> Line? {
-  (line, score) = (try @line_of(key), try @as_known(key))
-  if not @has_played_to(party, score.day) { return none }
-  Line { ..line, score, tellings: line.tellings.filter(it => @has_played_to(party, it.day)) }
+  (score, known) = (try score_in(@counted(key)), try @as_known(key))
+  if not @has_played_to(party, known.day) { return none }
+  line_for(key, known, score.day, @tellings_known(key, party))
+}
+
+spec fn State.tellings_known(self, key: (Int, Int, Int), party: Int) -> [Telling] {
+  @tellings(key).filter(it => @has_played_to(party, it.day))
+}
+
+spec fn line_for(
+  key: (Int, Int, Int),
+  score: Score,
+  happened_on: Day,
+  tellings: [Telling],
+) -> Line {
+  session = SessionId { party: key.0, number: key.1 }
+  if tellings.size > Size.max_items() {
+    return Line { session, score, happened_on, tellings: [] }  // No real list is so long.
+  }
+
+  Line { session, score, happened_on, tellings }
 }
 
 // Each of a party's sessions, once.
@@ -276,6 +349,10 @@ pub spec fn State.parties_exist(self) -> Bool {
   (every id: Text {
     if @seats.row(id) is some(party) { @parties.row(party) is not none }
   }) and every key: (Int, Int, Int) { @entries.row(key) is none or @parties.row(key.0) is not none }
+}
+
+pub spec fn State.has_parties_of(self, line: Line) -> Bool {
+  @parties.has(line.session.party) and line.tellings.all(it => @parties.has(it.session.party))
 }
 
 // So a new session can't be closed already.

@@ -128,7 +128,11 @@ fn Model.next_in(self, session: SessionId) -> EntryId {
 
 fn Model.usually_secret(self, pick: u8) -> EntryId? {
   secrets = @entries.filter(it => it.counts is some(:score(score)) and score.is_secret)
-  (if pick % 5 == 4 or secrets.is_empty() { picked(@entries, pick) } else { picked(secrets, pick) })?.id
+  (if pick % 5 == 4 or secrets.is_empty() {
+    picked(@entries, pick)
+  } else {
+    picked(secrets, pick)
+  })?.id
 }
 
 fn Model.usually_waiting(self, pick: u8) -> EntryId? {
@@ -227,9 +231,7 @@ fn holder_among(entries: [Modeled], place: Place, day: Int, in_truth: Bool) -> F
 pub fn holder_in(scores: [Score], place: Place, day: Int) -> Faction? {
   var guild = 0, gulls = 0
   for score in scores {
-    if score.place != place or score.day > day {
-      continue
-    }
+    if score.place != place or score.day > day { continue }
 
     if score.faction is :tide_guild { guild += score.points } else { gulls += score.points }
   }

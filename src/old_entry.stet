@@ -16,6 +16,15 @@ pub data EntryV1 {
 pub EntryV1 is store.Row
 
 pub fn upgraded(saved: EntryV1) -> Entry {
+  claim is_same(result.accepted, saved.accepted)
+  claim is_same(result.waiting?.fact, saved.waiting?.score)
+  claim (result.waiting is none) == (saved.waiting is none)
+  claim result.history.size == saved.history.size and every i in 0..saved.history.size {
+    is_same(result.history[i].was, saved.history[i].was)
+      and is_same(result.history[i].change.fact, saved.history[i].change.score)
+      and result.history[i].outcome == saved.history[i].outcome
+  }
+
   Entry {
     accepted: fact_of(saved.accepted),
     waiting: saved.waiting.map(change_of),
@@ -32,3 +41,7 @@ fn change_of(saved: ChangeV1) -> Change {
 }
 
 fn fact_of(score: Score?) -> Fact? { :score(try score) }
+
+spec fn is_same(fact: Fact?, saved: Score?) -> Bool {
+  if saved is some(score) { fact is some(:score(kept)) and kept == score } else { fact is none }
+}

@@ -202,7 +202,9 @@ fn expect_same_events(events: [Event], known: [Known], party: Int?) {
   expect events.map(it => (it.score, Int(it.happened_on)))
     == in_order.map(it => (it.score, it.happened_on))
   for i, event in events {
-    expect event.exposures.map(it => (Int(it.day), it.party, it.account, it.session is not none))
+    expect event.exposures.map(
+      it => (Int(it.day), it.party, "{it.account}", it.session is not none)
+    )
       == in_order[i].told.map(((day, teller, account)) => {
         name: Text = if teller == oars { "Oars" } else { "Moths" }
         (day, name, account, party is none or party == teller)

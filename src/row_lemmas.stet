@@ -53,3 +53,55 @@ pub proof fn pick_then_filter<T: Exact, U: Exact>(
 
   if rows.size > 0 { pick_then_filter(rows[..rows.size - 1], pick, keep, both) }
 }
+
+pub proof fn same_results<T: Exact, U: Exact>(rows: [T], pick: fn(T) -> U?, other: fn(T) -> U?) {
+  require every row in rows { identical(pick(row), other(row)) }
+  claim identical(rows.filter_map(pick), rows.filter_map(other))
+
+  if rows.size > 0 { same_results(rows[..rows.size - 1], pick, other) }
+}
+
+pub proof fn pick_twice<T: Exact, U: Exact, V: Exact>(
+  rows: [T],
+  first: fn(T) -> U?,
+  second: fn(U) -> V?,
+  both: fn(T) -> V?,
+) {
+  require every row in rows {
+    identical(both(row), if first(row) is some(it) { second(it) } else { none })
+  }
+
+  claim identical(rows.filter_map(first).filter_map(second), rows.filter_map(both))
+
+  if rows.size > 0 { pick_twice(rows[..rows.size - 1], first, second, both) }
+}
+
+pub proof fn pick_then_map<T: Exact, U: Exact, V: Exact>(
+  rows: [T],
+  pick: fn(T) -> U?,
+  convert: fn(U) -> V,
+  both: fn(T) -> V?,
+) {
+  require every row in rows {
+    identical(both(row), if pick(row) is some(it) { some(convert(it)) } else { none })
+  }
+
+  claim identical(rows.filter_map(pick).map(convert), rows.filter_map(both))
+
+  if rows.size > 0 { pick_then_map(rows[..rows.size - 1], pick, convert, both) }
+}
+
+pub proof fn picks_no_more<T: Exact, U: Exact>(
+  rows: [T],
+  fewer: fn(T) -> U?,
+  more: fn(T) -> U?,
+  counts: fn(U) -> Bool,
+) {
+  require every row in rows {
+    if fewer(row) is some(it) and counts(it) { more(row) is some(also) and counts(also) }
+  }
+
+  claim rows.filter_map(fewer).count(counts) <= rows.filter_map(more).count(counts)
+
+  if rows.size > 0 { picks_no_more(rows[..rows.size - 1], fewer, more, counts) }
+}

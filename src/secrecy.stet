@@ -66,7 +66,8 @@ proof fn same_parts(a: State, b: State, user: User, viewer: Viewer) {
   require differ_in_secret(a, b, user),
     viewer.party is not none,
     viewer.party == a.viewpoint(user, none)
-  claim if story.events_for(a, viewer, a.lines_seen(viewer)) returns x and story.events_for(b, viewer, b.lines_seen(viewer)) returns y {
+  claim if story.events_for(a, viewer, a.lines_seen(viewer)) returns x
+      and story.events_for(b, viewer, b.lines_seen(viewer)) returns y {
     identical(x, y)
   }
 

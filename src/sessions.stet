@@ -88,6 +88,19 @@ export query one(user: User, db: State, id: SessionId) -> SessionPage {
     )
   }
 
+  claim if succeeds {
+    is_permutation(
+      result.exposed.map(it => it.score),
+      lines_known.filter(line => line.tellings.any(it => it.session == id)).map(it => it.score),
+    )
+  }
+
+  claim if succeeds {
+    every event in result.events + result.exposed {
+      story.links_only_to(db.viewpoint(user, none), event)
+    }
+  }
+
   viewer = db.viewer(user)
   (session, lines) = (db.session_seen(viewer, id), db.lines_seen(viewer))
   SessionPage {

@@ -2,6 +2,7 @@
 // rules.stet what every change has to keep true.
 part access
 part changes
+part knowledge_lemmas
 part lemmas
 part meaning
 part rules
@@ -135,20 +136,27 @@ fn State.fact_left_out(self, id: SessionId, session: Session) -> Fact? {
 
 // All that counts toward the standings.
 fn State.accepted_lines(self) -> List<Line> {
-  claim result == @lines()
+  claim result == @lines() and @entries.entries().size <= Size.max_items()
 
   rows = @entries.all().to_list()
-  exposures = exposures_among(rows)
-  rows.filter_map(((key, saved)) => {
-    (id, score) = (EntryId(key), try saved.accepted?.as_score())
-    tellings = knowledge.tellings(exposures, id, score)
-    Line { session: id.session, score, happened_on: score.day, tellings }
-  })
+  exposures = rows.filter_map(exposure_in)
+  prove every row in rows { line_in(row, exposures) == @line_of(row.0) } by {
+    line_is_as_meant(self, row, exposures)
+  }
+
+  proof row_lemmas.same_results(rows, row => line_in(row, exposures), row => @line_of(row.0))
+  rows.filter_map(row => line_in(row, exposures))
 }
 
-// Those that count, even if they're idle.
-fn exposures_among(rows: [((Int, Int, Int), Entry)]) -> List<(SessionId, Exposure)> {
-  rows.filter_map(((key, saved)) => (EntryId(key).session, try saved.accepted?.as_exposure()))
+// This takes an idle one too.
+fn exposure_in(row: ((Int, Int, Int), Entry)) -> (SessionId, Exposure)? {
+  (EntryId(row.0).session, try row.1.accepted?.as_exposure())
+}
+
+fn line_in(row: ((Int, Int, Int), Entry), exposures: [(SessionId, Exposure)]) -> Line? {
+  (id, score) = (EntryId(row.0), try row.1.accepted?.as_score())
+  tellings = knowledge.tellings(exposures, id, score)
+  Line { session: id.session, score, happened_on: score.day, tellings }
 }
 
 // What would be overturned if an entry counted as `fact`, or with none, didn't count.
@@ -201,6 +209,7 @@ fn State.board(self) -> Board {
   claim @has_board(result)
 
   lines = @accepted_lines()
+  proof lines_give_the_board(self)
   Board { truth: lines.map(line => line.score), known: lines.filter_map(line => line.as_known()) }
 }
 

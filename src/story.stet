@@ -4,12 +4,13 @@ import server/backend { User }
 import ../share/calendar
 import ../share/calendar { Day }
 import ../share/standings { Score }
+import ./fact { Account }
 import ./knowledge { Line, Telling }
 import ./session { SessionId }
 import ./state { State, Viewer }
 
 // In both of these, `session` is none if the reader may not open it.
-pub data Exposed { day: Day, party: Text, session: SessionId?, account: Text }
+pub data Exposed { day: Day, party: Text, session: SessionId?, account: Account }
 
 // For players, an exposed secret's score is public, and on the day that it came to light. The
 // exposures are those that have effect and that the reader has reached, earliest first.
@@ -50,9 +51,11 @@ export query so_far(user: User, db: State, as_party: Int?) -> Story {
   }
 
   claim if succeeds {
-    every event in result.events {
-      if event.session is some(id) { party is none or party == id.party }
-    }
+    every event in result.events { links_only_to(party, event) }
+  }
+
+  claim if succeeds {
+    every event in result.events { db.lines_known(party).any(line => is_sent_as(line, event)) }
   }
 
   claim if succeeds {
@@ -115,8 +118,17 @@ pub fn bookmarks_for(db: State, viewer: Viewer) -> List<Bookmark> {
 
 // In the order of the story.
 pub fn events_for(db: State, viewer: Viewer, lines: [Line]) -> List<Event> {
+  claim if lines.all(line => db.has_parties_of(line)) { succeeds }
   claim if succeeds {
     is_permutation(result.map(it => it.score), lines.map(it => it.score))
+  }
+
+  claim if succeeds {
+    every event in result { lines.any(line => is_sent_as(line, event)) }
+  }
+
+  claim if succeeds {
+    every event in result { links_only_to(viewer.party, event) }
   }
 
   events = lines.map(line => Event {
@@ -131,6 +143,12 @@ pub fn events_for(db: State, viewer: Viewer, lines: [Line]) -> List<Event> {
 }
 
 pub fn exposures_for(db: State, viewer: Viewer, tellings: [Telling]) -> List<Exposed> {
+  claim if tellings.all(it => db.parties.has(it.session.party)) { succeeds }
+  claim if succeeds { has_accounts_of(result, tellings) }
+  claim if succeeds {
+    every it in result { may_link(viewer.party, it.session) }
+  }
+
   exposures = tellings.map(it => Exposed {
     day: it.day,
     party: db.party(it.session.party).name,
@@ -138,9 +156,35 @@ pub fn exposures_for(db: State, viewer: Viewer, tellings: [Telling]) -> List<Exp
     account: it.account,
   })
 
+  prove exposures.map(it => (it.day, it.account)) == tellings.map(it => (it.day, it.account))
   exposures.sorted_by(it => it.day)
 }
 
 fn link_for(viewer: Viewer, session: SessionId) -> SessionId? {
   if viewer.sees_party(session.party) { session } else { none }
+}
+
+// ## For the claims
+
+// Whether an event has a line's score, the day that it happened, and each of its exposures once.
+pub spec fn is_sent_as(line: Line, event: Event) -> Bool {
+  event.score == line.score
+    and event.happened_on == line.happened_on
+    and has_accounts_of(event.exposures, line.tellings)
+}
+
+spec fn has_accounts_of(exposures: [Exposed], tellings: [Telling]) -> Bool {
+  is_permutation(
+    exposures.map(it => (it.day, it.account)),
+    tellings.map(it => (it.day, it.account)),
+  )
+}
+
+// Whether an event tells a party's players nothing of another party's sessions.
+pub spec fn links_only_to(party: Int?, event: Event) -> Bool {
+  may_link(party, event.session) and every it in event.exposures { may_link(party, it.session) }
+}
+
+spec fn may_link(party: Int?, session: SessionId?) -> Bool {
+  if session is some(id) { party is none or party == id.party }
 }

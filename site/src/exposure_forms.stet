@@ -60,7 +60,9 @@ view SecretPicker(secrets: [Secret], last_day: Day, has_focus: Bool, on.pick: En
     text={@typed}
     options={@matches}
     disabled={@matches.filter(it => it.score.day > last_day)}
-    no_options={if secrets.is_empty() { "Nobody has any secrets yet." } else { "No secret matches." }}
+    no_options={
+      if secrets.is_empty() { "Nobody has any secrets yet." } else { "No secret matches." }
+    }
     popup_class="secret-list"
     on.input={@typed = value}
     on.pick={on.pick(value.id)}

@@ -12,18 +12,27 @@ pub view ExposureLedger(listed: ListedSession, may_amend: Bool) {
   var is_adding = false
 
   rows = @found else return
+
   if rows.is_empty() and not may_amend { return }
 
   <section class="exposures">
     <header>
       <h2>"Secrets that came to light"</h2>
-      if may_amend { <button on.click={@is_adding = true}>"Expose a secret"</button> }
+      if may_amend {
+        <button on.click={@is_adding = true}>"Expose a secret"</button>
+      }
     </header>
-    if rows.is_empty() { <p class="muted">"No secret has come out in this session."</p> }
+    if rows.is_empty() {
+      <p class="muted">"No secret has come out in this session."</p>
+    }
     <ul class="list entries" tabindex="-1">
-      for row in rows { <ExposureRow row={row} session={listed.session} may_amend={may_amend}/> }
+      for row in rows {
+        <ExposureRow row={row} session={listed.session} may_amend={may_amend}/>
+      }
     </ul>
-    if @is_adding { <NewExposureDialog listed={listed} on.close={@is_adding = false}/> }
+    if @is_adding {
+      <NewExposureDialog listed={listed} on.close={@is_adding = false}/>
+    }
   </section>
 }
 

@@ -24,7 +24,12 @@ pub view Ledger(listed: ListedSession, may_amend: Bool) {
     <ul class="list entries" tabindex="-1">
       for entry in rows {
         exposures = @secrets?.first_where(it => it.id == entry.id)?.exposures else []
-        <EntryRow entry={entry} exposures={exposures} session={listed.session} may_amend={may_amend}/>
+        <EntryRow
+          entry={entry}
+          exposures={exposures}
+          session={listed.session}
+          may_amend={may_amend}
+        />
       }
     </ul>
   }

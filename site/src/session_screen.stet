@@ -82,7 +82,9 @@ view KnownEvents(events: [Event]) {
     <p class="empty">"No faction gained or lost, as far as you know."</p>
   }
   <ul class="list entries">
-    for i, known in events.sorted_by(it => it.happened_on) key i { <li><EventText known={known}/></li> }
+    for i, known in events.sorted_by(it => it.happened_on) key i {
+      <li><EventText known={known}/></li>
+    }
   </ul>
 }
 
