@@ -1,4 +1,5 @@
 // The ticket's cases for exposing a secret, as the server answers them and the page shows them.
+import tasks
 import test_tabs { css, wait }
 import server/scenarios { TestClient }
 import ../share/standings { Score, holder, score, secret, standing }
@@ -280,6 +281,38 @@ test "a ruling on an exposure is refused if its secret has changed since it was 
     amend_entry(people.ann, bribe, was => Score { ..was, note: "A murder" })
     expect people.organizer.send(Server.rulings.rule(stale, true, "")) fails e
       and e.code == "changed_elsewhere"
+  })
+}
+
+test "of two harmless exposures that together overturn a session, the second waits" {
+  play(() => {
+    Tables { people, cy, .. } = bribe_is_hidden()
+    for _ in 0..2 {
+      people.ann.send(Server.entries.add(market, secret(embers(10), :gull_runners, 4)))
+    }
+
+    simulate(only: [], () => {
+      sending = [(copy people.ann, market, embers(11)), (copy cy, ice, frost(5))]
+      _ = tasks.map_index(2, i => {
+        (who, session, day) = sending[i]
+        who.post_call(
+          Server.exposures.add(session, EntryId { session: market, number: i + 1 }, on(day))
+        )
+      })
+
+      expect harbor(people.quin, longnight(3)) == (4, :tide_guild) and named(cy).size == 1
+    })
+  })
+}
+
+test "a second sitting's exposure may change who held the day that the first one ended on" {
+  play(() => {
+    Cast { bo, quin, .. } = bribe_is_hidden().people
+    (first_day, is_second_sitting) = each((longnight(3), true), (longnight(2), false))
+    evening = played(bo, moths, "Evening", first_day, longnight(3))
+    bo.send(Server.exposures.add(evening, bribe, on(longnight(3))))
+    expect named(bo) == if is_second_sitting { [] } else { [["Midwinter"]] }
+    expect total(quin, :gull_runners, longnight(3)) == if is_second_sitting { 9 } else { 0 }
   })
 }
 

@@ -70,7 +70,7 @@ view SessionFields(edit draft: Draft<Session>, reached: Day?) {
   </div>
   if @draft.last_day.value() is some(last_day) {
     <small class="muted">
-      "Once it's saved, your players can read every public entry up to {calendar.date(last_day)}."
+      "Once it's saved, your players can read every public entry and exposed secret up to {calendar.date(last_day)}."
     </small>
     if reached is some(day) and last_day - day > calendar.days_in_month {
       <p class="alert warning">
