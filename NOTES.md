@@ -38,6 +38,7 @@ The rules:
 - Recording an exposure, amending it or entering it again is refused if it would be idle. An idle one can still be struck, still keeps its day in its session, and can be approved if it was waiting.
 - Exposures follow the rules here for entries. An amendment changes the day or the account, and never the secret. The organizer is shown the secret as it stands, and a ruling is refused if that has changed since.
 - A player's chronicle lists an exposed secret under the day that it came to light, with the day that it happened, and the party and account of each exposure that they've reached. Their own party's exposures are on those sessions' pages. So is their own party's secret, once they've learned it, marked as exposed, though that session's holders stay as they were.
+- Players are told which party's entry an exposed secret was, as for a public one.
 - A game master's "in secret" counts only what's still hidden on the day shown.
 - A waiting change goes on waiting even if it no longer overturns anything. Its entry can't be changed until it's ruled on or withdrawn.
 - A ruling is final, but a rejected, withdrawn or struck entry can be entered again.
