@@ -42,7 +42,7 @@ What this says of changing an entry goes for an exposure too.
 
 **Checked as it runs.** Every save also passes src/rules.stet, which has the rules about who may change what, the history, what's been played, closed sessions and a session's days. That only game masters set someone else's name is checked there, and isn't proved.
 
-**The tests.** A plain model (src/model.tests) follows drawn campaigns, in which sessions, entries and exposures come, change and go, and sessions close and reopen, both on the store and through the server. The request search never gets a ruling or a withdrawal to save, since it can't quote a waiting change. Nor does it delete a session, since the one that it knows has closed by then. So each of those runs through the server goes on until every kind of change has been saved. The search also doesn't load the sample, withdraw an invitation or set a password, which have scenes. Two scenes measure the timeline, and need Chromium. Scenes also cover races, lost replies, crashes and a start on an older campaign, and test/long_campaign.py plays 600 sessions through the built server, exposes every secret twice, and then times a backlog of rulings over a full calendar.
+**The tests.** A plain model (src/model.tests) follows drawn campaigns, in which sessions, entries and exposures come, change and go, and sessions close and reopen, both on the store and through the server. The request search never gets a ruling or a withdrawal to save, since it can't quote a waiting change. It seldom deletes a session, since the one that it knows has closed by then. So each of those runs through the server goes on until every kind of change has been saved. The search also doesn't load the sample, withdraw an invitation or set a password, which have scenes. Two scenes measure the timeline, and need Chromium. Scenes also cover races, lost replies, crashes and a start on an older campaign, and test/long_campaign.py plays 600 sessions through the built server, exposes every secret twice, and then times a backlog of rulings over a full calendar.
 
 ## The code
 Start at src/state.stet. Its campaign tables are private to that module, so every query has to go through src/access.stet, and every change through src/changes.stet and src/rules.stet. An entry holds a score or an exposure (src/fact.stet), so the two share their table, their history and their rulings. src/knowledge.stet works out what players know, and src/canon.stet finds what a change would overturn. src/meaning.stet states the rules for the proofs, and src/secrecy.stet has those about what players are sent. The page is in site/, and share/ has what both sides use. Run `stet accept` after changing a saved type.
