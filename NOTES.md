@@ -1,7 +1,7 @@
 # Notes
 
 ## Open questions
-There are none.
+- Should "Approve all" approve a change whose consequences no card showed? Two changes can overturn a session together that neither would alone, or tie for a place that each would have won. The ticket says that the button approves the whole group, and rule 5 forbids that here. For now rule 5 holds: the later change is left waiting, and the page says so.
 
 ## Rules that must always hold
 Who may see and do what:
@@ -23,6 +23,8 @@ The rules:
 10. While a session is closed, nothing that game masters do, in any number of steps, changes who held its places on its days, in truth or as players knew, unless the organizer approves a change that names it. A second sitting on its last day is the one exception.
 11. Nothing that a player is sent depends on whether a session is closed.
 12. An exposure never changes the true standings, or anyone's board for an earlier day. No secret counts twice, in whatever order exposures arrive.
+13. No change is ruled on twice, however often "Approve all" is pressed.
+14. "Approve all" leaves every other session's changes waiting.
 
 ## Other rules
 - "Already played" is who held a session's ticked places on its days, in truth and as players knew, which includes what had been exposed by each day. A change to a total, or to who leads the board, needs no ruling by itself.
@@ -41,6 +43,11 @@ The rules:
 - Players are told which party's entry an exposed secret was, as for a public one.
 - A game master's "in secret" counts only what's still hidden on the day shown.
 - A waiting change goes on waiting even if it no longer overturns anything. Its entry can't be changed until it's ruled on or withdrawn.
+- The Rulings page groups the waiting changes by the session that they were made in. The oldest change comes first in its group, and its group first on the page. The menu counts changes.
+- A group of two or more offers the organizer "Approve all", with one optional reason of up to 500 characters, in which Enter rules on nothing. It approves the changes that were shown, oldest first, each as a ruling of its own, and says how many. There's no "Reject all".
+- "Approve all" passes over a change that has been withdrawn or ruled on, even if it has been sent again, and doesn't touch one that has arrived since.
+- It leaves a change waiting, approves the rest and says so, if that change's card is out of date. It does the same if the older approvals would make it hand over a place in a way that its card didn't show: in another session or place, on another day, to another holder, or openly where the card said in secret.
+- Otherwise the older approvals don't hold a change back, even if they leave it less to overturn, or amend or strike the secret that it exposes. Its ruling names what it did overturn.
 - A ruling is final, but a rejected, withdrawn or struck entry can be entered again.
 - A new session is open. It closes when its party records another, or when the organizer rejects a change that names it. Deleting the later session doesn't reopen it.
 - In a campaign that was saved before sessions could close, a session starts closed if its party has recorded a later one, or a rejection has named it.
