@@ -500,7 +500,7 @@ test "the form warns of a ruling, and the organizer is shown the secret and the 
 
     organizer = people.organizer.open_tab("/rulings")
     shown: List<Text> = ["A letter thaws Came out on 6 Frost 412", "{the_bribe} Oars, session 1"]
-    expect organizer.texts(css(".petition h2")) == ["New exposure from cy"]
+    expect organizer.texts(css(".petition h3")) == ["New exposure from cy"]
     expect organizer.texts(css(".petition .score")) == shown
     expect organizer.texts(css(".affected li")) == overturned
     organizer.click("Approve: A letter thaws")

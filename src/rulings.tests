@@ -244,7 +244,7 @@ test "a game master is warned, the organizer rules, and the players' board follo
     wait(2s)
     expect board(quin)[0] == "Tide Guild Holds Greywater Harbor 6"
     expect organizer.texts(css("nav .badge")) == ["1"]
-    expect organizer.texts(css(".petition h2")) == ["New entry from ann"]
+    expect organizer.texts(css(".petition h3")) == ["New entry from ann"]
     expect organizer.texts(css(".affected li")) == feast_is_overturned
     expect not people.bo.open_tab("/rulings").is_visible("Approve: A coup")
     organizer.press_in("Reason, for the game masters (optional)", "enter")
@@ -303,7 +303,7 @@ test "an amendment is shown beside what it would replace, while it waits and aft
 
     organizer = people.organizer.open_tab("/rulings")
     (crossed_out, standing_text) = (css(".change del .points"), css(".change > .score .points"))
-    expect organizer.texts(css(".petition h2")) == ["Amendment from ann"]
+    expect organizer.texts(css(".petition h3")) == ["Amendment from ann"]
     expect organizer.texts(crossed_out) == ["+6"] and organizer.texts(standing_text) == ["+4"]
     organizer.click("Approve: Something happened")
     expect organizer.texts(css(".records header strong")) == ["Amendment from ann"]

@@ -5,6 +5,7 @@ import widgets/toasts
 import ../../src/account
 import ../../src/history
 import ../../src/rulings { ListedPetition }
+import ../../src/session { SessionId }
 import ./exposure_views { SubjectText }
 import ./history_views { RecordList }
 import ./layout { Field, Shell }
@@ -26,13 +27,35 @@ view RulingsScreen() at "/rulings" in Shell {
     if @waiting.is_empty() {
       <p class="empty">"Nothing is waiting. The story holds together."</p>
     }
-    for listed in @waiting key listed.petition.id {
-      <PetitionCard listed={listed} may_rule={@me.is_organizer}/>
-    }
+    for group in by_session(@waiting) { <SessionGroup group={group} may_rule={@me.is_organizer}/> }
     if not @past.is_empty() {
       <section><h2>"Past rulings"</h2><RecordList records={@past} names_session={true}/></section>
     }
   </main>
+}
+
+// The waiting changes that were made in one session.
+data Group { key id: SessionId, party: Text, title: Text, changes: List<ListedPetition> = [] }
+
+// The changes come oldest first, so each group takes its place from its oldest.
+fn by_session(waiting: [ListedPetition]) -> List<Group> {
+  var groups = Map<SessionId, Group>()
+  for listed in waiting {
+    id = listed.petition.id.session
+    edit group = groups.get_or_insert(id, Group { id, party: listed.party, title: listed.session })
+    group.changes.push(listed)
+  }
+
+  groups.values()
+}
+
+view SessionGroup(group: Group, may_rule: Bool) {
+  <section class="stack petitions">
+    <h2><SessionLink id={group.id} party={group.party} title={group.title}/></h2>
+    for listed in group.changes key listed.petition.id {
+      <PetitionCard listed={listed} may_rule={may_rule}/>
+    }
+  </section>
 }
 
 view PetitionCard(listed: ListedPetition, may_rule: Bool) {
@@ -42,14 +65,10 @@ view PetitionCard(listed: ListedPetition, may_rule: Bool) {
 
   <div class="card stack petition">
     <header>
-      <h2>
+      <h3>
         "{change_name(@petition.subject is not none, @petition.was is not none, @petition.fact is not none)} from {listed.author}"
-      </h2>
-      <small class="muted">
-        <SessionLink id={@petition.id.session} party={listed.party} title={listed.session}/>
-        " · "
-        <RelativeTime at={listed.at} is_past={true}/>
-      </small>
+      </h3>
+      <small class="muted"><RelativeTime at={listed.at} is_past={true}/></small>
     </header>
     <ChangeText was={@petition.was} fact={@petition.fact}/>
     if @petition.subject is some(subject) { <SubjectText subject={subject} says_if_idle={true}/> }
