@@ -67,7 +67,7 @@ const not_for_players = """
 
 const not_for_game_masters = """
   /_calls/people/* /_calls/parties/* /_calls/rulings/rule /_calls/sample/*
-  /_calls/closings/set_closed
+  /_calls/rulings/approve_all /_calls/closings/set_closed
   except /_calls/people/list /_calls/people/invite /_calls/people/withdraw
   /_calls/parties/list /_calls/parties/game_masters
   """
@@ -157,6 +157,7 @@ fn play_two_sessions(subject: Str, party: Int, game_master: TestClient, organize
   expect waiting[0].affected.map(it => it.id) == [first, later]
   game_master.send(Server.rulings.withdraw(Seen.of(waiting[0])))
   organizer.send(Server.rulings.rule(Seen.of(waiting[1]), false, ""))
+  expect organizer.send(Server.rulings.approve_all(first, Seen.of(waiting[..2]), "")).approved == 0
 
   for is_closed in [false, true] {
     seen = Seen.of(ListedSession { id: first, session: sitting })

@@ -1,19 +1,25 @@
 // The ticket's cases for approving a session's waiting changes in one go.
-import calls { Seen }
-import test_tabs { BrowserTab, css, wait }
-import server/scenarios
-import ../share/standings { Note, Score, score, secret }
-import ../share/world { Place }
-import ./campaign { cast, moths, oars, session_on, set_up_party }
+import calls { ExportCall, Seen }
+import tasks
+import test_tabs { BrowserTab, css }
+import server/scenarios { TestClient, wait }
+import ../share/standings { Note, Score, ranking, score, secret }
+import ../share/world { Faction, Place }
+import ./campaign { Cast, cast, moths, oars, played, session_on, set_up_party }
 import ./entries
 import ./entry { EntryId }
 import ./exposures {
   Details, Tables, amend_entry, autumn, embers, entry_of, frost, ice, in_mirefen, longnight,
+  midwinter,
 }
+import ./fact { Fact }
+import ./history
 import ./main { play }
-import ./rulings
+import ./petitions { Petition }
+import ./rulings { Tally }
 import ./session { Session }
 import ./sessions
+import ./story
 
 with scenarios
 
@@ -63,6 +69,200 @@ fn five_are_waiting() -> Tables {
   ann.send(Server.exposures.add(autumn, lantern_secret, Details { day: embers(3), account: "E" }))
   wait(1m)
   tables
+}
+
+fn cards(who: TestClient) -> List<Petition> {
+  who.send(Server.rulings.waiting()).map(it => it.petition)
+}
+
+// The button's request, from a page that shows what's waiting now.
+fn button(who: TestClient) -> ExportCall<Tally> {
+  shown = cards(who).filter(it => it.id.session == autumn)
+  Server.rulings.approve_all(autumn, Seen.of(shown), "Fair enough")
+}
+
+fn letter(was: Fact?, fact: Fact?) -> Text {
+  match (fact else was) else never {
+    :score(scored) => scored.note
+    :exposure(exposure) => exposure.account
+  }
+}
+
+fn waiting(who: TestClient) -> Text { cards(who).map(it => letter(it.was, it.fact)).join("") }
+
+// Newest first.
+fn ruled(who: TestClient) -> Text {
+  who.send(Server.history.rulings()).map(it => letter(it.was, it.fact)).join("")
+}
+
+// On 3 Longnight.
+fn board(who: TestClient) -> List<(Faction, Int, List<Place>)> {
+  scores = who.send(Server.story.so_far(none)).events.map(it => it.score)
+  ranking(scores, longnight(3)).map(it => (it.faction, it.total, it.places))
+}
+
+const all_approved: List<(Faction, Int, List<Place>)> = [
+  (:gull_runners, 9, [:harbor]),
+  (:lantern_order, 7, [:old_light]),
+  (:ashen_court, 6, [:crown_hill]),
+  (:tide_guild, 6, []),
+  (:reed_clans, 4, []),
+  (:iron_company, 0, []),
+]
+
+test "a session's changes are approved oldest first, and no other's, whatever is sent" {
+  play(() => {
+    Cast { organizer, quin, .. } = five_are_waiting().people
+    twice_over = cards(organizer).reversed() + cards(organizer)
+    expect organizer.send(Server.rulings.approve_all(autumn, Seen.of(twice_over), ""))
+      == Tally { approved: 4, left_waiting: 0 }
+    expect (ruled(organizer), waiting(organizer)) == ("EDCA", "B") and board(quin) == all_approved
+  })
+}
+
+test "no change is ruled on twice, when two presses race a withdrawal" {
+  play(() => {
+    Cast { organizer, ann, .. } = five_are_waiting().people
+    (press, withdrawal) = (button(organizer), Server.rulings.withdraw(Seen.of(cards(ann)[2])))
+    simulate(only: [], () => {
+      settled = tasks.map_index(3, i => {
+        if i < 2 { return organizer.send(press).approved }
+        if ann.post_call(withdrawal).status() < 300 { 1 } else { 0 }
+      })
+
+      expect settled.sum() == 4 and waiting(ann) == "B"
+      expect ruled(ann) == if settled[2] == 1 { "EDA" } else { "EDCA" }
+    })
+  })
+}
+
+test "the changes are approved together and once, even if the server crashes" {
+  play(() => {
+    organizer = five_are_waiting().people.organizer
+    (press, same_call) = (button(organizer), organizer.with_header("idempotency-key", "the-press"))
+    _ = simulate(() => same_call.post_call(press))
+    expect same_call.send(press) == Tally { approved: 4, left_waiting: 0 }
+    expect organizer.send(press) == Tally { approved: 0, left_waiting: 0 }
+    expect (ruled(organizer), waiting(organizer)) == ("EDCA", "B")
+  })
+}
+
+test "a change that was ruled on meanwhile is passed over, and none that's unseen is approved" {
+  play(() => {
+    Cast { organizer, ann, .. } = five_are_waiting().people
+    (press, shown) = (button(organizer), cards(organizer))
+    organizer.send(Server.rulings.rule(Seen.of(shown[0]), each(true, false), ""))
+    ann.send(Server.rulings.withdraw(Seen.of(shown[2])))
+    amend_entry(ann, reed_entry, it => Score { ..it, points: 4 })
+    wait(1m)
+    ann.send(Server.entries.add(autumn, noted("F", score(embers(2), :reed_clans, 20))))
+    expect organizer.send(press) == Tally { approved: 2, left_waiting: 0 }
+    expect (ruled(ann), waiting(ann)) == ("EDA", "BCF")
+  })
+}
+
+test "a game master or a player is refused the button's request" {
+  play(() => {
+    Cast { organizer, ann, pia, .. } = five_are_waiting().people
+    press = button(organizer)
+    expect ann.send(press) fails e and e.message == "Only an organizer can do that."
+    expect pia.send(press) fails e and e.message == "You don't have permission to do that."
+    expect waiting(organizer) == "ABCDE"
+  })
+}
+
+// ## Only on the consequences that were shown
+
+test "a change whose card is out of date is left waiting" {
+  play(() => {
+    Cast { organizer, ann, bo, .. } = five_are_waiting().people
+    press = button(organizer)
+    is_new_session = each(true, false)
+    if is_new_session {
+      _ = played(bo, moths, "The hangover", longnight(4), longnight(4))
+    } else {
+      amend_entry(ann, lantern_secret, it => Score { ..it, points: 8 })
+    }
+
+    expect organizer.send(press) == Tally { approved: 3, left_waiting: 1 }
+    expect waiting(ann) == if is_new_session { "AB" } else { "BE" }
+  })
+}
+
+// Sends these for a ruling from Autumn, as A and B, and then strikes the Iron Company's entry.
+fn send_both(ann: TestClient, older: Score, newer: Score) {
+  for scored in [noted("A", older), noted("B", newer)] {
+    ann.send(Server.entries.add(autumn, scored))
+    wait(1m)
+  }
+
+  ann.send(Server.entries.strike(Seen.of(entry_of(ann, iron_entry))))
+  expect waiting(ann) == "ABD"
+}
+
+test "of two changes that together overturn a session that no card named, the second waits" {
+  play(() => {
+    Cast { organizer, ann, bo, .. } = three_sessions().people
+    spring = played(bo, moths, "Spring", 240, 240)
+    bo.send(Server.entries.add(spring, score(240, :tide_guild, 10)))
+    send_both(ann, score(embers(2), :gull_runners, 9), score(embers(2), :gull_runners, 9))
+    expect organizer.send(button(organizer)) == Tally { approved: 2, left_waiting: 1 }
+    expect ruled(ann) == "DA" and bo.send(Server.history.overturning(spring)).is_empty()
+    expect cards(ann).map(it => it.affected.map(named => named.title)) == [["Spring"]]
+  })
+}
+
+test "so does one that would give a place to another holder, or on another day, than was shown" {
+  play(() => {
+    Cast { organizer, ann, bo, .. } = three_sessions().people
+    bo.send(Server.entries.add(midwinter, score(longnight(3), :tide_guild, 10)))
+    rival = each(Faction.reed_clans, :gull_runners)
+    send_both(ann, score(embers(2), :gull_runners, 9), score(embers(2), rival, 9))
+    expect organizer.send(button(organizer)) == Tally { approved: 2, left_waiting: 1 }
+    expect waiting(ann) == "B"
+  })
+}
+
+test "and one that players would see, when its card said that it was in secret" {
+  play(() => {
+    Cast { organizer, ann, .. } = three_sessions().people
+    ann.send(Server.entries.add(autumn, secret(embers(1), :gull_runners, 4)))
+    ann.send(Server.entries.add(autumn, secret(embers(1), :tide_guild, -1)))
+    send_both(ann, score(embers(2), :tide_guild, -2), score(embers(2), :gull_runners, 5))
+    expect cards(ann)[1].affected[0].handovers.map(it => (it.becomes, it.is_secret))
+      == [(:gull_runners, true)]
+    expect organizer.send(button(organizer)) == Tally { approved: 2, left_waiting: 1 }
+    expect waiting(ann) == "B"
+  })
+}
+
+test "a change that an older one leaves less to do is approved, and names what it did overturn" {
+  play(() => {
+    Cast { organizer, ann, .. } = three_sessions().people
+    rival = each(Faction.reed_clans, :gull_runners)
+    send_both(ann, score(embers(2), :gull_runners, 9), score(embers(2), rival, 12))
+    expect organizer.send(button(organizer)) == Tally { approved: 3, left_waiting: 0 }
+    :ruled(verdict) = ann.send(Server.history.rulings())[1].ending else never
+    expect verdict.affected.flat_map(it => it.handovers).map(it => (it.was, it.becomes))
+      == if rival is :reed_clans { [(:gull_runners, :reed_clans)] } else { [] }
+  })
+}
+
+test "an exposure is approved after a change to its secret, unless it would then upset another place" {
+  play(() => {
+    Cast { organizer, ann, quin, .. } = three_sessions().people
+    place = each(none, some(Place.crown_hill))
+    match place {
+      some(_) => amend_entry(ann, lantern_secret, it => Score { ..it, place })
+      none => ann.send(Server.entries.strike(Seen.of(entry_of(ann, lantern_secret))))
+    }
+
+    wait(1m)
+    ann.send(Server.exposures.add(autumn, lantern_secret, Details { day: embers(3), account: "E" }))
+    before = board(quin)
+    expect organizer.send(button(organizer)).approved == if place is none { 2 } else { 1 }
+    expect waiting(ann) == (if place is none { "" } else { "E" }) and board(quin) == before
+  })
 }
 
 // ## Through the page

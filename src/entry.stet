@@ -20,7 +20,7 @@ pub data Change { fact: Fact?, author_id: Text, at: Moment }
 
 pub type Reason = Text where it.char_count() <= 500, "Keep the reason to 500 characters."
 
-// `at_stake` is what the organizer was shown that the change would overturn.
+// `at_stake` is what the change would overturn when it was ruled on.
 pub data Ruling {
   is_approved: Bool,
   reason: Reason,

@@ -69,7 +69,10 @@ fn records(db: State, staff: Staff, entries: [(EntryId, Entry)]) -> List<Record>
     }
   }
 
-  found.sorted_by(it => if it.ending is :ruled(verdict) { verdict.at } else { it.at }).reversed()
+  // Changes that were approved in one go share a time, and were taken oldest first.
+  found
+    .sorted_by(it => (if it.ending is :ruled(verdict) { verdict.at } else { it.at }, it.at))
+    .reversed()
 }
 
 fn ending_of(db: State, staff: Staff, outcome: Outcome) -> Ending {

@@ -2,6 +2,7 @@
 import calls { Edit, Seen }
 import server/scenarios { Reply, TestClient, anonymous }
 import server/two_worlds
+import ../share/calendar { Day }
 import ../share/standings { Score, score, secret }
 import ./campaign { Cast, cast, moths, oars, played, session_on }
 import ./closings
@@ -148,6 +149,20 @@ test "a player can't tell that a change has been rejected, or a secret approved"
     people => people.organizer.post_call(
       Server.rulings.rule(petition_in(people, siege), is_approved, "Hush")
     ),
+  )
+}
+
+test "a player can't tell that several secrets have been approved in one go" {
+  set_time_limit(5m)
+  is_hidden_after(
+    people => for day in [Day(162), Day(163)] {
+      people.ann.send(Server.entries.add(siege, secret(day, :gull_runners, 9)))
+    },
+    people => {
+      shown = people.organizer.send(Server.rulings.waiting()).map(it => it.petition)
+      expect shown.size == 2
+      people.organizer.post_call(Server.rulings.approve_all(siege, Seen.of(shown), "Hush"))
+    },
   )
 }
 

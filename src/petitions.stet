@@ -41,6 +41,17 @@ pub data Petition {
   affected: List<AffectedSession>,
 }
 
+// Whether the organizer has been shown that this place would go to this holder. Who loses it isn't
+// compared, since an older change that's approved in the same go may have given it to them.
+pub fn Petition.foretells(self, overturn: Overturn) -> Bool {
+  @affected.any(session => {
+    session.id == overturn.session_id() and session.handovers.any(it => {
+      (it.place, it.day, it.becomes) == (overturn.place, overturn.day, overturn.becomes)
+        and (overturn.is_secret or not it.is_secret)
+    })
+  })
+}
+
 // The entry's waiting change, with what it would overturn as things stand now.
 pub fn petition(db: State, staff: Staff, id: EntryId, saved: Entry) -> Petition? {
   claim if succeeds { (result is none) == (saved.waiting is none) }

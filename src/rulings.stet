@@ -68,6 +68,42 @@ export mutation rule(
   db.rule_on(tx, seen.value.id, is_approved, reason)
 }
 
+// `left_waiting` counts the changes that weren't approved because they're no longer as shown.
+pub data Tally { approved: Int, left_waiting: Int }
+
+// allow(mass-assignment): what was seen is only compared.
+export mutation approve_all(
+  staff: Staff,
+  edit db: State,
+  edit tx: Tx,
+  session: SessionId,
+  seen: Seen<List<Petition>>,
+  reason: Reason,
+) -> Tally {
+  state.check_organizer(tx)
+  pending = still_waiting(db, staff, session, seen.value)
+  as_seen = pending.filter(it => petitions.petition(db, staff, it.id, db.entry(staff, it.id)) == it)
+  var approved = 0
+  for shown in as_seen {
+    // Each card showed its change alone, and together with the older ones it may do more.
+    if not db.preview(staff, shown.id, shown.fact).all(it => shown.foretells(it)) { continue }
+    db.rule_on(tx, shown.id, true, reason)
+    approved += 1
+  }
+
+  Tally { approved, left_waiting: pending.size - approved }
+}
+
+// Those of `shown` that were made in this session and haven't been settled since, oldest first.
+fn still_waiting(db: State, staff: Staff, session: SessionId, shown: [Petition]) -> List<Petition> {
+  found = db.entries_in(staff, session).filter_map(((id, saved)) => {
+    change = try saved.waiting
+    (change.at, copy try shown.first_where(it => it.id == id and it.revision == saved.history.size))
+  })
+
+  found.sorted_by(it => it.0).map(it => it.1)
+}
+
 // allow(mass-assignment): what was seen is only compared.
 export mutation withdraw(staff: Staff, edit db: State, edit tx: Tx, seen: Seen<Petition>) {
   _ = db.own_entry(tx, seen.value.id)

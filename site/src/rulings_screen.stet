@@ -27,7 +27,9 @@ view RulingsScreen() at "/rulings" in Shell {
     if @waiting.is_empty() {
       <p class="empty">"Nothing is waiting. The story holds together."</p>
     }
-    for group in by_session(@waiting) { <SessionGroup group={group} may_rule={@me.is_organizer}/> }
+    for group in by_session(@waiting) {
+      <SessionGroup group={group} may_rule={@me.is_organizer}/>
+    }
     if not @past.is_empty() {
       <section><h2>"Past rulings"</h2><RecordList records={@past} names_session={true}/></section>
     }
