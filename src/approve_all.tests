@@ -1,7 +1,7 @@
 // The ticket's cases for approving a session's waiting changes in one go.
 import calls { ExportCall, Seen }
 import tasks
-import test_tabs { BrowserTab, css }
+import test_tabs { BrowserTab, becomes_true, css }
 import server/scenarios { TestClient, wait }
 import ../share/standings { Note, Score, ranking, score, secret }
 import ../share/world { Faction, Place }
@@ -20,6 +20,7 @@ import ./rulings { Tally }
 import ./session { Session }
 import ./sessions
 import ./story
+import ./closings
 
 with scenarios
 
@@ -286,7 +287,147 @@ test "waiting changes are grouped by session, oldest first" with test_tabs {
     }
 
     expect ann.count(css("main button, main input")) == 0
-    organizer.click("Reject: A")
-    expect groups(organizer) == [in_ice, "B", in_autumn, "C", "D", "E"]
+    expect organizer.texts(css(".approve-all button")) == ["Approve all 4"]
+    expect organizer.count(css(".petition button")) == 10
+  })
+}
+
+const reason_field = "Reason for all of these (optional)"
+
+test "one press approves the group, and each approval is a ruling of its own" with test_tabs {
+  play(() => {
+    Tables { people, cy, .. } = five_are_waiting()
+    tab = people.organizer.open_tab("/rulings")
+    tab.type(reason_field, "Fair enough")
+    tab.click("Approve all 4")
+    expect tab.is_visible("Approved 4 changes.") and board(people.quin) == all_approved
+    expect groups(tab) == [in_ice, "B"] and menu(tab) == ["1"]
+
+    verdict: Text = "Approved by Organizer: “Fair enough”"
+    expect tab.texts(css(".verdict > p")) == List.filled(4, verdict)
+    overturning = css(".overturned .change > :last-child p")
+    expect people.bo.open_tab("/sessions/2/1").texts(overturning) == ["E", "D", "A"]
+    expect cy.open_tab("/sessions/3/1").texts(overturning) == ["C"]
+
+    ann = people.ann.open_tab("/sessions/1/1")
+    ann.click("History (9 changes)")
+    expect ann.texts(css(".history .verdict > p")) == List.filled(4, verdict)
+    for id in [autumn, midwinter, ice] {
+      expect cy.send(Server.closings.still_open(id.party)).map(it => it.id) == [id]
+    }
+  })
+}
+
+test "after one is rejected on its own card, the button approves the rest" with test_tabs {
+  play(() => {
+    people = five_are_waiting().people
+    tab = people.organizer.open_tab("/rulings")
+    tab.click("Reject: A")
+    expect groups(tab) == [in_ice, "B", in_autumn, "C", "D", "E"]
+    tab.click("Approve all 3")
+    expect tab.is_visible("Approved 3 changes.") and groups(tab) == [in_ice, "B"]
+    expect board(people.quin) == [
+      (:lantern_order, 7, [:old_light]),
+      (:ashen_court, 6, [:crown_hill]),
+      (:tide_guild, 6, [:harbor]),
+      (:reed_clans, 4, []),
+      (:gull_runners, 0, []),
+      (:iron_company, 0, []),
+    ]
+  })
+}
+
+test "a change that's withdrawn while the request is on its way stays withdrawn" with test_tabs {
+  play(() => {
+    Cast { organizer, ann, quin, .. } = five_are_waiting().people
+    tab = organizer.open_tab("/rulings")
+    tab.set_network(:late_request(2s))
+    tab.click("Approve all 4")
+    ann.send(Server.rulings.withdraw(Seen.of(cards(ann)[2])))
+    tab.set_network(:ok)
+    expect becomes_true(10s, () => tab.is_visible("Approved 3 changes."))
+    expect board(quin).has((:reed_clans, 6, [:mirefen]))
+    expect (ruled(ann), waiting(ann)) == ("EDA", "B")
+    expect ann.send(Server.history.of_session(autumn)).count(it => it.ending is :withdrawn) == 1
+  })
+}
+
+test "if the reply is lost and it's sent again, there are four rulings" with test_tabs {
+  play(() => {
+    organizer = five_are_waiting().people.organizer
+    tab = organizer.open_tab("/rulings")
+    tab.set_network(:lost_reply(1))
+    tab.click("Approve all 4")
+    expect becomes_true(30s, () => tab.is_visible("Approved 4 changes."))
+    expect (ruled(organizer), waiting(organizer)) == ("EDCA", "B")
+  })
+}
+
+test "Enter in the group's reason rules on nothing, and 501 characters are refused" with test_tabs {
+  play(() => {
+    organizer = five_are_waiting().people.organizer
+    tab = organizer.open_tab("/rulings")
+    tab.type(reason_field, "Fair enough")
+    tab.press_in(reason_field, "enter")
+    tab.type(reason_field, "é".repeat(501))
+    tab.click("Approve all 4")
+    expect tab.is_visible("Keep the reason to 500 characters.") and waiting(organizer) == "ABCDE"
+    tab.type(reason_field, "é".repeat(500))
+    tab.click("Approve all 4")
+    expect waiting(organizer) == "B"
+  })
+}
+
+test "the group's reason isn't left on the device" with test_tabs {
+  play(() => {
+    tab = five_are_waiting().people.organizer.open_tab("/rulings")
+    tab.type(reason_field, "Fair enough")
+    wait(2s)
+    tab.reload()
+    wait(2s)
+    expect tab.value(reason_field) == ""
+  })
+}
+
+test "the page says when a change has been left waiting, and shows why" with test_tabs {
+  play(() => {
+    Cast { organizer, ann, .. } = three_sessions().people
+    send_both(ann, score(embers(2), :gull_runners, 9), score(embers(2), :reed_clans, 9))
+    tab = organizer.open_tab("/rulings")
+    tab.click("Approve all 3")
+    expect tab.is_visible("Approved 2 changes.") and groups(tab) == [in_autumn, "B"]
+    expect tab.has_text(css("body"), "1 change still waits")
+    expect tab.texts(css(".petition .affected p"))
+      == ["Greywater Harbor on 1 Longnight 412: Gull Runners becomes Nobody"]
+  })
+}
+
+test "an organizer whose group has just changed on their screen is stopped once" with test_tabs {
+  play(() => {
+    Cast { organizer, ann, bo, .. } = five_are_waiting().people
+    tab = organizer.open_tab("/rulings")
+    is_new_change = each(true, false)
+    if is_new_change {
+      ann.send(Server.entries.add(autumn, noted("F", score(embers(2), :reed_clans, 20))))
+    } else {
+      _ = played(bo, moths, "The hangover", longnight(4), longnight(4))
+    }
+
+    wait(2s)
+    tab.click(css(".approve-all button"))
+    expect tab.has_text(css("body"), "has changed since") and ruled(ann) == ""
+    tab.click(css(".approve-all button"))
+    expect waiting(ann) == "B"
+  })
+}
+
+test "a withdrawal that has reached their screen doesn't stop them" with test_tabs {
+  play(() => {
+    Cast { organizer, ann, .. } = five_are_waiting().people
+    tab = organizer.open_tab("/rulings")
+    ann.send(Server.rulings.withdraw(Seen.of(cards(ann)[2])))
+    wait(2s)
+    tab.click("Approve all 3")
+    expect tab.is_visible("Approved 3 changes.")
   })
 }

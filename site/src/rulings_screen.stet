@@ -4,7 +4,7 @@ import widgets/relative_time { RelativeTime }
 import widgets/toasts
 import ../../src/account
 import ../../src/history
-import ../../src/rulings { ListedPetition }
+import ../../src/rulings { ListedPetition, Tally }
 import ../../src/session { SessionId }
 import ./exposure_views { SubjectText }
 import ./history_views { RecordList }
@@ -57,7 +57,52 @@ view SessionGroup(group: Group, may_rule: Bool) {
     for listed in group.changes key listed.petition.id {
       <PetitionCard listed={listed} may_rule={may_rule}/>
     }
+    if may_rule and group.changes.size >= 2 { <ApproveAll group={group}/> }
   </section>
+}
+
+view ApproveAll(group: Group) {
+  live showing = group.changes.map(it => it.petition)
+
+  // A card that has gone stays in this, and the server passes over it. So a press is stopped by a
+  // new or altered card, but not by a withdrawal or a ruling.
+  var shown = Map.of(@showing, it => (it.id, it))
+  live decision = calls.deciding_on(@shown.values())
+
+  task remember_cards {
+    restart on @showing
+
+    for petition in @showing { @shown[petition.id] = petition }
+  }
+
+  <form
+    class="approve-all"
+    aria-label="Approve all from {group.party}, session {group.id.number}"
+    data-never-store=""
+    on.submit={
+      announce(await Server.rulings.approve_all(group.id, @decision.seen, form))
+      form.reset()
+    }
+  >
+    <ReasonField label="Reason for all of these (optional)"/>
+    <footer><button class="primary">"Approve all {group.changes.size}"</button></footer>
+  </form>
+}
+
+fn announce(tally: Tally) {
+  toasts.show("Approved {tally.approved.with_noun("change", "changes")}.", kind: :success)
+  if tally.left_waiting == 0 { return }
+  still_wait = tally.left_waiting.with_noun("change still waits", "changes still wait")
+  toasts.show(
+    "{still_wait}, since the consequences are no longer those that you were shown. Please look again.",
+    kind: :warning,
+    duration: 20s,
+  )
+}
+
+// A ruling can't be taken back, so Enter in its reason mustn't make one.
+view ReasonField(label: Str) {
+  <Field label={label} name="reason" autocomplete="off" on.keydown.enter.prevent={}/>
 }
 
 view PetitionCard(listed: ListedPetition, may_rule: Bool) {
@@ -76,7 +121,6 @@ view PetitionCard(listed: ListedPetition, may_rule: Bool) {
     if @petition.subject is some(subject) { <SubjectText subject={subject} says_if_idle={true}/> }
     <div class="stakes"><Stakes affected={@petition.affected}/></div>
     if may_rule {
-      // A ruling can't be taken back, so Enter in the reason mustn't make one.
       <form
         data-never-store=""
         on.submit={
@@ -84,12 +128,7 @@ view PetitionCard(listed: ListedPetition, may_rule: Bool) {
           toasts.show("Your ruling has been recorded.", kind: :success)
         }
       >
-        <Field
-          label="Reason, for the game masters (optional)"
-          name="reason"
-          autocomplete="off"
-          on.keydown.enter.prevent={}
-        />
+        <ReasonField label="Reason, for the game masters (optional)"/>
         <footer>
           <button name="is_approved" value="false" aria-label="Reject: {@note}">"Reject"</button>
           <button name="is_approved" value="true" class="primary" aria-label="Approve: {@note}">
