@@ -63,6 +63,7 @@ pub data Modeled {
   counts: Fact? = none,
   is_waiting: Bool = false,
   wants: Fact? = none,
+  sent: Int = 0,  // higher for a change that began to wait later
 }
 
 pub data Model { sittings: List<Sitting> = [], entries: List<Modeled> = [] }
@@ -267,6 +268,44 @@ pub fn Model.upset_by(self, id: EntryId, wanted: Fact?) -> List<(Int, Int)> {
   upset.keys().sorted()
 }
 
+// A place that would change hands in a session, from the first day on which it would.
+data Handover { session: SessionId, place: Place, day: Int, becomes: Faction?, in_truth: Bool }
+
+fn Model.handovers(self, waiting: Modeled) -> List<Handover> {
+  after = @entries.filter(it => it.id != waiting.id) + [Modeled { ..waiting, counts: waiting.wants }]
+  named = @upset_by(waiting.id, waiting.wants)
+  var found = List<Handover>()
+  for Sitting { id, session, .. } in @sittings {
+    if not named.has((id.party, id.number)) { continue }
+    for place in session.places {
+      for in_truth in [true, false] {
+        for day in session.first_day..=session.last_day {
+          becomes = holder_among(after, place, day, in_truth)
+          if becomes == holder_among(@entries, place, day, in_truth) { continue }
+          found.push(Handover { session: id, place, day, becomes, in_truth })
+          break
+        }
+      }
+    }
+  }
+
+  found
+}
+
+// Presses "Approve all" on a page that's up to date, and returns the entries that were approved.
+pub fn Model.approve_all(edit self, session: SessionId) -> List<EntryId> {
+  group = @entries.filter(it => it.is_waiting and it.id.session == session).sorted_by(it => it.sent)
+  cards = group.map(it => @handovers(it))
+  var approved = List<EntryId>()
+  for i, waiting in group {
+    was_shown = @handovers(waiting)
+      .all(it => cards[i].has(it) or cards[i].has(Handover { ..it, in_truth: false }))
+    if was_shown and @apply(:rule(waiting.id, true)) { approved.push(waiting.id) }
+  }
+
+  approved
+}
+
 // Returns false if the action should be refused, even from the right person.
 pub fn Model.apply(edit self, action: Action) -> Bool {
   match action {
@@ -337,10 +376,11 @@ pub fn Model.apply(edit self, action: Action) -> Bool {
 fn Model.propose(edit self, id: EntryId, wanted: Fact?) -> Bool {
   at = @position_of(id)
   if @entries[at].is_waiting or not @allows(id, wanted) { return false }
+  sent = (@entries.map(it => it.sent).max() else 0) + 1
   @entries[at] = if @upset_by(id, wanted).is_empty() {
     Modeled { ..@entries[at], counts: wanted }
   } else {
-    Modeled { ..@entries[at], is_waiting: true, wants: wanted }
+    Modeled { ..@entries[at], is_waiting: true, wants: wanted, sent }
   }
 
   true

@@ -2,13 +2,14 @@
 // access.tests can't quote a waiting change, so this reads each one first, as the page does.
 import calls { CallErrorKind, Edit, Seen }
 import random
-import server/scenarios { TestClient, kill, start }
+import server/scenarios { TestClient, kill, start, wait }
 import ./campaign { Cast, cast, moths, oars }
 import ./closings
 import ./entries { ListedEntry }
 import ./entry { EntryId }
 import ./exposures { Details, ListedExposure }
 import ./fact { Exposure }
+import ./history
 import ./main { play }
 import ./model {
   Action, DrawnScore, DrawnSession, Known, Model, Step, Swing, Venue, holder_in, opening,
@@ -44,6 +45,43 @@ test "every reply matches the model, until each kind of change has been saved" (
     }
 
     expect saved.size == kinds
+  })
+}
+
+test "approving a session's changes in one go matches the model" (seed: u8) {
+  set_time_limit(5m)
+  play(() => {
+    people = cast()
+    var dice = random.new(Int(seed)), expected = Model {}, most_approved = 0, left_waiting = 0
+    for turn in 0..1_000 {
+      step = if turn < opening.size { opening[turn] } else { draw_step(edit dice) }
+      if step is :approve(_) | :reject(_) | :withdraw(_) | :record_session(_, _)
+          and turn >= opening.size {
+        continue  // so that changes pile up in a few sessions
+      }
+
+      action = expected.action_for(step) else continue
+      wait(1s)
+      refusal = refusal_of(people, callers_for(people, action).0, expected, action)
+      expect (refusal is none) == expected.apply(action)
+
+      session = expected.sittings[dice.below(expected.sittings.size)].id
+      group = expected.entries.count(it => it.is_waiting and it.id.session == session)
+      if group < 3 { continue }
+      shown = people.organizer.send(Server.rulings.waiting()).map(it => it.petition)
+      tally = people.organizer.send(Server.rulings.approve_all(session, Seen.of(shown), ""))
+      approved = expected.approve_all(session)
+      expect (tally.approved, tally.left_waiting) == (approved.size, group - approved.size)
+      latest = people.organizer.send(Server.history.rulings())[..approved.size]
+      expect latest.map(it => it.entry) == approved.reversed()
+      expect_same_replies(people, expected)
+
+      most_approved = max(most_approved, tally.approved)
+      left_waiting += tally.left_waiting
+      if most_approved >= 3 and left_waiting > 0 { break }
+    }
+
+    expect most_approved >= 3 and left_waiting > 0
   })
 }
 
