@@ -94,6 +94,17 @@ def pile_up(client):
         client.call("entries/add", session={"party": 1, "number": 1}, score=score)
 
 
+def approve_backlog(client):
+    """Presses "Approve all" once on the first session's backlog. The server refuses a call that takes 10 s."""
+    shown, rulings = [it["petition"] for it in client.call("rulings/waiting")], len(client.call("history/rulings"))
+    started = time.monotonic()
+    tally = client.call("rulings/approve_all", session={"party": 1, "number": 1}, seen=shown, reason="r" * 500)
+    print(f"approving {tally['approved']} of {len(shown)} changes in one go took {time.monotonic() - started:.2f} s")
+    assert tally["approved"] > 0 and tally["approved"] + tally["left_waiting"] == len(shown)
+    assert client.call("rulings/count") == tally["left_waiting"]
+    assert len(client.call("history/rulings")) == rulings + tally["approved"]
+
+
 def reopen_all(client, party):
     """Reopens each of a party's sessions, and then closes them all at once by recording another."""
     [journal] = [it for it in client.call("sessions/journals") if it["party"] == party]
@@ -127,6 +138,7 @@ def check(client):
     reopen_all(client, 1)
     print(f"{len(counted)} entries count, and the slowest call took {client.slowest:.2f} s")
     assert client.slowest < 5
+    approve_backlog(client)
 
 
 def wait_for(port):
