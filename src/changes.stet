@@ -209,6 +209,17 @@ pub fn State.rule_on(edit self, tx: Tx, id: EntryId, is_approved: Bool, reason: 
     }
   }
 
+  claim if succeeds and is_approved {
+    @has_only_approved(old self, id.session) and @names_all_upset(old self, id.session)
+  }
+
+  claim every other: EntryId { other == id or @is_untouched(old self, other) }
+  claim if succeeds and is_approved and old @entries.row(id.key())?.waiting is some(change) {
+    @approval_since(old self, id) is some(ruling)
+      and ruling.reason == reason
+      and ruling.at_stake == old @overturned_by(id, change.fact)
+  }
+
   claim if old @entries_fit_sessions() { @keeps_what_was_played(old self) }
   claim if old @closings_have_sessions() { @closings_have_sessions() }
 

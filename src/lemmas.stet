@@ -163,6 +163,27 @@ proof fn same_counts_give_same_scores(a: State, b: State) {
   same_known_past(a, b, 23_999)
 }
 
+// A session that stands after each of two runs of approvals stands after both.
+pub proof fn approvals_add_up(first: State, middle: State, last: State, own: SessionId) {
+  require middle.has_only_approved(first, own), middle.names_all_upset(first, own)
+  require last.has_only_approved(middle, own), last.names_all_upset(middle, own)
+  require if middle.recorded(own) is not none {
+    max(middle.scores().size, middle.known_scores().size) <= Size.max_items()
+  }
+
+  claim last.has_only_approved(first, own) and last.names_all_upset(first, own)
+  claim every id: EntryId {
+    identical(
+      last.approval_since(first, id),
+      if last.is_untouched(middle, id) {
+        middle.approval_since(first, id)
+      } else {
+        last.approval_since(middle, id)
+      },
+    )
+  }
+}
+
 // What a mutation that adds many entries has to keep true as it goes.
 pub spec fn State.has_only_new_entries(self, before: State) -> Bool {
   (if before.entries_fit_sessions() { @entries_fit_sessions() }) and every key: (Int, Int, Int) {

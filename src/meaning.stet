@@ -259,12 +259,22 @@ spec fn State.is_open_to(self, id: SessionId, own: SessionId) -> Bool {
   (id == own and @recorded(own) is not none and not @has_closed(own)) or @is_second_sitting(own, id)
 }
 
-// Whether the session was still open to the entry that has changed, or else that change has just
-// been approved by a ruling that names the session. The entry has to be on its own session's days.
+// Whether the session was still open to the entry that has changed. Or else that change has just
+// been approved, and its ruling names the session, or the ruling on another that was approved with
+// it does. The entry has to be on its own session's days.
 spec fn State.may_overturn(self, before: State, changed: EntryId, id: SessionId) -> Bool {
   own = before.recorded(changed.session) else return false
   (if @counted(changed.key()) is some(fact) { own.first_day <= fact.day() <= own.last_day })
-    and (before.is_open_to(id, changed.session) or @has_just_approved(before, changed, id))
+    and (before.is_open_to(id, changed.session)
+      or @has_just_approved(before, changed, id)
+      or (@approval_since(before, changed) is not none and @has_named(before, changed.session, id)))
+}
+
+// Whether one of the changes that have just been approved in `own` names the session `id`.
+spec fn State.has_named(self, before: State, own: SessionId, id: SessionId) -> Bool {
+  any changed: EntryId {
+    changed.session == own and @has_just_approved(before, changed, id)
+  }
 }
 
 // Whether a change to this entry has just been approved, by a ruling that names the session.
@@ -283,6 +293,43 @@ pub spec fn State.upsets(self, before: State, changed: EntryId, id: SessionId) -
     and before.recorded(id) is some(played)
     and not before.is_open_to(id, changed.session)
     and not @keeps(before, played)
+}
+
+// ## Approving several changes in one go
+
+pub spec fn State.is_untouched(self, before: State, id: EntryId) -> Bool {
+  identical(@entries.row(id.key()), before.entries.row(id.key()))
+}
+
+// The change that waits on an entry, if just `revision` changes have been settled before it.
+pub spec fn State.waiting_at(self, id: EntryId, revision: Int) -> Change? {
+  saved = try @entries.row(id.key())
+  if saved.history.size == revision { saved.waiting } else { none }
+}
+
+// The ruling, if all that has happened to an entry is that its waiting change was approved, once.
+pub spec fn State.approval_since(self, before: State, id: EntryId) -> Ruling? {
+  (was, now) = (try before.entries.row(id.key()), try @entries.row(id.key()))
+  some(:ruled(ruling)) = now.history.last()?.outcome else return none
+  is_one_step = now.history.size == was.history.size + 1 and now.follows(was)
+  is_settled = now.waiting is none and now.accepted == (try was.waiting).fact
+  if ruling.is_approved and is_one_step and is_settled { ruling } else { none }
+}
+
+// Whether nothing has happened but approvals of this session's changes.
+pub spec fn State.has_only_approved(self, before: State, own: SessionId) -> Bool {
+  identical(self, State { ..before, entries: @entries }) and every id: EntryId {
+    @is_untouched(before, id) or (id.session == own and @approval_since(before, id) is not none)
+  }
+}
+
+// Whether each session that `own`'s entries have upset is named by one of those approvals.
+pub spec fn State.names_all_upset(self, before: State, own: SessionId) -> Bool {
+  every id: SessionId {
+    if before.recorded(own) is not none and before.recorded(id) is some(played) {
+      @keeps(before, played) or before.is_open_to(id, own) or @has_named(before, own, id)
+    }
+  }
 }
 
 // ## Closed sessions

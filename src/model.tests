@@ -272,7 +272,8 @@ pub fn Model.upset_by(self, id: EntryId, wanted: Fact?) -> List<(Int, Int)> {
 data Handover { session: SessionId, place: Place, day: Int, becomes: Faction?, in_truth: Bool }
 
 fn Model.handovers(self, waiting: Modeled) -> List<Handover> {
-  after = @entries.filter(it => it.id != waiting.id) + [Modeled { ..waiting, counts: waiting.wants }]
+  after =
+    @entries.filter(it => it.id != waiting.id) + [Modeled { ..waiting, counts: waiting.wants }]
   named = @upset_by(waiting.id, waiting.wants)
   var found = List<Handover>()
   for Sitting { id, session, .. } in @sittings {

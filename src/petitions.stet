@@ -44,6 +44,16 @@ pub data Petition {
 // Whether the organizer has been shown that this place would go to this holder. Who loses it isn't
 // compared, since an older change that's approved in the same go may have given it to them.
 pub fn Petition.foretells(self, overturn: Overturn) -> Bool {
+  // The claims and the code both call this, so only this claim would notice a mistake in it.
+  claim result == any session in @affected {
+    session.id.key() == (overturn.party, overturn.session) and any it in session.handovers {
+      it.place == overturn.place
+        and it.day == overturn.day
+        and it.becomes == overturn.becomes
+        and (if it.is_secret { overturn.is_secret })
+    }
+  }
+
   @affected.any(session => {
     session.id == overturn.session_id() and session.handovers.any(it => {
       (it.place, it.day, it.becomes) == (overturn.place, overturn.day, overturn.becomes)

@@ -80,22 +80,92 @@ export mutation approve_all(
   seen: Seen<List<Petition>>,
   reason: Reason,
 ) -> Tally {
+  // Each entry is as it was, unless it's this session's and its waiting change has had one ruling.
+  claim if succeeds { db.has_only_approved(old db, session) }
+
+  // That change was shown, as was each handover in its ruling, and the rulings name all that's
+  // upset.
+  claim if succeeds { approves_only_as_shown(old db, db, seen.value, reason) }
+  claim if succeeds { db.names_all_upset(old db, session) }
+
+  // None of the group is left waiting unless the reply says so.
+  claim if succeeds and result.left_waiting == 0 {
+    every card in seen.value {
+      if card.id.session == session and old db.waiting_at(card.id, card.revision) is not none {
+        db.approval_since(old db, card.id) is not none
+      }
+    }
+  }
+
   state.check_organizer(tx)
   pending = still_waiting(db, staff, session, seen.value)
   as_seen = pending.filter(it => petitions.petition(db, staff, it.id, db.entry(staff, it.id)) == it)
+  prove every it in as_seen {
+    seen.value.has(it)
+      and it.id.session == session
+      and db.waiting_at(it.id, it.revision) is some(change)
+      and change.fact == it.fact
+      and it.was == db.counted(it.id.key())
+  }
+
+  prove if as_seen.size == pending.size {
+    every it in pending { as_seen.has(it) }
+  }
+
   var approved = 0
-  for shown in as_seen {
+  for done, shown in as_seen {
+    invariant approved <= done
+    invariant if approved == done {
+      every it in as_seen[..done] { db.approval_since(old db, it.id) is not none }
+    }
+
+    invariant db.has_only_approved(old db, session) and db.names_all_upset(old db, session)
+    invariant approves_only_as_shown(old db, db, seen.value, reason)
+
     // Each card showed its change alone, and together with the older ones it may do more.
     if not db.preview(staff, shown.id, shown.fact).all(it => shown.foretells(it)) { continue }
+    spec so_far = db
     db.rule_on(tx, shown.id, true, reason)
+    prove shown.id.session == session and so_far.is_untouched(old db, shown.id)
+    proof state.approvals_add_up(old db, so_far, db, session)
+    prove db.approval_since(old db, shown.id) is some(ruling)
+      and ruling.at_stake.all(it => shown.foretells(it))
     approved += 1
   }
 
   Tally { approved, left_waiting: pending.size - approved }
 }
 
+spec fn approves_only_as_shown(
+  before: State,
+  after: State,
+  cards: [Petition],
+  reason: Reason,
+) -> Bool {
+  every id: EntryId {
+    if after.approval_since(before, id) is some(ruling) {
+      ruling.reason == reason and any card in cards {
+        card.id == id
+          and before.waiting_at(id, card.revision) is not none
+          and (card.was, card.fact) == (before.counted(id.key()), after.counted(id.key()))
+          and every it in ruling.at_stake { card.foretells(it) }
+      }
+    }
+  }
+}
+
 // Those of `shown` that were made in this session and haven't been settled since, oldest first.
 fn still_waiting(db: State, staff: Staff, session: SessionId, shown: [Petition]) -> List<Petition> {
+  claim every it in result {
+    shown.has(it) and it.id.session == session and db.waiting_at(it.id, it.revision) is not none
+  }
+
+  claim every card in shown {
+    if card.id.session == session and db.waiting_at(card.id, card.revision) is not none {
+      result.any(it => it.id == card.id)
+    }
+  }
+
   found = db.entries_in(staff, session).filter_map(((id, saved)) => {
     change = try saved.waiting
     (change.at, copy try shown.first_where(it => it.id == id and it.revision == saved.history.size))

@@ -182,6 +182,9 @@ fn State.overturned_by(self, id: EntryId, fact: Fact?) -> List<Overturn> {
   }
 
   claim every it in result { @recorded(it.session_id()) is not none }
+  claim if @recorded(id.session) is not none {
+    max(@scores().size, @known_scores().size) <= Size.max_items()
+  }
 
   if not @sessions.has(id.session.key()) { return [] }
   canon.overturned(@board(), @board_if(id, fact), @protected_from(id.session))
