@@ -23,30 +23,37 @@ The Saltmarch has six factions and six places (share/world.stet). Its year has e
 NOTES.md has who may do what, and the finer rules.
 
 ## What's proved, and what's only tested
-What this says of changing an entry goes for an exposure too.
+The proofs are about the server and the sums. For every rule, the page is only tested: what it draws, what its forms send, and which key or button sends them. So are the words of each refusal. What's said here of changing an entry goes for an exposure too.
 
 | Rule | Proved | Only tested |
 |-|-|-|
-| Standings are the accepted entries up to the day, in any order | The story that a reader is sent has every accepted entry that they may know, once each, and nothing else. A party's date is the furthest day that it has played. A seated player or a game master is never refused their own view. For any list of scores: the totals, the board's order, the places in each row, and each faction's influence in a place | That the page passes that list and the chosen day to those sums, and what it draws. The order of level factions, the strips of who held a place when, and the day that a game master's board opens on |
-| A session shows who held its places | It's sent as it was saved, with the holders on its eve and on its last day, its own scores, and the secrets that were exposed in it, all as the reader may know them | What the page draws |
-| Players get no hidden secrets, and nothing beyond their date | The story, a session's page and the journals send a player the same reply, or the same refusal, whatever is hidden from them: later entries, secrets that they haven't seen exposed, later or idle exposures, waiting changes, histories, rulings, which sessions are closed, and other parties' sessions and seats | That players can call no other query of the campaign, and that no refusal of a change gives anything away. Those tests compare every route's bytes with and without a hidden entry, exposure, amendment, strike, withdrawal, ruling, session, closing or reopening |
-| An exposed secret counts once, from the day that it came out | Players count it from its earliest exposure that has effect, in whatever order they arrived, and never more often than it happened. They're sent the day that it happened, and the day and account of each exposure that they've reached, with no link to another party's session. A change to an exposure alters no true score, and nothing that players count on a day before both its old day and its new one. The scores that are protected "as players knew" are the ones that they're sent. An exposure never changes which secret it's about | The parties' names, the list of secrets to pick from, why an exposure is said to be idle, that the organizer is shown the right secret, a game master's "in secret", and what the page draws |
-| Game masters amend only their own sessions | For every mutation. So are that only the organizer rules or sets up parties, and that only they or a party's game master change its seats. A new entry or session, an amendment to an entry, a strike and a deletion are saved as they were sent. An amended session, or an entry that's entered again, is saved as the reply says. An amendment never brings back an entry that doesn't count. The store refuses a change to an entry only if it's another's, is off the session's days, already has one waiting, would change what it's about, or would make an idle exposure | The words of each refusal, that a fair change gets as far as the store, that those two replies are what was typed, and that each form sends its values |
-| What's been played isn't overturned without a ruling | For every mutation: each session still stands, in truth and as players knew it, unless the organizer has just approved each change that was made, and one of those rulings names that session. The exceptions are for an entry in an open session: that session, and any whose second sitting it is. A change waits only if it would overturn a session, and just those sessions are named | That the organizer's list has every waiting change, that the places, days and holders that were found are copied to the screen, and the form's warning |
-| A closed session can't be sidestepped | Through any number of mutations, while a session is closed, it keeps its days and its ticked places, and who held them, in truth and as players knew it. The exceptions are an approval that names it, and its last day during a second sitting. Only an organizer reopens one. A new session is open, and closes just its party's others. A rejection closes just the sessions that it names. Closing or reopening one changes nothing else, and deleting one reopens none | That a closed session's title and recap can still change, and more places be ticked. That no other mutation closes a session, and which ones start closed in an older campaign. The words of the refusals, who last reopened it, and what the page shows |
-| The organizer rules on what they were shown | An approval on a card makes just the change that was shown, and overturns just the sessions that were named, with the same exceptions | That a rejection or a withdrawal from an out-of-date screen is refused |
-| "Approve all" rules on nothing twice, and on no other session's changes | It changes nothing but that session's waiting changes. Each one that it approves was on a card, hasn't been settled since, and gets one ruling, with the group's reason. Each handover in that ruling was on its card, with the same session, place, day and new holder, and wasn't shown as a secret if it's open. Each session that's overturned is named by one of the rulings, with the same exceptions. If the reply says that none was left waiting, all that were shown and still waited have been approved | That it goes oldest first, that it leaves a change waiting just when NOTES.md says, the numbers in the reply, the groups, and that the page sends the cards that it shows |
-| A waiting or rejected change changes nothing | Waiting, rejecting and withdrawing leave every entry counting as it did, and approving changes only that one. A struck entry says what it last counted as. No mutation rewrites an entry's history | The history screens, and each entry's row in its session |
-| An entry falls on one of its session's days | For every mutation, and for a waiting change too | The words of the refusal |
-| Whoever the organizer disables stays disabled | Only an organizer's call disables or enables anyone, or withdraws a disabled person's invitation. No other code does those, or removes an account | That inviting them again, joining or resetting a password doesn't let them in, and which controls are offered |
+| Standings are the accepted entries up to the day, in any order | A reader is sent every accepted entry that they may know, once each, and no other. A party's date is the furthest day that it has played. A seated player or a game master is never refused their own view. Given those entries and a day, the totals, the board's order, and each place's holder and influence are right | That the page gives the sums those entries and the chosen day. The order of level factions, the strips of who held a place when, and the day that a game master's board opens on |
+| A session shows who held its places | A session is sent as it was saved. It comes with the holders on the day before it and on its last day, its own scores, and the secrets that were exposed in it, all as the reader may know them | |
+| Players get no hidden secrets, and nothing beyond their date | The story, a session's page and the list of sessions give a player the same reply, or the same refusal, whatever is hidden from them. That covers later entries, secrets that they haven't seen exposed, later or idle exposures, waiting changes, histories, rulings, which sessions are closed, and other parties' sessions and seats | That players can call no other query of the campaign, and that refusing a change gives nothing away. That a game master's "Show as" links to no secret |
+| An exposed secret counts once, from the day that it came out | Players count it once, from its earliest exposure that has effect, in whatever order those arrived. They're sent the day that it happened, and the day and account of each exposure that they've reached, with no link to another party's session. Changing an exposure never alters a true score, which secret it's about, or what players count before the earlier of its old and new days | The parties' names, the list of secrets to pick from, why an exposure is idle, that the organizer is shown the right secret, and a game master's "in secret" |
+| Game masters amend only their own sessions | Nobody changes the sessions or entries of a party that they don't run, apart from the organizer's rulings, closings and reopenings. Only the organizer rules or sets up parties, and only they or a party's game master change its seats | |
+| What a game master sends is what's saved | A new entry or session, an amendment to an entry, a strike and a deletion are saved as they were sent. An amendment never brings back an entry that doesn't count. The last step of saving refuses a change to an entry only if it's another party's, is off the session's days, already has a change waiting, would change what it's about, or would make an idle exposure | That no earlier step refuses a fair change. That an amended session, or an entry that's entered again, is saved as it was typed |
+| What's been played isn't overturned without a ruling | No call changes who held a session's ticked places on its days, in truth or as players knew, unless it's an approval that names that session. The exception is an entry in an open session, which can change that session, and any whose second sitting it is. A change waits only if it would overturn a session, and just those sessions are named | That the organizer's list has every waiting change, and the form's warning |
+| A closed session can't be sidestepped | However many calls are made, a closed session keeps its days, its ticked places and who held them. The exceptions are an approval that names it, and its last day during a second sitting. Only an organizer reopens one. A new session is open, and closes just its party's others. A rejection closes just the sessions that it names. Closing or reopening one changes nothing else, and deleting one reopens none | That its title and recap can still change, and more places be ticked. That nothing else closes a session, which ones start closed in an older campaign, and who last reopened one |
+| The organizer rules on what they were shown | Approving a card makes just the change on it, and overturns just the sessions that it names, apart from any that the entry could change with no ruling. The proof is about sessions, and not holders (see below) | That a rejection or a withdrawal from an out-of-date screen is refused |
+| "Approve all" rules on nothing twice, and on no other session's changes | It changes nothing but that session's waiting changes. Each one that it approves was on a card, was still waiting, and gets one ruling, with the group's reason. Each place, day and new holder that a ruling lists was on its card. Each session that's overturned is named by one of the rulings, unless these entries could change it with no ruling. If the reply says that none was left waiting, it approved all that were shown and still waited | That it goes oldest first, which changes it leaves waiting, the numbers in the reply, and the groups |
+| A waiting or rejected change changes nothing | Waiting, rejecting and withdrawing leave every entry counting as it did, and an approval changes only its own. A struck entry says what it last counted as. No call rewrites an entry's history | That the history and a session's entries are listed as they were saved |
+| An entry falls on one of its session's days | No call leaves an entry, or a waiting change, outside its session's days | |
+| Whoever the organizer disables stays disabled | Only an organizer disables or enables anyone, or withdraws a disabled person's invitation. Withdrawing an invitation is the only way to remove an account | That inviting them again, joining or resetting a password doesn't let them in |
 
-**Where the proofs stop.** They take the store's word for its tables, and the sign-in's for who is calling and their role. They say nothing of a call that panics. Some rest on every entry's fitting its session, and on every entry's and seat's having a party. Both are proved of a new campaign and of every mutation, and a release checks them on the rows that it starts with. That an older campaign's entries are read with the same scores and outcomes is proved, and their authors and times aren't covered. That a new session is open rests on only existing sessions' having closed, which is proved in the same way, but isn't checked at a start. They cover what a player's account is sent, and not a game master's screen, so that "Show as" links to no secret is only tested. Nothing hides from a player how long a reply takes, or what they can guess when news that they expected is held for a ruling.
+**A card doesn't show every change of holder.** It's proved to name every session at stake. But for each place in a session, a card or a ruling gives only the first day on which the holder would differ, and those details are only tested. So an approval can give a place to someone else on a later day of that session, unseen. "Approve all" is meant to leave a change waiting if the older ones would make it do that, and today it doesn't always (REVIEWS.md).
+
+**Where the proofs stop.**
+- They trust the store to keep its tables, and the sign-in to say who is calling and in what role. They say nothing of a call that panics.
+- Some assume that the saved campaign is sound: each entry fits its session, each entry and seat has a party, and only a session that exists is marked closed. A new campaign is proved sound, and so is one after any call. At a start, a release checks all but the last of those.
+- An older campaign's entries are proved to be read with the same scores and outcomes. Their authors and times aren't covered.
+- Nothing hides from a player how long a reply takes, or what they can guess when news that they expected is held for a ruling.
 
 **Checked as it runs.** Every save also passes src/rules.stet, which has the rules about who may change what, the history, what's been played, closed sessions and a session's days. That only game masters set someone else's name is checked there, and isn't proved.
 
 **The tests.** A plain model (src/model.tests) follows drawn campaigns, in which sessions, entries and exposures come, change and go, and sessions close and reopen, both on the store and through the server. It follows "Approve all" through the server alone. The request search never gets a ruling or a withdrawal to save, since it can't quote a waiting change. It seldom deletes a session, since the one that it knows has closed by then. So each of those runs through the server goes on until every kind of change has been saved. The search also doesn't load the sample, withdraw an invitation or set a password, which have scenes. Two scenes measure the timeline, and need Chromium. Scenes also cover races, lost replies, crashes and a start on an older campaign, and test/long_campaign.py plays 600 sessions through the built server, exposes every secret twice, and then times a backlog of rulings over a full calendar, and approves it in one go.
 
-"Approve all" sends its cards back, and the server takes at most 2 MB in a request. In that campaign of nearly 1,000 sessions, that's about 140 changes in one group. A larger group is refused whole, and its cards still work.
+"Approve all" sends its cards back, and the server takes at most 2 MB in a request. In that campaign of nearly 1,000 sessions, that's about 140 changes in one group. It can be under half that if they're large gains early in the story. A larger group is refused whole, and its cards still work.
 
 ## The code
 Start at src/state.stet. Its campaign tables are private to that module, so every query has to go through src/access.stet, and every change through src/changes.stet and src/rules.stet. An entry holds a score or an exposure (src/fact.stet), so the two share their table, their history and their rulings. src/knowledge.stet works out what players know, and src/canon.stet finds what a change would overturn. src/meaning.stet states the rules for the proofs, and src/secrecy.stet has those about what players are sent. The page is in site/, and share/ has what both sides use. Run `stet accept` after changing a saved type.
