@@ -1,7 +1,10 @@
 // The people and parties that most scenes start from.
-import server/scenarios { TestClient }
+import server/scenarios { TestClient, wait }
 import ../share/calendar { Day }
+import ../share/standings { Score, score, secret }
 import ./account { signed_in }
+import ./entries
+import ./exposures { autumn, embers, longnight }
 import ./parties { Details }
 import ./people { invited }
 import ./seats
@@ -55,4 +58,30 @@ pub fn played(
   last_day: Day,
 ) -> SessionId {
   game_master.send(Server.sessions.add(party, session_on(title, first_day, last_day)))
+}
+
+// The Tide Guild took the harbor and Mirefen in the Oars' Autumn, and held both through the Moths'
+// Midwinter. Autumn's third entry is a secret.
+pub fn guild_holds_both() -> Cast {
+  people = cast()
+  _ = played(people.ann, oars, "Autumn", embers(1), embers(3))
+  send_from_autumn(people.ann, [
+    score(embers(1), :tide_guild, 6),
+    score(embers(1), :tide_guild, 9, place: :mirefen),
+    Score { ..secret(embers(1), :iron_company, 3, place: :salt_road), note: "A bribe" },
+  ])
+
+  _ = people.bo.send(Server.sessions.add(moths, Session {
+    ..session_on("Midwinter", longnight(1), longnight(3)),
+    places: [:harbor, :mirefen],
+  }))
+
+  people
+}
+
+pub fn send_from_autumn(ann: TestClient, scores: [Score]) {
+  for scored in scores {
+    ann.send(Server.entries.add(autumn, scored))
+    wait(1m)
+  }
 }
