@@ -48,6 +48,32 @@ test "Enter in a reason rules on nothing, whichever key is held" {
   })
 }
 
+// Each of `keys`, with every choice of keys to hold.
+fn chords(keys: [Text]) -> List<Text> {
+  var found = keys.map(key => copy key)
+  for held in ["shift", "ctrl", "alt", "meta"] { found += found.map(it => "{held}+{it}") }
+  found
+}
+
+test "nothing but a button makes a ruling" {
+  play(() => {
+    organizer = three_are_waiting().organizer
+    tab = organizer.open_tab("/rulings")
+    form = each(first_card + " form", ".approve-all")
+    reason = css("{form} [name=reason]")
+    tab.type(reason, "Fair enough, but")
+    if each(true, false) {
+      for chord in chords(["enter", "escape", "tab"]) { tab.press_in(reason, chord) }
+    } else {
+      // A phone's keyboard can send a form with no key that the page would know for Enter.
+      tab.fire_event(css(form), "submit")
+    }
+
+    wait(1s)
+    expect waiting(organizer) == [9, 10, 11] and tab.count(css(".form-error")) == 0
+  })
+}
+
 test "each ruling's button works from the keyboard, and saves its reason" {
   play(() => {
     organizer = three_are_waiting().organizer
