@@ -25,6 +25,7 @@ The rules:
 12. An exposure never changes the true standings, or anyone's board for an earlier day. No secret counts twice, in whatever order exposures arrive.
 13. No change is ruled on twice, however often "Approve all" is pressed.
 14. "Approve all" leaves every other session's changes waiting.
+15. Only pressing a ruling's button makes a ruling. No key in a reason does.
 
 ## Other rules
 - "Already played" is who held a session's ticked places on its days, in truth and as players knew, which includes what had been exposed by each day. A change to a total, or to who leads the board, needs no ruling by itself.
@@ -44,7 +45,7 @@ The rules:
 - A game master's "in secret" counts only what's still hidden on the day shown.
 - A waiting change goes on waiting even if it no longer overturns anything. Its entry can't be changed until it's ruled on or withdrawn.
 - The Rulings page groups the waiting changes by the session that they were made in. The oldest change comes first in its group, and its group first on the page. The menu counts changes.
-- A group of two or more offers the organizer "Approve all", with one optional reason of up to 500 characters, in which Enter rules on nothing. It approves the changes that were shown, oldest first, each as a ruling of its own, and says how many. There's no "Reject all".
+- A group of two or more offers the organizer "Approve all", with one optional reason of up to 500 characters. It approves the changes that were shown, oldest first, each as a ruling of its own, and says how many. There's no "Reject all".
 - "Approve all" passes over a change that has been withdrawn or ruled on, even if it has been sent again, and doesn't touch one that has arrived since.
 - It leaves a change waiting, approves the rest and says so, if that change's card is out of date. It does the same if the older approvals would make it hand over a place in a way that its card didn't show: in another session or place, on another day, to another holder, or openly where the card said in secret.
 - Otherwise the older approvals don't hold a change back, even if they leave it less to overturn, or amend or strike the secret that it exposes. Its ruling names what it did overturn.

@@ -5,7 +5,6 @@ import ../share/standings { score }
 import ./campaign { Cast, guild_holds_both, send_from_autumn }
 import ./closings
 import ./exposures { embers, midwinter }
-import ./history
 import ./main { play }
 import ./rulings
 

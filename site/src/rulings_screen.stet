@@ -3,6 +3,7 @@ import calls
 import widgets/relative_time { RelativeTime }
 import widgets/toasts
 import ../../src/account
+import ../../src/entry { Reason }
 import ../../src/history
 import ../../src/rulings { ListedPetition, Tally }
 import ../../src/session { SessionId }
@@ -79,13 +80,21 @@ view ApproveAll(group: Group) {
     class="approve-all"
     aria-label="Approve all from {group.party}, session {group.id.number}"
     data-never-store=""
-    on.submit={
-      announce(await Server.rulings.approve_all(group.id, @decision.seen, form))
-      form.reset()
-    }
+    on.submit={}
   >
     <ReasonField label="Reason for all of these (optional)"/>
-    <footer><button class="primary">"Approve all {group.changes.size}"</button></footer>
+    <footer>
+      <button
+        type="button"
+        class="primary"
+        on.click={
+          announce(await Server.rulings.approve_all(group.id, @decision.seen, form))
+          form.reset()
+        }
+      >
+        "Approve all {group.changes.size}"
+      </button>
+    </footer>
   </form>
 }
 
@@ -100,15 +109,21 @@ fn announce(tally: Tally) {
   )
 }
 
-// A ruling can't be taken back, so Enter in its reason mustn't make one.
+// A ruling can't be taken back, and keys in a field can send its form. So the form around this does
+// nothing when it's sent, and has no submit button. Each ruling is a button's `on.click`.
 view ReasonField(label: Str) {
-  <Field label={label} name="reason" autocomplete="off" on.keydown.enter.prevent={}/>
+  <Field label={label} name="reason" autocomplete="off"/>
 }
 
 view PetitionCard(listed: ListedPetition, may_rule: Bool) {
   live petition = listed.petition
   live decision = calls.deciding_on(@petition)
   live note = (@petition.fact else @petition.was).map(words_of) else ""
+
+  fn rule(is_approved: Bool, reason: Reason) {
+    await Server.rulings.rule(@decision.seen, is_approved, reason)
+    toasts.show("Your ruling has been recorded.", kind: :success)
+  }
 
   <div class="card stack petition">
     <header>
@@ -121,17 +136,18 @@ view PetitionCard(listed: ListedPetition, may_rule: Bool) {
     if @petition.subject is some(subject) { <SubjectText subject={subject} says_if_idle={true}/> }
     <div class="stakes"><Stakes affected={@petition.affected}/></div>
     if may_rule {
-      <form
-        data-never-store=""
-        on.submit={
-          await Server.rulings.rule(@decision.seen, form)
-          toasts.show("Your ruling has been recorded.", kind: :success)
-        }
-      >
+      <form data-never-store="" on.submit={}>
         <ReasonField label="Reason, for the game masters (optional)"/>
         <footer>
-          <button name="is_approved" value="false" aria-label="Reject: {@note}">"Reject"</button>
-          <button name="is_approved" value="true" class="primary" aria-label="Approve: {@note}">
+          <button type="button" aria-label="Reject: {@note}" on.click={await rule(false, form)}>
+            "Reject"
+          </button>
+          <button
+            type="button"
+            class="primary"
+            aria-label="Approve: {@note}"
+            on.click={await rule(true, form)}
+          >
             "Approve"
           </button>
         </footer>
