@@ -1,5 +1,5 @@
 // Plays drawn campaigns against the store, and against the model.
-import ./model { Action, Known, Model, Step, opening }
+import ./model { Action, Known, Model, Step, Stretch, opening, sorted_stretches }
 
 fn perform(edit db: State, tx: saved_state.Tx, action: Action) {
   match action {
@@ -16,6 +16,13 @@ fn perform(edit db: State, tx: saved_state.Tx, action: Action) {
 
 fn named_by(db: State, id: EntryId, wanted: Fact?) -> List<(Int, Int)> {
   Set.of(db.overturned_by(id, wanted).map(it => (it.party, it.session))).keys()
+}
+
+fn stretches_of(db: State, id: EntryId, wanted: Fact?) -> List<Stretch> {
+  sorted_stretches(db.overturned_by(id, wanted).map(it => {
+    Overturn { place, day, was, becomes, is_secret, .. } = it
+    Stretch { session: it.session_id(), place, day, last_day: day, was, becomes, is_secret }
+  }))
 }
 
 fn known_of(line: Line) -> Known {
@@ -35,10 +42,14 @@ test "what counts, what waits and which sessions are named all match the model" 
 
   for step in opening + steps {
     action = expected.action_for(step) else continue
-    if action is :add(id, fact) { expect named_by(db, id, fact) == expected.upset_by(id, fact) }
+    if action is :add(id, fact) {
+      expect named_by(db, id, fact) == expected.upset_by(id, fact)
+      expect stretches_of(db, id, fact) == expected.stretches(id, fact)
+    }
 
     if action is :change(id, wanted) {
       expect named_by(db, id, wanted) == expected.upset_by(id, wanted)
+      expect stretches_of(db, id, wanted) == expected.stretches(id, wanted)
     }
 
     is_refused = perform(edit db, tx, action) fails _

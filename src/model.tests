@@ -268,6 +268,47 @@ pub fn Model.upset_by(self, id: EntryId, wanted: Fact?) -> List<(Int, Int)> {
   upset.keys().sorted()
 }
 
+// One line of a card.
+pub data Stretch {
+  session: SessionId,
+  place: Place,
+  day: Int,
+  last_day: Int,
+  was: Faction?,
+  becomes: Faction?,
+  is_secret: Bool,
+}
+
+pub fn sorted_stretches(stretches: [Stretch]) -> List<Stretch> {
+  stretches.sorted_by(it => (it.session.key(), Int(it.place), it.day, it.is_secret))
+}
+
+// What a card should say if an entry were to count as `wanted`.
+pub fn Model.stretches(self, id: EntryId, wanted: Fact?) -> List<Stretch> {
+  after = @entries.filter(it => it.id != id) + [Modeled { id, counts: wanted }]
+  named = @upset_by(id, wanted)
+  var found = List<Stretch>()
+  for Sitting { id: other, session, .. } in @sittings {
+    if not named.has(other.key()) { continue }
+    for place in session.places {
+      for day in session.first_day..=session.last_day {
+        known = (holder_among(@entries, place, day, false), holder_among(after, place, day, false))
+        truth = (holder_among(@entries, place, day, true), holder_among(after, place, day, true))
+        for ((was, becomes), is_secret) in [(known, false), (truth, true)] {
+          if was == becomes or (is_secret and truth == known) { continue }
+          today = Stretch { session: other, place, day, last_day: day, was, becomes, is_secret }
+          match found.find_where(it => it == Stretch { ..today, day: it.day, last_day: day - 1 }) {
+            some(running) => found[running].last_day = day
+            none => found.push(today)
+          }
+        }
+      }
+    }
+  }
+
+  sorted_stretches(found)
+}
+
 // A place that would change hands in a session, from the first day on which it would.
 data Handover { session: SessionId, place: Place, day: Int, becomes: Faction?, in_truth: Bool }
 

@@ -12,9 +12,10 @@ import ./fact { Exposure }
 import ./history
 import ./main { play }
 import ./model {
-  Action, DrawnScore, DrawnSession, Known, Model, Step, Swing, Venue, holder_in, opening,
+  Action, DrawnScore, DrawnSession, Known, Model, Step, Stretch, Swing, Venue, holder_in, opening,
+  sorted_stretches,
 }
-import ./petitions { Petition }
+import ./petitions { Handover, Petition }
 import ./sessions { ListedSession }
 import ./story { Event }
 
@@ -289,4 +290,14 @@ fn expect_same_replies(people: Cast, expected: Model) {
       .filter(it => it.is_waiting)
       .sorted_by(it => it.id.key())
       .map(it => (it.id, it.counts, it.wants, expected.upset_by(it.id, it.wants)))
+  for card in petitions {
+    expect stretches_on(card) == expected.stretches(card.id, card.fact)
+  }
+}
+
+fn stretches_on(card: Petition) -> List<Stretch> {
+  sorted_stretches(card.affected.flat_map(named => named.handovers.map(it => {
+    Handover { place, day, was, becomes, is_secret } = it
+    Stretch { session: named.id, place, day, last_day: day, was, becomes, is_secret }
+  })))
 }
