@@ -3,9 +3,11 @@ import calls { ExportCall, Seen }
 import tasks
 import test_tabs { BrowserTab, becomes_true, css }
 import server/scenarios { TestClient, wait }
-import ../share/standings { Note, Score, ranking, score, secret }
+import ../share/standings { Note, Score, holder, ranking, score, secret }
 import ../share/world { Faction, Place }
-import ./campaign { Cast, cast, moths, oars, played, session_on, set_up_party }
+import ./campaign {
+  Cast, cast, guild_holds_both, moths, oars, played, send_from_autumn, session_on, set_up_party,
+}
 import ./entries
 import ./entry { EntryId }
 import ./exposures {
@@ -224,6 +226,16 @@ test "so does one that would give a place to another holder, or on another day, 
   })
 }
 
+test "or for more days than was shown" {
+  play(() => {
+    Cast { organizer, ann, bo, .. } = guild_holds_both()
+    bo.send(Server.entries.add(midwinter, score(longnight(3), :tide_guild, 8)))
+    send_from_autumn(ann, [score(embers(2), :tide_guild, -5), score(embers(2), :gull_runners, 10)])
+    expect organizer.send(button(organizer)) == Tally { approved: 1, left_waiting: 1 }
+    expect harbor_holders(ann) == [none, none, :tide_guild]
+  })
+}
+
 test "and one that players would see, when its card said that it was in secret" {
   play(() => {
     Cast { organizer, ann, .. } = three_sessions().people
@@ -246,6 +258,23 @@ test "a change that an older one leaves less to do is approved, and names what i
     :ruled(verdict) = ann.send(Server.history.rulings())[1].ending else never
     expect verdict.affected.flat_map(it => it.handovers).map(it => (it.was, it.becomes))
       == if rival is :reed_clans { [(:gull_runners, :reed_clans)] } else { [] }
+  })
+}
+
+test "so is one whose days are all on its card, however the card's lines divide them" {
+  play(() => {
+    Cast { organizer, ann, bo, .. } = guild_holds_both()
+
+    // The older change either joins the newer one's two lines, or takes two days off its one.
+    (own, older) = each(
+      (score(longnight(3), :iron_company, 7), score(embers(2), :gull_runners, 9)),
+      (score(longnight(3), :tide_guild, 4), score(embers(2), :reed_clans, 9)),
+    )
+
+    bo.send(Server.entries.add(midwinter, own))
+    send_from_autumn(ann, [older, score(embers(2), :reed_clans, 12)])
+    expect organizer.send(button(organizer)) == Tally { approved: 2, left_waiting: 0 }
+    expect harbor_holders(ann) == [:reed_clans, :reed_clans, :reed_clans]
   })
 }
 
@@ -399,6 +428,45 @@ test "the page says when a change has been left waiting, and shows why" with tes
     expect tab.has_text(css("body"), "1 change still waits")
     expect tab.texts(css(".petition .affected p"))
       == ["Greywater Harbor on 1 Longnight 412: Gull Runners becomes Nobody"]
+  })
+}
+
+// On each of Midwinter's days.
+fn harbor_holders(who: TestClient) -> List<Faction?> {
+  scores = who.send(Server.story.so_far(none)).events.map(it => it.score)
+  [1, 2, 3].map(date => holder(scores, :harbor, longnight(date)))
+}
+
+fn gulls_and_then_reeds() -> List<Score> {
+  [score(embers(2), :gull_runners, 9), score(embers(2), :reed_clans, 12)]
+}
+
+test "a change that would tie with an older one on a session's last day goes on waiting"
+    with test_tabs {
+  play(() => {
+    Cast { organizer, ann, bo, .. } = guild_holds_both()
+    bo.send(Server.entries.add(midwinter, score(longnight(3), :gull_runners, 3)))
+    send_from_autumn(ann, gulls_and_then_reeds())
+    tab = organizer.open_tab("/rulings")
+    tab.click("Approve all 2")
+    expect tab.is_visible("Approved 1 change.")
+      and tab.has_text(css("body"), "1 change still waits")
+    expect harbor_holders(ann) == [:gull_runners, :gull_runners, :gull_runners]
+    expect tab.texts(css(".petition .affected p")) == [
+      "Greywater Harbor on 1–2 Longnight 412: Gull Runners becomes Reed Clans",
+      "Greywater Harbor on 3 Longnight 412: Gull Runners becomes Nobody",
+    ]
+  })
+}
+
+test "with no tie, both are approved" with test_tabs {
+  play(() => {
+    Cast { organizer, ann, .. } = guild_holds_both()
+    send_from_autumn(ann, gulls_and_then_reeds())
+    tab = organizer.open_tab("/rulings")
+    tab.click("Approve all 2")
+    expect tab.is_visible("Approved 2 changes.")
+    expect harbor_holders(ann) == [:reed_clans, :reed_clans, :reed_clans]
   })
 }
 
