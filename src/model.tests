@@ -309,7 +309,7 @@ pub fn Model.stretches(self, id: EntryId, wanted: Fact?) -> List<Stretch> {
   sorted_stretches(found)
 }
 
-// A place that would change hands in a session, from the first day on which it would.
+// A place that would have another holder on one of a session's days.
 data Handover { session: SessionId, place: Place, day: Int, becomes: Faction?, in_truth: Bool }
 
 fn Model.handovers(self, waiting: Modeled) -> List<Handover> {
@@ -325,7 +325,6 @@ fn Model.handovers(self, waiting: Modeled) -> List<Handover> {
           becomes = holder_among(after, place, day, in_truth)
           if becomes == holder_among(@entries, place, day, in_truth) { continue }
           found.push(Handover { session: id, place, day, becomes, in_truth })
-          break
         }
       }
     }

@@ -12,10 +12,12 @@ import ./fact { Exposure }
 import ./history
 import ./main { play }
 import ./model {
-  Action, DrawnScore, DrawnSession, Known, Model, Step, Stretch, Swing, Venue, holder_in, opening,
-  sorted_stretches,
+  Action, DrawnScore, DrawnSession, Known, Model, Start, Step, Stretch, Swing, Venue, holder_in,
+  opening, sorted_stretches,
 }
 import ./petitions { Handover, Petition }
+import ./rulings { Tally }
+import ./session { SessionId }
 import ./sessions { ListedSession }
 import ./story { Event }
 
@@ -61,20 +63,11 @@ test "approving a session's changes in one go matches the model" (seed: u8) {
         continue  // so that changes pile up in a few sessions
       }
 
-      action = expected.action_for(step) else continue
-      wait(1s)
-      refusal = refusal_of(people, callers_for(people, action).0, expected, action)
-      expect (refusal is none) == expected.apply(action)
-
+      take_step(people, edit expected, step)
       session = expected.sittings[dice.below(expected.sittings.size)].id
       group = expected.entries.count(it => it.is_waiting and it.id.session == session)
       if group < 3 { continue }
-      shown = people.organizer.send(Server.rulings.waiting()).map(it => it.petition)
-      tally = people.organizer.send(Server.rulings.approve_all(session, Seen.of(shown), ""))
-      approved = expected.approve_all(session)
-      expect (tally.approved, tally.left_waiting) == (approved.size, group - approved.size)
-      latest = people.organizer.send(Server.history.rulings())[..approved.size]
-      expect latest.map(it => it.entry) == approved.reversed()
+      tally = approve_all(people.organizer, edit expected, session)
       expect_same_replies(people, expected)
 
       most_approved = max(most_approved, tally.approved)
@@ -84,6 +77,52 @@ test "approving a session's changes in one go matches the model" (seed: u8) {
 
     expect most_approved >= 3 and left_waiting > 0
   })
+}
+
+// The runs above seldom have several changes fight over a place whose influence shifts within a
+// session. Here they all do.
+test "so does approving rival claims on one place" (seed: u8) {
+  set_time_limit(5m)
+  play(() => {
+    people = cast()
+    var dice = random.new(Int(seed)), expected = Model {}
+    for (is_first, first_day) in [(true, Start(0)), (false, Start(8))] {
+      take_step(people, edit expected, :record_session(is_first, DrawnSession {
+        first_day,
+        length: 3,
+        venue: :harbor,
+      }))
+    }
+
+    for _ in 0..12 {
+      for pick in [u8(1), 1, 0, 0, 0, 0] {
+        take_step(people, edit expected, :add(pick, DrawnScore {
+          ..draw_score(edit dice),
+          is_harbor: true,
+        }))
+      }
+
+      _ = approve_all(people.organizer, edit expected, expected.sittings[0].id)
+    }
+  })
+}
+
+fn take_step(people: Cast, edit expected: Model, step: Step) {
+  action = expected.action_for(step) else return
+  wait(1s)
+  refusal = refusal_of(people, callers_for(people, action).0, expected, action)
+  expect (refusal is none) == expected.apply(action)
+}
+
+fn approve_all(organizer: TestClient, edit expected: Model, session: SessionId) -> Tally {
+  group = expected.entries.count(it => it.is_waiting and it.id.session == session)
+  shown = organizer.send(Server.rulings.waiting()).map(it => it.petition)
+  tally = organizer.send(Server.rulings.approve_all(session, Seen.of(shown), ""))
+  approved = expected.approve_all(session)
+  expect (tally.approved, tally.left_waiting) == (approved.size, group - approved.size)
+  latest = organizer.send(Server.history.rulings())[..approved.size]
+  expect latest.map(it => it.entry) == approved.reversed()
+  tally
 }
 
 const kinds = 14
@@ -121,14 +160,7 @@ fn draw_step(edit dice: random.Rng) -> Step {
     venue: Venue.all[dice.below(3)],
   }
 
-  score = DrawnScore {
-    offset: dice.below(4),
-    is_guild: dice.below(2) == 0,
-    points: Swing.of(dice.below(12) - 4) else 5,
-    is_harbor: dice.below(2) == 0,
-    is_secret: dice.below(3) == 0,
-  }
-
+  score = draw_score(edit dice)
   match dice.below(18) {
     0 => :record_session(pick % 2 == 0, session)
     1 => :amend_session(pick, session)
@@ -142,6 +174,16 @@ fn draw_step(edit dice: random.Rng) -> Step {
     9 | 10 => :set_closed(pick, dice.below(3) == 0)
     11..=13 => :expose(pick, u8(dice.below(256)), score.offset)
     else => :add(pick, score)
+  }
+}
+
+fn draw_score(edit dice: random.Rng) -> DrawnScore {
+  DrawnScore {
+    offset: dice.below(4),
+    is_guild: dice.below(2) == 0,
+    points: Swing.of(dice.below(12) - 4) else 5,
+    is_harbor: dice.below(2) == 0,
+    is_secret: dice.below(3) == 0,
   }
 }
 
