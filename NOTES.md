@@ -26,6 +26,7 @@ The rules:
 13. No change is ruled on twice, however often "Approve all" is pressed.
 14. "Approve all" leaves every other session's changes waiting.
 15. Only pressing a ruling's button makes a ruling. No key in a reason does.
+16. In a session that it overturns, an approval changes no ticked place's holder, on any day, except as the organizer was shown.
 
 ## Other rules
 - "Already played" is who held a session's ticked places on its days, in truth and as players knew, which includes what had been exposed by each day. A change to a total, or to who leads the board, needs no ruling by itself.
@@ -44,6 +45,9 @@ The rules:
 - Players are told which party's entry an exposed secret was, as for a public one.
 - A game master's "in secret" counts only what's still hidden on the day shown.
 - A waiting change goes on waiting even if it no longer overturns anything. Its entry can't be changed until it's ruled on or withdrawn.
+- For each place in each session, a card gives every stretch of days on which the holder would differ. A stretch runs while the old and new holders both stay the same. The forms' warnings, waiting changes and rulings give the same stretches, and a card is out of date if any of its stretches is.
+- What players would see is one set of stretches. The truth is another, marked secret, for just the days on which it isn't what players would see. So a day can be in one of each.
+- A ruling that was saved before there were stretches gives only the first day of each handover.
 - The Rulings page groups the waiting changes by the session that they were made in. The oldest change comes first in its group, and its group first on the page. The menu counts changes.
 - A group of two or more offers the organizer "Approve all", with one optional reason of up to 500 characters. It approves the changes that were shown, oldest first, each as a ruling of its own, and says how many. There's no "Reject all".
 - "Approve all" passes over a change that has been withdrawn or ruled on, even if it has been sent again, and doesn't touch one that has arrived since.

@@ -427,7 +427,7 @@ test "the page says when a change has been left waiting, and shows why" with tes
     expect tab.is_visible("Approved 2 changes.") and groups(tab) == [in_autumn, "B"]
     expect tab.has_text(css("body"), "1 change still waits")
     expect tab.texts(css(".petition .affected p"))
-      == ["Greywater Harbor on 1 Longnight 412: Gull Runners becomes Nobody"]
+      == ["Greywater Harbor on 1–3 Longnight 412: Gull Runners becomes Nobody"]
   })
 }
 

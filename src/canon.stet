@@ -5,8 +5,8 @@ import ../share/standings { Score, holder, influence }
 import ../share/world { Faction, Place }
 import ./session { Session, SessionId }
 
-// From `day`, a session would have been played under a different holder. If it `is_secret`, only
-// game masters could tell.
+// For a stretch of days that begins on `day`, a session would have been played under a different
+// holder. If it `is_secret`, only game masters could tell.
 pub data Overturn {
   party: Int,
   session: Int,
@@ -15,7 +15,10 @@ pub data Overturn {
   was: Faction?,
   becomes: Faction?,
   is_secret: Bool,
+  last_day: Day? = none,  // An older ruling saved only its first day.
 }
+
+pub fn Overturn.until(self) -> Day { @last_day else @day }
 
 pub fn Overturn.session_id(self) -> SessionId { SessionId { party: @party, number: @session } }
 
@@ -50,14 +53,17 @@ pub spec fn names(overturns: [Overturn], id: SessionId) -> Bool {
   any it in overturns { it.party == id.party and it.session == id.number }
 }
 
-// Whether this is what really happens to one of a session's places on one of its days.
+// Whether this is what really happens to one of a session's places, on each of these days.
 pub spec fn Overturn.is_true_of(self, before: [Score], after: [Score], session: Session) -> Bool {
   max(before.size, after.size) <= Size.max_items()
     and session.places.has(@place)
-    and session.first_day <= @day <= session.last_day
+    and session.first_day <= @day <= @until() <= session.last_day
     and @was != @becomes
-    and @was == holder(before, @place, @day)
-    and @becomes == holder(after, @place, @day)
+    and every day: Day {
+      if @day <= day <= @until() {
+        @was == holder(before, @place, day) and @becomes == holder(after, @place, day)
+      }
+    }
 }
 
 // The sessions that an entry in an open one can't overturn without a ruling. Its own is still being
@@ -117,12 +123,12 @@ pub fn overturned(before: Board, after: Board, sessions: [(SessionId, Session)])
   for (id, session) in sessions {
     for place in session.places {
       if not reaches(changed, place, session.last_day) { continue }
-      known = first_overturn(before.known, after.known, id, session, place)
-      if known is some(overturn) { found.push(overturn) }
-      truth = first_overturn(before.truth, after.truth, id, session, place)
-      if truth is some(overturn) and truth != known {
-        found.push(Overturn { ..overturn, is_secret: true })
-      }
+      known = shifts(before.known, after.known, session, place)
+      truth = shifts(before.truth, after.truth, session, place)
+      hidden =
+        List.filled_by(truth.size, i => if truth[i] == known[i] { Shift {} } else { truth[i] })
+      found.append(stretches(known, id, session, place, false))
+      found.append(stretches(hidden, id, session, place, true))
     }
   }
 
@@ -210,54 +216,56 @@ proof fn middle_adds_nothing(
     == influence(head, place, faction, day) + influence(tail, place, faction, day)
 }
 
-fn first_overturn(
-  before: [Score],
-  after: [Score],
+// Who held a place on one day, and who would instead. They may be the same.
+data Shift { was: Faction? = none, becomes: Faction? = none }
+
+// One for each of a session's days.
+fn shifts(before: [Score], after: [Score], session: Session, place: Place) -> List<Shift> {
+  // A place only changes hands on a day when something is scored there.
+  turning_days = days_scored(before, place, session) + days_scored(after, place, session)
+  var found = List<Shift>(), shift = Shift {}
+  for day in session.first_day..=session.last_day {
+    if day == session.first_day or turning_days.has(day) {
+      shift = Shift { was: holder(before, place, day), becomes: holder(after, place, day) }
+    } else {
+      proof quiet_day_keeps_holder(before, place, day)
+      proof quiet_day_keeps_holder(after, place, day)
+    }
+
+    found.push(shift)
+  }
+
+  found
+}
+
+// Joins each run of a session's days on which the holder would differ in the same way.
+fn stretches(
+  days: [Shift],
   id: SessionId,
   session: Session,
   place: Place,
-) -> Overturn? {
-  claim (result is none) == keeps_holder(before, after, session, place)
-  claim if result is some(found) { found.party == id.party and found.session == id.number }
-  claim if result is some(found) {
-    found.place == place
-      and session.first_day <= found.day <= session.last_day
-      and found.was == holder(before, place, found.day)
-      and found.becomes == holder(after, place, found.day)
-      and found.was != found.becomes
-      and not found.is_secret
-  }
-
-  // A place only changes hands on a day when something is scored there.
-  turning_days = days_scored(before, place, session) + days_scored(after, place, session)
-  for day in session.first_day..=session.last_day {
-    invariant every earlier: Day {
-      if session.first_day <= earlier < day {
-        holder(before, place, earlier) == holder(after, place, earlier)
-      }
-    }
-
-    if day > session.first_day and not turning_days.has(day) {
-      proof quiet_day_keeps_holder(before, place, day)
-      proof quiet_day_keeps_holder(after, place, day)
-      continue
-    }
-
-    (was, becomes) = (holder(before, place, day), holder(after, place, day))
-    if was != becomes {
-      return Overturn {
+  is_secret: Bool,
+) -> List<Overturn> {
+  var found = List<Overturn>(), start = 0
+  for at, shift in days {
+    if days.get(at + 1) == shift { continue }
+    if shift.was != shift.becomes {
+      found.push(Overturn {
         party: id.party,
         session: id.number,
         place,
-        day,
-        was,
-        becomes,
-        is_secret: false,
-      }
+        day: Day(session.first_day + start),
+        last_day: Day(session.first_day + at),
+        was: shift.was,
+        becomes: shift.becomes,
+        is_secret,
+      })
     }
+
+    start = at + 1
   }
 
-  none
+  found
 }
 
 fn days_scored(scores: [Score], place: Place, session: Session) -> List<Day> {

@@ -4,10 +4,10 @@ import ./campaign { session_on }
 const feast = SessionId { party: 2, number: 1 }
 
 // What would be overturned in a session that was played at the harbor on days 210 to 212.
-fn at_midwinter(before: [Score], after: [Score]) -> List<(Day, Faction?, Faction?, Bool)> {
+fn at_midwinter(before: [Score], after: [Score]) -> List<(Day, Day, Faction?, Faction?, Bool)> {
   found =
     overturned(board_of(before), board_of(after), [(feast, session_on("The feast", 210, 212))])
-  found.map(it => (it.day, it.was, it.becomes, it.is_secret))
+  found.map(it => (it.day, it.until(), it.was, it.becomes, it.is_secret))
 }
 
 fn board_of(scores: [Score]) -> Board {
@@ -17,9 +17,9 @@ fn board_of(scores: [Score]) -> Board {
 test "an earlier gain overturns a session only if it changes who held one of its places" {
   held = score(100, :tide_guild, 6)
   expect at_midwinter([held], [held, score(160, :gull_runners, 7)])
-    == [(210, :tide_guild, :gull_runners, false)]
+    == [(210, 212, :tide_guild, :gull_runners, false)]
   expect at_midwinter([held], [held, score(160, :gull_runners, 6)])
-    == [(210, :tide_guild, none, false)]
+    == [(210, 212, :tide_guild, none, false)]
   expect at_midwinter([held], [held, score(160, :gull_runners, 5)]).is_empty()
   expect at_midwinter([held], [held, score(160, :gull_runners, 7, place: :mirefen)]).is_empty()
 }
@@ -27,21 +27,29 @@ test "an earlier gain overturns a session only if it changes who held one of its
 test "every day of a session counts, and no day outside it" {
   (held, gain) = (score(100, :tide_guild, 6), score(160, :gull_runners, 7))
   expect at_midwinter([held], [held, score(212, :gull_runners, 7)])
-    == [(212, :tide_guild, :gull_runners, false)]
+    == [(212, 212, :tide_guild, :gull_runners, false)]
   expect at_midwinter([held], [held, score(213, :gull_runners, 7)]).is_empty()
 
   retaken = score(210, :tide_guild, 5)
   expect at_midwinter([held, retaken], [held, retaken, gain]).is_empty()
   for_one_day = [held, retaken, score(211, :tide_guild, -5), score(212, :tide_guild, 5)]
   expect at_midwinter(for_one_day, for_one_day + [gain])
-    == [(211, :tide_guild, :gull_runners, false)]
+    == [(211, 211, :tide_guild, :gull_runners, false)]
 }
 
 test "a secret can overturn the truth, and telling it can overturn what the players knew" {
   (held, hidden, told) =
     (score(100, :tide_guild, 6), secret(160, :gull_runners, 7), score(160, :gull_runners, 7))
-  expect at_midwinter([held], [held, hidden]) == [(210, :tide_guild, :gull_runners, true)]
-  expect at_midwinter([held, hidden], [held, told]) == [(210, :tide_guild, :gull_runners, false)]
+  expect at_midwinter([held], [held, hidden]) == [(210, 212, :tide_guild, :gull_runners, true)]
+  expect at_midwinter([held, hidden], [held, told])
+    == [(210, 212, :tide_guild, :gull_runners, false)]
+}
+
+test "a stretch is secret on just the days when players wouldn't see the same" {
+  (held, gain) = (score(100, :tide_guild, 6), score(160, :gull_runners, 7))
+  before = [held, secret(211, :reed_clans, 6), secret(212, :reed_clans, -6)]
+  expect at_midwinter(before, before + [gain])
+    == [(210, 212, :tide_guild, :gull_runners, false), (211, 211, none, :gull_runners, true)]
 }
 
 test "a party's last sitting is only open to change on the day that the next one begins" {

@@ -21,7 +21,7 @@ fn named_by(db: State, id: EntryId, wanted: Fact?) -> List<(Int, Int)> {
 fn stretches_of(db: State, id: EntryId, wanted: Fact?) -> List<Stretch> {
   sorted_stretches(db.overturned_by(id, wanted).map(it => {
     Overturn { place, day, was, becomes, is_secret, .. } = it
-    Stretch { session: it.session_id(), place, day, last_day: day, was, becomes, is_secret }
+    Stretch { session: it.session_id(), place, day, last_day: it.until(), was, becomes, is_secret }
   }))
 }
 

@@ -28,7 +28,7 @@ test "a rejection and then an approval are both on record, where each game maste
     expect organizer.texts(verdicts)
       == ["Approved by Organizer.", "Rejected by Organizer: “Too sudden”"]
     expect feast.texts(css(".overturned .verdict")) == [
-      "Approved by Organizer. It overturned: Moths, session 1: The feast Greywater Harbor on 1 Longnight 412: Tide Guild becomes Gull Runners",
+      "Approved by Organizer. It overturned: Moths, session 1: The feast Greywater Harbor on 1–3 Longnight 412: Tide Guild becomes Gull Runners",
     ]
 
     ann = people.ann.open_tab("/sessions/1/1")

@@ -9,7 +9,14 @@ import ./fact { Exposure, Fact }
 import ./session { SessionId }
 import ./state { State }
 
-pub data Handover { place: Place, day: Day, was: Faction?, becomes: Faction?, is_secret: Bool }
+pub data Handover {
+  place: Place,
+  day: Day,
+  last_day: Day,
+  was: Faction?,
+  becomes: Faction?,
+  is_secret: Bool,
+}
 
 pub data AffectedSession { key id: SessionId, party: Text, title: Text, handovers: List<Handover> }
 
@@ -102,9 +109,9 @@ pub fn affected_sessions(db: State, staff: Staff, overturns: [Overturn]) -> List
       by_session.has(id.key()) == canon.names(in_order[..done], id)
     }
 
-    Overturn { party, session, place, day, was, becomes, is_secret } = overturn
+    Overturn { party, session, place, day, was, becomes, is_secret, .. } = overturn
     by_session.get_or_insert((party, session), [])
-      .push(Handover { place, day, was, becomes, is_secret })
+      .push(Handover { place, day, last_day: overturn.until(), was, becomes, is_secret })
   }
 
   by_session.map(((party, number), handovers) => {

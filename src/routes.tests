@@ -339,7 +339,7 @@ fn expect_same_replies(people: Cast, expected: Model) {
 
 fn stretches_on(card: Petition) -> List<Stretch> {
   sorted_stretches(card.affected.flat_map(named => named.handovers.map(it => {
-    Handover { place, day, was, becomes, is_secret } = it
-    Stretch { session: named.id, place, day, last_day: day, was, becomes, is_secret }
+    Handover { place, day, last_day, was, becomes, is_secret } = it
+    Stretch { session: named.id, place, day, last_day, was, becomes, is_secret }
   })))
 }

@@ -223,7 +223,7 @@ test "a struck entry says what it counted as, and not what a rejected amendment 
 // ## Through the page
 
 const feast_is_overturned: List<Text> = [
-  "Moths, session 1: The feast Greywater Harbor on 1 Longnight 412: Tide Guild becomes Gull Runners",
+  "Moths, session 1: The feast Greywater Harbor on 1–3 Longnight 412: Tide Guild becomes Gull Runners",
 ]
 
 test "a game master is warned, the organizer rules, and the players' board follows" with test_tabs {
@@ -296,7 +296,7 @@ test "an amendment is shown beside what it would replace, while it waits and aft
     ann.click("Amend: Something happened")
     ann.type("Gain or loss", "4")
     expect ann.texts(css("dialog .affected p"))
-      == ["Greywater Harbor on 1 Longnight 412: Tide Guild becomes Nobody"]
+      == ["Greywater Harbor on 1–3 Longnight 412: Tide Guild becomes Nobody"]
     ann.click("Send for a ruling")
     expect ann.texts(css(".entries > li > .score .points")) == ["+6"]
     expect ann.texts(css(".entries .stakes .points")) == ["+4"]

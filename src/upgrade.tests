@@ -1,6 +1,7 @@
-// Starts the server on a campaign that was saved before sessions could close, or secrets be
-// exposed.
+// Starts the server on a campaign that was saved before sessions could close, secrets be exposed,
+// or rulings give their last days.
 import calls { Seen }
+import test_tabs { css }
 import server/rules
 import server/saved_state
 import server/scenarios { TestClient, kill, start }
@@ -10,7 +11,8 @@ import ./account { signed_in }
 import ./campaign { session_on }
 import ./canon { Overturn }
 import ./closings
-import ./entry { Ruling }
+import ./entry { Outcome, Ruling }
+import ./exposures { embers, longnight }
 import ./history
 import ./main { test_settings }
 import ./old_entry { ChangeV1, EntryV1, SettledV1 }
@@ -85,6 +87,50 @@ const plots = [
   secret(200, :reed_clans, 1), secret(200, :reed_clans, 2), secret(200, :reed_clans, 20),
 ]
 
+// In Autumn the Gull Runners were approved for the harbor, and are waiting for Mirefen.
+fn play_old_ruling(edit db: OldState) {
+  db.parties.put(1, Party { name: "Oars", game_master_id: "gone" })
+  db.parties.put(2, Party { name: "Moths", game_master_id: "gone" })
+  db.sessions.put((1, 1), session_on("Autumn", embers(1), embers(3)))
+  db.sessions.put((2, 1), Session {
+    ..session_on("Midwinter", longnight(1), longnight(3)),
+    places: [:harbor, :mirefen],
+  })
+
+  overturn = Overturn {
+    party: 2,
+    session: 1,
+    place: :harbor,
+    day: longnight(1),
+    was: :tide_guild,
+    becomes: :gull_runners,
+    is_secret: false,
+  }
+
+  ruling = Ruling {
+    is_approved: true,
+    reason: "",
+    organizer_id: "gone",
+    at: Moment.epoch(),
+    at_stake: [overturn],
+  }
+
+  for i, scored in autumn_scores[..3] {
+    outcome: Outcome = if i == 2 { :ruled(ruling) } else { :recorded }
+    step = SettledV1 { was: none, change: asked_for(scored), outcome }
+    db.entries.put((1, 1, i + 1), EntryV1 { accepted: scored, history: [step] })
+  }
+
+  db.entries.put((1, 1, 4), EntryV1 { waiting: asked_for(autumn_scores[3]) })
+}
+
+const autumn_scores = [
+  score(embers(1), :tide_guild, 6),
+  score(embers(1), :tide_guild, 9, place: :mirefen),
+  score(embers(2), :gull_runners, 9),
+  score(embers(2), :gull_runners, 9, place: :mirefen),
+]
+
 fn asked_for(wanted: Score) -> ChangeV1 {
   ChangeV1 { score: wanted, author_id: "gone", at: Moment.epoch() }
 }
@@ -96,9 +142,12 @@ fn either_build() -> u8 {
 }
 
 fn old_main() {
+  has_ruling = Env.get("CAMPAIGN") == "ruling"
   database = saved_state.Database<OldState>.new()
   with saved_state.Store = database.open() {
-    database.change(rules.no_caller(), (db, _) => play_old_campaign(edit db))
+    database.change(rules.no_caller(), (db, _) => {
+      if has_ruling { play_old_ruling(edit db) } else { play_old_campaign(edit db) }
+    })
   }
 }
 
@@ -149,5 +198,25 @@ test "a saved entry counts, waits and keeps its history as it did" with scenario
     kill()
     start([])
     expect organizer.send(Server.story.so_far(none)).events.map(it => it.score) == [gain, plots[2]]
+  })
+}
+
+test "a saved ruling gives just its first day, and a change that was waiting gives them all"
+    with scenarios, test_tabs {
+  scenarios.run(either_build, autostart: false, settings: test_settings(), () => {
+    start(["BUILD=old", "CAMPAIGN=ruling"])
+    scenarios.wait(1s)
+    start(["BUILD=new"])
+    scenarios.wait(1s)
+    organizer = signed_in("admin")
+    expect organizer.send(Server.story.so_far(none)).events.map(it => it.score)
+      == autumn_scores[..3]
+
+    tab = organizer.open_tab("/rulings")
+    saved: Text = "Greywater Harbor on 1 Longnight 412: Tide Guild becomes Gull Runners"
+    waiting: Text = "Mirefen on 1–3 Longnight 412: Tide Guild becomes Nobody"
+    expect tab.texts(css(".affected p")) == [waiting, saved]
+    tab.click("Approve: Something happened")
+    expect tab.texts(css(".records .affected p")) == [waiting, saved]
   })
 }

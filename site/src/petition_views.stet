@@ -47,7 +47,9 @@ pub view AffectedList(affected: [AffectedSession]) {
         <SessionLink id={session.id} party={session.party} title={session.title}/>
         for i, handover in session.handovers key i {
           <p>
-            <span>"{handover.place.title} on {calendar.date(handover.day)}: "</span>
+            <span>
+              "{handover.place.title} on {calendar.span(handover.day, handover.last_day)}: "
+            </span>
             <ChangeOfHands was={handover.was} becomes={handover.becomes}/>
             if handover.is_secret { <SecretBadge/> }
           </p>
