@@ -1,7 +1,7 @@
 # Notes
 
 ## Open questions
-- Should "Approve all" approve a change whose consequences no card showed? Two changes can overturn a session together that neither would alone, or tie for a place that each would have won. The ticket says that the button approves the whole group, and rule 5 forbids that here. For now rule 5 holds: the later change is left waiting, and the page says so.
+None.
 
 ## Rules that must always hold
 Who may see and do what:
@@ -51,7 +51,7 @@ The rules:
 - The Rulings page groups the waiting changes by the session that they were made in. The oldest change comes first in its group, and its group first on the page. The menu counts changes.
 - A group of two or more offers the organizer "Approve all", with one optional reason of up to 500 characters. It approves the changes that were shown, oldest first, each as a ruling of its own, and says how many. There's no "Reject all".
 - "Approve all" passes over a change that has been withdrawn or ruled on, even if it has been sent again, and doesn't touch one that has arrived since.
-- It leaves a change waiting, approves the rest and says so, if that change's card is out of date. It does the same if the older approvals would make it hand over a place in a way that its card didn't show: in another session or place, on another day, to another holder, or openly where the card said in secret.
+- It leaves a change waiting, approves the rest and says so, if that change's card is out of date. It does the same if the older approvals would give it a consequence that its card didn't show. That's judged day by day: wherever it would then alter a holder, its card has to have shown that place going to that holder on that day, and not as secret if players could tell.
 - Otherwise the older approvals don't hold a change back, even if they leave it less to overturn, or amend or strike the secret that it exposes. Its ruling names what it did overturn.
 - A ruling is final, but a rejected, withdrawn or struck entry can be entered again.
 - A new session is open. It closes when its party records another, or when the organizer rejects a change that names it. Deleting the later session doesn't reopen it.

@@ -48,25 +48,37 @@ pub data Petition {
   affected: List<AffectedSession>,
 }
 
-// Whether the organizer has been shown that this place would go to this holder. Who loses it isn't
-// compared, since an older change that's approved in the same go may have given it to them.
+// Whether the card says that this place would go to this holder on this day. If players could tell,
+// it mustn't say that it's secret.
+pub spec fn Petition.shows(self, id: SessionId, place: Place, day: Day, becomes: Faction?, is_secret: Bool) -> Bool {
+  any session in @affected {
+    session.id == id and any it in session.handovers {
+      it.place == place and it.day <= day <= it.last_day and it.becomes == becomes and (if it.is_secret { is_secret })
+    }
+  }
+}
+
+// Whether the organizer has been shown each of these days. Who loses the place isn't compared, since
+// an older change that's approved in the same go may have given it to them.
 pub fn Petition.foretells(self, overturn: Overturn) -> Bool {
   // The claims and the code both call this, so only this claim would notice a mistake in it.
-  claim result == any session in @affected {
-    session.id.key() == (overturn.party, overturn.session) and any it in session.handovers {
-      it.place == overturn.place
-        and it.day == overturn.day
-        and it.becomes == overturn.becomes
-        and (if it.is_secret { overturn.is_secret })
+  claim result == every day: Day {
+    if overturn.day <= day <= overturn.until() {
+      @shows(overturn.session_id(), overturn.place, day, overturn.becomes, overturn.is_secret)
     }
   }
 
-  @affected.any(session => {
-    session.id == overturn.session_id() and session.handovers.any(it => {
-      (it.place, it.day, it.becomes) == (overturn.place, overturn.day, overturn.becomes)
-        and (overturn.is_secret or not it.is_secret)
+  shown = @affected
+    .filter(session => session.id == overturn.session_id())
+    .flat_map(session => session.handovers)
+    .filter(it => {
+      (it.place, it.becomes) == (overturn.place, overturn.becomes) and (overturn.is_secret or not it.is_secret)
     })
-  })
+  for day in overturn.day..=overturn.until() {
+    if not shown.any(it => it.day <= day <= it.last_day) { return false }
+  }
+
+  true
 }
 
 // The entry's waiting change, with what it would overturn as things stand now.
