@@ -2,12 +2,14 @@
 import calls { Seen }
 import test_tabs { BrowserTab, css, wait }
 import server/scenarios { TestClient }
-import ./campaign { Cast, guild_holds_both }
+import ../share/calendar
+import ../share/standings { Score }
+import ./campaign { Cast, guild_holds_both, moths, played }
 import ./entries
 import ./entry { EntryId }
-import ./exposures { autumn, entry_of, exposure_in, longnight, midwinter, on }
+import ./exposures { amend_entry, autumn, embers, entry_of, exposure_in, longnight, midwinter, on }
 import ./main { play }
-import ./story
+import ./story { Exposed }
 
 with scenarios, test_tabs
 
@@ -64,4 +66,50 @@ test "an exposure that has been struck isn't shown or warned of, and sends nothi
     expect has_read(ann, "The duke is alive")
     expect not has_read(quin, "The duke is alive") and not has_read(pia, "The duke is alive")
   })
+}
+
+// What has become of the secret since it was exposed.
+type Fate = kept | struck | made_public | moved_later
+
+type Date = Int where 1 <= it <= 3
+
+test "whatever became of an entry, its form warns of just what players get once it's saved" (
+  fate: Fate,
+  date: Date,
+  is_secret: Bool,
+  is_exposed_twice: Bool,
+) {
+  set_time_limit(5m)
+  play(() => {
+    Cast { ann, bo, quin, .. } = guild_holds_both()
+    if is_exposed_twice { ann.send(Server.exposures.add(autumn, bribe, on(embers(3)))) }
+    errand = played(bo, moths, "An errand", embers(2), embers(2))
+    bo.send(Server.exposures.add(errand, bribe, on(embers(2))))
+    match fate {
+      :kept => {}
+      :struck => ann.send(Server.entries.strike(Seen.of(entry_of(ann, bribe))))
+      :made_public => amend_entry(ann, bribe, it => Score { ..it, is_secret: false })
+      :moved_later => amend_entry(ann, bribe, it => Score { ..it, day: embers(3) })
+    }
+
+    tab = ann.open_tab("/sessions/1/1")
+    expect notes(tab).size == if is_exposed_twice { 2 } else { 1 }
+    expect notes(tab).count(it => not it.contains("Idle")) == told(quin, "A bribe").size
+
+    tab.click(if fate is :struck { "Enter again: A bribe" } else { "Amend: A bribe" })
+    tab.type("What happened", "The duke is alive")
+    tab.type("Day", "{date} Embers")
+    if tab.is_checked("Secret from players") != is_secret { tab.click("Secret from players") }
+    warned = warnings(tab)
+    tab.click("Save")
+    expect warned.first()
+      == told(quin, "The duke is alive").first().map(it => warning(calendar.date(it.day), it.party))
+    expect has_read(quin, "The duke is alive") == (not is_secret or warned.size == 1)
+  })
+}
+
+// The exposures by which a player has learned of an entry.
+fn told(player: TestClient, note: Str) -> List<Exposed> {
+  player.send(Server.story.so_far(none)).events.first_where(it => it.score.note == note)?.exposures
+    else []
 }
