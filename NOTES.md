@@ -39,6 +39,7 @@ The rules:
 - An exposure says which secret came out, on which of its session's days, and how, in 1 to 300 characters. The secret may be any party's, and stays its own game master's to change.
 - In truth a secret counts from its own day. For players it counts once, from the earliest of its exposures that has effect, and they get it as it now stands.
 - An exposure has effect only while its entry counts, is secret, and falls on or before its day. Otherwise it's idle: players get nothing of it, and its session's page tells game masters why.
+- An entry's row shows game masters every exposure of it that counts, and marks the idle ones. Whenever Amend or "Enter again" would save a secret on which an exposure has effect, the form says so above its button, with the earliest such exposure's day and party, and says that a different secret needs a new entry.
 - Recording an exposure, amending it or entering it again is refused if it would be idle. An idle one can still be struck, still keeps its day in its session, and can be approved if it was waiting.
 - Exposures follow the rules here for entries. An amendment changes the day or the account, and never the secret. The organizer is shown the secret as it stands, and a ruling is refused if that has changed since.
 - A player's chronicle lists an exposed secret under the day that it came to light, with the day that it happened, and the party and account of each exposure that they've reached. Their own party's exposures are on those sessions' pages. So is their own party's secret, once they've learned it, marked as exposed, though that session's holders stay as they were.

@@ -181,6 +181,11 @@ pub fn State.secrets(self, _staff: Staff) -> List<(EntryId, Line)> {
   })
 }
 
+// Each exposure that counts, idle or not, with the session that it was recorded in.
+pub fn State.exposures(self, _staff: Staff) -> List<(SessionId, Exposure)> {
+  @entries.all().to_list().filter_map(exposure_in)
+}
+
 pub fn State.entry(self, _staff: Staff, id: EntryId) -> Entry {
   @entries.get(id.key()) else fail calls.not_found("There's no such entry.")
 }

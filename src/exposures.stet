@@ -27,6 +27,9 @@ pub data ListedExposure {
 
 pub data Secret { key id: EntryId, score: Score, party: Text, exposures: List<Exposed> }
 
+// An exposure that counts, as the row of the entry that it's about shows it.
+pub data EntryExposure { entry: EntryId, exposed: Exposed, why_idle: Text? }
+
 fn listed(db: State, staff: Staff, id: EntryId, saved: Entry) -> ListedExposure {
   exposure = exposure_of(saved.wording())
   ListedExposure {
@@ -54,6 +57,21 @@ fn exposing(secret: EntryId, details: Details) -> Fact {
 export query of_session(staff: Staff, db: State, session: SessionId) -> List<ListedExposure> {
   rows = db.entries_in(staff, session).filter(((_, saved)) => saved.wording() is :exposure(_))
   rows.map(((id, saved)) => listed(db, staff, id, saved)).sorted_by(it => it.details.day)
+}
+
+// Every exposure that counts of one of a session's entries, earliest first.
+export query of_entries(staff: Staff, db: State, session: SessionId) -> List<EntryExposure> {
+  found = db.exposures(staff).filter(((_, it)) => it.secret.session == session)
+  found.sorted_by(((_, it)) => it.day).map(((recorded_in, it)) => EntryExposure {
+    entry: it.secret,
+    exposed: Exposed {
+      day: it.day,
+      party: db.party(recorded_in.party).name,
+      session: recorded_in,
+      account: it.account,
+    },
+    why_idle: it.why_idle(db.entry(staff, it.secret).accepted),
+  })
 }
 
 // Every party's secrets that count, each with the exposures that have effect on it.

@@ -10,6 +10,7 @@ import ../../src/entries { ListedEntry }
 import ../../src/petitions { AffectedSession }
 import ../../src/session { Session, SessionId }
 import ../../src/sessions { ListedSession }
+import ../../src/story { Exposed }
 import ./layout { Field, FormDialog }
 import ./petition_views { Stakes }
 
@@ -37,7 +38,8 @@ pub view NewEntryForm(listed: ListedSession) {
   </form>
 }
 
-pub view AmendEntryDialog(entry: ListedEntry, session: Session, on.close) {
+// `exposures` are all of the entry's that count, earliest first.
+pub view AmendEntryDialog(entry: ListedEntry, exposures: [Exposed], session: Session, on.close) {
   var draft = Draft.of(entry.score)
   live forecast = Server.entries.preview(entry.id.session, entry.id.number, effect_of(@draft))
 
@@ -61,11 +63,20 @@ pub view AmendEntryDialog(entry: ListedEntry, session: Session, on.close) {
     >
       <h2>"Amend entry"</h2>
       <ScoreFields draft={edit @draft} session={session}/>
-      <Forecast latest={@forecast} action="Save">
+      <Forecast latest={@forecast} action="Save" warning={exposure_warning(@draft, exposures)}>
         <button type="button" on.click={on.close()}>"Cancel"</button>
       </Forecast>
     </form>
   </FormDialog>
+}
+
+// Nothing can tell a new secret from an old one reworded, so its exposures go on having effect. This
+// asks the server nothing, so that the warning is there before the form can be sent.
+fn exposure_warning(draft: Draft<Score>, exposures: [Exposed]) -> Text? {
+  if draft.is_secret.value() != true { return none }
+  day = try draft.day.value()
+  earliest = try exposures.first_where(it => it.day >= day)
+  "Players get this from {calendar.date(earliest.day)}, by an exposure that {earliest.party} recorded. A different secret needs a new entry."
 }
 
 // The note is left out, so that typing it doesn't ask the server anything.
@@ -82,13 +93,14 @@ fn effect_of(draft: Draft<Score>) -> Score? {
 
 // A form's buttons, below a warning if what's typed would need a ruling. That's only a forecast,
 // since the server decides again as it saves.
-pub view Forecast(latest: List<AffectedSession>?, action: Str, children: view()) {
+pub view Forecast(latest: List<AffectedSession>?, action: Str, children: view(), warning: Text? = none) {
   live shown = calls.keep_previous(latest)
   live affected = @shown.value else []
 
   if not @affected.is_empty() {
     <div class="stakes" role="status"><Stakes affected={@affected}/></div>
   }
+  if warning is some(text) { <p class="alert warning" role="status">{text}</p> }
   <footer>
     children()
     <button class="primary">

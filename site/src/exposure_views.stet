@@ -27,13 +27,16 @@ pub view Source(party: Str, session: SessionId?, is_linked: Bool) {
 }
 
 pub view ExposureNotes(exposures: [Exposed], is_linked: Bool = true) {
-  for i, it in exposures key i {
-    <small class="exposure-note">
-      "Exposed on {calendar.date(it.day)} by "
-      <Source party={it.party} session={it.session} is_linked={is_linked}/>
-      ": {it.account}"
-    </small>
-  }
+  for i, it in exposures key i { <ExposureNote exposed={it} is_linked={is_linked}/> }
+}
+
+pub view ExposureNote(exposed: Exposed, is_linked: Bool = true, why_idle: Text? = none) {
+  <small class="exposure-note">
+    "Exposed on {calendar.date(exposed.day)} by "
+    <Source party={exposed.party} session={exposed.session} is_linked={is_linked}/>
+    ": {exposed.account}"
+    if why_idle is some(reason) { " " <span class="badge">"Idle"</span> " since {reason}" }
+  </small>
 }
 
 // An entry as players get it, on the day that it happened.

@@ -2,31 +2,30 @@
 import calls
 import widgets/dialog
 import ../../src/entries { ListedEntry, Status }
-import ../../src/exposures
+import ../../src/exposures { EntryExposure }
 import ../../src/petitions { Petition }
 import ../../src/rulings
 import ../../src/session { Session }
 import ../../src/sessions { ListedSession }
-import ../../src/story { Exposed }
 import ./entry_forms { AmendEntryDialog, NewEntryForm }
-import ./exposure_views { ExposedBadge, ExposureNotes }
+import ./exposure_views { ExposedBadge, ExposureNote }
 import ./petition_views { FactText, Stakes }
 import ./score_views { ScoreText }
 
 pub view Ledger(listed: ListedSession, may_amend: Bool) {
   live found = Server.entries.of_session(listed.id)
-  live secrets = Server.exposures.secrets()
+  live exposed = Server.exposures.of_entries(listed.id)
 
-  if @found is some(rows) {
+  // A row waits for its exposures, so that it can't be amended without their warning.
+  if @found is some(rows) and @exposed is some(exposures) {
     if rows.is_empty() {
       <p class="empty">"Nothing has been scored in this session."</p>
     }
     <ul class="list entries" tabindex="-1">
       for entry in rows {
-        exposures = @secrets?.first_where(it => it.id == entry.id)?.exposures else []
         <EntryRow
           entry={entry}
-          exposures={exposures}
+          exposures={exposures.filter(it => it.entry == entry.id)}
           session={listed.session}
           may_amend={may_amend}
         />
@@ -36,14 +35,14 @@ pub view Ledger(listed: ListedSession, may_amend: Bool) {
   if may_amend { <NewEntryForm listed={listed}/> }
 }
 
-view EntryRow(entry: ListedEntry, exposures: [Exposed], session: Session, may_amend: Bool) {
+view EntryRow(entry: ListedEntry, exposures: [EntryExposure], session: Session, may_amend: Bool) {
   live decision = calls.deciding_on(entry)
   var is_amending = false
 
   <li class.uncounted={badge_for(entry.status) is not none} tabindex="-1">
     <ScoreText score={entry.score}>
       if badge_for(entry.status) is some(badge) { <span class="badge">{badge}</span> }
-      if not exposures.is_empty() { <ExposedBadge/> }
+      if exposures.any(it => it.why_idle is none) { <ExposedBadge/> }
     </ScoreText>
     <RowActions
       status={entry.status}
@@ -53,10 +52,10 @@ view EntryRow(entry: ListedEntry, exposures: [Exposed], session: Session, may_am
       on.amend={@is_amending = true}
       on.strike={await Server.entries.strike(@decision.seen)}
     >
-      <ExposureNotes exposures={exposures}/>
+      for i, it in exposures key i { <ExposureNote exposed={it.exposed} why_idle={it.why_idle}/> }
     </RowActions>
     if @is_amending {
-      <AmendEntryDialog entry={entry} session={session} on.close={@is_amending = false}/>
+      <AmendEntryDialog entry={entry} exposures={exposures.map(it => it.exposed)} session={session} on.close={@is_amending = false}/>
     }
   </li>
 }
