@@ -1,8 +1,10 @@
 // While "Show as" names a party, no notice quotes anything that was typed.
 import test_tabs { BrowserTab, css, wait }
 import server/scenarios
-import ./campaign { guild_holds_both }
+import ../share/standings { Score, secret }
+import ./campaign { guild_holds_both, send_from_autumn }
 import ./entries { fill_in }
+import ./exposures { embers }
 import ./main { play }
 
 with scenarios, test_tabs
@@ -63,5 +65,86 @@ test "a notice's quote isn't on the board, the places or the chronicle, and is k
 
     tab.type("Show as", "Game masters see it, with secrets")
     expect tab.screen().contains(words)
+  })
+}
+
+// Each of these puts `words` in a field or a question on Autumn's page.
+type Start = new_entry | amendment | exposure | session | question
+
+fn begin(tab: BrowserTab, start: Start) {
+  match start {
+    :new_entry => fill_in(tab, words, "Iron Company", "2")
+    :amendment => {
+      tab.click("Amend: A bribe")
+      tab.type("What happened", words)
+    }
+    :exposure => {
+      tab.click("Expose a secret")
+      tab.click(css("[role=option]", showing: "A bribe"))
+      tab.type("How it came out", words)
+    }
+    :session => {
+      tab.click("Amend session")
+      tab.type("Title", words)
+    }
+    :question => tab.click("Strike: {words}")
+  }
+}
+
+// What may happen while the screen is turned, to bring a notice up or to move one.
+type Move = revisit | reload | outage | account | session_ends
+
+test "whatever was being typed, and whatever happens next, a turned screen doesn't show it" {
+  set_time_limit(5m)
+  play(() => {
+    ann = guild_holds_both().ann
+    send_from_autumn(ann, [Score { ..secret(embers(1), :ashen_court, 1), note: words }])
+    tab = ann.open_tab("/?party=1")
+    tab.click("Places")
+    tab.type("Show as", "Game masters see it, with secrets")
+    tab.click("Sessions")
+    tab.click(css("main li a", showing: "Autumn"))
+    start = Start.all[each(0..Start.all.size)]
+    begin(tab, start)
+    if start is :amendment | :exposure and each(false, true) {
+      tab.set_network(:lost_request(100))  // so that its save fails later
+      tab.press("enter")
+    }
+
+    for _ in 0..3 { tab.back() }
+    wait(1m)
+    tab.set_network(:ok)
+    wait(10s)
+    expect tab.address() == "/?party=1" and not tab.screen().contains(words)
+
+    match Move.all[each(0..Move.all.size)] {
+      :revisit => {
+        for _ in 0..3 { tab.forward() }
+        for _ in 0..3 { tab.back() }
+      }
+      :reload => tab.reload()
+      :outage => {
+        tab.set_network(:offline)
+        tab.click("Chronicle")
+      }
+      :account => tab.click("ann")
+      :session_ends => {
+        _ = ann.post("/_calls/sign_out", "")
+        tab.click("Day before")
+      }
+    }
+
+    wait(1m)
+    expect not tab.screen().contains(words)
+  })
+}
+
+test "a notice that quotes nothing still appears" {
+  play(() => {
+    tab = guild_holds_both().ann.open_tab(each("/", "/?party=1"))
+    tab.set_network(:offline)
+    tab.type("Show as", "Moths see it")
+    wait(1m)
+    expect tab.screen().contains("This page couldn't be brought up to date.")
   })
 }
