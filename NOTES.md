@@ -68,6 +68,7 @@ The rules:
 - Game masters can see everyone's email address, and can invite players. They can withdraw a player's invitation, unless that player is disabled or has a seat at another table. Organizers can demote or disable each other.
 - Someone who's disabled keeps their seat, and has it again once they're enabled.
 - "Show as" covers the board, the places and the chronicle. A game master's other screens always show secrets, so nothing links to them meanwhile. The browser's Back can still reach them. If the server can't be reached, the screen stays as it was and says so.
+- While "Show as" names a party, no notice quotes anything that was typed. Any notice with a quotation in it is replaced by a line that says that one is hidden, and is back afterward, unless that's dismissed. Other notices appear as usual.
 - The bookmarks under the date control give their year when the story, as the reader may know it, spans more than one.
 - The timeline opens at the date of the reader's own party, or of the first if they run several. If they have none that has played, it opens at the furthest party's.
 - A half-typed entry or exposure, or a ruling's reason, isn't kept on the device, so a reload loses it.

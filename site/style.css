@@ -23,6 +23,8 @@ h2 { font-family: var(--font-heading); font-size: 1.3rem }
 .holdings dt { font-size: .85rem; font-weight: 400; color: var(--muted-foreground) }
 .holdings dd { display: flex; gap: .5rem; align-items: center; margin: 0; font: 1.15rem var(--font-heading) }
 .numeral { min-width: 1.5rem; font: 1.25rem var(--font-heading); color: var(--muted-foreground); text-align: center }
+.notice-cover [role] { display: flex; gap: .75rem; justify-content: center; align-items: center; padding: .25rem 1rem; border-bottom: 1px solid var(--border); font-size: .85rem; color: var(--muted-foreground) }
+.notice-cover p { margin: 0 }
 
 /* On a tablet, a game master's links only fit on one line without their icons. */
 @media (48rem <= width < 62rem) {
@@ -78,7 +80,7 @@ td .badge + .badge { margin-inline-start: .25rem }
 .stakes > *, .verdict > * { margin: 0 }
 .entries > li > .stakes { flex: 1 1 100% }
 .affected { display: grid; gap: .5rem; margin: 0; padding: 0; list-style: none }
-.affected p { display: flex; flex-wrap: wrap; gap: 0 .5rem; align-items: center; font-size: .9rem }
+.affected p { display: flex; flex-wrap: wrap; gap: 0 .5rem; align-items: center; margin: 0; font-size: .9rem }
 .records { margin: 0; padding: 0; list-style: none }
 .records > li { display: grid; gap: .625rem; padding-block: 1rem }
 .records > li + li { border-top: 1px solid var(--border) }

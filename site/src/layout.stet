@@ -5,6 +5,7 @@ import widgets/dialog
 import widgets/toasts
 import widgets/tooltips
 import ../../src/account
+import ./notice_cover { NoticeCover }
 import ./navigation { Navigation, keeping_viewpoint }
 import ./sign_in { SignInAgain }
 
@@ -12,6 +13,7 @@ import ./sign_in { SignInAgain }
 pub view Layout(children: view()) {
   <title>"Saltmarch Standings"</title>
   if Server.session_ended { <SignInAgain/> }
+  <NoticeCover/>
 
   // An invisible screen keeps its typing and its scroll position.
   <div class.signed-out={Server.session_ended}>children()</div>

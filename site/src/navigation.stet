@@ -5,7 +5,7 @@ import ../../src/rulings
 
 pub view Navigation(is_game_master: Bool) {
   // "Show as" doesn't cover a game master's other screens, so there's no link to them meanwhile.
-  live faces_players = is_game_master and router.query("party") is not none
+  live faces_players = is_game_master and is_shown_as_party()
 
   <nav>
     <a href={keeping_viewpoint("/")} aria-current={current("")}>
@@ -28,6 +28,8 @@ pub view Navigation(is_game_master: Bool) {
     }
   </nav>
 }
+
+pub fn is_shown_as_party() -> Bool { router.query("party") is not none }
 
 // A game master who has turned the screen toward their players mustn't show them a secret by moving
 // on to the map, so these links keep the chosen party and day.
