@@ -70,8 +70,8 @@ pub view AmendEntryDialog(entry: ListedEntry, exposures: [Exposed], session: Ses
   </FormDialog>
 }
 
-// Nothing can tell a new secret from an old one reworded, so its exposures go on having effect. This
-// asks the server nothing, so that the warning is there before the form can be sent.
+// Nothing can tell a new secret from an old one reworded, so its exposures go on having effect.
+// This asks the server nothing, so that the warning is there before the form can be sent.
 fn exposure_warning(draft: Draft<Score>, exposures: [Exposed]) -> Text? {
   if draft.is_secret.value() != true { return none }
   day = try draft.day.value()
@@ -93,7 +93,12 @@ fn effect_of(draft: Draft<Score>) -> Score? {
 
 // A form's buttons, below a warning if what's typed would need a ruling. That's only a forecast,
 // since the server decides again as it saves.
-pub view Forecast(latest: List<AffectedSession>?, action: Str, children: view(), warning: Text? = none) {
+pub view Forecast(
+  latest: List<AffectedSession>?,
+  action: Str,
+  children: view(),
+  warning: Text? = none,
+) {
   live shown = calls.keep_previous(latest)
   live affected = @shown.value else []
 

@@ -52,10 +52,17 @@ view EntryRow(entry: ListedEntry, exposures: [EntryExposure], session: Session, 
       on.amend={@is_amending = true}
       on.strike={await Server.entries.strike(@decision.seen)}
     >
-      for i, it in exposures key i { <ExposureNote exposed={it.exposed} why_idle={it.why_idle}/> }
+      for i, it in exposures key i {
+        <ExposureNote exposed={it.exposed} why_idle={it.why_idle}/>
+      }
     </RowActions>
     if @is_amending {
-      <AmendEntryDialog entry={entry} exposures={exposures.map(it => it.exposed)} session={session} on.close={@is_amending = false}/>
+      <AmendEntryDialog
+        entry={entry}
+        exposures={exposures.map(it => it.exposed)}
+        session={session}
+        on.close={@is_amending = false}
+      />
     }
   </li>
 }

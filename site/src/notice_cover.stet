@@ -22,4 +22,6 @@ pub view NoticeCover() {
 }
 
 // An unanswered question, such as whether to strike a secret, is quoted only in the notice's text.
-fn has_quotation(notice: Notice) -> Bool { not notice.quote.is_empty() or notice.text.contains("“") }
+fn has_quotation(notice: Notice) -> Bool {
+  not notice.quote.is_empty() or notice.text.contains("“")
+}
