@@ -53,8 +53,56 @@ pub spec fn names(overturns: [Overturn], id: SessionId) -> Bool {
   any it in overturns { it.party == id.party and it.session == id.number }
 }
 
+// A place on one of a session's days, in truth or as players knew it.
+pub spec data Spot { session: SessionId, place: Place, day: Day, in_truth: Bool }
+
+pub spec fn Spot.is_played_in(self, session: Session) -> Bool {
+  session.places.has(@place) and session.first_day <= @day <= session.last_day
+}
+
+pub spec fn Spot.holder(self, truth: [Score], known: [Score]) -> Faction? {
+  scores = if @in_truth { truth } else { known }
+  if scores.size > Size.max_items() { none } else { holder(scores, @place, @day) }
+}
+
+// Whether this says that a spot would go to this holder. What players could tell isn't secret.
+pub spec fn Overturn.gives(self, spot: Spot, becomes: Faction?) -> Bool {
+  (@party, @session, @place) == (spot.session.party, spot.session.number, spot.place)
+    and @day <= spot.day <= @until()
+    and @becomes == becomes
+    and (if @is_secret { spot.in_truth })
+}
+
+pub spec fn lists(overturns: [Overturn], spot: Spot, becomes: Faction?) -> Bool {
+  any it in overturns { it.gives(spot, becomes) }
+}
+
+// Whether they give a place's new holder, for each of a session's days on which it has one.
+spec fn lists_each_day(
+  overturns: [Overturn],
+  before: Board,
+  after: Board,
+  id: SessionId,
+  session: Session,
+  place: Place,
+) -> Bool {
+  every spot: Spot {
+    becomes = spot.holder(after.truth, after.known)
+    if spot.session == id
+        and spot.place == place
+        and session.first_day <= spot.day <= session.last_day
+        and becomes != spot.holder(before.truth, before.known) {
+      lists(overturns, spot, becomes)
+    }
+  }
+}
+
 // Whether this is what really happens to one of a session's places, on each of these days.
 pub spec fn Overturn.is_true_of(self, before: [Score], after: [Score], session: Session) -> Bool {
+  claim if result {
+    not is_held_alike(before, after, @place, @day) and not stands(before, after, session)
+  }
+
   max(before.size, after.size) <= Size.max_items()
     and session.places.has(@place)
     and session.first_day <= @day <= @until() <= session.last_day
@@ -106,6 +154,10 @@ pub fn overturned(before: Board, after: Board, sessions: [(SessionId, Session)])
       or result.any(it => it.party == item.0.party and it.session == item.0.number)
   }
 
+  claim every item in sessions {
+    every place in item.1.places { lists_each_day(result, before, after, item.0, item.1, place) }
+  }
+
   claim every it in result {
     any item in sessions {
       it.party == item.0.party
@@ -120,19 +172,86 @@ pub fn overturned(before: Board, after: Board, sessions: [(SessionId, Session)])
 
   changed = changed_scores(before.truth, after.truth) + changed_scores(before.known, after.known)
   var found = List<Overturn>()
-  for (id, session) in sessions {
-    for place in session.places {
+  for done, (id, session) in sessions {
+    invariant every item in sessions[..done] {
+      every place in item.1.places { lists_each_day(found, before, after, item.0, item.1, place) }
+    }
+
+    spec earlier = found
+    for at, place in session.places {
+      invariant every it in earlier { found.has(it) }
+      invariant every other in session.places[..at] {
+        lists_each_day(found, before, after, id, session, other)
+      }
+
       if not reaches(changed, place, session.last_day) { continue }
-      known = shifts(before.known, after.known, session, place)
-      truth = shifts(before.truth, after.truth, session, place)
-      hidden =
-        List.filled_by(truth.size, i => if truth[i] == known[i] { Shift {} } else { truth[i] })
-      found.append(stretches(known, id, session, place, false))
-      found.append(stretches(hidden, id, session, place, true))
+      found.append(overturned_at(before, after, id, session, place))
     }
   }
 
+  prove every item in sessions { after.keeps(before, item.1) or names(found, item.0) } by {
+    unnamed_session_stands(found, before, after, item.0, item.1)
+  }
+
   found
+}
+
+proof fn unnamed_session_stands(
+  overturns: [Overturn],
+  before: Board,
+  after: Board,
+  id: SessionId,
+  session: Session,
+) {
+  require every place in session.places {
+    lists_each_day(overturns, before, after, id, session, place)
+  }
+
+  claim after.keeps(before, session) or names(overturns, id)
+
+  if names(overturns, id) { return }
+  prove every place in session.places {
+    every day: Day {
+      if session.first_day <= day <= session.last_day {
+        is_held_alike(before.truth, after.truth, place, day)
+          and is_held_alike(before.known, after.known, place, day)
+      }
+    }
+  } by {
+    (truth, known) = (
+      Spot { session: id, place, day, in_truth: true },
+      Spot { session: id, place, day, in_truth: false },
+    )
+    prove not lists(overturns, truth, truth.holder(after.truth, after.known))
+    prove not lists(overturns, known, known.holder(after.truth, after.known))
+  }
+}
+
+// What players would see, and then the truth, on the days when that's something else.
+fn overturned_at(
+  before: Board,
+  after: Board,
+  id: SessionId,
+  session: Session,
+  place: Place,
+) -> List<Overturn> {
+  proved require session.places.has(place)
+  claim every it in result {
+    it.party == id.party
+      and it.session == id.number
+      and if it.is_secret {
+        it.is_true_of(before.truth, after.truth, session)
+      } else {
+        it.is_true_of(before.known, after.known, session)
+      }
+  }
+
+  claim lists_each_day(result, before, after, id, session, place)
+
+  known = shifts(before.known, after.known, session, place)
+  truth = shifts(before.truth, after.truth, session, place)
+  hidden = List.filled_by(truth.size, i => if truth[i] == known[i] { Shift {} } else { truth[i] })
+  stretches(known, id, session, place, false) + stretches(hidden, id, session, place, true)
 }
 
 // The scores in both lists, apart from those that they both begin with and both end with. Most
@@ -221,10 +340,26 @@ data Shift { was: Faction? = none, becomes: Faction? = none }
 
 // One for each of a session's days.
 fn shifts(before: [Score], after: [Score], session: Session, place: Place) -> List<Shift> {
+  claim result.size == session.last_day - session.first_day + 1
+  claim every day: Day {
+    if session.first_day <= day <= session.last_day {
+      result[day - session.first_day]
+        == Shift { was: holder(before, place, day), becomes: holder(after, place, day) }
+    }
+  }
+
   // A place only changes hands on a day when something is scored there.
   turning_days = days_scored(before, place, session) + days_scored(after, place, session)
   var found = List<Shift>(), shift = Shift {}
   for day in session.first_day..=session.last_day {
+    invariant found.size == day - session.first_day and (found.is_empty() or found.last() == shift)
+    invariant every earlier: Day {
+      if session.first_day <= earlier < day {
+        found[earlier - session.first_day]
+          == Shift { was: holder(before, place, earlier), becomes: holder(after, place, earlier) }
+      }
+    }
+
     if day == session.first_day or turning_days.has(day) {
       shift = Shift { was: holder(before, place, day), becomes: holder(after, place, day) }
     } else {
@@ -246,8 +381,34 @@ fn stretches(
   place: Place,
   is_secret: Bool,
 ) -> List<Overturn> {
+  proved require days.size == session.last_day - session.first_day + 1
+  claim every it in result {
+    (it.party, it.session, it.place, it.is_secret) == (id.party, id.number, place, is_secret)
+      and it.is_run_in(days, session.first_day)
+  }
+
+  claim every day: Day {
+    if session.first_day <= day <= session.last_day {
+      days[day - session.first_day].was == days[day - session.first_day].becomes
+        or result.any(it => it.day <= day <= it.until())
+    }
+  }
+
   var found = List<Overturn>(), start = 0
   for at, shift in days {
+    invariant 0 <= start <= at and every i in start..at { at < days.size and days[i] == days[at] }
+    invariant every it in found {
+      (it.party, it.session, it.place, it.is_secret) == (id.party, id.number, place, is_secret)
+        and it.is_run_in(days, session.first_day)
+    }
+
+    invariant every day: Day {
+      if session.first_day <= day < session.first_day + start {
+        days[day - session.first_day].was == days[day - session.first_day].becomes
+          or found.any(it => it.day <= day <= it.until())
+      }
+    }
+
     if days.get(at + 1) == shift { continue }
     if shift.was != shift.becomes {
       found.push(Overturn {
@@ -266,6 +427,14 @@ fn stretches(
   }
 
   found
+}
+
+spec fn Overturn.is_run_in(self, days: [Shift], first_day: Day) -> Bool {
+  first_day <= @day <= @until() < first_day + days.size and @was != @becomes and every day: Day {
+    if @day <= day <= @until() {
+      days[day - first_day] == Shift { was: @was, becomes: @becomes }
+    }
+  }
 }
 
 fn days_scored(scores: [Score], place: Place, session: Session) -> List<Day> {

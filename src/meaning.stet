@@ -295,6 +295,19 @@ pub spec fn State.upsets(self, before: State, changed: EntryId, id: SessionId) -
     and not @keeps(before, played)
 }
 
+pub spec fn State.holder_of(self, spot: Spot) -> Faction? {
+  spot.holder(@scores(), @known_scores())
+}
+
+// Whether a spot has a new holder, in a session that wasn't open to entries in the session `own`.
+pub spec fn State.hands_over(self, before: State, own: SessionId, spot: Spot) -> Bool {
+  before.recorded(own) is not none
+    and before.recorded(spot.session) is some(played)
+    and not before.is_open_to(spot.session, own)
+    and spot.is_played_in(played)
+    and @holder_of(spot) != before.holder_of(spot)
+}
+
 // ## Approving several changes in one go
 
 pub spec fn State.is_untouched(self, before: State, id: EntryId) -> Bool {

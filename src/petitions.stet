@@ -3,7 +3,7 @@ import server/backend { Staff }
 import ../share/calendar { Day }
 import ../share/standings { Score }
 import ../share/world { Faction, Place }
-import ./canon { Overturn }
+import ./canon { Overturn, Spot }
 import ./entry { Entry, EntryId }
 import ./fact { Exposure, Fact }
 import ./session { SessionId }
@@ -48,34 +48,56 @@ pub data Petition {
   affected: List<AffectedSession>,
 }
 
-// Whether the card says that this place would go to this holder on this day. If players could tell,
-// it mustn't say that it's secret.
-pub spec fn Petition.shows(self, id: SessionId, place: Place, day: Day, becomes: Faction?, is_secret: Bool) -> Bool {
-  any session in @affected {
-    session.id == id and any it in session.handovers {
-      it.place == place and it.day <= day <= it.last_day and it.becomes == becomes and (if it.is_secret { is_secret })
-    }
+// Whether a card's lines say that a spot would go to this holder. If players could tell, they
+// mustn't say that it's secret.
+pub spec fn shows(affected: [AffectedSession], spot: Spot, becomes: Faction?) -> Bool {
+  any session in affected {
+    session.id == spot.session and any it in session.handovers { it.gives(spot, becomes) }
   }
 }
 
-// Whether the organizer has been shown each of these days. Who loses the place isn't compared, since
-// an older change that's approved in the same go may have given it to them.
+spec fn Handover.gives(self, spot: Spot, becomes: Faction?) -> Bool {
+  @place == spot.place
+    and @day <= spot.day <= @last_day
+    and @becomes == becomes
+    and (if @is_secret { spot.in_truth })
+}
+
+// Whether the organizer has been shown each of these days. Who loses the place isn't compared,
+// since an older change that's approved in the same go may have given it to them.
 pub fn Petition.foretells(self, overturn: Overturn) -> Bool {
   // The claims and the code both call this, so only this claim would notice a mistake in it.
-  claim result == every day: Day {
-    if overturn.day <= day <= overturn.until() {
-      @shows(overturn.session_id(), overturn.place, day, overturn.becomes, overturn.is_secret)
-    }
+  claim result == every spot: Spot {
+    if overturn.gives(spot, overturn.becomes) { shows(@affected, spot, overturn.becomes) }
   }
 
   shown = @affected
     .filter(session => session.id == overturn.session_id())
     .flat_map(session => session.handovers)
     .filter(it => {
-      (it.place, it.becomes) == (overturn.place, overturn.becomes) and (overturn.is_secret or not it.is_secret)
+      (it.place, it.becomes) == (overturn.place, overturn.becomes)
+        and (overturn.is_secret or not it.is_secret)
     })
+
   for day in overturn.day..=overturn.until() {
-    if not shown.any(it => it.day <= day <= it.last_day) { return false }
+    invariant every spot: Spot {
+      if spot.day < day and overturn.gives(spot, overturn.becomes) {
+        shows(@affected, spot, overturn.becomes)
+      }
+    }
+
+    if not shown.any(it => it.day <= day <= it.last_day) {
+      spec missed = Spot {
+        session: overturn.session_id(),
+        place: overturn.place,
+        day,
+        in_truth: overturn.is_secret,
+      }
+
+      prove overturn.gives(missed, overturn.becomes)
+        and not shows(@affected, missed, overturn.becomes)
+      return false
+    }
   }
 
   true
@@ -102,6 +124,18 @@ pub fn petition(db: State, staff: Staff, id: EntryId, saved: Entry) -> Petition?
     }
   }
 
+  claim if succeeds and result is some(shown) {
+    every after: State {
+      if after.counts_as(db, id, shown.fact) {
+        every spot: Spot {
+          if after.hands_over(db, id.session, spot) {
+            shows(shown.affected, spot, after.holder_of(spot))
+          }
+        }
+      }
+    }
+  }
+
   fact = (try saved.waiting).fact
   affected = affected_sessions(db, staff, db.preview(staff, id, fact))
   subject = subject_of_change(db, staff, saved.accepted, fact)
@@ -114,11 +148,23 @@ pub fn affected_sessions(db: State, staff: Staff, overturns: [Overturn]) -> List
     every id: SessionId { result.any(it => it.id == id) == canon.names(overturns, id) }
   }
 
+  claim if succeeds {
+    every spot: Spot, becomes: Faction? {
+      shows(result, spot, becomes) == canon.lists(overturns, spot, becomes)
+    }
+  }
+
   var by_session = Map<(Int, Int), List<Handover>>()
   in_order = overturns.sorted_by(it => it.day)
   for done, overturn in in_order {
     invariant every id: SessionId {
       by_session.has(id.key()) == canon.names(in_order[..done], id)
+    }
+
+    invariant every spot: Spot, becomes: Faction? {
+      (by_session.get(spot.session.key()) is some(lines)
+          and lines.any(it => it.gives(spot, becomes)))
+        == canon.lists(in_order[..done], spot, becomes)
     }
 
     Overturn { party, session, place, day, was, becomes, is_secret, .. } = overturn

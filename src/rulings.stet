@@ -2,6 +2,7 @@
 import calls { Seen }
 import server/backend { Staff, Tx }
 import ./account
+import ./canon { Spot }
 import ./entry { EntryId, Reason }
 import ./petitions
 import ./petitions { Petition }
@@ -53,6 +54,15 @@ export mutation rule(
     }
   }
 
+  // In those, it changes no place's holder on any day, except as the card showed.
+  claim if succeeds and is_approved {
+    every spot: Spot {
+      if db.hands_over(old db, shown.id.session, spot) {
+        petitions.shows(shown.affected, spot, db.holder_of(spot))
+      }
+    }
+  }
+
   claim if not is_approved { db.scores_match(old db) }
 
   // A rejection closes just the sessions that were named, and an approval closes none.
@@ -88,6 +98,9 @@ export mutation approve_all(
   claim if succeeds { approves_only_as_shown(old db, db, seen.value, reason) }
   claim if succeeds { db.names_all_upset(old db, session) }
 
+  // However the approvals combine, no place ends with a holder that no approved card showed.
+  claim if succeeds { hands_over_only_as_shown(old db, db, session, seen.value) }
+
   // None of the group is left waiting unless the reply says so.
   claim if succeeds and result.left_waiting == 0 {
     every card in seen.value {
@@ -121,6 +134,7 @@ export mutation approve_all(
 
     invariant db.has_only_approved(old db, session) and db.names_all_upset(old db, session)
     invariant approves_only_as_shown(old db, db, seen.value, reason)
+    invariant hands_over_only_as_shown(old db, db, session, seen.value)
 
     // Each card showed its change alone, and together with the older ones it may do more.
     if not db.preview(staff, shown.id, shown.fact).all(it => shown.foretells(it)) { continue }
@@ -149,6 +163,22 @@ spec fn approves_only_as_shown(
           and before.waiting_at(id, card.revision) is not none
           and (card.was, card.fact) == (before.counted(id.key()), after.counted(id.key()))
           and every it in ruling.at_stake { card.foretells(it) }
+      }
+    }
+  }
+}
+
+spec fn hands_over_only_as_shown(
+  before: State,
+  after: State,
+  own: SessionId,
+  cards: [Petition],
+) -> Bool {
+  every spot: Spot {
+    if after.hands_over(before, own, spot) {
+      any card in cards {
+        after.approval_since(before, card.id) is not none
+          and petitions.shows(card.affected, spot, after.holder_of(spot))
       }
     }
   }

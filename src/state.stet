@@ -18,9 +18,9 @@ import ../share/calendar { Day }
 import ../share/roles
 import ../share/roles { Role }
 import ../share/standings { Score }
-import ../share/world { Place }
+import ../share/world { Faction, Place }
 import ./canon
-import ./canon { Board, Overturn }
+import ./canon { Board, Overturn, Spot }
 import ./entry { Change, Entry, EntryId, Outcome, Reason, Ruling }
 import ./fact { Exposure, Fact }
 import ./knowledge
@@ -177,6 +177,17 @@ fn State.overturned_by(self, id: EntryId, fact: Fact?) -> List<Overturn> {
           } else {
             it.is_true_of(@known_scores(), after.known_scores(), played)
           }
+      }
+    }
+  }
+
+  // It leaves out no day on which one of their places would have another holder.
+  claim every after: State {
+    if after.counts_as(self, id, fact) {
+      every spot: Spot {
+        if after.hands_over(self, id.session, spot) {
+          canon.lists(result, spot, after.holder_of(spot))
+        }
       }
     }
   }
