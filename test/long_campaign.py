@@ -72,6 +72,8 @@ def expose_all(client):
     assert len(client.call("exposures/of_session", session=session_id)) == 2 * len(secrets) > 1000
     assert len(client.call("sessions/one", id=session_id)["exposed"]) == len(secrets)
     assert len(client.call("history/of_session", session=session_id)) == 2 * len(secrets)
+    own = secrets[0]["id"]["session"]
+    assert len(client.call("exposures/of_entries", session=own)) == 2 * sum(it["id"]["session"] == own for it in secrets)
     assert (scores_for(client, None), scores_for(client, 3)) == (truth, lagging)
     assert scores_for(client, 2) == [{**it, "day": first_day, "is_secret": False} if it["is_secret"] else it for it in truth]
 
