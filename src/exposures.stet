@@ -59,7 +59,8 @@ export query of_session(staff: Staff, db: State, session: SessionId) -> List<Lis
   rows.map(((id, saved)) => listed(db, staff, id, saved)).sorted_by(it => it.details.day)
 }
 
-// Every exposure that counts of one of a session's entries, earliest first.
+// The exposures of a session's entries, wherever they were recorded, earliest first. It has all
+// that count, even if they're idle.
 export query of_entries(staff: Staff, db: State, session: SessionId) -> List<EntryExposure> {
   found = db.exposures(staff).filter(((_, it)) => it.secret.session == session)
   found.sorted_by(((_, it)) => it.day).map(((recorded_in, it)) => EntryExposure {

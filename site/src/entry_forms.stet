@@ -92,7 +92,7 @@ fn effect_of(draft: Draft<Score>) -> Score? {
 }
 
 // A form's buttons, below a warning if what's typed would need a ruling. That's only a forecast,
-// since the server decides again as it saves.
+// since the server decides again as it saves. `warning` goes just above the buttons.
 pub view Forecast(
   latest: List<AffectedSession>?,
   action: Str,

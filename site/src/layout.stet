@@ -5,8 +5,8 @@ import widgets/dialog
 import widgets/toasts
 import widgets/tooltips
 import ../../src/account
-import ./notice_cover { NoticeCover }
 import ./navigation { Navigation, keeping_viewpoint }
+import ./notice_cover { NoticeCover }
 import ./sign_in { SignInAgain }
 
 // Goes around every screen.
